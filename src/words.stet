@@ -1,0 +1,77 @@
+// Splits a line of a net into words, and reads them one at a time.
+
+// A mistake in a net or an intake. Lines are counted from 1.
+pub data InputError { line: Int, message: Text }
+
+// These are words of their own, even with no space around them.
+const symbols = ascii_set(",+=<>")
+
+pub type Line { pub readonly number: Int, words: List<Text>, at: Size = 0 }
+
+// Any other character may be in a word, so that names can be written in Sinhala or Tamil.
+pub fn Line.new(number: Int, text: Str) -> Line {
+  (code, _) = text.cut('#')
+  var words = List<Text>(), ends_word = true
+  for char in code.chars {
+    if char.is_space() or char == '\u{a0}' {
+      ends_word = true
+      continue
+    }
+
+    if char.is_unsafe_to_print() {
+      fail InputError { line: number, message: "the line has a control character in it" }
+    }
+
+    is_symbol = u8.of(Int(char)) is some(byte) and symbols.has(byte)
+    if ends_word or is_symbol { words.push("") }
+    words[words.size - 1].push_char(char)
+    ends_word = is_symbol
+  }
+
+  Line { number, words }
+}
+
+pub fn Line.error(self, message: Str) -> InputError { InputError { line: @number, message } }
+
+// Returns an error that says what should have come next, and what did.
+pub fn Line.expected(self, what: Str) -> InputError {
+  word = @peek() else return @error("expected {what}, but the line ends")
+  @error("expected {what}, but found `{word}`")
+}
+
+pub fn Line.peek(self) -> Str? { try @words.get(@at) }
+
+pub fn Line.is_at_end(self) -> Bool { @at == @words.size }
+
+// Consumes the words of `phrase` if they all come next.
+pub fn Line.eat(edit self, phrase: Str) -> Bool {
+  var end = @at
+  for word in phrase.words() {
+    if @words.get(end) != word { return false }
+    end += 1
+  }
+
+  @at = end
+  true
+}
+
+pub fn Line.expect_words(edit self, phrase: Str) {
+  if not @eat(phrase) { fail @expected("`{phrase}`") }
+}
+
+pub fn Line.expect_end(self) {
+  if not @is_at_end() { fail @expected("the end of the line") }
+}
+
+// Consumes the next word if `parse` can read it.
+pub fn Line.value<T: Owned>(edit self, what: Str, parse: fn(Str) -> T?) -> T {
+  word = @peek() else fail @expected(what)
+  value = parse(word) else fail @expected(what)
+  @at += 1
+  value
+}
+
+// A name can't begin with a digit, so that it's never mistaken for an amount.
+pub fn Line.name(edit self, what: Str) -> Text {
+  @value(what, word => if word[0].is_digit() or symbols.has(word[0]) { none } else { copy word })
+}
