@@ -37,7 +37,8 @@ fn print(text: Str) {
 
 fn check(net_file: cli.File) {
   net = load(net_file, parser.parse)
-  print("The net is well formed, with {net.places.size.with_noun("place")}.\n")
+  places = net.places.size.with_noun("place")
+  print("The net is well formed, with {places} and {net.steps.size.with_noun("step")}.\n")
 }
 
 fn perform(command: Command) {

@@ -7,7 +7,7 @@ test "check accepts a good net, and says where a bad one goes wrong" with scenar
   with_tool(() => {
     write_file("good.net", "place shed holds batches\n")
     expect run_command("check good.net")
-      == CommandResult { stdout: "The net is well formed, with 1 place.\n" }
+      == CommandResult { stdout: "The net is well formed, with 1 place and 0 steps.\n" }
 
     write_file("bad.net", "\nplace shed\n")
     expect run_command("check bad.net") == CommandResult {

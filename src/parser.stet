@@ -1,21 +1,31 @@
 // Reads a net. Each line is one statement, and a name has to be declared before it's used.
-import ./net { Kind, Net, Place, PlaceId }
+part step_parser
+
+import ./condition { Comparison, Condition }
+import ./net { Kind, Net, Place, PlaceId, Step, Take }
+import ./units
 import ./words { InputError, Line }
 
 pub fn parse(text: Str) -> Net {
-  var net = Net {}
+  var lines = Deque<Line>()
   for index, line_text in text.lines() {
-    var line = Line.new(index + 1, line_text)
-    if line.is_at_end() { continue }
-
-    parse_statement(edit line, edit net)
-    line.expect_end()
+    line = Line.new(index + 1, line_text)
+    if not line.is_at_end() { lines.push_back(line) }
   }
 
-  net
+  var net = Net {}
+  loop {
+    var line = lines.pop_front() else return net
+    if line.eat("step") {
+      net.steps.push(parse_step(edit line, edit lines, net))
+    } else {
+      parse_declaration(edit line, edit net)
+      line.expect_end()
+    }
+  }
 }
 
-fn parse_statement(edit line: Line, edit net: Net) {
+fn parse_declaration(edit line: Line, edit net: Net) {
   if line.eat("grades") {
     parse_grades(edit line, edit net)
   } else if line.eat("place") {
@@ -25,7 +35,7 @@ fn parse_statement(edit line: Line, edit net: Net) {
     line.expect_words("goes into")
     net.intake_place = place_of_kind(edit line, net, :batch)
   } else {
-    fail line.expected("`grades`, `place` or `intake`")
+    fail line.expected("`grades`, `place`, `intake` or `step`")
   }
 }
 
@@ -57,6 +67,25 @@ fn new_name(edit line: Line, noun: Str, is_taken: fn(Str) -> Bool) -> Text {
   name = line.name("a name for the {noun}")
   if is_taken(name) { fail line.error("there is already a {noun} called `{name}`") }
   name
+}
+
+fn known_grade(edit line: Line, net: Net) -> Text {
+  name = line.name("a grade")
+  if not net.grades.has(name) {
+    fail line.error("no grade called `{name}` is declared above")
+  }
+
+  name
+}
+
+// is coarse or mixed
+fn parse_grade_choice(edit line: Line, net: Net) -> List<Text> {
+  line.expect_words("is")
+  var grades = List<Text>()
+  loop {
+    grades.push(known_grade(edit line, net))
+    if not line.eat("or") { return grades }
+  }
 }
 
 fn known_place(edit line: Line, net: Net) -> PlaceId {

@@ -45,3 +45,61 @@ test "a mistake in a declaration is reported with its line" {
   expect mistake("place a holds batches\nintake goes into a\nintake goes into a")
     == "3: the intake already has a place"
 }
+
+const declarations = """
+  grades coarse, fine
+  place shed holds batches
+  place rollers holds 2 machines
+  place water holds waste
+  """
+
+// These lines begin at line 5.
+fn step_mistake(lines: Str) -> Text { mistake("{declarations}\n{lines}") }
+
+test "a step has a delay, a priority and takes" {
+  net = parse("""
+    {declarations}
+    step roll lasts 1h 30m, priority -2
+      take a, b from shed where grade is coarse or fine and weight<=300 kg and age > 2h
+
+      take roller from rollers
+    step tip lasts 0m
+      take leaf from shed where weight >= 1kg and weight < 2kg
+    """)
+  [roll, tip] = net.steps else panic("there are two steps")
+  expect roll.name == "roll" and roll.delay == 90 and roll.priority == -2
+  expect roll.takes.map(wanted => "{wanted.name} {net.places[wanted.place].name}")
+    == ["a shed", "b shed", "roller rollers"]
+  expect roll.takes[each(0, 1)].conditions
+    == [:grade(["coarse", "fine"]), :weight(:at_most, 300_000), :age(:above, 120)]
+  expect tip.delay == 0 and tip.priority == 0
+  expect tip.takes[0].conditions == [:weight(:at_least, 1000), :weight(:below, 2000)]
+}
+
+test "a mistake in a step's heading or takes is reported with its line" {
+  expect step_mistake("step roll lasts 1h") == "5: `roll` has no `take` line below it"
+  expect step_mistake("step roll lasts 30")
+    == "5: expected a length of time such as 1h30m, but found `30`"
+  expect step_mistake("step roll lasts 1h, priority high")
+    == "5: expected a whole number, but found `high`"
+  expect step_mistake("step a lasts 1h\ntake x from shed\nstep a lasts 1h")
+    == "7: there is already a step called `a`"
+
+  for (line, message) in [
+    ("take x, x from shed", "there is already a token in this step called `x`"),
+    ("take x from water", "waste can't be taken"),
+    ("take x from rollers where age < 1h", "a machine has no weight, grade or age to ask about"),
+    ("take x from shed where grade is dust", "no grade called `dust` is declared above"),
+    (
+      "take x from shed where color is red",
+      "expected `grade`, `weight` or `age`, but found `color`",
+    ),
+    ("take x from shed where age = 1h", "expected `<`, `<=`, `>` or `>=`, but found `=`"),
+    (
+      "take x from shed where weight < 3 00 kg",
+      "expected a weight such as 12.5 kg, but found `3 00 kg`",
+    ),
+  ] {
+    expect step_mistake("step a lasts 1h\n{line}") == "6: {message}"
+  }
+}

@@ -75,3 +75,17 @@ pub fn Line.value<T: Owned>(edit self, what: Str, parse: fn(Str) -> T?) -> T {
 pub fn Line.name(edit self, what: Str) -> Text {
   @value(what, word => if word[0].is_digit() or symbols.has(word[0]) { none } else { copy word })
 }
+
+// Consumes an amount, which may be several words, as "300 kg" and "1h 30m" are.
+pub fn Line.amount<T: Owned>(edit self, what: Str, parse: fn(Str) -> T?) -> T {
+  var end = @at
+  while @words.get(end) is some(word) and (word[0].is_digit() or word == "kg" or word == "%") {
+    end += 1
+  }
+
+  if end == @at { fail @expected(what) }
+  text = @words[@at..end].join(" ")
+  value = parse(text) else fail @error("expected {what}, but found `{text}`")
+  @at = end
+  value
+}

@@ -1,0 +1,93 @@
+// Reads a step: its heading, and the lines that follow it.
+part of parser
+
+// Consumes the step's body from the front of `lines`.
+fn parse_step(edit heading: Line, edit lines: Deque<Line>, net: Net) -> Step {
+  var step = parse_heading(edit heading, net)
+  while lines.first()?.peek() == "take" {
+    var line = lines.pop_front() else panic("there is a first line")
+    line.expect_words("take")
+    parse_takes(edit line, edit step, net)
+    line.expect_end()
+  }
+
+  // Such a step could fire without end in one minute.
+  if step.takes.is_empty() {
+    fail heading.error("`{step.name}` has no `take` line below it")
+  }
+
+  step
+}
+
+// step roll lasts 30m, priority 2
+fn parse_heading(edit line: Line, net: Net) -> Step {
+  name = new_name(edit line, "step", name => net.steps.any(step => step.name == name))
+  line.expect_words("lasts")
+  var step = Step { name, delay: parse_duration(edit line) }
+  if line.eat(",") {
+    line.expect_words("priority")
+    step.priority = line.value("a whole number", word => word.to_int())
+  }
+
+  line.expect_end()
+  step
+}
+
+// take first, second from rolled where grade is fine and age < 3h
+fn parse_takes(edit line: Line, edit step: Step, net: Net) {
+  var names = step.takes.map(wanted => copy wanted.name)
+  loop {
+    names.push(new_name(edit line, "token in this step", name => names.has(name)))
+    if not line.eat(",") { break }
+  }
+
+  line.expect_words("from")
+  place = known_place(edit line, net)
+  kind = net.places[place].kind
+  if kind == :waste { fail line.error("waste can't be taken") }
+
+  var conditions = List<Condition>()
+  if line.eat("where") {
+    if kind == :machine {
+      fail line.error("a machine has no weight, grade or age to ask about")
+    }
+
+    conditions.push(parse_condition(edit line, net))
+    while line.eat("and") { conditions.push(parse_condition(edit line, net)) }
+  }
+
+  for name in names.split_off(step.takes.size) { step.takes.push(Take { name, place, conditions }) }
+}
+
+fn parse_condition(edit line: Line, net: Net) -> Condition {
+  if line.eat("grade") { return :grade(parse_grade_choice(edit line, net)) }
+  if line.eat("weight") {
+    return :weight(parse_comparison(edit line), parse_weight(edit line))
+  }
+
+  if line.eat("age") {
+    return :age(parse_comparison(edit line), parse_duration(edit line))
+  }
+
+  fail line.expected("`grade`, `weight` or `age`")
+}
+
+fn parse_comparison(edit line: Line) -> Comparison {
+  if line.eat(">") {
+    return if line.eat("=") { :at_least } else { :above }
+  }
+
+  if line.eat("<") {
+    return if line.eat("=") { :at_most } else { :below }
+  }
+
+  fail line.expected("`<`, `<=`, `>` or `>=`")
+}
+
+fn parse_weight(edit line: Line) -> units.Grams {
+  line.amount("a weight such as 12.5 kg", units.parse_weight)
+}
+
+fn parse_duration(edit line: Line) -> units.Minutes {
+  line.amount("a length of time such as 1h30m", units.parse_duration)
+}

@@ -1,0 +1,16 @@
+// What lies in a place: a batch of leaf, an idle machine, or waste.
+import ./units { Grams, Time }
+
+pub data Leaf { grams: Grams, grade: Text, plucked: Time }
+
+pub type Content = batch(Leaf) | machine(name: Text) | waste(Grams)
+
+pub fn Leaf.age(self, now: Time) -> Int { now - @plucked }
+
+pub fn Content.grams(self) -> Grams {
+  match self {
+    :batch(leaf) => leaf.grams
+    :waste(grams) => grams
+    :machine(_) => 0
+  }
+}
