@@ -1,8 +1,8 @@
 // Reads a net. Each line is one statement, and a name has to be declared before it's used.
-part step_parser
+part step_parser, put_parser
 
 import ./condition { Comparison, Condition }
-import ./net { Kind, Net, Place, PlaceId, Step, Take }
+import ./net { Kind, Net, Place, PlaceId, Portion, Put, Share, Step, Take }
 import ./units
 import ./words { InputError, Line }
 

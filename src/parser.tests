@@ -103,3 +103,58 @@ test "a mistake in a step's heading or takes is reported with its line" {
     expect step_mistake("step a lasts 1h\n{line}") == "6: {message}"
   }
 }
+
+// The puts that follow this begin at line 8.
+const roll_heading = "step roll lasts 1h\ntake a, b from shed\ntake roller from rollers"
+
+test "a step puts back machines, and splits, blends and regrades leaf" {
+  net = parse("""
+    {declarations}
+    {roll_heading}
+      put 2.5% of a + up to 3 kg of b into shed as fine
+      put 10 % of a into shed
+      put rest of a+b into water
+      put roller into rollers
+    """)
+  puts = net.steps[0].puts
+  expect puts.map(put => copy net.places[put.place].name) == ["shed", "shed", "water", "rollers"]
+  expect puts.map(put => copy put.output) == [
+    :batch(
+      [Portion { source: 0, share: :percent(250) }, Portion { source: 1, share: :up_to(3000) }],
+      "fine",
+    ),
+    :batch([Portion { source: 0, share: :percent(1000) }], none),
+    :waste([Portion { source: 0, share: :rest }, Portion { source: 1, share: :rest }]),
+    :machine(2),
+  ]
+}
+
+test "a step can't put back more than it took" {
+  for (first, second, message) in [
+    ("roller into rollers", "roller into rollers", "`roller` is already put somewhere"),
+    ("a into shed", "1% of a into water", "nothing is left of `a` to put"),
+    ("60% of a into water", "40.01% of a into shed", "the shares of `a` come to more than 100%"),
+    (
+      "up to 1 kg of a into shed",
+      "1% of a into shed",
+      "`a` can be split by percentages or by `up to`, but not by both",
+    ),
+    ("b into shed", "a + a into water", "`a` is named twice on this line"),
+  ] {
+    expect step_mistake("{roll_heading}\nput {first}\nput {second}") == "9: {message}"
+  }
+}
+
+test "any other mistake in a put is reported with its line" {
+  for (line, message) in [
+    ("put c into shed", "this step takes no `c` above"),
+    ("put roller into shed", "`shed` holds batches, not machines"),
+    ("put a into rollers", "`rollers` holds machines, not leaf"),
+    ("put 50% of roller into rollers", "a machine can't be split or blended"),
+    ("put a + b into shed", "expected `as` and a grade for the blend, but the line ends"),
+    ("put a into water as fine", "expected the end of the line, but found `as`"),
+    ("take rest from shed", "expected a name that `put` doesn't use, but found `rest`"),
+  ] {
+    expect step_mistake("{roll_heading}\n{line}") == "8: {message}"
+  }
+}

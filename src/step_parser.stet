@@ -4,10 +4,15 @@ part of parser
 // Consumes the step's body from the front of `lines`.
 fn parse_step(edit heading: Line, edit lines: Deque<Line>, net: Net) -> Step {
   var step = parse_heading(edit heading, net)
-  while lines.first()?.peek() == "take" {
+  while lines.first()?.peek() is some("take" | "put") {
     var line = lines.pop_front() else panic("there is a first line")
-    line.expect_words("take")
-    parse_takes(edit line, edit step, net)
+    if line.eat("take") {
+      parse_takes(edit line, edit step, net)
+    } else {
+      line.expect_words("put")
+      step.puts.push(parse_put(edit line, step, net))
+    }
+
     line.expect_end()
   }
 
@@ -37,6 +42,7 @@ fn parse_heading(edit line: Line, net: Net) -> Step {
 fn parse_takes(edit line: Line, edit step: Step, net: Net) {
   var names = step.takes.map(wanted => copy wanted.name)
   loop {
+    if line.peek() is some("rest" | "up") { fail line.expected("a name that `put` doesn't use") }
     names.push(new_name(edit line, "token in this step", name => names.has(name)))
     if not line.eat(",") { break }
   }
