@@ -14,3 +14,7 @@ pub fn Content.grams(self) -> Grams {
     :machine(_) => 0
   }
 }
+
+pub fn Content.leaf(self) -> read Leaf? {
+  if self is :batch(leaf) { leaf } else { none }
+}
