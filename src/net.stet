@@ -1,5 +1,6 @@
 // A factory as the manager describes it: places that hold tokens, and steps that move them.
 import ./condition { Condition }
+import ./token { Content }
 import ./units { Grams, Minutes, Percent }
 
 pub type PlaceId = index of Net.places
@@ -42,13 +43,38 @@ pub data Step {
   puts: List<Put> = [],
 }
 
+pub type Measure = count | weight
+
+// With no `places` it covers them all, and with no `grades` it covers any token.
+pub data Total {
+  name: Text,
+  is_conserved: Bool,
+  measure: Measure,
+  places: List<PlaceId>?,
+  grades: List<Text>? = none,
+}
+
 pub data Net {
   grades: List<Text> = [],
   places: List<Place> = [],
   intake_place: PlaceId? = none,
   steps: List<Step> = [],
+  totals: List<Total> = [],
 }
 
 pub fn Net.find_place(self, name: Str) -> PlaceId? {
   PlaceId.at(@places, try @places.find_where(place => place.name == name))
+}
+
+// Returns what a token in `place` adds to the total, as a count or in grams.
+pub fn Total.amount_of(self, content: Content, place: PlaceId) -> Grams {
+  if @places is some(places) and not places.has(place) { return 0 }
+  if @grades is some(grades) and not (content is :batch(leaf) and grades.has(leaf.grade)) {
+    return 0
+  }
+
+  match @measure {
+    :count => 1
+    :weight => content.grams()
+  }
 }

@@ -2,7 +2,7 @@
 part step_parser, put_parser
 
 import ./condition { Comparison, Condition }
-import ./net { Kind, Net, Place, PlaceId, Portion, Put, Share, Step, Take }
+import ./net { Kind, Measure, Net, Place, PlaceId, Portion, Put, Share, Step, Take, Total }
 import ./units
 import ./words { InputError, Line }
 
@@ -34,8 +34,12 @@ fn parse_declaration(edit line: Line, edit net: Net) {
     if net.intake_place is not none { fail line.error("the intake already has a place") }
     line.expect_words("goes into")
     net.intake_place = place_of_kind(edit line, net, :batch)
+  } else if line.eat("total") {
+    net.totals.push(parse_total(edit line, net, is_conserved: false))
+  } else if line.eat("conserve") {
+    net.totals.push(parse_total(edit line, net, is_conserved: true))
   } else {
-    fail line.expected("`grades`, `place`, `intake` or `step`")
+    fail line.expected("`grades`, `place`, `intake`, `step`, `total` or `conserve`")
   }
 }
 
@@ -49,6 +53,7 @@ fn parse_grades(edit line: Line, edit net: Net) {
 
 // place rollers holds 2 machines
 fn parse_place(edit line: Line, net: Net) -> Place {
+  if line.peek() == "everything" { fail line.expected("a name that totals don't use") }
   name = new_name(edit line, "place", name => net.find_place(name) is not none)
   line.expect_words("holds")
   if line.eat("batches") { return Place { name, kind: :batch } }
@@ -61,6 +66,51 @@ fn parse_place(edit line: Line, net: Net) -> Place {
   )
   if not line.eat("machine") { line.expect_words("machines") }
   Place { name, kind: :machine, machine_count }
+}
+
+// conserve rollers = count of rollers, dirty_rollers
+// total best_tea = weight of packed where grade is BOP
+fn parse_total(edit line: Line, net: Net, is_conserved: Bool) -> Total {
+  name = new_name(edit line, "total", name => net.totals.any(total => total.name == name))
+  line.expect_words("=")
+  measure = line.value("`count` or `weight`", Measure.from_name)
+  line.expect_words("of")
+
+  var total = Total { name, is_conserved, measure, places: none }
+  if not line.eat("everything") {
+    total.places = parse_measured_places(edit line, net, measure)
+  } else if measure == :count {
+    fail line.error("name the places to count, since `everything` is only for weight")
+  }
+
+  if line.eat("where") {
+    if total.places is some(places) and places.any(id => net.places[id].kind != :batch) {
+      fail line.error("only batches have a grade")
+    }
+
+    line.expect_words("grade")
+    total.grades = parse_grade_choice(edit line, net)
+  }
+
+  total
+}
+
+fn parse_measured_places(edit line: Line, net: Net, measure: Measure) -> List<PlaceId> {
+  var places = List<PlaceId>()
+  loop {
+    id = known_place(edit line, net)
+    place = net.places[id]
+    if (measure, place.kind) is (:count, :waste) | (:weight, :machine) {
+      fail line.error("`{place.name}` holds {place.kind.plural}, so it has no {measure.name}")
+    }
+
+    if places.has(id) {
+      fail line.error("`{place.name}` is named twice on this line")
+    }
+
+    places.push(id)
+    if not line.eat(",") { return places }
+  }
 }
 
 fn new_name(edit line: Line, noun: Str, is_taken: fn(Str) -> Bool) -> Text {

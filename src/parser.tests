@@ -1,3 +1,5 @@
+import ./token { Content, Leaf }
+
 // Returns "line: message" for a net that has a mistake.
 fn mistake(text: Str) -> Text {
   _ = parse(text) catch e { return "{e.line}: {e.message}" }
@@ -156,5 +158,50 @@ test "any other mistake in a put is reported with its line" {
     ("take rest from shed", "expected a name that `put` doesn't use, but found `rest`"),
   ] {
     expect step_mistake("{roll_heading}\n{line}") == "8: {message}"
+  }
+}
+
+test "a total counts or weighs the tokens in its places" {
+  net = parse("""
+    {declarations}
+    conserve rollers = count of rollers
+    conserve leaf = weight of everything
+    total fine = weight of shed where grade is fine
+    total tokens = count of shed, rollers
+    """)
+  expect net.totals.map(total => total.is_conserved) == [true, true, false, false]
+
+  expect_amounts(net, :machine("R"), "rollers", [1, 0, 0, 1])
+  expect_amounts(net, :waste(7), "water", [0, 7, 0, 0])
+  expect_amounts(net, :batch(Leaf { grams: 5, grade: "fine", plucked: 0 }), "shed", [0, 5, 5, 1])
+  expect_amounts(net, :batch(Leaf { grams: 5, grade: "coarse", plucked: 0 }), "shed", [0, 5, 0, 1])
+}
+
+fn expect_amounts(net: Net, content: Content, place_name: Str, expected: [Int]) {
+  place = net.find_place(place_name) else panic("the place is declared")
+  expect net.totals.map(total => Int(total.amount_of(content, place))) == expected
+}
+
+test "a mistake in a total is reported with its line" {
+  for (line, message) in [
+    ("total a = size of shed", "expected `count` or `weight`, but found `size`"),
+    ("total a = weight of rollers", "`rollers` holds machines, so it has no weight"),
+    ("total a = count of water", "`water` holds waste, so it has no count"),
+    ("total a = count of shed, shed", "`shed` is named twice on this line"),
+    ("total a = count of rollers where grade is fine", "only batches have a grade"),
+    (
+      "total a = count of everything",
+      "name the places to count, since `everything` is only for weight",
+    ),
+    (
+      "place everything holds waste",
+      "expected a name that totals don't use, but found `everything`",
+    ),
+    (
+      "take a from shed",
+      "expected `grades`, `place`, `intake`, `step`, `total` or `conserve`, but found `take`",
+    ),
+  ] {
+    expect step_mistake(line) == "5: {message}"
   }
 }
