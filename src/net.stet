@@ -1,7 +1,7 @@
 // A factory as the manager describes it: places that hold tokens, and steps that move them.
 import ./condition { Condition }
 import ./token { Content }
-import ./units { Grams, Minutes, Percent }
+import ./units { Grams, Minutes, Percent, Time }
 
 pub type PlaceId = index of Net.places
 pub type StepId = index of Net.steps
@@ -77,4 +77,9 @@ pub fn Total.amount_of(self, content: Content, place: PlaceId) -> Grams {
     :count => 1
     :weight => content.grams()
   }
+}
+
+// Returns whether a token that's in the take's place meets all its conditions.
+pub fn Take.matches(self, content: Content, now: Time) -> Bool {
+  @conditions.all(condition => content is :batch(leaf) and condition.holds(leaf, now))
 }
