@@ -1,6 +1,6 @@
 // The factory floor: every token that there has ever been, and every firing. Nothing is removed, so
 // this is the run's history too. Only `Floor.fire` can take a token.
-import ./net { Net, PlaceId, StepId, Take }
+import ./net { Net, PlaceId, StepId, Take, Total }
 import ./production
 import ./token { Content }
 import ./units { Time }
@@ -53,31 +53,77 @@ pub fn Floor.can_take(self, takes: [Take], taken: [TokenId], now: Time) -> Bool 
   }
 }
 
-// Takes all of `taken` together, and makes the step's tokens.
+// Returns the value of a total. It includes tokens that are on their way, so that a roller still
+// counts while it's rolling.
+pub fn Floor.amount(self, total: Total) -> Int {
+  claim result == amount_in(@tokens, total)
+
+  @tokens.sum(token => token.amount(total))
+}
+
+spec fn amount_in(tokens: [Token], total: Total) -> Int { tokens.sum(token => token.amount(total)) }
+
+pub fn Token.amount(self, total: Total) -> Int {
+  if @taken_by is none { total.amount_of(@content, @place) } else { 0 }
+}
+
+// A firing that was refused, because it would take `removed` out of a conserved total and put a
+// different amount back.
+pub data BrokenTotal { total: Total, step: StepId, taken: List<TokenId>, removed: Int, added: Int }
+
+// Takes all of `taken` together and makes the step's tokens, or else fails with BrokenTotal.
 pub fn Floor.fire(edit self, net: Net, step_id: StepId, taken: [TokenId], now: Time) {
   require @can_take(net.steps[step_id].takes, taken, now)
 
-  // All the tokens are taken, and no others.
-  claim every id in taken { @tokens[id].taken_by is not none }
+  // All the tokens are taken, and no others, or else nothing changes.
+  claim if succeeds {
+    every id in taken { @tokens[id].taken_by is not none }
+  }
+
+  claim if fails { identical(self, old self) }
   claim every id: TokenId {
     if Int(id) < (old @tokens).size and not taken.has(id) { @tokens[id] == (old self).tokens[id] }
   }
 
+  // No conserved total changes.
+  claim every total in net.totals {
+    if total.is_conserved { amount_in(@tokens, total) == amount_in(old @tokens, total) }
+  }
+
   step = net.steps[step_id]
   end = now + step.delay
-  products = production.produce(step.puts, taken.map(id => copy @tokens[id].content))
+  inputs = taken.map(id => copy @tokens[id].content)
+  outputs = production.produce(step.puts, inputs).map(product => Token {
+    content: product.content,
+    place: product.place,
+    arrives: end,
+    sources: product.sources,
+  })
+
+  for total in net.totals {
+    if not total.is_conserved { continue }
+    removed = taken.sum(id => @tokens[id].amount(total))
+    added = outputs.sum(token => token.amount(total))
+    if added != removed {
+      fail BrokenTotal { total, step: step_id, taken, removed, added }
+    }
+  }
 
   @firings.push(Firing { step: step_id, start: now, end, taken, made: [] })
   firing = FiringId.at(@firings, @firings.size - 1)
-  for id in taken { @tokens[id].taken_by = firing }
-  for product in products {
-    @tokens.push(Token {
-      content: product.content,
-      place: product.place,
-      arrives: end,
-      sources: product.sources,
-    })
+  spec before = @tokens
+  for done, id in taken {
+    invariant every later in taken[done..] { @tokens[later] == before[Int(later)] }
+    invariant every total in net.totals {
+      amount_in(@tokens, total)
+        == amount_in(before, total) - taken[..done].sum(each => before[Int(each)].amount(total))
+    }
 
-    @firings[firing].made.push(TokenId.at(@tokens, @tokens.size - 1))
+    @tokens[id].taken_by = firing
   }
+
+  first_made = @tokens.size
+  @tokens.append(outputs)
+  @firings[firing].made =
+    List.filled_by(@tokens.size - first_made, i => TokenId.at(@tokens, first_made + i))
 }

@@ -61,3 +61,36 @@ test "tokens can't be taken if one is missing, repeated, misplaced, unsuitable, 
   spare_roller = floor.add_roller(net)
   expect not floor.can_take(takes, [a, late, spare_roller], 5)
 }
+
+test "a firing that would change a conserved total is refused, and takes nothing" {
+  for (rest_of_net, removed, added) in [
+    ("conserve x = count of rollers", 1, 0),
+    ("put a into shed\nput 99.9% of b into shed\nconserve x = weight of everything", 2000, 1999),
+    ("put a into shed as fine\nconserve x = weight of shed where grade is fine", 0, 1000),
+    ("put a + b into shed as fine\nconserve x = count of shed", 2, 1),
+  ] {
+    net = rolling_net(rest_of_net)
+    step = StepId.at(net.steps, 0)
+    var floor = Floor.new()
+    taken: List<TokenId> = [floor.add_batch(net), floor.add_batch(net), floor.add_roller(net)]
+    before = copy floor
+
+    var refusal: BrokenTotal? = none
+    floor.fire(net, step, taken, 0) catch e { refusal = e }
+    expect refusal == BrokenTotal { total: net.totals[0], step, taken, removed, added }
+    expect floor == before
+  }
+}
+
+test "a busy roller still counts, and a total that isn't conserved may change" {
+  net = rolling_net("""
+    put roller into rollers
+    conserve rollers = count of rollers
+    total leaf = weight of shed
+    """)
+  var floor = Floor.new()
+  taken = [floor.add_batch(net), floor.add_batch(net), floor.add_roller(net)]
+  expect net.totals.map(total => floor.amount(total)) == [1, 2000]
+  floor.fire(net, StepId.at(net.steps, 0), taken, 0)
+  expect net.totals.map(total => floor.amount(total)) == [1, 0]
+}
