@@ -1,0 +1,63 @@
+import ./parser
+
+const places = """
+  grades green, fine
+  place shed holds batches
+  place rolled holds batches
+  place rollers holds 1 machine
+  """
+
+fn factory() -> Net { parser.parse("{places}\nintake goes into shed") }
+
+// Returns "line: message" for an intake that has a mistake.
+fn mistake_in(text: Str, net: Net) -> Text {
+  _ = parse(text, net) catch e { return "{e.line}: {e.message}" }
+  "no mistake"
+}
+
+test "rows are read as a spreadsheet saves them, with columns in any order" {
+  net = factory()
+  deliveries = parse(
+    "\u{feff}Kg, Batch,arrives,grade,age,place\r\n"
+      + "412.5,\"Upper, east\", 06:30,green,8h,\r\n,,,,,\r\n3,B,5:00,fine,0m,rolled\r\n",
+    net,
+  )
+  expect deliveries.map(each => "{each.name}|{each.arrives}|{net.places[each.place].name}")
+    == ["Upper, east|390|shed", "B|300|rolled"]
+  expect deliveries[0].leaf == Leaf { grams: 412_500, grade: "green", plucked: -90 }
+  expect parse("batch,arrives,kg,grade,age\n", net).is_empty()
+}
+
+test "a mistake in the heading is reported" {
+  net = factory()
+  expect mistake_in("", net) == "1: the heading has no `batch` column"
+  expect mistake_in("batch,arrives,kg,grade", net) == "1: the heading has no `age` column"
+  expect mistake_in("batch,arrives,kg,grade,age,plase", net)
+    == "1: `plase` isn't one of the columns batch, arrives, kg, grade, age, place"
+  expect mistake_in("batch,arrives,kg,grade,age,KG", net).starts_with("1: ")
+}
+
+test "a mistake in a row is reported with its line" {
+  start = "batch,arrives,kg,grade,age,place\nA,06:00,1,green,0m,shed"
+  for (row, message) in [
+    ("A,06:00,1,green,0m,", "there is already a batch called `A`"),
+    (",06:00,1,green,0m,", "`batch` should be a name on one line, but is ``"),
+    ("B\u{1b},06:00,1,green,0m,", "`batch` should be a name on one line, but is `B\u{1b}`"),
+    ("B,6am,1,green,0m,", "`arrives` should be a time such as 06:30, but is `6am`"),
+    ("B,06:00,-1,green,0m,", "`kg` should be a number such as 412.5, but is `-1`"),
+    ("B,06:00,0,green,0m,", "`kg` should be more than 0, but is `0`"),
+    ("B,06:00,1000000000,green,0m,", "the intake weighs more than a million tonnes"),
+    ("B,06:00,1,dust,0m,", "`grade` should be one of the net's grades, but is `dust`"),
+    ("B,06:00,1,green,2,", "`age` should be a length of time such as 1h30m, but is `2`"),
+    (
+      "B,06:00,1,green,0m,rollers",
+      "`place` should be a place that holds batches, but is `rollers`",
+    ),
+    ("\"B,06:00,1,green,0m,", "a quote isn't closed"),
+  ] {
+    expect mistake_in("{start}\n{row}", factory()) == "3: {message}"
+  }
+
+  expect mistake_in("{start}\nB,06:00,1,green,0m,", parser.parse(places))
+    == "3: the row names no place, and the net has no `intake goes into` line"
+}
