@@ -38,3 +38,25 @@ pub fn Condition.text(self) -> Text {
     :age(comparison, limit) => "age {comparison.symbol} {units.duration_text(limit)}"
   }
 }
+
+// The ages that pass all of a take's conditions on age, including both ends.
+pub data AgeRange { youngest: Int? = none, oldest: Int? = none }
+
+pub fn age_range(conditions: [Condition]) -> AgeRange {
+  AgeRange {
+    youngest: conditions
+      .filter_map(condition => match condition {
+        :age(:at_least, limit) => Int(limit)
+        :age(:above, limit) => limit + 1
+        else => none
+      })
+      .max(),
+    oldest: conditions
+      .filter_map(condition => match condition {
+        :age(:at_most, limit) => Int(limit)
+        :age(:below, limit) => limit - 1
+        else => none
+      })
+      .min(),
+  }
+}
