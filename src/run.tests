@@ -1,0 +1,86 @@
+import ./helpers { rolling, start }
+
+// Lists each firing's time, step, and the weight of each batch that it took.
+fn Run.log(self) -> List<Text> {
+  @floor.firings.map(firing => {
+    weights = firing.taken.filter_map(id => @floor.tokens[id].content.leaf()?.grams)
+    "{units.time_text(firing.start)} {@net.steps[firing.step].name} {weights.map(grams => grams / 1000)}"
+  })
+}
+
+fn finished_log(steps: Str, rows: [Str]) -> List<Text> {
+  var run = start(steps, rows).0
+  expect run.proceed(none, 100) == :finished
+  run.log()
+}
+
+test "batches share a roller, and the oldest leaf goes first whenever it came" {
+  rows = ["B,06:10,2,green,0m", "C,06:50,3,green,5h", "A,06:00,1,green,0m"]
+  expect finished_log(rolling("roll"), rows)
+    == ["06:00 roll [1]", "07:00 roll [3]", "08:00 roll [2]"]
+}
+
+test "steps that want the same roller go by priority, and then by oldest leaf" {
+  rows = ["A,06:00,1,green,1h", "B,06:00,2,coarse,0m"]
+  roll = rolling("roll", "where grade is green")
+  expect finished_log(rolling("reroll", "where grade is coarse") + roll, rows)
+    == ["06:00 roll [1]", "07:00 reroll [2]"]
+  expect finished_log(roll + rolling("reroll", "where grade is coarse", priority: 1), rows)
+    == ["06:00 reroll [2]", "07:00 roll [1]"]
+}
+
+test "a step that can't have all its tokens doesn't hold on to any" {
+  pair = "step pair lasts 1h, priority 9\ntake roller from rollers\ntake a, b from shed\n"
+  expect finished_log(pair + rolling("roll"), ["A,06:00,1,green,0m"]) == ["06:00 roll [1]"]
+}
+
+test "a step fires at the minute that leaf is old enough, and never once it's too old" {
+  steps = rolling("roll", "where age >= 2h and age < 3h")
+  expect finished_log(steps, ["A,06:00,1,green,30m", "B,06:00,2,green,30m"]) == ["07:30 roll [1]"]
+}
+
+test "what a step with no delay makes competes in the same minute" {
+  sort = """
+    step sort lasts 0m, priority 2
+    take leaf from shed where grade is green
+    put leaf into shed as fine
+
+    """
+  steps =
+    sort + rolling("best", "where grade is fine", 1) + rolling("other", "where grade is coarse")
+  expect finished_log(steps, ["A,06:00,1,coarse,9h", "B,06:00,2,green,0m"])
+    == ["06:00 sort [2]", "06:00 best [2]", "07:00 other [1]"]
+}
+
+const reroll = """
+  step roll lasts 1h
+    take leaf from shed where weight >= 2 kg
+    put 50% of leaf into done as fine
+    put rest of leaf into shed as coarse
+  """
+
+test "coarse leaf goes round until there's too little of it" {
+  expect finished_log(reroll, ["A,23:00,8,green,0m"])
+    == ["23:00 roll [8]", "00:00+1 roll [4]", "01:00+1 roll [2]"]
+}
+
+test "a run stops after the minute that it's asked to, or at the limit on firings" {
+  var run = start(reroll, ["A,06:00,8,green,0m"]).0
+  expect run.proceed(6 * 60 + 59, 100) == :cut_off and run.log().size == 1 and run.now == 419
+  expect run.proceed(7 * 60, 100) == :cut_off and run.log().size == 2
+  expect run.proceed(none, 2) == :too_many_firings and run.log().size == 2
+  expect run.proceed(none, 3) == :finished and run.now == 9 * 60
+}
+
+test "a firing that would lose a roller stops the whole run" {
+  steps = rolling("roll", "where grade is green") + """
+    step reroll lasts 1h
+      take leaf from shed where grade is coarse
+      take roller from rollers
+    conserve rollers = count of rollers
+    """
+  var run = start(steps, ["A,06:00,1,green,0m", "B,06:30,2,coarse,0m", "C,09:00,3,green,0m"]).0
+  expect run.proceed(none, 100) is :broken(BrokenTotal { removed: 1, added: 0, .. })
+  expect run.log() == ["06:00 roll [1]"] and run.now == 7 * 60
+  expect run.floor.amount(run.net.totals[0]) == 1
+}
