@@ -1,0 +1,39 @@
+import ./helpers { start }
+
+// Lists each batch's name, its parents, and how many tokens it has been.
+fn batches_after(steps: Str, rows: [Str]) -> List<Text> {
+  (fresh, deliveries) = start(steps, rows)
+  var run = copy fresh
+  expect run.proceed(none, 100) == :finished
+  Lineage.new(run.floor, deliveries).batches.map(batch => {
+    "{batch.name}({batch.parents.join(" ")}) {batch.tokens.size}"
+  })
+}
+
+const halve = """
+  step halve lasts 1h
+    take leaf from shed where weight >= 2 kg
+    put 50% of leaf into done
+    put rest of leaf into shed
+
+  """
+
+test "a batch that only loses water keeps its name" {
+  steps = "step dry lasts 1h\ntake a from shed\nput 40% of a into water\nput rest of a into done"
+  expect batches_after(steps, ["A,06:00,4,green,0m"]) == ["A() 2"]
+}
+
+test "parts are numbered through their family, and avoid the intake's names" {
+  expect batches_after(halve, ["A,06:00,4,green,0m", "A.2,06:00,1,green,0m"])
+    == ["A() 1", "A.2() 1", "A.1(A) 1", "A.3(A) 1", "A.4(A.3) 1", "A.5(A.3) 1"]
+}
+
+test "a blend begins a family of its own" {
+  steps = halve + """
+    step blend lasts 1h
+      take a, b from shed where grade is green
+      put a + b into shed as fine
+    """
+  expect batches_after(steps, ["A,06:00,1,green,0m", "B,06:00,1,green,1h"])
+    == ["A() 1", "B() 1", "blend.1(B A) 1", "blend.1.1(blend.1) 1", "blend.1.2(blend.1) 1"]
+}
