@@ -2,18 +2,42 @@
 import cli
 import io
 import system
+import ./intake
 import ./parser
+import ./report { Report }
+import ./run { Ending, Run }
+import ./units
 import ./words { InputError }
 
 // Runs a tea factory that's described as a Petri net.
 type Command =
-  | check(net: cli.File)  // read a net, and report its first mistake
+  | check(net: cli.File)                              // read a net, and report its first mistake
+  | run(net: cli.File, intake: cli.File, RunOptions)  // run a day's intake, and print what happened
+
+data RunOptions {
+  until: ClockTime?,            // stop after this minute, such as 18:00, or 06:00+1 on the next day
+  max_firings: Size = 100_000,  // stop a run that fires more often than this
+}
 
 Command is cli.Cli
+RunOptions is cli.Cli { until as "--until TIME" }
 
-table Exit    | code: u8 {
-  bad_input   | 2
-  output_lost | 3
+data ClockTime { time: units.Time }
+
+ClockTime is Shown {
+  fn text(self) -> Text { units.time_text(@time) }
+}
+
+ClockTime is FromText {
+  misfit = "must be a time such as 18:00 or 06:00+1"
+  fn read(text: Str) -> ClockTime? { ClockTime { time: try units.parse_time(text) } }
+}
+
+table Exit         | code: u8 {
+  broken_total     | 1
+  bad_input        | 2
+  output_lost      | 3
+  too_many_firings | 4
 }
 
 data Failure { exit: Exit, message: Text }
@@ -41,9 +65,28 @@ fn check(net_file: cli.File) {
   print("The net is well formed, with {places} and {net.steps.size.with_noun("step")}.\n")
 }
 
+// Prints the report, and then fails if the run was stopped, so that a script will notice.
+fn conclude(report: Report, ending: Ending) {
+  print(report.text)
+  match ending {
+    :finished | :cut_off => {}
+    :broken(_) => fail Failure { exit: :broken_total, message: report.verdict }
+    :too_many_firings => fail Failure { exit: :too_many_firings, message: report.verdict }
+  }
+}
+
+fn run_intake(net_file: cli.File, intake_file: cli.File, options: RunOptions) {
+  net = load(net_file, parser.parse)
+  deliveries = load(intake_file, text => intake.parse(text, net))
+  var run = Run.new(net, deliveries)
+  ending = run.proceed(options.until?.time, options.max_firings)
+  conclude(report.of_run(run, deliveries, ending), ending)
+}
+
 fn perform(command: Command) {
   match command {
     :check(net_file) => check(net_file)
+    :run(net_file, intake_file, options) => run_intake(net_file, intake_file, options)
   }
 }
 

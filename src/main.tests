@@ -1,7 +1,12 @@
 // These tests run the real main on a simulated machine.
 import server/scenarios { CommandResult, run_command, write_file }
 
-fn with_tool(scene: fn()) { scenarios.run(main, autostart: false, scene) }
+const factory: Str = embed "../examples/factory.net"
+const days_intake: Str = embed "../examples/intake.csv"
+
+fn with_tool(scene: fn()) {
+  scenarios.run(main, autostart: false, files: [("net", factory), ("intake", days_intake)], scene)
+}
 
 test "check accepts a good net, and says where a bad one goes wrong" with scenarios {
   with_tool(() => {
@@ -17,5 +22,42 @@ test "check accepts a good net, and says where a bad one goes wrong" with scenar
 
     expect run_command("check x")
       == CommandResult { exit_code: 2, stderr: "teanet: x: no such file or folder\n" }
+  })
+}
+
+test "a run says how it ended, in its last line and its exit code" with scenarios {
+  with_tool(() => {
+    write_file("leaky", factory.replace("as fine\n  put roller into rollers\n", "as fine\n"))
+    for (arguments, exit_code, verdict) in [
+      ("net intake", 0, "Finished at 07:00+1, after 15 firings."),
+      ("net intake --until 23:59", 0, "Cut off at 23:59, after 4 firings, with more to come."),
+      (
+        "leaky intake",
+        1,
+        "Stopped at 00:10+1: reroll (taking Uva.2, rollers#1) would change the conserved total rollers from 1 to 0.",
+      ),
+      (
+        "net intake --max-firings 2",
+        4,
+        "Stopped at 13:00, at the limit of 2 firings. Look for a loop that never ends, or raise --max-firings.",
+      ),
+    ] {
+      result = run_command("run {arguments}")
+      expect result.exit_code == exit_code and result.stdout.lines().last() == verdict
+      expect result.stderr == if exit_code == 0 { "" } else { "teanet: {verdict}\n" }
+    }
+  })
+}
+
+test "nothing runs if the intake or an option is wrong" with scenarios {
+  with_tool(() => {
+    write_file("bad", days_intake.replace("480.5", "lots"))
+    expect run_command("run net bad") == CommandResult {
+      exit_code: 2,
+      stderr: "teanet: bad:3: `kg` should be a number such as 412.5, but is `lots`\n",
+    }
+
+    result = run_command("run net intake --until noon")
+    expect result.exit_code == 2 and result.stderr.contains("must be a time such as 18:00")
   })
 }

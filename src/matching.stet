@@ -11,7 +11,7 @@ pub fn assign<T: Key + Copy + Owned>(candidates: [List<T>]) -> List<T>? {
 
   for index, options in candidates {
     best = options.first_where(token => {
-      not chosen.has(token) and can_fill(candidates[index + 1..], chosen + [token])
+      not chosen.has(token) and can_fill(candidates[index + 1..], copy chosen + [token])
     }) else panic("the earlier choices left enough for this take")
 
     chosen.push(best)
