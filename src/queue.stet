@@ -8,7 +8,7 @@ import ./units { Time }
 
 // When the leaf was plucked, when the token reached its place, and its id. Machines all count as
 // plucked at 0, so the one that has been idle longest comes first.
-type Position = (Time, Time, Int)
+pub type Position = (Time, Time, Int)
 
 // Age changes as a token waits, so `waiting` has tokens of every age, and `ages` picks a range.
 pub type Queue { wanted: Take, ages: AgeRange, waiting: SortedMap<Position, TokenId> }
@@ -17,7 +17,7 @@ pub fn Queue.new(wanted: Take) -> Queue {
   Queue { wanted, ages: condition.age_range(wanted.conditions), waiting: SortedMap.new() }
 }
 
-fn position(id: TokenId, token: Token) -> Position {
+pub fn position(id: TokenId, token: Token) -> Position {
   (token.content.leaf()?.plucked else 0, token.arrives, Int(id))
 }
 

@@ -1,9 +1,10 @@
 // What the commands print about a run.
-import ./floor { BrokenTotal }
+import unicode
+import ./floor { BrokenTotal, Token }
 import ./history
 import ./intake { Delivery }
 import ./lineage { Lineage }
-import ./net { Total }
+import ./net { Kind, PlaceId, Total }
 import ./run { Ending, Run }
 import ./units { time_text, weight_text }
 
@@ -12,7 +13,12 @@ pub data Report { text: Text, verdict: Text }
 pub fn of_run(run: Run, deliveries: [Delivery], ending: Ending) -> Report {
   lineage = Lineage.new(run.floor, deliveries)
   verdict = verdict_on(run, lineage, ending)
-  sections = [section("Batch histories", history.histories(run, lineage)), "{verdict}\n"]
+  sections = [
+    section("Batch histories", history.histories(run, lineage)),
+    section("Places", places_table(run)),
+    section("Totals", totals_table(run)),
+    "{verdict}\n",
+  ]
   Report { text: sections.join(""), verdict }
 }
 
@@ -20,6 +26,45 @@ pub fn of_run(run: Run, deliveries: [Delivery], ending: Ending) -> Report {
 fn section(title: Str, body: Str) -> Text {
   if body.is_empty() { return "" }
   "{title}\n{body.lines().map(line => "  {line}\n").join("")}\n"
+}
+
+// Lists what waits in each place that isn't empty.
+fn places_table(run: Run) -> Text {
+  var rows = List<List<Text>>()
+  for id: PlaceId, place in run.net.places {
+    tokens = run.waiting_in(id).map(token => copy run.floor.tokens[token])
+    if not tokens.is_empty() { rows.push([place.name, holding_text(place.kind, tokens)]) }
+  }
+
+  unicode.format_table(rows, [])
+}
+
+fn holding_text(kind: Kind, tokens: [Token]) -> Text {
+  weight = weight_text(tokens.sum(token => Int(token.content.grams())))
+  match kind {
+    :batch => "{weight} in {tokens.size.with_noun("batch", "batches")}"
+    :machine => tokens.size.with_noun("idle machine")
+    :waste => weight
+  }
+}
+
+fn totals_table(run: Run) -> Text {
+  rows = run.net.totals.map(total => {
+    due = run.floor.tokens.sum(token => if token.arrives > run.now {
+      token.amount(total)
+    } else {
+      0
+    })
+
+    var notes = List<Text>()
+    if total.is_conserved { notes.push("conserved") }
+    if due > 0 { notes.push("includes {amount_text(total, due)} still due") }
+
+    row: List<Text> = [total.name, amount_text(total, run.floor.amount(total)), notes.join(", ")]
+    row
+  })
+
+  unicode.format_table(rows, [:left, :right])
 }
 
 // Says in one line why the run ended.

@@ -124,3 +124,14 @@ pub fn Run.proceed(edit self, until: Time?, max_firings: Int) -> Ending {
     @advance_to(next)
   }
 }
+
+// Returns the tokens that are in a place now, in the order of its queues. This looks at every token
+// of the run, so it's only for reports.
+pub fn Run.waiting_in(self, place: PlaceId) -> List<TokenId> {
+  var ids = List<TokenId>()
+  for id: TokenId, token in @floor.tokens {
+    if token.place == place and token.is_waiting(@now) { ids.push(id) }
+  }
+
+  ids.sorted_by(id => queue.position(id, @floor.tokens[id]))
+}

@@ -1,0 +1,52 @@
+import ./helpers { start }
+import ./units { Time }
+
+const drying = """
+  step dry lasts 1h
+    take leaf from shed
+    take roller from rollers
+    put 25% of leaf into water
+    put rest of leaf into done
+    put roller into rollers
+  conserve rollers = count of rollers
+  conserve all = weight of everything
+  total made = weight of done
+  """
+
+fn run_until(until: Time?) -> Run {
+  var run = start(drying, ["A,06:00,10,green,0m", "B,06:00,2,green,0m", "C,06:00,1,green,0m"]).0
+  _ = run.proceed(until, 100)
+  run
+}
+
+test "places and totals at the end of a run" {
+  run = run_until(none)
+  expect places_table(run) == """
+    done     9.75 kg in 3 batches
+    water    3.25 kg
+    rollers  1 idle machine
+
+    """
+  expect totals_table(run) == """
+    rollers        1  conserved
+    all        13 kg  conserved
+    made     9.75 kg
+
+    """
+}
+
+test "while a step runs, what it will put is in the totals but not in the places" {
+  run = run_until(7 * 60 + 30)
+  expect places_table(run) == """
+    shed   1 kg in 1 batch
+    done   7.5 kg in 1 batch
+    water  2.5 kg
+
+    """
+  expect totals_table(run) == """
+    rollers      1  conserved, includes 1 still due
+    all      13 kg  conserved, includes 2 kg still due
+    made      9 kg  includes 1.5 kg still due
+
+    """
+}
