@@ -6,6 +6,7 @@ import ./intake { Delivery }
 import ./lineage { Lineage }
 import ./net { Kind, PlaceId, Total }
 import ./run { Ending, Run }
+import ./stalls { Standstill }
 import ./units { time_text, weight_text }
 
 pub data Report { text: Text, verdict: Text }
@@ -17,6 +18,7 @@ pub fn of_run(run: Run, deliveries: [Delivery], ending: Ending) -> Report {
     section("Batch histories", history.histories(run, lineage)),
     section("Places", places_table(run)),
     section("Totals", totals_table(run)),
+    standstill_sections(run, lineage),
     "{verdict}\n",
   ]
   Report { text: sections.join(""), verdict }
@@ -65,6 +67,24 @@ fn totals_table(run: Run) -> Text {
   })
 
   unicode.format_table(rows, [:left, :right])
+}
+
+fn standstill_sections(run: Run, lineage: Lineage) -> Text {
+  standstills = stalls.standstills(run, lineage)
+  section("Stalled steps", lacks_table(run, standstills.filter(each => each.is_stalled)))
+    + section("Idle steps", lacks_table(run, standstills.filter(each => not each.is_stalled)))
+}
+
+fn lacks_table(run: Run, standstills: [Standstill]) -> Text {
+  var rows = List<List<Text>>()
+  for standstill in standstills {
+    name = run.net.steps[standstill.step].name
+    for at, lack in standstill.lacks {
+      rows.push([if at == 0 { name } else { "" }, "lacks {lack}"])
+    }
+  }
+
+  unicode.format_table(rows, [])
 }
 
 // Says in one line why the run ended.

@@ -1,0 +1,45 @@
+import ./helpers { rolling, start }
+
+fn explained(until: Time?, steps: Str, rows: [Str]) -> List<Text> {
+  (fresh, deliveries) = start(steps, rows)
+  var run = copy fresh
+  _ = run.proceed(until, 100)
+  standstills(run, Lineage.new(run.floor, deliveries)).map(each => {
+    state = if each.is_stalled { "stalled" } else { "idle" }
+    "{run.net.steps[each.step].name} {state}: {each.lacks.join(" | ")}"
+  })
+}
+
+test "a step that waits for a busy machine is told when it's due back" {
+  expect explained(6 * 60, rolling("roll"), ["A,06:00,1,green,0m", "B,06:00,1,green,0m"])
+    == ["roll stalled: roller from rollers: none is there; one is due at 07:00"]
+}
+
+test "a step with no leaf is idle, and so is one whose leaf is queuing for another step" {
+  steps = rolling("roll", "where grade is green") + rolling("reroll", "where grade is coarse")
+  rows = ["A,06:00,1,green,0m", "B,06:00,1,green,0m", "C,08:00,1,green,0m", "D,09:00,1,coarse,0m"]
+  expect explained(6 * 60, steps, rows)[1]
+    == "reroll idle: leaf from shed where grade is coarse: B is green; one is due at 09:00"
+      + " | roller from rollers: none is there; one is due at 07:00"
+  expect explained(none, rolling("roll"), rows) == ["roll idle: leaf from shed: none is there"]
+}
+
+test "leaf that no step wants is described by the conditions that it fails" {
+  steps = rolling("roll", "where grade is green and weight <= 5 kg and age < 4h")
+  lack = "roll stalled: leaf from shed where grade is green and weight <= 5 kg and age < 4h"
+  expect explained(none, steps, ["A,06:00,9,green,4h"]) == ["{lack}: A weighs 9 kg and is 4h old"]
+  expect explained(none, steps, ["A,06:00,9,green,0m", "B,06:00,1,fine,1h"])
+    == ["{lack}: B is fine, and no other batch there matches either"]
+}
+
+test "one batch can't fill two takes" {
+  expect explained(none, "step blend lasts 1h\ntake a, b, c from shed", ["A,06:00,1,green,0m"]) == [
+    "blend stalled: b from shed: the step already needs A | c from shed: the step already needs A",
+  ]
+}
+
+test "a step whose machine was never put back lacks it for good" {
+  steps = "step roll lasts 1h\ntake leaf from shed\ntake roller from rollers"
+  expect explained(none, steps, ["A,06:00,1,green,0m", "B,06:00,1,green,0m"])
+    == ["roll stalled: roller from rollers: none is there"]
+}
