@@ -2,7 +2,8 @@
 import cli
 import io
 import system
-import ./intake
+import ./intake { Delivery }
+import ./net { Net }
 import ./parser
 import ./report { Report }
 import ./run { Ending, Run }
@@ -13,13 +14,23 @@ import ./words { InputError }
 type Command =
   | check(net: cli.File)                              // read a net, and report its first mistake
   | run(net: cli.File, intake: cli.File, RunOptions)  // run a day's intake, and print what happened
+  // list the steps that can fire at some minute
+  | ready(net: cli.File, intake: cli.File, ReadyOptions)
+
+const default_max_firings = 100_000
 
 data RunOptions {
-  until: ClockTime?,            // stop after this minute, such as 18:00, or 06:00+1 on the next day
-  max_firings: Size = 100_000,  // stop a run that fires more often than this
+  until: ClockTime?,  // stop after this minute, such as 18:00, or 06:00+1 on the next day
+  max_firings: Size = default_max_firings,  // stop a run that fires more often than this
+}
+
+data ReadyOptions {
+  at: ClockTime?,  // the minute to look at, which is otherwise that of the first delivery
+  max_firings: Size = default_max_firings,  // stop a run that fires more often than this
 }
 
 Command is cli.Cli
+ReadyOptions is cli.Cli { at as "--at TIME" }
 RunOptions is cli.Cli { until as "--until TIME" }
 
 data ClockTime { time: units.Time }
@@ -75,18 +86,32 @@ fn conclude(report: Report, ending: Ending) {
   }
 }
 
-fn run_intake(net_file: cli.File, intake_file: cli.File, options: RunOptions) {
+fn load_day(net_file: cli.File, intake_file: cli.File) -> (Net, List<Delivery>) {
   net = load(net_file, parser.parse)
   deliveries = load(intake_file, text => intake.parse(text, net))
+  (net, deliveries)
+}
+
+fn run_intake(net_file: cli.File, intake_file: cli.File, options: RunOptions) {
+  (net, deliveries) = load_day(net_file, intake_file)
   var run = Run.new(net, deliveries)
   ending = run.proceed(options.until?.time, options.max_firings)
   conclude(report.of_run(run, deliveries, ending), ending)
+}
+
+fn list_ready_steps(net_file: cli.File, intake_file: cli.File, options: ReadyOptions) {
+  (net, deliveries) = load_day(net_file, intake_file)
+  first_delivery = deliveries.map(delivery => delivery.arrives).min()
+  var run = Run.new(net, deliveries)
+  ending = run.pause_at(options.at?.time else first_delivery else 0, options.max_firings)
+  conclude(report.of_pause(run, deliveries, ending), ending)
 }
 
 fn perform(command: Command) {
   match command {
     :check(net_file) => check(net_file)
     :run(net_file, intake_file, options) => run_intake(net_file, intake_file, options)
+    :ready(net_file, intake_file, options) => list_ready_steps(net_file, intake_file, options)
   }
 }
 

@@ -61,3 +61,50 @@ test "nothing runs if the intake or an option is wrong" with scenarios {
     expect result.exit_code == 2 and result.stderr.contains("must be a time such as 18:00")
   })
 }
+
+test "ready lists the steps that compete for the roller, and what the others lack" with scenarios {
+  with_tool(() => {
+    expect run_command("ready net intake --at 00:10+1") == CommandResult {
+      stdout: """
+        Steps that can fire, winner first
+          reroll  priority 1  leaf 16h40m old  takes Uva.2, rollers#1
+          roll    priority 0  leaf 17h25m old  takes Dimbula, rollers#1
+
+        Stalled steps
+          wither   lacks leaf from weighed where age <= 10h: Ruhuna is 11h40m old
+          oxidize  lacks second from rolled where grade is fine: the step already needs Uva.1
+
+        Idle steps
+          dry  lacks leaf from oxidized: none is there
+
+        At 00:10+1, 2 steps can fire.
+
+        """,
+    }
+  })
+}
+
+test "ready looks at the first delivery, or any minute, unless the run stops sooner"
+    with scenarios {
+  with_tool(() => {
+    write_file("midnight", days_intake.replace("09:30", "00:00"))
+    write_file(
+      "leaky",
+      factory.replace("  put 45% of leaf into water\n  put rest of", "  put 55% of"),
+    )
+    for (arguments, exit_code, verdict) in [
+      ("net intake", 0, "At 09:30, 1 step can fire."),
+      ("net midnight", 0, "At 00:00, 1 step can fire."),
+      ("net intake --at 09:31", 0, "At 09:31, 0 steps can fire."),
+      ("net intake --at 12:00+9", 0, "At 12:00+9, 0 steps can fire."),
+      (
+        "leaky intake --at 12:00",
+        1,
+        "Stopped at 09:30: wither (taking Uva, troughs#1) would change the conserved total leaf_and_water from 1900.5 kg to 1630.5 kg.",
+      ),
+    ] {
+      result = run_command("ready {arguments}")
+      expect result.exit_code == exit_code and result.stdout.lines().last() == verdict
+    }
+  })
+}

@@ -1,13 +1,14 @@
 // What the commands print about a run.
 import unicode
-import ./floor { BrokenTotal, Token }
+import ./contest { Bid }
+import ./floor { BrokenTotal, Token, TokenId }
 import ./history
 import ./intake { Delivery }
 import ./lineage { Lineage }
 import ./net { Kind, PlaceId, Total }
 import ./run { Ending, Run }
 import ./stalls { Standstill }
-import ./units { time_text, weight_text }
+import ./units { duration_text, time_text, weight_text }
 
 pub data Report { text: Text, verdict: Text }
 
@@ -18,9 +19,23 @@ pub fn of_run(run: Run, deliveries: [Delivery], ending: Ending) -> Report {
     section("Batch histories", history.histories(run, lineage)),
     section("Places", places_table(run)),
     section("Totals", totals_table(run)),
+    bids_section(run, lineage, run.bids()),
     standstill_sections(run, lineage),
     "{verdict}\n",
   ]
+  Report { text: sections.join(""), verdict }
+}
+
+// Lists the steps that can fire in a paused run, and what the others lack.
+pub fn of_pause(run: Run, deliveries: [Delivery], ending: Ending) -> Report {
+  lineage = Lineage.new(run.floor, deliveries)
+  bids = run.bids()
+  verdict = match ending {
+    :finished | :cut_off => "At {time_text(run.now)}, {bids.size.with_noun("step")} can fire."
+    :too_many_firings | :broken(_) => verdict_on(run, lineage, ending)
+  }
+
+  sections = [bids_section(run, lineage, bids), standstill_sections(run, lineage), "{verdict}\n"]
   Report { text: sections.join(""), verdict }
 }
 
@@ -69,6 +84,29 @@ fn totals_table(run: Run) -> Text {
   unicode.format_table(rows, [:left, :right])
 }
 
+// Two of these may want the same token, and then only the earlier one will get it.
+fn bids_section(run: Run, lineage: Lineage, bids: [Bid]) -> Text {
+  var rows = List<List<Text>>()
+  for bid in bids {
+    rows.push([
+      run.net.steps[bid.step].name,
+      "priority {bid.priority}",
+      if bid.oldest_leaf is some(plucked) {
+        "leaf {duration_text(run.now - plucked)} old"
+      } else {
+        "no leaf"
+      },
+      "takes {names_text(run, lineage, bid.taken)}",
+    ])
+  }
+
+  section("Steps that can fire, winner first", unicode.format_table(rows, []))
+}
+
+fn names_text(run: Run, lineage: Lineage, ids: [TokenId]) -> Text {
+  ids.map(id => lineage.name_of(run.floor, id)).join(", ")
+}
+
 fn standstill_sections(run: Run, lineage: Lineage) -> Text {
   standstills = stalls.standstills(run, lineage)
   section("Stalled steps", lacks_table(run, standstills.filter(each => each.is_stalled)))
@@ -103,7 +141,7 @@ fn breach_text(run: Run, lineage: Lineage, broken: BrokenTotal) -> Text {
   total = broken.total
   before = run.floor.amount(total)
   after = before - broken.removed + broken.added
-  taken = broken.taken.map(id => lineage.name_of(run.floor, id)).join(", ")
+  taken = names_text(run, lineage, broken.taken)
   "{run.net.steps[broken.step].name} (taking {taken}) would change the conserved total {total.name}"
     + " from {amount_text(total, before)} to {amount_text(total, after)}"
 }

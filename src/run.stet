@@ -125,6 +125,15 @@ pub fn Run.proceed(edit self, until: Time?, max_firings: Int) -> Ending {
   }
 }
 
+// Runs up to the minute `time`, and pauses once its tokens have arrived but before anything fires.
+pub fn Run.pause_at(edit self, time: Time, max_firings: Int) -> Ending {
+  if time == @now { return :cut_off }
+
+  ending = @proceed(time - 1, max_firings)
+  if ending is :finished | :cut_off { @advance_to(time) }
+  ending
+}
+
 // Returns the tokens that are in a place now, in the order of its queues. This looks at every token
 // of the run, so it's only for reports.
 pub fn Run.waiting_in(self, place: PlaceId) -> List<TokenId> {
