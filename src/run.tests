@@ -1,4 +1,7 @@
 import ./helpers { rolling, start }
+import ./model { Event, Item, Outcome }
+import ./parser
+import ./sample { Grade, Sample }
 
 // Lists each firing's time, step, and the weight of each batch that it took.
 fn Run.log(self) -> List<Text> {
@@ -32,6 +35,12 @@ test "steps that want the same roller go by priority, and then by oldest leaf" {
 test "a step that can't have all its tokens doesn't hold on to any" {
   pair = "step pair lasts 1h, priority 9\ntake roller from rollers\ntake a, b from shed\n"
   expect finished_log(pair + rolling("roll"), ["A,06:00,1,green,0m"]) == ["06:00 roll [1]"]
+}
+
+test "takes from one place get the oldest batches that leave enough for each other" {
+  steps = "step mix lasts 1h\ntake a, b from shed\ntake c from shed where grade is fine"
+  rows = ["A,06:00,1,fine,4h", "B,06:00,2,green,3h", "C,06:00,3,green,2h", "D,06:00,4,green,1h"]
+  expect finished_log(steps, rows) == ["06:00 mix [2, 3, 1]"]
 }
 
 test "a step fires at the minute that leaf is old enough, and never once it's too old" {
@@ -83,4 +92,42 @@ test "a firing that would lose a roller stops the whole run" {
   expect run.proceed(none, 100) is :broken(BrokenTotal { removed: 1, added: 0, .. })
   expect run.log() == ["06:00 roll [1]"] and run.now == 7 * 60
   expect run.floor.amount(run.net.totals[0]) == 1
+}
+
+// Describes a run in the model's terms.
+fn Run.outcome(self, ending: Ending) -> Outcome {
+  Outcome {
+    items: @floor.tokens.map(token => Item {
+      place: @net.places[token.place].name,
+      arrives: token.arrives,
+      grams: token.content.grams(),
+      grade: if token.content is :batch(leaf) { Grade.from_name(leaf.grade) } else { none },
+      plucked: token.content.leaf()?.plucked else 0,
+      is_taken: token.taken_by is not none,
+    }),
+    events: @floor.firings.map(firing => Event {
+      minute: firing.start,
+      step: Int(firing.step),
+      taken: firing.taken.map(id => Int(id)),
+    }),
+    stop: match ending {
+      :finished | :cut_off => none
+      :too_many_firings => :firing_limit
+      :broken(_) => :broken_total
+    },
+  }
+}
+
+test "a generated factory runs just as it does in the plain model" (sample: Sample) {
+  last_minute = 25
+  max_firings = 20
+  net = parser.parse(sample.net_text())
+  var run = Run.new(net, intake.parse(sample.intake_text(), net))
+  ending = run.proceed(last_minute, max_firings)
+
+  expected = model.play(sample, last_minute, max_firings)
+  expect run.outcome(ending) == expected
+  if sample.conserved is some(total) {
+    expect run.floor.amount(net.totals[0]) == model.measure(total, expected.items)
+  }
 }

@@ -1,0 +1,167 @@
+// A slow, plain version of a run, written from SPEC.md and NOTES.md. It calls none of the program's
+// code. It looks at every minute, and tries every way of giving tokens to every step.
+import ./sample { Conserved, Demand, Grade, Operator, Rack, Recipe, Sample }
+
+// Only leaf has a grade.
+pub data Item {
+  place: Text,
+  arrives: Int,
+  grams: Int = 0,
+  grade: Grade? = none,
+  plucked: Int = 0,
+  is_taken: Bool = false,
+}
+
+pub data Event { minute: Int, step: Int, taken: List<Int> }
+pub type Stop = broken_total | firing_limit
+pub data Outcome { items: List<Item>, events: List<Event>, stop: Stop? }
+
+pub fn play(sample: Sample, last_minute: Int, max_firings: Int) -> Outcome {
+  var items = first_items(sample), events = List<Event>()
+  for minute in 0..=last_minute {
+    while winner(sample, items, minute) is some(event) {
+      if events.size == max_firings { return Outcome { items, events, stop: :firing_limit } }
+
+      after = fired(sample.recipes[event.step], event, items)
+      if sample.conserved is some(total) and measure(total, after) != measure(total, items) {
+        return Outcome { items, events, stop: :broken_total }
+      }
+
+      items = after
+      events.push(event)
+    }
+  }
+
+  Outcome { items, events, stop: none }
+}
+
+fn first_items(sample: Sample) -> List<Item> {
+  var items = sample.loads.map(load => Item {
+    place: load.bin.name,
+    arrives: load.arrives,
+    grams: load.grams,
+    grade: load.grade,
+    plucked: load.arrives - load.age,
+  })
+
+  for rack in Rack.all {
+    items.grow_by(sample.machines_per_rack, Item { place: rack.name, arrives: 0 })
+  }
+
+  items
+}
+
+// Priority decides, then the oldest leaf, then the order of the steps. Within a step, each take
+// prefers the oldest leaf, and then the token that has waited longest.
+fn winner(sample: Sample, items: [Item], minute: Int) -> Event? {
+  var possible = List<Event>()
+  for step, recipe in sample.recipes {
+    for taken in ways_to_fill(recipe, items, minute, []) {
+      possible.push(Event { minute, step, taken })
+    }
+  }
+
+  try possible.min_by(event => {
+    leaves = event.taken.filter(at => items[at].grade is not none)
+    oldest = leaves.map(at => items[at].plucked).min() else Int.max_value()
+    preferences = event.taken.map(at => (items[at].plucked, items[at].arrives, at))
+    (-sample.recipes[event.step].priority, oldest, event.step, preferences)
+  })
+}
+
+fn ways_to_fill(recipe: Recipe, items: [Item], minute: Int, chosen: List<Int>) -> List<List<Int>> {
+  if chosen.size == recipe.batches.size + recipe.machines.size { return [chosen] }
+
+  var ways = List<List<Int>>()
+  for at, item in items {
+    if not chosen.has(at) and fits(recipe, chosen.size, item, minute) {
+      ways.append(ways_to_fill(recipe, items, minute, chosen + [Int(at)]))
+    }
+  }
+
+  ways
+}
+
+// A recipe's slots are its batches and then its machines.
+fn fits(recipe: Recipe, slot: Int, item: Item, minute: Int) -> Bool {
+  if item.is_taken or item.arrives > minute { return false }
+
+  batch = recipe.batches.get(slot)
+    else return item.place == recipe.machines[slot - recipe.batches.size].rack.name
+  item.place == batch.bin.name and batch.demands.all(demand => meets(item, demand, minute))
+}
+
+fn meets(item: Item, demand: Demand, minute: Int) -> Bool {
+  match demand {
+    :grade(grade) => item.grade == grade
+    :weight(operator, grams) => compare(item.grams, operator, grams)
+    :age(operator, minutes) => compare(minute - item.plucked, operator, minutes)
+  }
+}
+
+fn compare(left: Int, operator: Operator, right: Int) -> Bool {
+  operator.symbol.has(if left < right { '<' } else if left > right { '>' } else { '=' })
+}
+
+fn fired(recipe: Recipe, event: Event, take items: List<Item>) -> List<Item> {
+  arrives = event.minute + recipe.delay
+  inputs = event.taken.map(at => Item { ..items[at], arrives })
+  for at in event.taken { items[at].is_taken = true }
+
+  items.append(processed(recipe, inputs).filter(item => item.grams > 0))
+  for machine in recipe.machines {
+    if machine.returned_to is some(rack) { items.push(Item { place: rack.name, arrives }) }
+  }
+
+  items
+}
+
+// Returns what becomes of the leaf among `inputs`.
+fn processed(recipe: Recipe, inputs: [Item]) -> List<Item> {
+  var made = List<Item>(), blended = List<Item>()
+  for at, batch in recipe.batches {
+    leaf = inputs[at]
+    match batch.fate {
+      :moved(bin) => made.push(Item { ..leaf, place: bin.name })
+      :sifted(share) => {
+        grams = leaf.grams * share / 100
+        made.push(Item { ..leaf, place: "loft", grams, grade: :fine })
+        made.push(Item { ..leaf, place: "shed", grams: leaf.grams - grams, grade: :coarse })
+      }
+      :dried(share) => {
+        grams = leaf.grams * share / 100
+        made.push(Item { place: "water", arrives: leaf.arrives, grams })
+        made.push(Item { ..leaf, place: "loft", grams: leaf.grams - grams })
+      }
+      :charged(limit) => {
+        grams = min(leaf.grams, limit)
+        made.push(Item { ..leaf, place: "loft", grams })
+        made.push(Item { ..leaf, place: "shed", grams: leaf.grams - grams })
+      }
+      :blended => blended.push(leaf)
+      :dropped => {}
+    }
+  }
+
+  if blended.min_by(leaf => leaf.plucked) is some(oldest) {
+    made.push(Item {
+      ..oldest,
+      place: "loft",
+      grams: blended.sum(leaf => leaf.grams),
+      grade: :fine,
+    })
+  }
+
+  made
+}
+
+pub fn measure(total: Conserved, items: [Item]) -> Int {
+  present = items.filter(item => not item.is_taken)
+  match total {
+    :rollers => present.count(item => item.place == "rollers")
+    :machines => present.count(item => item.place is "rollers" | "workshop")
+    :weight => present.sum(item => item.grams)
+    :fine_in_loft =>
+      present.filter(item => item.place == "loft" and item.grade == :fine).sum(item => item.grams)
+  }
+}

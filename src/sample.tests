@@ -1,0 +1,119 @@
+// Small factories for tests to generate, and the text of their nets and intakes. Every amount is
+// tiny, so that ties, shortages and roundings are common. Weights are grams, and times are minutes.
+
+pub type Small = Int where 0 <= it <= 6
+pub type Grade = coarse | fine
+pub type Bin = shed | loft
+pub type Rack = rollers | workshop
+
+pub table Operator | symbol: Str {
+  below            | "<"
+  at_most          | "<="
+  above            | ">"
+  at_least         | ">="
+}
+
+pub type Demand = grade(Grade) | weight(Operator, Small) | age(Operator, Small)
+pub type Demands = List<Demand> where it.size <= 2
+pub type Percentage = Int where 0 <= it <= 100
+
+// What a step does with a batch that it took.
+pub type Fate =
+  | moved(Bin)
+  | sifted(Percentage)  // That share goes to the loft as fine, and the rest to the shed as coarse.
+  | dried(Percentage)   // That share goes to water, and the rest to the loft.
+  | charged(Small)      // Up to that weight goes to the loft, and the rest to the shed.
+  | blended             // All such batches of the step go to the loft together, as fine.
+  | dropped
+
+pub data BatchUse { bin: Bin, demands: Demands, fate: Fate }
+pub data MachineUse { rack: Rack, returned_to: Rack? }
+pub type BatchUses = List<BatchUse> where it.size <= 3
+pub type MachineUses = List<MachineUse> where it.size <= 2
+pub type Priority = Int where -1 <= it <= 1
+
+pub data Recipe { delay: Small, priority: Priority, batches: BatchUses, machines: MachineUses }
+  where batches.size + machines.size > 0
+
+pub type LoadGrams = Int where 1 <= it <= 9
+pub data Load { bin: Bin, arrives: Small, grams: LoadGrams, grade: Grade, age: Small }
+pub type MachineCount = Int where 1 <= it <= 2
+
+pub table Conserved | measure: Str {
+  rollers           | "count of rollers"
+  machines          | "count of rollers, workshop"
+  weight            | "weight of everything"
+  fine_in_loft      | "weight of loft where grade is fine"
+}
+
+pub data Sample {
+  recipes: [Recipe; 4],
+  loads: [Load; 7],
+  machines_per_rack: MachineCount,
+  conserved: Conserved?,
+}
+
+pub fn Sample.net_text(self) -> Text {
+  var text = """
+    grades coarse, fine
+    place shed holds batches
+    place loft holds batches
+    place water holds waste
+    place rollers holds {@machines_per_rack} machines
+    place workshop holds {@machines_per_rack} machines
+
+    """
+  for at, recipe in @recipes { text += recipe.step_text("step{at}") }
+  if @conserved is some(total) { text += "conserve {total.name} = {total.measure}\n" }
+  text
+}
+
+pub fn Sample.intake_text(self) -> Text {
+  var text = "batch,arrives,kg,grade,age,place\n"
+  for at, load in @loads {
+    text += "load{at},00:0{load.arrives},0.00{load.grams},"
+    text += "{load.grade.name},{load.age}m,{load.bin.name}\n"
+  }
+
+  text
+}
+
+fn Recipe.step_text(self, name: Str) -> Text {
+  var text = "step {name} lasts {@delay}m, priority {@priority}\n", blended = List<Text>()
+  for at, batch in @batches {
+    leaf = "leaf{at}"
+    text += "take {leaf} from {batch.bin.name}{where_clause(batch.demands)}\n"
+    text += batch.fate.puts_text(leaf)
+    if batch.fate == :blended { blended.push(leaf) }
+  }
+
+  if not blended.is_empty() { text += "put {blended.join(" + ")} into loft as fine\n" }
+  for at, machine in @machines {
+    text += "take machine{at} from {machine.rack.name}\n"
+    if machine.returned_to is some(rack) { text += "put machine{at} into {rack.name}\n" }
+  }
+
+  text
+}
+
+fn where_clause(demands: [Demand]) -> Text {
+  if demands.is_empty() { return "" }
+
+  conditions = demands.map(demand => match demand {
+    :grade(grade) => "grade is {grade.name}"
+    :weight(operator, grams) => "weight {operator.symbol} 0.00{grams} kg"
+    :age(operator, minutes) => "age {operator.symbol} {minutes}m"
+  })
+
+  " where {conditions.join(" and ")}"
+}
+
+fn Fate.puts_text(self, leaf: Str) -> Text {
+  match self {
+    :moved(bin) => "put {leaf} into {bin.name}\n"
+    :sifted(share) => "put {share}% of {leaf} into loft as fine\nput {leaf} into shed as coarse\n"
+    :dried(share) => "put {share}% of {leaf} into water\nput {100 - share}% of {leaf} into loft\n"
+    :charged(grams) => "put up to 0.00{grams} kg of {leaf} into loft\nput {leaf} into shed\n"
+    :blended | :dropped => ""
+  }
+}
