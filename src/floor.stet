@@ -1,6 +1,6 @@
 // The factory floor: every token that there has ever been, and every firing. Nothing is removed, so
 // this is the run's history too. Only `Floor.fire` can take a token.
-import ./net { Net, PlaceId, StepId, Take, Total }
+import ./net { Net, PlaceId, Step, StepId, Take, Total }
 import ./production
 import ./token { Content }
 import ./units { Time }
@@ -71,6 +71,17 @@ pub fn Token.amount(self, total: Total) -> Int {
 // different amount back.
 pub data BrokenTotal { total: Total, step: StepId, taken: List<TokenId>, removed: Int, added: Int }
 
+// Returns the tokens that a step would make from `taken`.
+fn Floor.outputs(self, step: Step, taken: [TokenId], now: Time) -> List<Token> {
+  inputs = taken.map(id => copy @tokens[id].content)
+  production.produce(step.puts, inputs).map(product => Token {
+    content: product.content,
+    place: product.place,
+    arrives: now + step.delay,
+    sources: product.sources,
+  })
+}
+
 // Takes all of `taken` together and makes the step's tokens, or else fails with BrokenTotal.
 pub fn Floor.fire(edit self, net: Net, step_id: StepId, taken: [TokenId], now: Time) {
   require @can_take(net.steps[step_id].takes, taken, now)
@@ -90,16 +101,17 @@ pub fn Floor.fire(edit self, net: Net, step_id: StepId, taken: [TokenId], now: T
     if total.is_conserved { amount_in(@tokens, total) == amount_in(old @tokens, total) }
   }
 
-  step = net.steps[step_id]
-  end = now + step.delay
-  inputs = taken.map(id => copy @tokens[id].content)
-  outputs = production.produce(step.puts, inputs).map(product => Token {
-    content: product.content,
-    place: product.place,
-    arrives: end,
-    sources: product.sources,
-  })
+  // A firing is only refused if it would put back more or less of a conserved total than it takes.
+  claim if fails {
+    any total in net.totals {
+      total.is_conserved
+        and taken.sum(id => (old self).tokens[id].amount(total))
+          != amount_in((old self).outputs(net.steps[step_id], taken, now), total)
+    }
+  }
 
+  step = net.steps[step_id]
+  outputs = @outputs(step, taken, now)
   for total in net.totals {
     if not total.is_conserved { continue }
     removed = taken.sum(id => @tokens[id].amount(total))
@@ -109,7 +121,7 @@ pub fn Floor.fire(edit self, net: Net, step_id: StepId, taken: [TokenId], now: T
     }
   }
 
-  @firings.push(Firing { step: step_id, start: now, end, taken, made: [] })
+  @firings.push(Firing { step: step_id, start: now, end: now + step.delay, taken, made: [] })
   firing = FiringId.at(@firings, @firings.size - 1)
   spec before = @tokens
   for done, id in taken {
