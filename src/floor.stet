@@ -63,6 +63,10 @@ pub fn Floor.amount(self, total: Total) -> Int {
 
 spec fn amount_in(tokens: [Token], total: Total) -> Int { tokens.sum(token => token.amount(total)) }
 
+spec fn weight_in(tokens: [Token]) -> Int {
+  tokens.sum(token => if token.taken_by is none { token.content.grams() } else { 0 })
+}
+
 pub fn Token.amount(self, total: Total) -> Int {
   if @taken_by is none { total.amount_of(@content, @place) } else { 0 }
 }
@@ -73,6 +77,8 @@ pub data BrokenTotal { total: Total, step: StepId, taken: List<TokenId>, removed
 
 // Returns the tokens that a step would make from `taken`.
 fn Floor.outputs(self, step: Step, taken: [TokenId], now: Time) -> List<Token> {
+  claim weight_in(result) <= taken.sum(id => @tokens[id].content.grams())
+
   inputs = taken.map(id => copy @tokens[id].content)
   production.produce(step.puts, inputs).map(product => Token {
     content: product.content,
@@ -110,6 +116,9 @@ pub fn Floor.fire(edit self, net: Net, step_id: StepId, taken: [TokenId], now: T
     }
   }
 
+  // Whatever the net declares, the factory never holds more weight than it did.
+  claim weight_in(@tokens) <= weight_in(old @tokens)
+
   step = net.steps[step_id]
   outputs = @outputs(step, taken, now)
   for total in net.totals {
@@ -130,6 +139,9 @@ pub fn Floor.fire(edit self, net: Net, step_id: StepId, taken: [TokenId], now: T
       amount_in(@tokens, total)
         == amount_in(before, total) - taken[..done].sum(each => before[Int(each)].amount(total))
     }
+
+    invariant weight_in(@tokens)
+      == weight_in(before) - taken[..done].sum(each => before[Int(each)].content.grams())
 
     @tokens[id].taken_by = firing
   }

@@ -63,6 +63,15 @@ pub fn produce(puts: [Put], inputs: [Content]) -> List<Product> {
   // No leaf is made out of nothing.
   claim result.sum(product => product.content.grams()) <= inputs.sum(input => input.grams())
 
+  // Stale leaf never comes out fresh: no batch is younger than any leaf that went into it.
+  claim every product in result {
+    every source in product.sources {
+      if product.content is :batch(made) {
+        inputs.get(source) is some(:batch(leaf)) and made.plucked <= leaf.plucked
+      }
+    }
+  }
+
   var piles = inputs.map(input => Pile { whole: input.grams(), left: input.grams() })
   var products = List<Product>()
   for put in puts {
