@@ -1,4 +1,5 @@
 // Explains why each step that can't fire can't.
+import ./condition { age_range }
 import ./lineage { Lineage }
 import ./matching
 import ./net { StepId, Take }
@@ -76,13 +77,18 @@ fn misfit_text(leaf: Leaf, wanted: Take, now: Time) -> Text {
   facts.join(" and ")
 }
 
-// Returns when the first token that's on its way and will match arrives.
+// Returns the next time at which a token will match, because it arrives or becomes old enough.
 fn next_due(run: Run, wanted: Take) -> Time? {
-  run.floor.tokens
-    .filter_map(token => if token.arrives > run.now and token.can_fill(wanted, token.arrives) {
-      token.arrives
-    } else {
-      none
-    })
-    .min()
+  youngest = age_range(wanted.conditions).youngest
+  var times = List<Time>()
+  for token in run.floor.tokens {
+    var time = token.arrives
+    if youngest is some(age) and token.content is :batch(leaf) {
+      time = max(time, leaf.plucked + age)
+    }
+
+    if time > run.now and token.can_fill(wanted, time) { times.push(time) }
+  }
+
+  times.min()
 }

@@ -32,6 +32,15 @@ test "leaf that no step wants is described by the conditions that it fails" {
     == ["{lack}: B is fine, and no other batch there matches either"]
 }
 
+test "a step whose leaf is too young is told when some will be old enough" {
+  steps = rolling("roll", "where age >= 2h")
+  lack = "leaf from shed where age >= 2h"
+  expect explained(6 * 60, steps, ["A,06:00,1,green,30m", "B,12:00,1,green,5h"])
+    == ["roll stalled: {lack}: A is 30m old; one is due at 07:30"]
+  expect explained(6 * 60, steps, ["B,12:00,1,green,1h"])
+    == ["roll idle: {lack}: none is there; one is due at 13:00"]
+}
+
 test "one batch can't fill two takes" {
   expect explained(none, "step blend lasts 1h\ntake a, b, c from shed", ["A,06:00,1,green,0m"]) == [
     "blend stalled: b from shed: the step already needs A | c from shed: the step already needs A",
