@@ -3,6 +3,8 @@ import server/scenarios { CommandResult, run_command, write_file }
 
 const factory: Str = embed "../examples/factory.net"
 const days_intake: Str = embed "../examples/intake.csv"
+const rolling_room: Str = embed "../examples/rolling.net"
+const rolling_intake: Str = embed "../examples/rolling.csv"
 
 fn with_tool(scene: fn()) {
   scenarios.run(main, autostart: false, files: [("net", factory), ("intake", days_intake)], scene)
@@ -22,6 +24,41 @@ test "check accepts a good net, and says where a bad one goes wrong" with scenar
 
     expect run_command("check x")
       == CommandResult { exit_code: 2, stderr: "teanet: x: no such file or folder\n" }
+  })
+}
+
+test "a run prints histories, places, totals and stalled steps" with scenarios {
+  with_tool(() => {
+    write_file("rolling.net", rolling_room)
+    write_file("rolling.csv", rolling_intake)
+    expect run_command("run rolling.net rolling.csv") == CommandResult {
+      stdout: """
+        Batch histories
+          BATCH  START  END    STEP      WAITED  WITH       RESULT
+          Uva           06:00  (intake)                     200 kg withered in waiting, 16h old
+                 06:00  06:30  roll              rollers#1  Uva.1: 140 kg fine in rolled; Uva.2: 60 kg coarse in waiting
+          Uva.1         06:30  (made)            Uva        140 kg fine in rolled, 16h30m old
+          Uva.2         06:30  (made)            Uva        60 kg coarse in waiting, 16h30m old
+                 06:30  07:00  roll              rollers#1  Uva.3: 42 kg fine in rolled; Uva.4: 18 kg coarse in waiting
+          Uva.3         07:00  (made)            Uva.2      42 kg fine in rolled, 17h old
+          Uva.4         07:00  (made)            Uva.2      18 kg coarse in waiting, 17h old
+
+        Places
+          waiting  18 kg in 1 batch
+          rolled   182 kg in 2 batches
+          rollers  1 idle machine
+
+        Totals
+          rollers         1  conserved
+          fine_leaf  182 kg
+
+        Stalled steps
+          roll  lacks leaf from waiting where weight >= 50 kg: Uva.4 weighs 18 kg
+
+        Finished at 07:00, after 2 firings.
+
+        """,
+    }
   })
 }
 

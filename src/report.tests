@@ -1,4 +1,6 @@
 import ./helpers { start }
+import ./parser
+import ./sample { Sample, Small }
 import ./units { Time }
 
 const drying = """
@@ -49,4 +51,20 @@ test "while a step runs, what it will put is in the totals but not in the places
     made      9 kg  includes 1.5 kg still due
 
     """
+}
+
+test "at any minute, each step either can fire or is told what it lacks" (
+  sample: Sample,
+  minute: Small,
+) {
+  net = parser.parse(sample.net_text())
+  deliveries = intake.parse(sample.intake_text(), net)
+  var run = Run.new(net, deliveries)
+  ending = run.pause_at(minute, 20)
+
+  for report in [of_pause(run, deliveries, ending), of_run(run, deliveries, ending)] {
+    for step in net.steps {
+      expect report.text.lines().count(line => line.starts_with("  {step.name} ")) == 1
+    }
+  }
 }

@@ -1,0 +1,2 @@
+batch,arrives,kg,grade,age
+Uva,06:00,200,withered,16h
