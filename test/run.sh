@@ -27,3 +27,43 @@ expect_text err 'no such file or folder'
 
 expect_exit 0 "$PROGRAM" --help
 expect_text out usage
+
+# Each batch is rolled five times, at 320, 160, 80, 40 and 20 kg.
+cat > factory.net <<'NET'
+grades coarse, fine
+place waiting holds batches
+place rolled holds batches
+place rollers holds 4 machines
+intake goes into waiting
+
+step roll lasts 30m
+  take leaf from waiting where weight >= 20 kg
+  take roller from rollers
+  put 50% of leaf into rolled as fine
+  put rest of leaf into waiting
+  put roller into rollers
+
+conserve rollers = count of rollers
+conserve leaf = weight of everything
+NET
+
+echo batch,arrives,kg,grade,age > intake.csv
+seq 20000 | sed 's/.*/B&,06:00,320,coarse,0m/' >> intake.csv
+
+# This run is as long as the default limit allows.
+expect_exit 0 "$PROGRAM" run factory.net intake.csv
+expect_text out '6200000 kg in 100,000 batches'
+expect_text out '200000 kg in 20,000 batches'
+expect_text out 'Finished at 02:00+521, after 100,000 firings.'
+
+expect_exit 0 "$PROGRAM" ready factory.net intake.csv --at 01:30+521
+expect_text out 'At 01:30+521, 1 step can fire.'
+
+echo last,06:00,20,coarse,0m >> intake.csv
+expect_exit 4 "$PROGRAM" run factory.net intake.csv
+expect_text err 'at the limit of 100,000 firings'
+expect_exit 0 "$PROGRAM" run factory.net intake.csv --max-firings 100001
+
+grep -v 'put roller' factory.net > leaky.net
+expect_exit 1 "$PROGRAM" run leaky.net intake.csv
+expect_text err 'would change the conserved total rollers from 4 to 3'
