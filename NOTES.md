@@ -17,3 +17,17 @@ SPEC.md is a short brief. These are the readings that were chosen, and the owner
 5. No firing changes a conserved total. One that would stops the run.
 6. Splitting and blending never make leaf out of nothing, and rounding never loses a gram.
 7. No step stands still while the leaf and machines that it needs are there.
+
+## Other rules
+- Steps that tie on priority and oldest leaf go in the order of the net. One that takes no leaf goes after those of its priority that do.
+- Each `take` in turn gets the oldest matching leaf that leaves enough for the later ones. Among equals, and among machines, the token that has waited longest goes first, and then the one that was listed or made first.
+- A step can be under way many times at once. Only its tokens, such as machines, limit it.
+- Conditions are judged as a step starts. Leaf goes on aging inside a step.
+- What a step of `0m` makes competes in the same minute.
+- What a step takes and doesn't put anywhere is gone. The history shows such leaf as "put nowhere".
+- Percentages are of the batch as it was taken, and their running total is rounded down to a gram. A share of no grams makes no token. One batch can't be split both by percentages and by `up to`.
+- Totals include what's still due: deliveries that haven't come, and what a running step will put. So a busy roller still counts.
+- A step that can't fire is *stalled* if one of its places holds leaf that it wants, or that no step wants. Otherwise it's *idle*.
+- `ready` looks after that minute's arrivals and before its firings. It lists a step whose tokens are there, even if firing it would break a total.
+- The parts of Uva are named Uva.1, Uva.2 and so on, blends blend.1, and machines rollers#1.
+- Weights are whole grams and times whole minutes. An intake weighs at most a million tonnes, a written time is at most 10,000 days, and a place starts with at most 65,535 machines.
