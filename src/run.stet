@@ -20,6 +20,8 @@ pub type Run {
   pub readonly now: Time = 0,
   queues: SideTable<StepId, List<Queue>>,  // A step has one for each of its takes.
   on_the_way: Heap<(Time, TokenId)> = Heap(),
+  // When the last firing ends. One that puts nothing has no token to wait for.
+  busy_until: Time = 0,
 }
 
 // Returns a run at midnight, with nothing fired yet. The floor's first tokens are the deliveries,
@@ -84,6 +86,7 @@ pub fn Run.bids(self) -> List<Bid> {
 fn Run.fire(edit self, bid: Bid) {
   first_made = @floor.tokens.size
   @floor.fire(@net, bid.step, bid.taken, @now)
+  @busy_until = max(@busy_until, @now + @net.steps[bid.step].delay)
 
   for step: StepId, _ in @net.steps {
     for edit queue in @queues[step] {
@@ -95,10 +98,12 @@ fn Run.fire(edit self, bid: Bid) {
   @advance_to(@now)  // What a step with no delay makes is there for the very next choice.
 }
 
-// Returns the next time at which a token arrives, or a batch becomes old enough for some step.
+// Returns the next time at which a token arrives, the last firing ends, or a batch becomes old
+// enough for some step.
 fn Run.next_change(self) -> Time? {
   var times = List<Time>()
   if @on_the_way.peek() is some((arrives, _)) { times.push(arrives) }
+  if @busy_until > @now { times.push(@busy_until) }
   for step: StepId, _ in @net.steps {
     times.append(@queues[step].filter_map(queue => queue.next_ripening(@now)))
   }

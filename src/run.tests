@@ -81,6 +81,14 @@ test "a run stops after the minute that it's asked to, or at the limit on firing
   expect run.proceed(none, 3) == :finished and run.now == 9 * 60
 }
 
+test "a run isn't over while a step is under way, even one that puts nothing" {
+  var run = start("step dispatch lasts 2h\ntake tea from shed", ["Uva,06:00,100,fine,20h"]).0
+  expect run.proceed(7 * 60, 100) == :cut_off and run.now == 7 * 60
+  expect run.proceed(8 * 60 - 1, 100) == :cut_off
+  until: Time? = each(8 * 60, 9 * 60, none)
+  expect run.proceed(until, 100) == :finished and run.now == 8 * 60
+}
+
 test "a firing that would lose a roller stops the whole run" {
   steps = rolling("roll", "where grade is green") + """
     step reroll lasts 1h
