@@ -23,6 +23,7 @@ SPEC.md is a short brief. These are the readings that were chosen, and the owner
 - Each `take` in turn gets the oldest matching leaf that leaves enough for the later ones. Among equals, and among machines, the token that has waited longest goes first, and then the one that was listed or made first.
 - A step can be under way many times at once. Only its tokens, such as machines, limit it.
 - Conditions are judged as a step starts. Leaf goes on aging inside a step.
+- A run finishes at the last minute at which a token arrives or a step ends, even a step that puts nothing. Leaf that only gets older isn't "more to come", unless that will let a step fire.
 - What a step of `0m` makes competes in the same minute.
 - What a step takes and doesn't put anywhere is gone. The history shows such leaf as "put nowhere".
 - Percentages are of the batch as it was taken, and their running total is rounded down to a gram. A share of no grams makes no token. One batch can't be split both by percentages and by `up to`.

@@ -1,5 +1,5 @@
-// Runs an intake through a net. The clock jumps from each minute at which something can change to
-// the next.
+// Runs an intake through a net. The clock jumps from each minute at which something happens to the
+// next.
 import ./contest { Bid }
 import ./floor { BrokenTotal, Floor, TokenId }
 import ./intake { Delivery }
@@ -66,16 +66,16 @@ fn Run.advance_to(edit self, time: Time) {
 
 // Returns the best tokens for each of a step's takes. As many as the step has takes are enough,
 // since the other takes can't use up all of those.
-pub fn Run.candidates(self, step: StepId) -> List<List<TokenId>> {
+pub fn Run.candidates(self, step: StepId, time: Time) -> List<List<TokenId>> {
   queues = @queues[step]
-  queues.map(queue => queue.first(queues.size, @now))
+  queues.map(queue => queue.first(queues.size, time))
 }
 
 // Returns the steps that can fire now, with the one that goes next first.
 pub fn Run.bids(self) -> List<Bid> {
   var bids = List<Bid>()
   for id: StepId, step in @net.steps {
-    taken = matching.assign(@candidates(id)) else continue
+    taken = matching.assign(@candidates(id, @now)) else continue
     oldest_leaf = contest.oldest_leaf(taken.map(token => copy @floor.tokens[token].content))
     bids.push(Bid { step: id, taken, priority: step.priority, oldest_leaf })
   }
@@ -98,17 +98,42 @@ fn Run.fire(edit self, bid: Bid) {
   @advance_to(@now)  // What a step with no delay makes is there for the very next choice.
 }
 
-// Returns the next time at which a token arrives, the last firing ends, or a batch becomes old
-// enough for some step.
-fn Run.next_change(self) -> Time? {
+// Returns the next time at which a token arrives, the last firing ends, or a step can fire. Leaf
+// that becomes old enough for a step doesn't count if the step still lacks something else.
+fn Run.next_event(self) -> Time? {
+  due = @next_due()
+  var time = @now
+  while @next_ripening(time) is some(ripe) {
+    if due is some(sooner) and sooner <= ripe { break }
+    if @can_fire_at(ripe) { return ripe }
+    time = ripe
+  }
+
+  due
+}
+
+fn Run.next_due(self) -> Time? {
+  if @on_the_way.peek() is some((arrives, _)) { return arrives }
+  if @busy_until > @now { @busy_until } else { none }
+}
+
+// Returns the first time after `time` at which a waiting batch becomes old enough for some step.
+fn Run.next_ripening(self, time: Time) -> Time? {
   var times = List<Time>()
-  if @on_the_way.peek() is some((arrives, _)) { times.push(arrives) }
-  if @busy_until > @now { times.push(@busy_until) }
   for step: StepId, _ in @net.steps {
-    times.append(@queues[step].filter_map(queue => queue.next_ripening(@now)))
+    times.append(@queues[step].filter_map(queue => queue.next_ripening(time)))
   }
 
   times.min()
+}
+
+// Returns whether the tokens that are waiting now would let some step fire at `time`.
+fn Run.can_fire_at(self, time: Time) -> Bool {
+  for step: StepId, _ in @net.steps {
+    if matching.assign(@candidates(step, time)) is not none { return true }
+  }
+
+  false
 }
 
 // Fires steps until nothing more can happen, or through the minute `until`.
@@ -120,7 +145,7 @@ pub fn Run.proceed(edit self, until: Time?, max_firings: Int) -> Ending {
       continue
     }
 
-    next = @next_change() else return :finished
+    next = @next_event() else return :finished
     if until is some(last) and next > last {
       @advance_to(last)
       return :cut_off

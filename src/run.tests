@@ -89,6 +89,21 @@ test "a run isn't over while a step is under way, even one that puts nothing" {
   expect run.proceed(until, 100) == :finished and run.now == 8 * 60
 }
 
+const bulk = "step bulk lasts 1h\ntake a, b from shed where age >= 72h"
+
+test "leaf that ripens for a step that can never fire doesn't keep a run going" {
+  var run = start(bulk, ["Uva,06:00,100,fine,20h"]).0
+  until: Time? = each(6 * 60, 12 * 60, none)
+  expect run.proceed(until, 100) == :finished and run.now == 6 * 60
+}
+
+test "a run waits for a step that can fire once a second batch is old enough" {
+  var run = start(bulk, ["Uva,06:00,100,fine,20h", "Kandy,06:00,50,fine,18h"]).0
+  expect run.proceed(12 * 60, 100) == :cut_off and run.now == 12 * 60
+  expect run.proceed(none, 100) == :finished and units.time_text(run.now) == "13:00+2"
+  expect run.log() == ["12:00+2 bulk [100, 50]"]
+}
+
 test "a firing that would lose a roller stops the whole run" {
   steps = rolling("roll", "where grade is green") + """
     step reroll lasts 1h
