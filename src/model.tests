@@ -13,18 +13,20 @@ pub data Item {
 }
 
 pub data Event { minute: Int, step: Int, taken: List<Int> }
-pub type Stop = broken_total | firing_limit
-pub data Outcome { items: List<Item>, events: List<Event>, stop: Stop? }
+pub type Stop = finished | cut_off | broken_total | firing_limit
+
+// `clock` is the minute at which the run stopped.
+pub data Outcome { items: List<Item>, events: List<Event>, stop: Stop, clock: Int }
 
 pub fn play(sample: Sample, last_minute: Int, max_firings: Int) -> Outcome {
   var items = first_items(sample), events = List<Event>()
-  for minute in 0..=last_minute {
-    while winner(sample, items, minute) is some(event) {
-      if events.size == max_firings { return Outcome { items, events, stop: :firing_limit } }
+  for clock in 0..=last_minute {
+    while winner(sample, items, clock) is some(event) {
+      if events.size == max_firings { return Outcome { items, events, stop: :firing_limit, clock } }
 
       after = fired(sample.recipes[event.step], event, items)
       if sample.conserved is some(total) and measure(total, after) != measure(total, items) {
-        return Outcome { items, events, stop: :broken_total }
+        return Outcome { items, events, stop: :broken_total, clock }
       }
 
       items = after
@@ -32,7 +34,18 @@ pub fn play(sample: Sample, last_minute: Int, max_firings: Int) -> Outcome {
     }
   }
 
-  Outcome { items, events, stop: none }
+  ends = events.map(event => event.minute + sample.recipes[event.step].delay)
+  latest = (items.map(item => item.arrives) + ends).max() else 0
+  if latest > last_minute or can_fire_after(sample, items, last_minute) {
+    Outcome { items, events, stop: :cut_off, clock: last_minute }
+  } else {
+    Outcome { items, events, stop: :finished, clock: latest }
+  }
+}
+
+// No sample asks about an age over 6 minutes, so what can't fire within 7 never will.
+fn can_fire_after(sample: Sample, items: [Item], minute: Int) -> Bool {
+  any wait in 1..=7 { winner(sample, items, minute + wait) is not none }
 }
 
 fn first_items(sample: Sample) -> List<Item> {

@@ -134,15 +134,17 @@ fn Run.outcome(self, ending: Ending) -> Outcome {
       taken: firing.taken.map(id => Int(id)),
     }),
     stop: match ending {
-      :finished | :cut_off => none
+      :finished => :finished
+      :cut_off => :cut_off
       :too_many_firings => :firing_limit
       :broken(_) => :broken_total
     },
+    clock: @now,
   }
 }
 
 test "a generated factory runs just as it does in the plain model" (sample: Sample) {
-  last_minute = 25
+  last_minute = each(3, 6, 9, 25)
   max_firings = 20
   net = parser.parse(sample.net_text())
   var run = Run.new(net, intake.parse(sample.intake_text(), net))
