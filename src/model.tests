@@ -25,7 +25,7 @@ pub fn play(sample: Sample, last_minute: Int, max_firings: Int) -> Outcome {
       if events.size == max_firings { return Outcome { items, events, stop: :firing_limit, clock } }
 
       after = fired(sample.recipes[event.step], event, items)
-      if sample.conserved is some(total) and measure(total, after) != measure(total, items) {
+      if sample.conserved.any(total => measure(total, after) != measure(total, items)) {
         return Outcome { items, events, stop: :broken_total, clock }
       }
 
@@ -106,7 +106,7 @@ fn fits(recipe: Recipe, slot: Int, item: Item, minute: Int) -> Bool {
 
 fn meets(item: Item, demand: Demand, minute: Int) -> Bool {
   match demand {
-    :grade(grade) => item.grade == grade
+    :grade(grades) => grades.any(grade => item.grade == grade)
     :weight(operator, grams) => compare(item.grams, operator, grams)
     :age(operator, minutes) => compare(minute - item.plucked, operator, minutes)
   }
@@ -131,7 +131,7 @@ fn fired(recipe: Recipe, event: Event, take items: List<Item>) -> List<Item> {
 
 // Returns what becomes of the leaf among `inputs`.
 fn processed(recipe: Recipe, inputs: [Item]) -> List<Item> {
-  var made = List<Item>(), blended = List<Item>()
+  var made = List<Item>(), blended = List<Item>(), left_over = List<Item>()
   for at, batch in recipe.batches {
     leaf = inputs[at]
     match batch.fate {
@@ -151,7 +151,16 @@ fn processed(recipe: Recipe, inputs: [Item]) -> List<Item> {
         made.push(Item { ..leaf, place: "loft", grams })
         made.push(Item { ..leaf, place: "shed", grams: leaf.grams - grams })
       }
-      :blended => blended.push(leaf)
+      :blended(helping) => {
+        grams = match helping {
+          :all => leaf.grams
+          :share(share) => leaf.grams * share / 100
+          :up_to(limit) => min(leaf.grams, limit)
+        }
+
+        if grams > 0 { blended.push(Item { ..leaf, grams }) }
+        left_over.push(Item { ..leaf, place: "shed", grams: leaf.grams - grams })
+      }
       :dropped => {}
     }
   }
@@ -165,7 +174,7 @@ fn processed(recipe: Recipe, inputs: [Item]) -> List<Item> {
     })
   }
 
-  made
+  made + left_over
 }
 
 pub fn measure(total: Conserved, items: [Item]) -> Int {
@@ -176,5 +185,8 @@ pub fn measure(total: Conserved, items: [Item]) -> Int {
     :weight => present.sum(item => item.grams)
     :fine_in_loft =>
       present.filter(item => item.place == "loft" and item.grade == :fine).sum(item => item.grams)
+    :batches => present.count(item => item.place is "shed" | "loft")
+    :unrolled =>
+      present.filter(item => item.grade is some(:green | :coarse)).sum(item => item.grams)
   }
 }

@@ -152,7 +152,7 @@ test "a generated factory runs just as it does in the plain model" (sample: Samp
 
   expected = model.play(sample, last_minute, max_firings)
   expect run.outcome(ending) == expected
-  if sample.conserved is some(total) {
-    expect run.floor.amount(net.totals[0]) == model.measure(total, expected.items)
+  for at, total in sample.conserved {
+    expect run.floor.amount(net.totals[at]) == model.measure(total, expected.items)
   }
 }

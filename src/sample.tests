@@ -2,7 +2,7 @@
 // tiny, so that ties, shortages and roundings are common. Weights are grams, and times are minutes.
 
 pub type Small = Int where 0 <= it <= 6
-pub type Grade = coarse | fine
+pub type Grade = green | coarse | fine
 pub type Bin = shed | loft
 pub type Rack = rollers | workshop
 
@@ -13,9 +13,13 @@ pub table Operator | symbol: Str {
   at_least         | ">="
 }
 
-pub type Demand = grade(Grade) | weight(Operator, Small) | age(Operator, Small)
+pub type Grades = List<Grade> where 1 <= it.size <= 3
+pub type Demand = grade(one_of: Grades) | weight(Operator, Small) | age(Operator, Small)
 pub type Demands = List<Demand> where it.size <= 2
 pub type Percentage = Int where 0 <= it <= 100
+
+// How much of a batch goes into a blend. The rest goes back to the shed.
+pub type Helping = all | share(Percentage) | up_to(Small)
 
 // What a step does with a batch that it took.
 pub type Fate =
@@ -23,7 +27,7 @@ pub type Fate =
   | sifted(Percentage)  // That share goes to the loft as fine, and the rest to the shed as coarse.
   | dried(Percentage)   // That share goes to water, and the rest to the loft.
   | charged(Small)      // Up to that weight goes to the loft, and the rest to the shed.
-  | blended             // All such batches of the step go to the loft together, as fine.
+  | blended(Helping)    // All such helpings of the step go to the loft together, as fine.
   | dropped
 
 pub data BatchUse { bin: Bin, demands: Demands, fate: Fate }
@@ -44,18 +48,22 @@ pub table Conserved | measure: Str {
   machines          | "count of rollers, workshop"
   weight            | "weight of everything"
   fine_in_loft      | "weight of loft where grade is fine"
+  batches           | "count of shed, loft"
+  unrolled          | "weight of everything where grade is green or coarse"
 }
+
+pub type ConservedTotals = List<Conserved> where it.size <= 3
 
 pub data Sample {
   recipes: [Recipe; 4],
   loads: [Load; 7],
   machines_per_rack: MachineCount,
-  conserved: Conserved?,
+  conserved: ConservedTotals,
 }
 
 pub fn Sample.net_text(self) -> Text {
   var text = """
-    grades coarse, fine
+    grades green, coarse, fine
     place shed holds batches
     place loft holds batches
     place water holds waste
@@ -64,7 +72,7 @@ pub fn Sample.net_text(self) -> Text {
 
     """
   for at, recipe in @recipes { text += recipe.step_text("step{at}") }
-  if @conserved is some(total) { text += "conserve {total.name} = {total.measure}\n" }
+  for at, total in @conserved { text += "conserve total{at} = {total.measure}\n" }
   text
 }
 
@@ -84,10 +92,14 @@ fn Recipe.step_text(self, name: Str) -> Text {
     leaf = "leaf{at}"
     text += "take {leaf} from {batch.bin.name}{where_clause(batch.demands)}\n"
     text += batch.fate.puts_text(leaf)
-    if batch.fate == :blended { blended.push(leaf) }
+    if batch.fate is :blended(helping) { blended.push(helping.portion_text(leaf)) }
   }
 
   if not blended.is_empty() { text += "put {blended.join(" + ")} into loft as fine\n" }
+  for at, batch in @batches {
+    if batch.fate is :blended(:share(_) | :up_to(_)) { text += "put rest of leaf{at} into shed\n" }
+  }
+
   for at, machine in @machines {
     text += "take machine{at} from {machine.rack.name}\n"
     if machine.returned_to is some(rack) { text += "put machine{at} into {rack.name}\n" }
@@ -100,7 +112,7 @@ fn where_clause(demands: [Demand]) -> Text {
   if demands.is_empty() { return "" }
 
   conditions = demands.map(demand => match demand {
-    :grade(grade) => "grade is {grade.name}"
+    :grade(grades) => "grade is {grades.map(grade => copy grade.name).join(" or ")}"
     :weight(operator, grams) => "weight {operator.symbol} 0.00{grams} kg"
     :age(operator, minutes) => "age {operator.symbol} {minutes}m"
   })
@@ -114,6 +126,14 @@ fn Fate.puts_text(self, leaf: Str) -> Text {
     :sifted(share) => "put {share}% of {leaf} into loft as fine\nput {leaf} into shed as coarse\n"
     :dried(share) => "put {share}% of {leaf} into water\nput {100 - share}% of {leaf} into loft\n"
     :charged(grams) => "put up to 0.00{grams} kg of {leaf} into loft\nput {leaf} into shed\n"
-    :blended | :dropped => ""
+    :blended(_) | :dropped => ""
+  }
+}
+
+fn Helping.portion_text(self, leaf: Str) -> Text {
+  match self {
+    :all => leaf
+    :share(share) => "{share}% of {leaf}"
+    :up_to(grams) => "up to 0.00{grams} kg of {leaf}"
   }
 }
