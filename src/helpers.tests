@@ -1,6 +1,7 @@
 import ./intake { Delivery }
 import ./parser
 import ./run { Run }
+import ./sample { Sample }
 
 const declarations = """
   grades green, coarse, fine
@@ -15,6 +16,12 @@ const declarations = """
 pub fn start(steps: Str, rows: [Str]) -> (Run, List<Delivery>) {
   net = parser.parse("{declarations}\n{steps}")
   deliveries = intake.parse("batch,arrives,kg,grade,age\n{rows.join("\n")}", net)
+  (Run.new(net, deliveries), deliveries)
+}
+
+pub fn start_sample(sample: Sample) -> (Run, List<Delivery>) {
+  net = parser.parse(sample.net_text())
+  deliveries = intake.parse(sample.intake_text(), net)
   (Run.new(net, deliveries), deliveries)
 }
 

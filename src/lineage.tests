@@ -1,4 +1,6 @@
 import ./helpers { start }
+import ./model
+import ./sample { Sample }
 
 // Lists each batch's name, its parents, and how many tokens it has been.
 fn batches_after(steps: Str, rows: [Str]) -> List<Text> {
@@ -36,4 +38,16 @@ test "a blend begins a family of its own" {
     """
   expect batches_after(steps, ["A,06:00,1,green,0m", "B,06:00,1,green,1h"])
     == ["A() 1", "B() 1", "blend.1(B A) 1", "blend.1.1(blend.1) 1", "blend.1.2(blend.1) 1"]
+}
+
+test "parts, blends and machines have the names that the model gives them" (sample: Sample) {
+  (fresh, deliveries) = helpers.start_sample(sample)
+  var run = copy fresh
+  _ = run.proceed(25, 20)
+
+  lineage = Lineage.new(run.floor, deliveries)
+  labels = model.labels(model.play(sample, 25, 20).items)
+  for id: TokenId, _ in run.floor.tokens {
+    expect lineage.name_of(run.floor, id) == labels[Int(id)].name
+  }
 }

@@ -2,13 +2,14 @@
 // code. It looks at every minute, and tries every way of giving tokens to every step.
 import ./sample { Conserved, Demand, Grade, Operator, Rack, Recipe, Sample }
 
-// Only leaf has a grade.
+// Only leaf has a grade. `parents` are the positions of the items that this one was made from.
 pub data Item {
   place: Text,
   arrives: Int,
   grams: Int = 0,
   grade: Grade? = none,
   plucked: Int = 0,
+  parents: List<Int> = [],
   is_taken: Bool = false,
 }
 
@@ -118,12 +119,13 @@ fn compare(left: Int, operator: Operator, right: Int) -> Bool {
 
 fn fired(recipe: Recipe, event: Event, take items: List<Item>) -> List<Item> {
   arrives = event.minute + recipe.delay
-  inputs = event.taken.map(at => Item { ..items[at], arrives })
+  inputs = event.taken.map(at => Item { ..items[at], arrives, parents: [at] })
   for at in event.taken { items[at].is_taken = true }
 
   items.append(processed(recipe, inputs).filter(item => item.grams > 0))
-  for machine in recipe.machines {
-    if machine.returned_to is some(rack) { items.push(Item { place: rack.name, arrives }) }
+  for at, machine in recipe.machines {
+    rack = machine.returned_to else continue
+    items.push(Item { ..inputs[recipe.batches.size + at], place: rack.name })
   }
 
   items
@@ -143,7 +145,7 @@ fn processed(recipe: Recipe, inputs: [Item]) -> List<Item> {
       }
       :dried(share) => {
         grams = leaf.grams * share / 100
-        made.push(Item { place: "water", arrives: leaf.arrives, grams })
+        made.push(Item { place: "water", arrives: leaf.arrives, grams, parents: leaf.parents })
         made.push(Item { ..leaf, place: "loft", grams: leaf.grams - grams })
       }
       :charged(limit) => {
@@ -171,6 +173,7 @@ fn processed(recipe: Recipe, inputs: [Item]) -> List<Item> {
       place: "loft",
       grams: blended.sum(leaf => leaf.grams),
       grade: :fine,
+      parents: blended.map(leaf => leaf.parents[0]),
     })
   }
 
@@ -189,4 +192,35 @@ pub fn measure(total: Conserved, items: [Item]) -> Int {
     :unrolled =>
       present.filter(item => item.grade is some(:green | :coarse)).sum(item => item.grams)
   }
+}
+
+// `family` is the position of the load or the blend that an item descends from.
+pub data Label { name: Text, family: Int }
+
+pub fn labels(items: [Item]) -> List<Label> {
+  var found = List<Label>(), counts = Map<Text, Int>()
+  for at, item in items {
+    found.push(match item.parents {
+      _ if item.place == "water" => Label { name: "waste", family: at }
+      [] if item.grade is none => Label { name: numbered(edit counts, "{item.place}#"), family: at }
+      [] => Label { name: "load{at}", family: at }
+      [parent] if is_split(items, parent) => {
+        family = found[parent].family
+        Label { name: numbered(edit counts, "{found[family].name}."), family }
+      }
+      [parent] => copy found[parent]
+      else => Label { name: numbered(edit counts, "blend."), family: at }
+    })
+  }
+
+  found
+}
+
+fn is_split(items: [Item], parent: Int) -> Bool {
+  items.count(item => item.grade is not none and item.parents.has(parent)) > 1
+}
+
+fn numbered(edit counts: Map<Text, Int>, prefix: Str) -> Text {
+  counts.get_or_insert(prefix, 0) += 1
+  "{prefix}{counts[prefix]}"
 }

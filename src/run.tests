@@ -1,6 +1,5 @@
 import ./helpers { rolling, start }
 import ./model { Event, Item, Outcome }
-import ./parser
 import ./sample { Grade, Sample }
 
 // Lists each firing's time, step, and the weight of each batch that it took.
@@ -119,15 +118,23 @@ test "a firing that would lose a roller stops the whole run" {
 
 // Describes a run in the model's terms.
 fn Run.outcome(self, ending: Ending) -> Outcome {
+  var items = @floor.tokens.map(token => Item {
+    place: @net.places[token.place].name,
+    arrives: token.arrives,
+    grams: token.content.grams(),
+    grade: if token.content is :batch(leaf) { Grade.from_name(leaf.grade) } else { none },
+    plucked: token.content.leaf()?.plucked else 0,
+    is_taken: token.taken_by is not none,
+  })
+
+  for firing in @floor.firings {
+    for id in firing.made {
+      items[Int(id)].parents = @floor.tokens[id].sources.map(source => Int(firing.taken[source]))
+    }
+  }
+
   Outcome {
-    items: @floor.tokens.map(token => Item {
-      place: @net.places[token.place].name,
-      arrives: token.arrives,
-      grams: token.content.grams(),
-      grade: if token.content is :batch(leaf) { Grade.from_name(leaf.grade) } else { none },
-      plucked: token.content.leaf()?.plucked else 0,
-      is_taken: token.taken_by is not none,
-    }),
+    items,
     events: @floor.firings.map(firing => Event {
       minute: firing.start,
       step: Int(firing.step),
@@ -146,13 +153,12 @@ fn Run.outcome(self, ending: Ending) -> Outcome {
 test "a generated factory runs just as it does in the plain model" (sample: Sample) {
   last_minute = each(3, 6, 9, 25)
   max_firings = 20
-  net = parser.parse(sample.net_text())
-  var run = Run.new(net, intake.parse(sample.intake_text(), net))
+  var run = helpers.start_sample(sample).0
   ending = run.proceed(last_minute, max_firings)
 
   expected = model.play(sample, last_minute, max_firings)
   expect run.outcome(ending) == expected
   for at, total in sample.conserved {
-    expect run.floor.amount(net.totals[at]) == model.measure(total, expected.items)
+    expect run.floor.amount(run.net.totals[at]) == model.measure(total, expected.items)
   }
 }
