@@ -1,5 +1,7 @@
 // These tests run the real main on a simulated machine.
 import server/scenarios { CommandResult, run_command, write_file }
+import ./model_report { Printout }
+import ./sample { Sample }
 
 const factory: Str = embed "../examples/factory.net"
 const days_intake: Str = embed "../examples/intake.csv"
@@ -144,4 +146,20 @@ test "ready looks at the first delivery, or any minute, unless the run stops soo
       expect result.exit_code == exit_code and result.stdout.lines().last() == verdict
     }
   })
+}
+
+fn printout(sample: Sample, command: Str, options: Str) -> Printout {
+  write_file("sample.net", sample.net_text())
+  write_file("sample.csv", sample.intake_text())
+  result = run_command("{command} sample.net sample.csv {options}")
+  Printout { exit_code: result.exit_code, lines: model_report.squeezed(result.stdout) }
+}
+
+test "ready prints what the model does, for a generated factory" (sample: Sample) with scenarios {
+  with_tool(
+    () => for minute in [0, 2, 5, 9] {
+      expect printout(sample, "ready", "--at 00:0{minute} --max-firings 20")
+        == model_report.of_ready(sample, minute, 20)
+    }
+  )
 }

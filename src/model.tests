@@ -22,7 +22,7 @@ pub data Outcome { items: List<Item>, events: List<Event>, stop: Stop, clock: In
 pub fn play(sample: Sample, last_minute: Int, max_firings: Int) -> Outcome {
   var items = first_items(sample), events = List<Event>()
   for clock in 0..=last_minute {
-    while winner(sample, items, clock) is some(event) {
+    while ready(sample, items, clock).first() is some(event) {
       if events.size == max_firings { return Outcome { items, events, stop: :firing_limit, clock } }
 
       after = fired(sample.recipes[event.step], event, items)
@@ -46,7 +46,7 @@ pub fn play(sample: Sample, last_minute: Int, max_firings: Int) -> Outcome {
 
 // No sample asks about an age over 6 minutes, so what can't fire within 7 never will.
 fn can_fire_after(sample: Sample, items: [Item], minute: Int) -> Bool {
-  any wait in 1..=7 { winner(sample, items, minute + wait) is not none }
+  any wait in 1..=7 { not ready(sample, items, minute + wait).is_empty() }
 }
 
 fn first_items(sample: Sample) -> List<Item> {
@@ -65,31 +65,48 @@ fn first_items(sample: Sample) -> List<Item> {
   items
 }
 
-// Priority decides, then the oldest leaf, then the order of the steps. Within a step, each take
-// prefers the oldest leaf, and then the token that has waited longest.
-fn winner(sample: Sample, items: [Item], minute: Int) -> Event? {
+// Returns what each step that can fire would take, with the winner first. Priority decides, then
+// the oldest leaf, then the order of the steps. Within a step, each take prefers the oldest leaf,
+// and then the token that has waited longest.
+pub fn ready(sample: Sample, items: [Item], minute: Int) -> List<Event> {
   var possible = List<Event>()
   for step, recipe in sample.recipes {
-    for taken in ways_to_fill(recipe, items, minute, []) {
+    slots = List.filled_by(recipe.batches.size + recipe.machines.size, slot => Int(slot))
+    for taken in ways_to_fill(recipe, slots, items, minute) {
       possible.push(Event { minute, step, taken })
     }
   }
 
-  try possible.min_by(event => {
-    leaves = event.taken.filter(at => items[at].grade is not none)
-    oldest = leaves.map(at => items[at].plucked).min() else Int.max_value()
-    preferences = event.taken.map(at => (items[at].plucked, items[at].arrives, at))
-    (-sample.recipes[event.step].priority, oldest, event.step, preferences)
-  })
+  var best = List<Event>()
+  while possible.min_by(event => rank(sample, items, event)) is some(winner) {
+    step = winner.step
+    best.push(winner)
+    possible.retain(event => event.step != step)
+  }
+
+  best
 }
 
-fn ways_to_fill(recipe: Recipe, items: [Item], minute: Int, chosen: List<Int>) -> List<List<Int>> {
-  if chosen.size == recipe.batches.size + recipe.machines.size { return [chosen] }
+fn rank(sample: Sample, items: [Item], event: Event) -> (Int, Int, Int, List<(Int, Int, Int)>) {
+  leaves = event.taken.filter(at => items[at].grade is not none)
+  oldest = leaves.map(at => items[at].plucked).min() else Int.max_value()
+  preferences = event.taken.map(at => (items[at].plucked, items[at].arrives, at))
+  (-sample.recipes[event.step].priority, oldest, event.step, preferences)
+}
+
+pub fn ways_to_fill(
+  recipe: Recipe,
+  slots: [Int],
+  items: [Item],
+  minute: Int,
+  chosen: List<Int> = [],
+) -> List<List<Int>> {
+  slot = slots.get(chosen.size) else return [chosen]
 
   var ways = List<List<Int>>()
   for at, item in items {
-    if not chosen.has(at) and fits(recipe, chosen.size, item, minute) {
-      ways.append(ways_to_fill(recipe, items, minute, chosen + [Int(at)]))
+    if not chosen.has(at) and fits(recipe, slot, item, minute) {
+      ways.append(ways_to_fill(recipe, slots, items, minute, chosen + [Int(at)]))
     }
   }
 
@@ -97,7 +114,7 @@ fn ways_to_fill(recipe: Recipe, items: [Item], minute: Int, chosen: List<Int>) -
 }
 
 // A recipe's slots are its batches and then its machines.
-fn fits(recipe: Recipe, slot: Int, item: Item, minute: Int) -> Bool {
+pub fn fits(recipe: Recipe, slot: Int, item: Item, minute: Int) -> Bool {
   if item.is_taken or item.arrives > minute { return false }
 
   batch = recipe.batches.get(slot)
@@ -105,7 +122,7 @@ fn fits(recipe: Recipe, slot: Int, item: Item, minute: Int) -> Bool {
   item.place == batch.bin.name and batch.demands.all(demand => meets(item, demand, minute))
 }
 
-fn meets(item: Item, demand: Demand, minute: Int) -> Bool {
+pub fn meets(item: Item, demand: Demand, minute: Int) -> Bool {
   match demand {
     :grade(grades) => grades.any(grade => item.grade == grade)
     :weight(operator, grams) => compare(item.grams, operator, grams)
@@ -117,7 +134,7 @@ fn compare(left: Int, operator: Operator, right: Int) -> Bool {
   operator.symbol.has(if left < right { '<' } else if left > right { '>' } else { '=' })
 }
 
-fn fired(recipe: Recipe, event: Event, take items: List<Item>) -> List<Item> {
+pub fn fired(recipe: Recipe, event: Event, take items: List<Item>) -> List<Item> {
   arrives = event.minute + recipe.delay
   inputs = event.taken.map(at => Item { ..items[at], arrives, parents: [at] })
   for at in event.taken { items[at].is_taken = true }

@@ -108,16 +108,21 @@ fn Recipe.step_text(self, name: Str) -> Text {
   text
 }
 
-fn where_clause(demands: [Demand]) -> Text {
+pub fn where_clause(demands: [Demand]) -> Text {
   if demands.is_empty() { return "" }
 
   conditions = demands.map(demand => match demand {
     :grade(grades) => "grade is {grades.map(grade => copy grade.name).join(" or ")}"
-    :weight(operator, grams) => "weight {operator.symbol} 0.00{grams} kg"
+    :weight(operator, grams) => "weight {operator.symbol} {kg(grams)}"
     :age(operator, minutes) => "age {operator.symbol} {minutes}m"
   })
 
   " where {conditions.join(" and ")}"
+}
+
+// Writes a weight of less than a kilogram.
+pub fn kg(grams: Int) -> Text {
+  if grams == 0 { "0 kg" } else { "0{".{grams.zero_pad(3)}".trim_chars("0")} kg" }
 }
 
 fn Fate.puts_text(self, leaf: Str) -> Text {

@@ -1,0 +1,170 @@
+// What the commands should print about the model's runs, written from README.md and NOTES.md. It
+// calls none of the program's code, and leaves out the spaces that line columns up.
+import ./model { Event, Item, Label, Outcome, fits, meets, ways_to_fill }
+import ./sample { Conserved, Recipe, Sample, kg, where_clause }
+
+// A factory at the minute that's being reported on.
+data Scene { sample: Sample, items: List<Item>, labels: List<Label>, now: Int }
+
+fn Scene.new(sample: Sample, outcome: Outcome, now: Int) -> Scene {
+  Scene { sample, items: outcome.items, labels: model.labels(outcome.items), now }
+}
+
+// Returns the lines that aren't blank, with one space between their words.
+pub fn squeezed(text: Str) -> List<Text> {
+  text.lines().filter(line => not line.is_blank()).map(line => line.words().list().join(" "))
+}
+
+pub data Printout { exit_code: Int, lines: List<Text> }
+
+pub fn of_ready(sample: Sample, minute: Int, max_firings: Int) -> Printout {
+  outcome = model.play(sample, minute - 1, max_firings)
+  is_stopped = outcome.stop is :broken_total | :firing_limit
+  scene = Scene(sample, outcome, if is_stopped { outcome.clock } else { minute })
+  (exit_code, verdict) = if is_stopped {
+    scene.verdict(outcome)
+  } else {
+    (0, "At {clock(minute)}, {scene.ready().size.with_noun("step")} can fire.")
+  }
+
+  Printout { exit_code, lines: squeezed(scene.steps() + verdict) }
+}
+
+fn clock(minute: Int) -> Text { "00:{minute.zero_pad(2)}" }
+
+fn section(title: Str, rows: [Text]) -> Text {
+  if rows.is_empty() { "" } else { "{title}\n{rows.join("\n")}\n" }
+}
+
+fn Scene.names(self, positions: [Int]) -> Text {
+  positions.map(at => copy @labels[at].name).join(", ")
+}
+
+fn Scene.positions(self) -> List<Int> { List.filled_by(@items.size, at => Int(at)) }
+
+fn Scene.ready(self) -> List<Event> { model.ready(@sample, @items, @now) }
+
+// The oldest comes first.
+fn Scene.waiting_in(self, place: Str) -> List<Int> {
+  @positions()
+    .filter(
+      at => @items[at].place == place and @items[at].arrives <= @now and not @items[at].is_taken
+    )
+    .sorted_by(at => (@items[at].plucked, @items[at].arrives))
+}
+
+fn Scene.steps(self) -> Text {
+  ready = @ready()
+  var stalled = List<Text>(), idle = List<Text>()
+  for step, recipe in @sample.recipes {
+    if ready.any(event => event.step == step) { continue }
+    row = "step{step} {@missing_slots(recipe).map(slot => @lack(recipe, slot)).join("\n")}"
+    if @is_stalled(recipe) { stalled.push(row) } else { idle.push(row) }
+  }
+
+  section("Steps that can fire, winner first", ready.map(event => @ready_row(event)))
+    + section("Stalled steps", stalled)
+    + section("Idle steps", idle)
+}
+
+fn Scene.ready_row(self, event: Event) -> Text {
+  leaves = event.taken.filter(at => @items[at].grade is not none)
+  age = leaves.map(at => @now - @items[at].plucked).max()
+  leaf = age.map(minutes => "leaf {minutes}m old") else "no leaf"
+  "step{event.step} priority {@sample.recipes[event.step].priority} {leaf} takes {@names(event.taken)}"
+}
+
+// A slot goes without if it can't be filled together with the earlier ones that can.
+fn Scene.missing_slots(self, recipe: Recipe) -> List<Int> {
+  var filled = List<Int>(), missing = List<Int>()
+  for slot in 0..recipe.batches.size + recipe.machines.size {
+    ways = ways_to_fill(recipe, filled + [slot], @items, @now)
+    if ways.is_empty() { missing.push(slot) } else { filled.push(slot) }
+  }
+
+  missing
+}
+
+fn Scene.is_stalled(self, recipe: Recipe) -> Bool {
+  recipe.batches.flat_map(batch => @waiting_in(batch.bin.name)).any(at => {
+    @wants(recipe, at) or not @sample.recipes.any(other => @wants(other, at))
+  })
+}
+
+fn Scene.wants(self, recipe: Recipe, at: Int) -> Bool {
+  any slot in 0..recipe.batches.size { fits(recipe, slot, @items[at], @now) }
+}
+
+fn Scene.lack(self, recipe: Recipe, slot: Int) -> Text {
+  text = if recipe.batches.get(slot) is some(batch) {
+    "lacks leaf{slot} from {batch.bin.name}{where_clause(batch.demands)}: "
+      + @shortage(recipe, slot, batch.bin.name)
+  } else {
+    at = slot - recipe.batches.size
+    rack = recipe.machines[at].rack
+    "lacks machine{at} from {rack.name}: {@shortage(recipe, slot, rack.name)}"
+  }
+
+  // Within 7 minutes, every item has arrived and is older than any sample asks.
+  for minute in @now + 1..=@now + 7 {
+    if @items.any(item => fits(recipe, slot, item, minute) and not fits(recipe, slot, item, @now)) {
+      return "{text}; one is due at {clock(minute)}"
+    }
+  }
+
+  text
+}
+
+fn Scene.shortage(self, recipe: Recipe, slot: Int, place: Str) -> Text {
+  present = @waiting_in(place)
+  suitable = present.filter(at => fits(recipe, slot, @items[at], @now))
+  if present.is_empty() { return "none is there" }
+  if not suitable.is_empty() { return "the step already needs {@names(suitable)}" }
+
+  oldest = @items[present[0]]
+  unmet = recipe.batches[slot].demands.filter(demand => not meets(oldest, demand, @now))
+  facts = Set.of(unmet.map(demand => match demand {
+    :grade(_) => "is {grade_of(oldest)}"
+    :weight(_, _) => "weighs {kg(oldest.grams)}"
+    :age(_, _) => "is {@now - oldest.plucked}m old"
+  }))
+
+  others = if present.size > 1 { ", and no other batch there matches either" } else { "" }
+  "{@labels[present[0]].name} {facts.keys().join(" and ")}{others}"
+}
+
+fn grade_of(item: Item) -> Str { item.grade?.name else "" }
+
+// Returns the exit code and the last line.
+fn Scene.verdict(self, outcome: Outcome) -> (Int, Text) {
+  time = clock(@now)
+  firings = outcome.events.size.with_noun("firing")
+  match outcome.stop {
+    :finished => (0, "Finished at {time}, after {firings}.")
+    :cut_off => (0, "Cut off at {time}, after {firings}, with more to come.")
+    :broken_total => (1, "Stopped at {time}: {@breach()}.")
+    :firing_limit => {
+      advice = "Look for a loop that never ends, or raise --max-firings."
+      (4, "Stopped at {time}, at the limit of {firings}. {advice}")
+    }
+  }
+}
+
+// Names the first total that the winner would change.
+fn Scene.breach(self) -> Text {
+  event = @ready()[0]
+  after = model.fired(@sample.recipes[event.step], event, @items)
+  for at, total in @sample.conserved {
+    (from, to) = (amount(total, @items), amount(total, after))
+    if from == to { continue }
+    return "step{event.step} (taking {@names(event.taken)}) would change the conserved total"
+      + " total{at} from {from} to {to}"
+  }
+
+  panic("the model stopped at a broken total")
+}
+
+fn amount(total: Conserved, items: [Item]) -> Text {
+  value = model.measure(total, items)
+  if total.measure.starts_with("count") { "{value}" } else { kg(value) }
+}
