@@ -163,3 +163,12 @@ test "ready prints what the model does, for a generated factory" (sample: Sample
     }
   )
 }
+
+test "run prints what the model does, for a generated factory" (sample: Sample) with scenarios {
+  with_tool(
+    () => for minute in [0, 4, 7, 25] {
+      expect printout(sample, "run", "--until 00:{minute.zero_pad(2)} --max-firings 20")
+        == model_report.of_run(sample, minute, 20)
+    }
+  )
+}

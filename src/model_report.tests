@@ -17,6 +17,14 @@ pub fn squeezed(text: Str) -> List<Text> {
 
 pub data Printout { exit_code: Int, lines: List<Text> }
 
+pub fn of_run(sample: Sample, last_minute: Int, max_firings: Int) -> Printout {
+  outcome = model.play(sample, last_minute, max_firings)
+  scene = Scene(sample, outcome, outcome.clock)
+  (exit_code, verdict) = scene.verdict(outcome)
+  text = scene.histories(outcome.events) + scene.places() + scene.totals() + scene.steps() + verdict
+  Printout { exit_code, lines: squeezed(text) }
+}
+
 pub fn of_ready(sample: Sample, minute: Int, max_firings: Int) -> Printout {
   outcome = model.play(sample, minute - 1, max_firings)
   is_stopped = outcome.stop is :broken_total | :firing_limit
@@ -51,6 +59,84 @@ fn Scene.waiting_in(self, place: Str) -> List<Int> {
       at => @items[at].place == place and @items[at].arrives <= @now and not @items[at].is_taken
     )
     .sorted_by(at => (@items[at].plucked, @items[at].arrives))
+}
+
+fn Scene.histories(self, events: [Event]) -> Text {
+  var rows: List<Text> = ["BATCH START END STEP WAITED WITH RESULT"]
+  leaves = @positions().filter(at => @items[at].grade is not none)
+  for name in Set.of(leaves.sorted_by(at => @labels[at].family).map(at => copy @labels[at].name)) {
+    stages = leaves.filter(at => @labels[at].name == name)
+    rows.push(@origin_row(name, @items[stages[0]]))
+    for at in stages {
+      for event in events.filter(each => each.taken.has(at)) { rows.push(@event_row(event, at)) }
+    }
+  }
+
+  section("Batch histories", rows)
+}
+
+fn Scene.origin_row(self, name: Str, item: Item) -> Text {
+  origin = if item.parents.is_empty() { "(intake)" } else { "(made) {@names(item.parents)}" }
+  result = "{@due(item.arrives)} {placed(item)}, {item.arrives - item.plucked}m old"
+  "{name} {clock(item.arrives)} {origin} {result}"
+}
+
+fn Scene.event_row(self, event: Event, own: Int) -> Text {
+  var results = List<Text>(), lost = event.taken.sum(at => @items[at].grams)
+  for at, item in @items {
+    if item.grams == 0 or not item.parents.any(parent => event.taken.has(parent)) { continue }
+    name = @labels[at].name
+    label = if name == @labels[own].name or name == "waste" { "" } else { "{name}:" }
+    results.push("{label} {placed(item)}")
+    lost -= item.grams
+  }
+
+  if lost != 0 { results.push("{kg(lost)} put nowhere") }
+
+  end = event.minute + @sample.recipes[event.step].delay
+  wait = event.minute - @items[own].arrives
+  waited = if wait == 0 { "" } else { "{wait}m" }
+  others = @names(event.taken.filter(at => at != own))
+  "{clock(event.minute)} {clock(end)} step{event.step} {waited} {others}"
+    + " {@due(end)} {results.join("; ")}"
+}
+
+fn Scene.due(self, minute: Int) -> Str {
+  if minute > @now { "due:" } else { "" }
+}
+
+fn placed(item: Item) -> Text { "{kg(item.grams)} {grade_of(item)} in {item.place}" }
+
+fn Scene.places(self) -> Text {
+  var rows = List<Text>()
+  for place in ["shed", "loft", "water", "rollers", "workshop"] {
+    present = @waiting_in(place)
+    if present.is_empty() { continue }
+    weight = kg(present.sum(at => @items[at].grams))
+    rows.push(match place {
+      "shed" | "loft" => "{place} {weight} in {present.size.with_noun("batch", "batches")}"
+      "water" => "{place} {weight}"
+      else => "{place} {present.size.with_noun("idle machine")}"
+    })
+  }
+
+  section("Places", rows)
+}
+
+fn Scene.totals(self) -> Text {
+  due = @items.filter(item => item.arrives > @now)
+  var rows = List<Text>()
+  for at, total in @sample.conserved {
+    note = if model.measure(total, due) > 0 {
+      ", includes {amount(total, due)} still due"
+    } else {
+      ""
+    }
+
+    rows.push("total{at} {amount(total, @items)} conserved{note}")
+  }
+
+  section("Totals", rows)
 }
 
 fn Scene.steps(self) -> Text {
@@ -105,8 +191,8 @@ fn Scene.lack(self, recipe: Recipe, slot: Int) -> Text {
     "lacks machine{at} from {rack.name}: {@shortage(recipe, slot, rack.name)}"
   }
 
-  // Within 7 minutes, every item has arrived and is older than any sample asks.
-  for minute in @now + 1..=@now + 7 {
+  // Every item arrives within 6 minutes, and after 7 more it's older than any sample asks.
+  for minute in @now + 1..=@now + 13 {
     if @items.any(item => fits(recipe, slot, item, minute) and not fits(recipe, slot, item, @now)) {
       return "{text}; one is due at {clock(minute)}"
     }
