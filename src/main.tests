@@ -148,6 +148,19 @@ test "ready looks at the first delivery, or any minute, unless the run stops soo
   })
 }
 
+test "a day with no batches is over at midnight" with scenarios {
+  with_tool(() => {
+    write_file("empty", "batch,arrives,kg,grade,age\n")
+    for (command, verdict) in [
+      ("run", "Finished at 00:00, after 0 firings."),
+      ("ready", "At 00:00, 0 steps can fire."),
+    ] {
+      result = run_command("{command} net empty")
+      expect result.exit_code == 0 and result.stdout.lines().last() == verdict
+    }
+  })
+}
+
 fn printout(sample: Sample, command: Str, options: Str) -> Printout {
   write_file("sample.net", sample.net_text())
   write_file("sample.csv", sample.intake_text())

@@ -103,6 +103,11 @@ test "a run waits for a step that can fire once a second batch is old enough" {
   expect run.log() == ["12:00+2 bulk [100, 50]"]
 }
 
+test "no minute is skipped when batches ripen a minute apart" {
+  expect finished_log(bulk, ["A,06:00,1,fine,71h", "B,06:00,2,fine,70h59m"])
+    == ["07:01 bulk [1, 2]"]
+}
+
 test "a firing that would lose a roller stops the whole run" {
   steps = rolling("roll", "where grade is green") + """
     step reroll lasts 1h
