@@ -75,12 +75,18 @@ pub fn Token.amount(self, total: Total) -> Int {
 // different amount back.
 pub data BrokenTotal { total: Total, step: StepId, taken: List<TokenId>, removed: Int, added: Int }
 
+pub fn Floor.contents_of(self, ids: [TokenId]) -> List<Content> {
+  ids.map(id => copy @tokens[id].content)
+}
+
 // Returns the tokens that a step would make from `taken`.
 fn Floor.outputs(self, step: Step, taken: [TokenId], now: Time) -> List<Token> {
   claim weight_in(result) <= taken.sum(id => @tokens[id].content.grams())
+  claim if production.puts_all_leaf(step.puts, @contents_of(taken)) {
+    weight_in(result) == taken.sum(id => @tokens[id].content.grams())
+  }
 
-  inputs = taken.map(id => copy @tokens[id].content)
-  production.produce(step.puts, inputs).map(product => Token {
+  production.produce(step.puts, @contents_of(taken)).map(product => Token {
     content: product.content,
     place: product.place,
     arrives: now + step.delay,
@@ -118,6 +124,12 @@ pub fn Floor.fire(edit self, net: Net, step_id: StepId, taken: [TokenId], now: T
 
   // Whatever the net declares, the factory never holds more weight than it did.
   claim weight_in(@tokens) <= weight_in(old @tokens)
+
+  // A step that puts all its leaf somewhere doesn't lose a gram of it.
+  spec inputs = (old self).contents_of(taken)
+  claim if production.puts_all_leaf(net.steps[step_id].puts, inputs) {
+    weight_in(@tokens) == weight_in(old @tokens)
+  }
 
   step = net.steps[step_id]
   outputs = @outputs(step, taken, now)

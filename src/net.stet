@@ -34,6 +34,13 @@ pub type Output =
 // One token that a step produces.
 pub data Put { output: Output, place: PlaceId }
 
+pub spec fn Put.portions(self) -> [Portion] {
+  match @output {
+    :machine(_) => []
+    :batch(portions, _) | :waste(portions) => portions
+  }
+}
+
 // A higher priority goes first.
 pub data Step {
   name: Text,

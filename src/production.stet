@@ -6,12 +6,60 @@ import ./units { Grams, Percent, hundred_percent }
 // `sources` are the positions, among the tokens that were taken, of those that went into it.
 pub data Product { content: Content, place: PlaceId, sources: List<Size> }
 
-// A batch that's being shared out.
-data Pile { whole: Grams, left: Grams, percent_given: Percent = 0 }
+spec fn portions_of(puts: [Put]) -> [Portion] { puts.flat_map(put => put.portions()) }
+
+spec fn shares_of(source: Int, portions: [Portion]) -> [Share] {
+  portions.filter(portion => portion.source == source).map(portion => portion.share)
+}
+
+spec fn percent_in(shares: [Share]) -> Int {
+  shares.sum(share => if share is :percent(percent) { percent } else { 0 })
+}
+
+// The weight that these shares take, in turn, from a batch that weighs `whole`.
+spec fn given(whole: Int, shares: [Share]) -> Int {
+  claim if whole >= 0 { result >= 0 }
+
+  last = shares.last() else return 0
+  match last {
+    :rest => whole
+    :up_to(limit) => min(given(whole, shares[..shares.size - 1]) + limit, whole)
+    :percent(_) => whole * percent_in(shares) / 10_000
+  }
+}
+
+// The weight that these puts ask for, out of all the inputs.
+spec fn weight_put(puts: [Put], inputs: [Content]) -> Int {
+  range_list(0, inputs.size).sum(source => {
+    given(inputs[source].grams(), shares_of(source, portions_of(puts)))
+  })
+}
+
+spec fn are_exhaustive(shares: [Share]) -> Bool {
+  shares.has(:rest) or percent_in(shares) == 10_000
+}
+
+// Whether the shares of each batch include its rest, or come to 100%.
+pub spec fn puts_all_leaf(puts: [Put], inputs: [Content]) -> Bool {
+  every source, input in inputs {
+    input is :machine(_) or are_exhaustive(shares_of(source, portions_of(puts)))
+  }
+}
+
+// A batch that's being shared out. `shares` are those that have been cut from it.
+type Pile {
+  whole: Grams,
+  left: Grams,
+  percent_given: Percent = 0,
+  shares: ProofOnly<List<Share>> = proof_only([]),
+}
+  claim @whole - @left == given(@whole, @shares) and @percent_given == percent_in(@shares)
+  claim if are_exhaustive(@shares) { @left == 0 }
 
 // Takes a share off the pile, and returns its weight. It's the running total of the percentages
 // that is rounded, and not each one, so shares that come to 100% leave nothing behind.
 fn Pile.cut(edit self, share: Share) -> Grams {
+  claim @whole == old @whole and @shares == old @shares + [share]
   claim result + @left == old @left
   claim if share is :rest { @left == 0 }
   claim if share is :up_to(limit) { result == min(limit, old @left) }
@@ -32,15 +80,26 @@ fn Pile.cut(edit self, share: Share) -> Grams {
   }
 
   @left -= grams
+  @shares = proof_only(@shares + [share])
   grams
+}
+
+spec fn are_cut_from(piles: [Pile], before: [Pile], portions: [Portion]) -> Bool {
+  piles.size == before.size and every source, pile in piles {
+    pile.whole == before[source].whole
+      and pile.shares == before[source].shares + shares_of(source, portions)
+  }
 }
 
 // Returns the portions' weight together, and the sources that gave any of it.
 fn gather(edit piles: List<Pile>, portions: [Portion]) -> (Grams, List<Size>) {
   claim result.0 + piles.sum(pile => pile.left) == (old piles).sum(pile => pile.left)
+  claim are_cut_from(piles, old piles, portions)
 
   var total: Grams = 0, sources = List<Size>()
-  for portion in portions {
+  for at, portion in portions {
+    invariant are_cut_from(piles, old piles, portions[..at])
+
     grams = piles[portion.source].cut(portion.share)
     total += grams
     if grams > 0 { sources.push(portion.source) }
@@ -63,6 +122,14 @@ pub fn produce(puts: [Put], inputs: [Content]) -> List<Product> {
   // No leaf is made out of nothing.
   claim result.sum(product => product.content.grams()) <= inputs.sum(input => input.grams())
 
+  // No gram is lost, however the batches are split, blended and rounded.
+  claim if puts_all_leaf(puts, inputs) {
+    result.sum(product => product.content.grams()) == inputs.sum(input => input.grams())
+  }
+
+  // Where a step puts only part of a batch, the products weigh just what its shares come to.
+  claim result.sum(product => product.content.grams()) == weight_put(puts, inputs)
+
   // Stale leaf never comes out fresh: no batch is younger than any leaf that went into it.
   claim every product in result {
     every source in product.sources {
@@ -74,7 +141,9 @@ pub fn produce(puts: [Put], inputs: [Content]) -> List<Product> {
 
   var piles = inputs.map(input => Pile { whole: input.grams(), left: input.grams() })
   var products = List<Product>()
-  for put in puts {
+  spec uncut = piles
+  for at, put in puts {
+    invariant are_cut_from(piles, uncut, portions_of(puts[..at]))
     invariant products.sum(product => product.content.grams()) + piles.sum(pile => pile.left)
       == inputs.sum(input => input.grams())
 
@@ -97,5 +166,34 @@ pub fn produce(puts: [Put], inputs: [Content]) -> List<Product> {
     }
   }
 
+  prove every source, pile in piles {
+    pile.whole == inputs[source].grams() and pile.shares == shares_of(source, portions_of(puts))
+  }
+
+  proof piles_add_up(piles, puts, inputs)
   products
+}
+
+proof fn piles_add_up(piles: [Pile], puts: [Put], inputs: [Content]) {
+  require piles.size == inputs.size
+  require every source, pile in piles {
+    pile.whole == inputs[source].grams() and pile.shares == shares_of(source, portions_of(puts))
+  }
+
+  claim inputs.sum(input => input.grams()) - piles.sum(pile => pile.left)
+    == weight_put(puts, inputs)
+  claim if puts_all_leaf(puts, inputs) { piles.sum(pile => pile.left) == 0 }
+
+  prove every source, pile in piles {
+    inputs[source].grams() - pile.left
+      == given(inputs[source].grams(), shares_of(source, portions_of(puts)))
+  }
+
+  prove every source, pile in piles {
+    if are_exhaustive(shares_of(source, portions_of(puts))) { pile.left == 0 }
+  }
+
+  prove if puts_all_leaf(puts, inputs) {
+    every pile in piles { pile.left == 0 }
+  }
 }

@@ -76,7 +76,7 @@ pub fn Run.bids(self) -> List<Bid> {
   var bids = List<Bid>()
   for id: StepId, step in @net.steps {
     taken = matching.assign(@candidates(id, @now)) else continue
-    oldest_leaf = contest.oldest_leaf(taken.map(token => copy @floor.tokens[token].content))
+    oldest_leaf = contest.oldest_leaf(@floor.contents_of(taken))
     bids.push(Bid { step: id, taken, priority: step.priority, oldest_leaf })
   }
 
