@@ -79,8 +79,19 @@ pub fn Floor.contents_of(self, ids: [TokenId]) -> List<Content> {
   ids.map(id => copy @tokens[id].content)
 }
 
+// Whether `made` has just the tokens that the step's puts describe, due when its delay is over.
+spec fn are_made_by(made: [Token], step: Step, inputs: [Content], now: Time) -> Bool {
+  fruitful = production.fruitful_puts(step.puts, inputs)
+  made.size == fruitful.size and every i, token in made {
+    production.is_as_put(token.content, token.place, fruitful[i], step.puts, inputs)
+      and token.arrives == now + step.delay
+      and token.taken_by is none
+  }
+}
+
 // Returns the tokens that a step would make from `taken`.
 fn Floor.outputs(self, step: Step, taken: [TokenId], now: Time) -> List<Token> {
+  claim are_made_by(result, step, @contents_of(taken), now)
   claim weight_in(result) <= taken.sum(id => @tokens[id].content.grams())
   claim if production.puts_all_leaf(step.puts, @contents_of(taken)) {
     weight_in(result) == taken.sum(id => @tokens[id].content.grams())
@@ -129,6 +140,23 @@ pub fn Floor.fire(edit self, net: Net, step_id: StepId, taken: [TokenId], now: T
   spec inputs = (old self).contents_of(taken)
   claim if production.puts_all_leaf(net.steps[step_id].puts, inputs) {
     weight_in(@tokens) == weight_in(old @tokens)
+  }
+
+  // What the step puts reaches the floor, in the place that it names and after its delay.
+  claim (old @tokens).size <= @tokens.size
+  claim if succeeds {
+    are_made_by(@tokens[(old @tokens).size..], net.steps[step_id], inputs, now)
+  }
+
+  // The history gains this firing, with all that it took and made.
+  claim if succeeds {
+    @firings.last() is some(firing)
+      and @firings == old @firings + [firing]
+      and firing.step == step_id
+      and firing.taken == taken
+      and firing.start == now
+      and firing.end == now + net.steps[step_id].delay
+      and firing.made.map(id => Int(id)) == range_list((old @tokens).size, @tokens.size)
   }
 
   step = net.steps[step_id]

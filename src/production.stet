@@ -35,6 +35,39 @@ spec fn weight_put(puts: [Put], inputs: [Content]) -> Int {
   })
 }
 
+// The weight that one put asks for, after the earlier ones have had theirs.
+spec fn weight_at(at: Int, puts: [Put], inputs: [Content]) -> Int {
+  if not 0 <= at < puts.size { return 0 }
+  weight_put(puts[..at + 1], inputs) - weight_put(puts[..at], inputs)
+}
+
+spec fn is_fruitful(at: Int, puts: [Put], inputs: [Content]) -> Bool {
+  puts.get(at) is some(put) and (put.output is :machine(_) or weight_at(at, puts, inputs) != 0)
+}
+
+// The positions of the puts that make a token: all but those whose shares come to no grams.
+pub spec fn fruitful_puts(puts: [Put], inputs: [Content]) -> [Int] {
+  range_list(0, puts.size).filter(at => is_fruitful(at, puts, inputs))
+}
+
+// Whether a token has the place, the kind, the weight and any grade that the put at `at` names.
+pub spec fn is_as_put(
+  content: Content,
+  place: PlaceId,
+  at: Int,
+  puts: [Put],
+  inputs: [Content],
+) -> Bool {
+  put = puts.get(at) else return false
+  place == put.place and match put.output {
+    :machine(source) => content is :machine(_) and inputs.get(source) == content
+    :waste(_) => content is :waste(grams) and grams == weight_at(at, puts, inputs)
+    :batch(_, grade) => content is :batch(leaf)
+      and leaf.grams == weight_at(at, puts, inputs)
+      and (grade is none or grade == leaf.grade)
+  }
+}
+
 spec fn are_exhaustive(shares: [Share]) -> Bool {
   shares.has(:rest) or percent_in(shares) == 10_000
 }
@@ -130,6 +163,12 @@ pub fn produce(puts: [Put], inputs: [Content]) -> List<Product> {
   // Where a step puts only part of a batch, the products weigh just what its shares come to.
   claim result.sum(product => product.content.grams()) == weight_put(puts, inputs)
 
+  // Each put makes the one token that it describes, and nothing else is made.
+  claim result.size == fruitful_puts(puts, inputs).size
+  claim every i, at in fruitful_puts(puts, inputs) {
+    is_as_put(result[i].content, result[i].place, at, puts, inputs)
+  }
+
   // Stale leaf never comes out fresh: no batch is younger than any leaf that went into it.
   claim every product in result {
     every source in product.sources {
@@ -147,31 +186,48 @@ pub fn produce(puts: [Put], inputs: [Content]) -> List<Product> {
     invariant products.sum(product => product.content.grams()) + piles.sum(pile => pile.left)
       == inputs.sum(input => input.grams())
 
-    match put.output {
-      :machine(source) => {
-        :machine(name) = inputs[source] else panic("only a machine is put back as one")
-        products.push(Product { content: :machine(name), place: put.place, sources: [source] })
-      }
-      :batch(portions, grade) => {
-        (grams, sources) = gather(edit piles, portions)
-        if grams == 0 { continue }
-        leaf = blend(inputs, sources, grams, grade)
-        products.push(Product { content: :batch(leaf), place: put.place, sources })
-      }
-      :waste(portions) => {
-        (grams, sources) = gather(edit piles, portions)
-        if grams == 0 { continue }
-        products.push(Product { content: :waste(grams), place: put.place, sources })
-      }
-    }
-  }
+    spec fruitful = range_list(0, at).filter(each => is_fruitful(each, puts, inputs))
 
-  prove every source, pile in piles {
-    pile.whole == inputs[source].grams() and pile.shares == shares_of(source, portions_of(puts))
+    invariant products.size == fruitful.size
+    invariant every i, each in fruitful {
+      is_as_put(products[i].content, products[i].place, each, puts, inputs)
+    }
+
+    proof piles_add_up(piles, puts[..at], inputs)
+    made = make(put, edit piles, inputs)
+    prove are_cut_from(piles, uncut, portions_of(puts[..at + 1]))
+    proof piles_add_up(piles, puts[..at + 1], inputs)
+    prove (made is not none) == is_fruitful(at, puts, inputs)
+    prove if made is some(product) { is_as_put(product.content, product.place, at, puts, inputs) }
+    if take made is some(product) { products.push(product) }
   }
 
   proof piles_add_up(piles, puts, inputs)
   products
+}
+
+// Cuts one put's token from the piles.
+fn make(put: Put, edit piles: List<Pile>, inputs: [Content]) -> Product? {
+  claim are_cut_from(piles, old piles, put.portions())
+  claim (result?.content.grams() else 0) + piles.sum(pile => pile.left)
+    == (old piles).sum(pile => pile.left)
+
+  match put.output {
+    :machine(source) => {
+      :machine(name) = inputs[source] else panic("only a machine is put back as one")
+      Product { content: :machine(name), place: put.place, sources: [source] }
+    }
+    :batch(portions, grade) => {
+      (grams, sources) = gather(edit piles, portions)
+      if grams == 0 { return none }
+      Product { content: :batch(blend(inputs, sources, grams, grade)), place: put.place, sources }
+    }
+    :waste(portions) => {
+      (grams, sources) = gather(edit piles, portions)
+      if grams == 0 { return none }
+      Product { content: :waste(grams), place: put.place, sources }
+    }
+  }
 }
 
 proof fn piles_add_up(piles: [Pile], puts: [Put], inputs: [Content]) {
