@@ -1,6 +1,6 @@
 // The factory floor: every token that there has ever been, and every firing. Nothing is removed, so
 // this is the run's history too. Only `Floor.fire` can take a token.
-import ./net { Net, PlaceId, Step, StepId, Take, Total }
+import ./net { Net, PlaceId, Step, StepId, Take, Total, puts_no_machine_twice }
 import ./production
 import ./token { Content }
 import ./units { Time }
@@ -67,6 +67,11 @@ spec fn weight_in(tokens: [Token]) -> Int {
   tokens.sum(token => if token.taken_by is none { token.content.grams() } else { 0 })
 }
 
+// How many of the tokens are this machine, whether it's idle or on its way back.
+spec fn copies_in(tokens: [Token], name: Str) -> Int {
+  tokens.count(token => token.taken_by is none and token.content.is_machine(name))
+}
+
 pub fn Token.amount(self, total: Total) -> Int {
   if @taken_by is none { total.amount_of(@content, @place) } else { 0 }
 }
@@ -95,6 +100,12 @@ fn Floor.outputs(self, step: Step, taken: [TokenId], now: Time) -> List<Token> {
   claim weight_in(result) <= taken.sum(id => @tokens[id].content.grams())
   claim if production.puts_all_leaf(step.puts, @contents_of(taken)) {
     weight_in(result) == taken.sum(id => @tokens[id].content.grams())
+  }
+
+  claim if puts_no_machine_twice(step.puts) {
+    every name: Text {
+      copies_in(result, name) <= taken.count(id => @tokens[id].content.is_machine(name))
+    }
   }
 
   production.produce(step.puts, @contents_of(taken)).map(product => Token {
@@ -148,6 +159,11 @@ pub fn Floor.fire(edit self, net: Net, step_id: StepId, taken: [TokenId], now: T
     are_made_by(@tokens[(old @tokens).size..], net.steps[step_id], inputs, now)
   }
 
+  // A machine comes back at most once, and only if it was taken, so there are never more of it.
+  claim if net.never_copies_a_machine() {
+    every name: Text { copies_in(@tokens, name) <= copies_in(old @tokens, name) }
+  }
+
   // The history gains this firing, with all that it took and made.
   claim if succeeds {
     @firings.last() is some(firing)
@@ -182,6 +198,12 @@ pub fn Floor.fire(edit self, net: Net, step_id: StepId, taken: [TokenId], now: T
 
     invariant weight_in(@tokens)
       == weight_in(before) - taken[..done].sum(each => before[Int(each)].content.grams())
+
+    invariant every name: Text {
+      copies_in(@tokens, name)
+        == copies_in(before, name)
+          - taken[..done].count(each => before[Int(each)].content.is_machine(name))
+    }
 
     @tokens[id].taken_by = firing
   }

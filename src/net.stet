@@ -41,6 +41,14 @@ pub spec fn Put.portions(self) -> [Portion] {
   }
 }
 
+pub spec fn puts_no_machine_twice(puts: [Put]) -> Bool {
+  every at, put in puts {
+    if put.output is :machine(_) {
+      every earlier in 0..at { puts[earlier].output != put.output }
+    }
+  }
+}
+
 // A higher priority goes first.
 pub data Step {
   name: Text,
@@ -67,6 +75,10 @@ pub data Net {
   intake_place: PlaceId? = none,
   steps: List<Step> = [],
   totals: List<Total> = [],
+}
+
+pub spec fn Net.never_copies_a_machine(self) -> Bool {
+  every step in @steps { puts_no_machine_twice(step.puts) }
 }
 
 pub fn Net.find_place(self, name: Str) -> PlaceId? {

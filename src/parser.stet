@@ -2,11 +2,16 @@
 part step_parser, put_parser
 
 import ./condition { Comparison, Condition }
-import ./net { Kind, Measure, Net, Place, PlaceId, Portion, Put, Share, Step, Take, Total }
+import ./net {
+  Kind, Measure, Net, Place, PlaceId, Portion, Put, Share, Step, Take, Total, puts_no_machine_twice,
+}
 import ./units
 import ./words { InputError, Line }
 
 pub fn parse(text: Str) -> Net {
+  // No step puts the same machine back twice.
+  claim if succeeds { result.never_copies_a_machine() }
+
   var lines = Deque<Line>()
   for index, line_text in text.lines() {
     line = Line.new(index + 1, line_text)

@@ -1,5 +1,5 @@
 // Works out the tokens that a step produces from the ones that it took.
-import ./net { PlaceId, Portion, Put, Share }
+import ./net { PlaceId, Portion, Put, Share, puts_no_machine_twice }
 import ./token { Content, Leaf }
 import ./units { Grams, Percent, hundred_percent }
 
@@ -169,6 +169,14 @@ pub fn produce(puts: [Put], inputs: [Content]) -> List<Product> {
     is_as_put(result[i].content, result[i].place, at, puts, inputs)
   }
 
+  // A machine comes out no more often than it went in.
+  claim if puts_no_machine_twice(puts) {
+    every name: Text {
+      result.count(product => product.content.is_machine(name))
+        <= inputs.count(input => input.is_machine(name))
+    }
+  }
+
   // Stale leaf never comes out fresh: no batch is younger than any leaf that went into it.
   claim every product in result {
     every source in product.sources {
@@ -181,10 +189,25 @@ pub fn produce(puts: [Put], inputs: [Content]) -> List<Product> {
   var piles = inputs.map(input => Pile { whole: input.grams(), left: input.grams() })
   var products = List<Product>()
   spec uncut = piles
+  spec var unreturned = inputs  // Each machine is struck out as it's put back.
   for at, put in puts {
     invariant are_cut_from(piles, uncut, portions_of(puts[..at]))
     invariant products.sum(product => product.content.grams()) + piles.sum(pile => pile.left)
       == inputs.sum(input => input.grams())
+
+    invariant unreturned.size == inputs.size
+    invariant every source, input in inputs {
+      unreturned[source] == input
+        or any earlier in 0..at { puts[earlier].output == :machine(source) }
+    }
+
+    invariant if puts_no_machine_twice(puts) {
+      every name: Text {
+        products.count(product => product.content.is_machine(name))
+            + unreturned.count(input => input.is_machine(name))
+          == inputs.count(input => input.is_machine(name))
+      }
+    }
 
     spec fruitful = range_list(0, at).filter(each => is_fruitful(each, puts, inputs))
 
@@ -200,6 +223,11 @@ pub fn produce(puts: [Put], inputs: [Content]) -> List<Product> {
     prove (made is not none) == is_fruitful(at, puts, inputs)
     prove if made is some(product) { is_as_put(product.content, product.place, at, puts, inputs) }
     if take made is some(product) { products.push(product) }
+    spec unreturned = if put.output is :machine(source) {
+      unreturned.with_item_at(source, :waste(0))
+    } else {
+      unreturned
+    }
   }
 
   proof piles_add_up(piles, puts, inputs)

@@ -5,6 +5,10 @@ part of parser
 // put roller into rollers
 // put 30% of first + rest of second into rolled as mixed
 fn parse_put(edit line: Line, step: Step, net: Net) -> Put {
+  claim if succeeds and result.output is :machine(_) {
+    every put in step.puts { put.output != result.output }
+  }
+
   if find_take(step, line.peek() else "") is some(source) and is_machine(source, step, net) {
     name = line.name("a machine")
     if step.puts.any(put => put.output == :machine(source)) {

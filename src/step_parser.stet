@@ -3,6 +3,8 @@ part of parser
 
 // Consumes the step's body from the front of `lines`.
 fn parse_step(edit heading: Line, edit lines: Deque<Line>, net: Net) -> Step {
+  claim if succeeds { puts_no_machine_twice(result.puts) }
+
   var step = parse_heading(edit heading, net)
   while lines.first()?.peek() is some("take" | "put") {
     var line = lines.pop_front() else panic("there is a first line")

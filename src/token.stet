@@ -18,3 +18,5 @@ pub fn Content.grams(self) -> Grams {
 pub fn Content.leaf(self) -> read Leaf? {
   if self is :batch(leaf) { leaf } else { none }
 }
+
+pub spec fn Content.is_machine(self, name: Str) -> Bool { self is :machine(own) and own == name }
