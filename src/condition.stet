@@ -23,7 +23,24 @@ pub type Condition =
   | weight(Comparison, Grams)
   | age(Comparison, Minutes)
 
+spec fn compares(value: Int, comparison: Comparison, limit: Int) -> Bool {
+  if value < limit { return comparison is :below | :at_most }
+  if value > limit { return comparison is :above | :at_least }
+  comparison is :at_most | :at_least
+}
+
+// What a condition means. The claims use this, so that they don't share a slip with `holds`.
+pub spec fn Condition.is_met_by(self, leaf: Leaf, time: Time) -> Bool {
+  match self {
+    :grade(grades) => any grade in grades { grade == leaf.grade }
+    :weight(comparison, limit) => compares(leaf.grams, comparison, limit)
+    :age(comparison, limit) => compares(time - leaf.plucked, comparison, limit)
+  }
+}
+
 pub fn Condition.holds(self, leaf: Leaf, now: Time) -> Bool {
+  claim result == @is_met_by(leaf, now)
+
   match self {
     :grade(grades) => grades.has(leaf.grade)
     :weight(comparison, limit) => comparison.holds(leaf.grams, limit)
@@ -42,7 +59,23 @@ pub fn Condition.text(self) -> Text {
 // The ages that pass all of a take's conditions on age, including both ends.
 pub data AgeRange { youngest: Int? = none, oldest: Int? = none }
 
+pub spec fn AgeRange.has(self, age: Int) -> Bool {
+  (@youngest else age) <= age <= (@oldest else age)
+}
+
+pub spec fn AgeRange.sums_up(self, conditions: [Condition]) -> Bool {
+  every leaf: Leaf {
+    every time: Time {
+      @has(time - leaf.plucked) == every condition in conditions {
+        if condition is :age(_, _) { condition.is_met_by(leaf, time) }
+      }
+    }
+  }
+}
+
 pub fn age_range(conditions: [Condition]) -> AgeRange {
+  claim result.sums_up(conditions)
+
   AgeRange {
     youngest: conditions
       .filter_map(condition => match condition {

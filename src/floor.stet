@@ -42,7 +42,26 @@ pub fn Floor.add(edit self, take content: Content, place: PlaceId, now: Time) ->
 
 pub fn Token.is_waiting(self, now: Time) -> Bool { @taken_by is none and @arrives <= now }
 
+// When a token's leaf was plucked. Anything else counts as newer than all leaf.
+pub spec fn plucked(token: Token?) -> Time {
+  if token is some(found) and found.content is :batch(leaf) {
+    leaf.plucked
+  } else {
+    Int.max_value()
+  }
+}
+
+// Whether the token belongs in the take's place, and has the weight, grade and age that it asks
+// for.
+pub spec fn Token.suits(self, wanted: Take, time: Time) -> Bool {
+  @place == wanted.place and every condition in wanted.conditions {
+    @content is :batch(leaf) and condition.is_met_by(leaf, time)
+  }
+}
+
 pub fn Token.can_fill(self, wanted: Take, now: Time) -> Bool {
+  claim result == (@taken_by is none and @arrives <= now and @suits(wanted, now))
+
   @is_waiting(now) and @place == wanted.place and wanted.matches(@content, now)
 }
 

@@ -1,24 +1,59 @@
 // The waiting tokens that one take could use, oldest first. With a queue for each take, finding a
 // step's tokens doesn't get slower as leaf that it doesn't want piles up.
+part proofs/queue
+
 import sorted { SortedMap }
 import ./condition { AgeRange }
 import ./floor { Token, TokenId }
 import ./net { Take }
+import ./token { Leaf }
 import ./units { Time }
 
 // When the leaf was plucked, when the token reached its place, and its id. Machines all count as
-// plucked at 0, so the one that has been idle longest comes first.
+// newer than any leaf, and the one that has been idle longest comes first.
 pub type Position = (Time, Time, Int)
 
 // Age changes as a token waits, so `waiting` has tokens of every age, and `ages` picks a range.
-pub type Queue { wanted: Take, ages: AgeRange, waiting: SortedMap<Position, TokenId> }
+// `present` has every token that has been offered and not removed, whether or not it's wanted.
+pub type Queue {
+  pub readonly wanted: Take,
+  ages: AgeRange,
+  waiting: SortedMap<Position, TokenId>,
+  pub readonly present: ProofOnly<SpecMap<TokenId, Token>> = proof_only(SpecMap<TokenId, Token>()),
+}
+  claim @waiting.is_valid() and @ages.sums_up(@wanted.conditions)
+  // It has all the tokens that the take wants at some age, and no others.
+  claim every id: TokenId {
+    if @present.get(id) is some(token) and suits_but_for_age(token, @wanted) {
+      @waiting.has(position(id, token))
+    }
+  }
+  claim every entry in @waiting.entries() {
+    @present.get(entry.value) is some(token)
+      and suits_but_for_age(token, @wanted)
+      and entry.key == position(entry.value, token)
+  }
+
+spec fn suits_but_for_age(token: Token, wanted: Take) -> Bool {
+  token.place == wanted.place and every condition in wanted.conditions {
+    token.content is :batch(leaf) and (condition is :age(_, _) or condition.is_met_by(leaf, 0))
+  }
+}
+
+pub spec fn Queue.can_give(self, id: TokenId, time: Time) -> Bool {
+  @present.get(id) is some(token) and token.suits(@wanted, time)
+}
+
+pub spec fn Queue.plucked(self, id: TokenId) -> Time { floor.plucked(@present.get(id)) }
 
 pub fn Queue.new(wanted: Take) -> Queue {
+  claim result.wanted == wanted and result.present.is_empty()
+
   Queue { wanted, ages: condition.age_range(wanted.conditions), waiting: SortedMap.new() }
 }
 
 pub fn position(id: TokenId, token: Token) -> Position {
-  (token.content.leaf()?.plucked else 0, token.arrives, Int(id))
+  (token.content.leaf()?.plucked else Int.max_value(), token.arrives, Int(id))
 }
 
 // Returns a position that's after all leaf plucked before `plucked`, and before all other leaf.
@@ -26,33 +61,78 @@ fn start_of(plucked: Time) -> Position { (plucked, Int.min_value(), 0) }
 
 // Adds a token that has just arrived, if it's one that this take wants at some age.
 pub fn Queue.offer(edit self, id: TokenId, token: Token) {
+  proved require (@present.get(id) else token) == token
+  claim @wanted == old @wanted and identical(@present, (old @present).with_entry(id, token))
+
+  @present = proof_only(@present.with_entry(id, token))
   if token.place != @wanted.place { return }
 
   is_suitable = @wanted.conditions.all(condition => {
-    condition is :age(_, _)
-      or token.content is :batch(leaf) and condition.holds(leaf, token.arrives)
+    token.content is :batch(leaf)
+      and (condition is :age(_, _) or condition.holds(leaf, token.arrives))
   })
 
   if is_suitable { _ = @waiting.put(position(id, token), id) }
 }
 
 pub fn Queue.remove(edit self, id: TokenId, token: Token) {
+  proved require @present.get(id) == Token { ..token, taken_by: none }
+  claim @wanted == old @wanted and identical(@present, (old @present).without(id))
+
+  @present = proof_only(@present.without(id))
   if token.place == @wanted.place { _ = @waiting.remove(position(id, token)) }
 }
 
 // Returns the first `count` tokens that match now, or all of them if there are fewer.
 pub fn Queue.first(self, count: Size, now: Time) -> List<TokenId> {
+  claim every id in result { @can_give(id, now) }
+  claim every at, id in result {
+    every earlier in 0..at {
+      result[earlier] != id and @plucked(result[earlier]) <= @plucked(id)
+    }
+  }
+
+  // A token that matches is only left out for `count` others that are at least as old.
+  claim every id: TokenId {
+    if @can_give(id, now) and not result.has(id) {
+      result.size == count and every given in result { @plucked(given) <= @plucked(id) }
+    }
+  }
+
   var entries = @waiting.iter()
   if @ages.oldest is some(oldest) { entries = entries.at_least(start_of(now - oldest)) }
   if @ages.youngest is some(youngest) { entries = entries.less_than(start_of(now - youngest + 1)) }
 
   var ids = List<TokenId>()
-  while ids.size < count and entries.next() is some(entry) { ids.push(entry.value) }
+  spec matches = entries.entries()
+  proof entries.is_ascending_when_valid()
+  proof @range_has_the_matches(matches, now)
+  while ids.size < count and entries.next() is some(entry) {
+    invariant entries.is_valid() and ids.size <= count and ids.size <= matches.size
+    invariant identical(entries.remaining(), matches[ids.size..])
+    invariant every at, id in ids { id == matches[at].value }
+
+    ids.push(entry.value)
+  }
+
+  proof @prefix_is_oldest(ids, matches)
   ids
 }
 
 // Returns the next time after `now` at which a waiting batch becomes old enough for this take.
 pub fn Queue.next_ripening(self, now: Time) -> Time? {
+  claim if result is some(ripe) { ripe > now }
+
+  // Until then, no token begins to match.
+  claim every time: Time {
+    if now <= time and (result is none or result is some(ripe) and time < ripe) {
+      every id: TokenId {
+        if @can_give(id, time) { @can_give(id, now) }
+      }
+    }
+  }
+
+  proof @always_gives_by_age()
   youngest = try @ages.youngest
   var too_young = @waiting.iter().at_least(start_of(now - youngest + 1))
   (try too_young.next()).key.0 + youngest
