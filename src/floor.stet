@@ -65,6 +65,12 @@ pub fn Token.can_fill(self, wanted: Take, now: Time) -> Bool {
   @is_waiting(now) and @place == wanted.place and wanted.matches(@content, now)
 }
 
+// The token with this id, if it has arrived by `time` and hasn't been taken.
+pub spec fn Floor.waiting(self, id: TokenId, time: Time) -> Token? {
+  token = try @tokens.get(Int(id))
+  if token.taken_by is none and token.arrives <= time { token } else { none }
+}
+
 // Returns whether `taken` has a different token for each take, and each can fill it.
 pub fn Floor.can_take(self, takes: [Take], taken: [TokenId], now: Time) -> Bool {
   taken.size == takes.size and every i, id in taken {
@@ -141,7 +147,11 @@ pub fn Floor.fire(edit self, net: Net, step_id: StepId, taken: [TokenId], now: T
 
   // All the tokens are taken, and no others, or else nothing changes.
   claim if succeeds {
-    every id in taken { @tokens[id].taken_by is not none }
+    every id in taken {
+      @tokens[id].taken_by is some(taker)
+        and Int(taker) == (old @firings).size
+        and (old self).waiting(id, now) == Token { ..@tokens[id], taken_by: none }
+    }
   }
 
   claim if fails { identical(self, old self) }

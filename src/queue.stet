@@ -119,18 +119,21 @@ pub fn Queue.first(self, count: Size, now: Time) -> List<TokenId> {
   ids
 }
 
-// Returns the next time after `now` at which a waiting batch becomes old enough for this take.
-pub fn Queue.next_ripening(self, now: Time) -> Time? {
-  claim if result is some(ripe) { ripe > now }
-
-  // Until then, no token begins to match.
-  claim every time: Time {
-    if now <= time and (result is none or result is some(ripe) and time < ripe) {
+// Whether no token begins to match after `now` and before `until`, or ever if that's none.
+pub spec fn Queue.gains_nothing(self, now: Time, until: Time?) -> Bool {
+  every time: Time {
+    if units.is_between(now, time, until) {
       every id: TokenId {
         if @can_give(id, time) { @can_give(id, now) }
       }
     }
   }
+}
+
+// Returns the next time after `now` at which a waiting batch becomes old enough for this take.
+pub fn Queue.next_ripening(self, now: Time) -> Time? {
+  claim if result is some(ripe) { ripe > now }
+  claim @gains_nothing(now, result)
 
   proof @always_gives_by_age()
   youngest = try @ages.youngest

@@ -3,9 +3,9 @@
 import ./contest { Bid }
 import ./floor { BrokenTotal, Floor, TokenId }
 import ./intake { Delivery }
-import ./matching
 import ./net { Net, PlaceId, StepId }
-import ./queue { Queue }
+import ./queue
+import ./queues { Queues }
 import ./units { Time }
 
 pub type Ending =
@@ -18,10 +18,39 @@ pub type Run {
   pub readonly net: Net,
   pub readonly floor: Floor,
   pub readonly now: Time = 0,
-  queues: SideTable<StepId, List<Queue>>,  // A step has one for each of its takes.
-  on_the_way: Heap<(Time, TokenId)> = Heap(),
+  pub readonly queues: Queues,
+  on_the_way: Heap<(Time, TokenId)>,
   // When the last firing ends. One that puts nothing has no token to wait for.
   busy_until: Time = 0,
+}
+  // The queues have just the tokens that are waiting, and `on_the_way` has those that are still
+  // due.
+  claim @queues.steps == @net.steps
+  claim are_tracked(@floor, @floor.tokens.size, @queues, @on_the_way, @now)
+  claim every due in @on_the_way.items() { due.0 > @now }
+
+// Whether each of the floor's first `count` tokens is taken, queued or on its way.
+spec fn are_tracked(
+  floor: Floor,
+  count: Int,
+  queues: Queues,
+  on_the_way: Heap<(Time, TokenId)>,
+  now: Time,
+) -> Bool {
+  is_heap(on_the_way.items(), (a, b) => a < b)
+    and (every due in on_the_way.items() {
+      floor.tokens.get(Int(due.1)) is some(token)
+        and token.arrives == due.0
+        and token.taken_by is none
+    })
+    and (every id: TokenId {
+      if queues.present.has(id) { queues.present.get(id) == floor.waiting(id, now) }
+    })
+    and every id: TokenId {
+      if Int(id) < count and floor.tokens.get(Int(id)) is some(token) and token.taken_by is none {
+        queues.present.has(id) or any due in on_the_way.items() { due.1 == id }
+      }
+    }
 }
 
 // Returns a run at midnight, with nothing fired yet. The floor's first tokens are the deliveries,
@@ -38,44 +67,51 @@ pub fn Run.new(take net: Net, deliveries: [Delivery]) -> Run {
     }
   }
 
-  var queues = SideTable<StepId, List<Queue>>.filled(net.steps, [])
-  for id: StepId, step in net.steps { queues[id] = step.takes.map(wanted => Queue.new(wanted)) }
-
-  var run = Run { net, floor, queues }
-  for at in 0..run.floor.tokens.size { run.send(TokenId.at(run.floor.tokens, at)) }
-  run.advance_to(0)
-  run
+  var queues = Queues.new(net.steps), on_the_way = Heap<(Time, TokenId)>()
+  send(floor, 0, edit queues, edit on_the_way, 0)
+  Run { net, floor, queues, on_the_way }
 }
 
-fn Run.send(edit self, id: TokenId) {
-  @on_the_way.push((@floor.tokens[id].arrives, id), (a, b) => a < b)
+// Sends off the tokens from `first_new` on, and lets the steps see every one that has arrived.
+fn send(
+  floor: Floor,
+  first_new: Size,
+  edit queues: Queues,
+  edit on_the_way: Heap<(Time, TokenId)>,
+  now: Time,
+) {
+  proved require are_tracked(floor, first_new, queues, on_the_way, now)
+  proved require every at in first_new..floor.tokens.size { floor.tokens[at].taken_by is none }
+  claim are_tracked(floor, floor.tokens.size, queues, on_the_way, now)
+  claim queues.steps == old queues.steps and every due in on_the_way.items() { due.0 > now }
+
+  for at in first_new..floor.tokens.size {
+    invariant are_tracked(floor, at, queues, on_the_way, now)
+
+    on_the_way.push((floor.tokens[at].arrives, TokenId.at(floor.tokens, at)), (a, b) => a < b)
+  }
+
+  while on_the_way.peek() is some((arrives, _)) and arrives <= now {
+    invariant are_tracked(floor, floor.tokens.size, queues, on_the_way, now)
+    invariant queues.steps == old queues.steps
+
+    (_, id) = on_the_way.pop((a, b) => a < b) else panic("there is a first token")
+    queues.offer(id, floor.tokens[id])
+  }
 }
 
-// Sets the clock, and lets the steps see every token that has arrived by then.
 fn Run.advance_to(edit self, time: Time) {
   require time >= @now
 
   @now = time
-  while @on_the_way.peek() is some((arrives, _)) and arrives <= time {
-    (_, id) = @on_the_way.pop((a, b) => a < b) else panic("there is a first token")
-    for step: StepId, _ in @net.steps {
-      for edit queue in @queues[step] { queue.offer(id, @floor.tokens[id]) }
-    }
-  }
-}
-
-// Returns the best tokens for each of a step's takes. As many as the step has takes are enough,
-// since the other takes can't use up all of those.
-pub fn Run.candidates(self, step: StepId, time: Time) -> List<List<TokenId>> {
-  queues = @queues[step]
-  queues.map(queue => queue.first(queues.size, time))
+  send(@floor, @floor.tokens.size, edit @queues, edit @on_the_way, @now)
 }
 
 // Returns the steps that can fire now, with the one that goes next first.
 pub fn Run.bids(self) -> List<Bid> {
   var bids = List<Bid>()
   for id: StepId, step in @net.steps {
-    taken = matching.assign(@candidates(id, @now)) else continue
+    taken = @queues.choose(id, @now) else continue
     oldest_leaf = contest.oldest_leaf(@floor.contents_of(taken))
     bids.push(Bid { step: id, taken, priority: step.priority, oldest_leaf })
   }
@@ -88,14 +124,18 @@ fn Run.fire(edit self, bid: Bid) {
   @floor.fire(@net, bid.step, bid.taken, @now)
   @busy_until = max(@busy_until, @now + @net.steps[bid.step].delay)
 
-  for step: StepId, _ in @net.steps {
-    for edit queue in @queues[step] {
-      for id in bid.taken { queue.remove(id, @floor.tokens[id]) }
+  for done, id in bid.taken {
+    invariant @queues.steps == old @queues.steps
+    invariant every each: TokenId {
+      @queues.present.get(each)
+        == if bid.taken[..done].has(each) { none } else { (old @queues).present.get(each) }
     }
+
+    @queues.remove(id, @floor.tokens[id])
   }
 
-  for at in first_made..@floor.tokens.size { @send(TokenId.at(@floor.tokens, at)) }
-  @advance_to(@now)  // What a step with no delay makes is there for the very next choice.
+  // What a step with no delay makes is there for the very next choice.
+  send(@floor, first_made, edit @queues, edit @on_the_way, @now)
 }
 
 // Returns the next time at which a token arrives, the last firing ends, or a step can fire. Leaf
@@ -103,7 +143,7 @@ fn Run.fire(edit self, bid: Bid) {
 fn Run.next_event(self) -> Time? {
   due = @next_due()
   var time = @now
-  while @next_ripening(time) is some(ripe) {
+  while @queues.next_ripening(time) is some(ripe) {
     if due is some(sooner) and sooner <= ripe { break }
     if @can_fire_at(ripe) { return ripe }
     time = ripe
@@ -117,20 +157,10 @@ fn Run.next_due(self) -> Time? {
   if @busy_until > @now { @busy_until } else { none }
 }
 
-// Returns the first time after `time` at which a waiting batch becomes old enough for some step.
-fn Run.next_ripening(self, time: Time) -> Time? {
-  var times = List<Time>()
-  for step: StepId, _ in @net.steps {
-    times.append(@queues[step].filter_map(queue => queue.next_ripening(time)))
-  }
-
-  times.min()
-}
-
 // Returns whether the tokens that are waiting now would let some step fire at `time`.
 fn Run.can_fire_at(self, time: Time) -> Bool {
   for step: StepId, _ in @net.steps {
-    if matching.assign(@candidates(step, time)) is not none { return true }
+    if @queues.choose(step, time) is not none { return true }
   }
 
   false

@@ -14,7 +14,7 @@ pub data Standstill { step: StepId, is_stalled: Bool, lacks: List<Text> }
 pub fn standstills(run: Run, lineage: Lineage) -> List<Standstill> {
   var found = List<Standstill>()
   for id: StepId, step in run.net.steps {
-    missing = matching.unfilled(run.candidates(id, run.now))
+    missing = matching.unfilled(run.queues.candidates(id, run.now))
     if missing.is_empty() { continue }
 
     found.push(Standstill {

@@ -18,6 +18,11 @@ pub type Minutes = Int where 0 <= it <= 10_000 * minutes_per_day
 // Minutes since the midnight that begins the intake day. Leaf may have been plucked before then.
 pub type Time = Int
 
+// Whether `time` is `from` or later, and before `until` if there is one.
+pub spec fn is_between(from: Time, time: Time, until: Time?) -> Bool {
+  from <= time and if until is some(end) { time < end }
+}
+
 // Reads digits with at most `places` decimals. Unlike `decimal.read`, it takes no sign or exponent.
 fn parse_decimal(text: Str, places: Int) -> Int? {
   if not text.bytes.all(byte => byte.is_digit() or byte == '.') { return none }

@@ -1,0 +1,105 @@
+// Why a few candidates for each take are as good as all the tokens.
+part of queues
+
+spec fn Queues.are_candidates(self, candidates: [List<TokenId>], step: Step, time: Time) -> Bool {
+  candidates.size == step.takes.size and every at, options in candidates {
+    @are_first(options, step.takes.size, step.takes[at], time)
+  }
+}
+
+// Whether `options` are the oldest `count` tokens that suit a take, or all of them.
+spec fn Queues.are_first(
+  self,
+  options: [TokenId],
+  count: Int,
+  wanted: net.Take,
+  time: Time,
+) -> Bool {
+  (every id in options {
+    @present.get(id) is some(token) and token.suits(wanted, time)
+  })
+    and (every at, id in options {
+      every earlier in 0..at {
+        options[earlier] != id
+          and plucked(@present.get(options[earlier])) <= plucked(@present.get(id))
+      }
+    })
+    and every id: TokenId {
+      if @present.get(id) is some(token) and token.suits(wanted, time) and not options.has(id) {
+        options.size == count
+          and every given in options { plucked(@present.get(given)) <= plucked(token) }
+      }
+    }
+}
+
+// A take whose token isn't a candidate has more candidates than there are other takes, so it can
+// change to one that's free. The first `done` takes already have candidates.
+proof fn Queues.candidates_are_enough(
+  self,
+  way: [TokenId],
+  done: Int,
+  candidates: [List<TokenId>],
+  step: Step,
+  time: Time,
+) {
+  require @are_candidates(candidates, step, time), @is_way(way, step, time)
+  require 0 <= done <= way.size, every at in 0..done { candidates[at].has(way[at]) }
+  decreases way.size - done
+  claim any found: List<TokenId> { matching.is_way(found, candidates) }
+
+  if done == way.size {
+    prove matching.is_way(way, candidates)
+  } else if candidates[done].has(way[done]) {
+    @candidates_are_enough(way, done + 1, candidates, step, time)
+  } else if candidates[done].first_where(id => not way.has(id)) is some(free) {
+    @candidates_are_enough(way.with_item_at(done, free), done + 1, candidates, step, time)
+  } else {
+    pigeonhole(candidates[done], id => id, way)
+  }
+}
+
+// Each take's first candidate is its oldest, and some take gets it.
+proof fn Queues.has_the_oldest(
+  self,
+  chosen: [TokenId],
+  other: [TokenId],
+  candidates: [List<TokenId>],
+  step: Step,
+  time: Time,
+) {
+  require @are_candidates(candidates, step, time), @is_way(other, step, time)
+  require matching.is_way(chosen, candidates)
+  require every at, id in chosen {
+    every better in matching.better_than(id, candidates[at]) { chosen.has(better) }
+  }
+
+  claim @is_as_old(chosen, other)
+
+  prove every at in 0..other.size { candidates[at].size > 0 and chosen.has(candidates[at][0]) }
+  prove every at in 0..other.size {
+    plucked(@present.get(candidates[at][0])) <= plucked(@present.get(other[at]))
+  }
+}
+
+proof fn Queues.stays_still(self, now: Time, until: Time?) {
+  require every row in @by_step {
+    every queue in row { queue.gains_nothing(now, until) }
+  }
+
+  claim every time: Time {
+    if @is_still(now) and units.is_between(now, time, until) { @is_still(time) }
+  }
+
+  prove every time: Time {
+    every at, step in @steps {
+      every taken: List<TokenId> {
+        if units.is_between(now, time, until) and @is_way(taken, step, time) {
+          @is_way(taken, step, now)
+        }
+      }
+    }
+  } by {
+    prove every index, id in taken { @by_step[at][index].can_give(id, time) }
+    prove every index, id in taken { @by_step[at][index].can_give(id, now) }
+  }
+}

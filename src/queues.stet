@@ -1,0 +1,152 @@
+// A queue for each take of each step. Together they say which tokens a step would take.
+part proofs/queues
+
+import ./floor { Token, TokenId, plucked }
+import ./matching
+import ./net { Step, StepId }
+import ./queue { Queue }
+import ./units { Time }
+
+// `present` has every token that has been offered and not removed.
+pub type Queues {
+  by_step: List<List<Queue>>,
+  pub readonly steps: ProofOnly<List<Step>>,
+  pub readonly present: ProofOnly<SpecMap<TokenId, Token>> = proof_only(SpecMap<TokenId, Token>()),
+}
+  claim @by_step.size == @steps.size
+  claim every at, row in @by_step { @steps.get(at) is some(step) and serves(row, step, @present) }
+
+spec fn serves(row: [Queue], step: Step, present: SpecMap<TokenId, Token>) -> Bool {
+  row.size == step.takes.size and every at, queue in row {
+    queue.wanted == step.takes[at] and identical(queue.present, present)
+  }
+}
+
+// Whether `taken` has a different token for each of the step's takes, which is present and suits
+// it.
+pub spec fn Queues.is_way(self, taken: [TokenId], step: Step, time: Time) -> Bool {
+  taken.size == step.takes.size and taken.all_distinct(id => id) and every at, id in taken {
+    @present.get(id) is some(token) and token.suits(step.takes[at], time)
+  }
+}
+
+pub spec fn Queues.is_still(self, time: Time) -> Bool {
+  every step in @steps {
+    every taken: List<TokenId> { not @is_way(taken, step, time) }
+  }
+}
+
+pub fn Queues.new(steps: [Step]) -> Queues {
+  claim result.steps == steps and result.present.is_empty()
+
+  by_step = steps.map(step => step.takes.map(wanted => Queue.new(wanted)))
+  Queues { by_step, steps: proof_only(steps) }
+}
+
+pub fn Queues.offer(edit self, id: TokenId, token: Token) {
+  proved require (@present.get(id) else token) == token
+  claim @steps == old @steps and identical(@present, (old @present).with_entry(id, token))
+
+  for edit row in @by_step { offer_to_each(edit row, id, token) }
+  @present = proof_only(@present.with_entry(id, token))
+}
+
+fn offer_to_each(edit row: List<Queue>, id: TokenId, token: Token) {
+  proved require every queue in row { (queue.present.get(id) else token) == token }
+  claim row.size == (old row).size and every at, queue in old row {
+    row[at].wanted == queue.wanted
+      and identical(row[at].present, queue.present.with_entry(id, token))
+  }
+
+  for edit queue in row { queue.offer(id, token) }
+}
+
+pub fn Queues.remove(edit self, id: TokenId, token: Token) {
+  proved require @present.get(id) == Token { ..token, taken_by: none }
+  claim @steps == old @steps and identical(@present, (old @present).without(id))
+
+  for edit row in @by_step { remove_from_each(edit row, id, token) }
+  @present = proof_only(@present.without(id))
+}
+
+fn remove_from_each(edit row: List<Queue>, id: TokenId, token: Token) {
+  proved require every queue in row { queue.present.get(id) == Token { ..token, taken_by: none } }
+  claim row.size == (old row).size and every at, queue in old row {
+    row[at].wanted == queue.wanted and identical(row[at].present, queue.present.without(id))
+  }
+
+  for edit queue in row { queue.remove(id, token) }
+}
+
+// Returns the best tokens for each of a step's takes. As many as the step has takes are enough,
+// since the other takes can't use up all of those.
+pub fn Queues.candidates(self, step: StepId, time: Time) -> List<List<TokenId>> {
+  claim @steps.get(Int(step)) is some(own) and @are_candidates(result, own, time)
+
+  row = @by_step[Int(step)]
+  row.map(queue => queue.first(row.size, time))
+}
+
+// Returns the tokens that a step would take at `time`, or none if it couldn't fire.
+pub fn Queues.choose(self, step: StepId, time: Time) -> List<TokenId>? {
+  claim Int(step) < @steps.size
+  claim if result is some(chosen) { @is_way(chosen, @steps[Int(step)], time) }
+
+  // If there's any way to fill the step, it finds one, and with leaf that's at least as old.
+  claim every other: List<TokenId> {
+    if @is_way(other, @steps[Int(step)], time) {
+      result is some(chosen) and @is_as_old(chosen, other)
+    }
+  }
+
+  candidates = @candidates(step, time)
+  found = matching.assign(candidates)
+  prove every other: List<TokenId> {
+    if @is_way(other, @steps[Int(step)], time) {
+      found is some(chosen) and @is_as_old(chosen, other)
+    }
+  } by {
+    @candidates_are_enough(other, 0, candidates, @steps[Int(step)], time)
+    if found is some(chosen) {
+      @has_the_oldest(chosen, other, candidates, @steps[Int(step)], time)
+    }
+  }
+
+  found
+}
+
+pub spec fn Queues.is_as_old(self, chosen: [TokenId], other: [TokenId]) -> Bool {
+  every theirs in other {
+    any mine in chosen { plucked(@present.get(mine)) <= plucked(@present.get(theirs)) }
+  }
+}
+
+// Returns the first time after `now` at which a waiting batch becomes old enough for some step.
+pub fn Queues.next_ripening(self, now: Time) -> Time? {
+  claim if result is some(ripe) { ripe > now }
+  claim every time: Time {
+    if @is_still(now) and units.is_between(now, time, result) { @is_still(time) }
+  }
+
+  var first: Time? = none
+  for at, row in @by_step {
+    invariant if first is some(ripe) { ripe > now }
+    invariant every done in @by_step[..at] {
+      every queue in done { queue.gains_nothing(now, first) }
+    }
+
+    for index, queue in row {
+      invariant if first is some(ripe) { ripe > now }
+      invariant every done in @by_step[..at] {
+        every each in done { each.gains_nothing(now, first) }
+      }
+
+      invariant every each in row[..index] { each.gains_nothing(now, first) }
+
+      if queue.next_ripening(now) is some(ripe) { first = min(first else ripe, ripe) }
+    }
+  }
+
+  proof @stays_still(now, first)
+  first
+}
