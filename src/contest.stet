@@ -1,12 +1,52 @@
 // Decides which step goes first when several can fire.
-import ./floor { TokenId }
-import ./net { StepId }
+import ./floor { Floor, TokenId, plucked }
+import ./net { Net, Step, StepId }
 import ./token { Content }
 import ./units { Time }
+
+// Whether `taken` has leaf that's at least as old as any in `other`.
+pub spec fn is_as_old(floor: Floor, taken: [TokenId], other: [TokenId]) -> Bool {
+  every theirs in other {
+    earliest_plucking(floor, taken) <= plucked(floor.tokens.get(Int(theirs)))
+  }
+}
+
+pub spec fn earliest_plucking(floor: Floor, ids: [TokenId]) -> Time {
+  claim every id in ids { result <= plucked(floor.tokens.get(Int(id))) }
+  claim result <= Int.max_value()
+  claim result == Int.max_value() or any id in ids { result == plucked(floor.tokens.get(Int(id))) }
+
+  ids.map(id => plucked(floor.tokens.get(Int(id)))).min() else Int.max_value()
+}
+
+// The brief's rule: this step can fire with these tokens, and no step could fire, with any choice
+// of tokens, that has a higher priority, or the same priority and older leaf.
+pub spec fn is_best(floor: Floor, net: Net, step_id: StepId, taken: [TokenId], now: Time) -> Bool {
+  step = net.steps.get(Int(step_id)) else return false
+  floor.is_way(taken, step, now) and every rival in net.steps {
+    every other: List<TokenId> {
+      if floor.is_way(other, rival, now) {
+        step.priority > rival.priority
+          or step.priority == rival.priority and is_as_old(floor, taken, other)
+      }
+    }
+  }
+}
 
 // A step that can fire, and the tokens that it would take. `oldest_leaf` is when the oldest of them
 // was plucked, or none if it takes only machines.
 pub data Bid { step: StepId, taken: List<TokenId>, priority: Int, oldest_leaf: Time? }
+
+// Whether the bid is true of its step, and has the oldest leaf that the step could take.
+pub spec fn Bid.is_honest(self, floor: Floor, net: Net, now: Time) -> Bool {
+  step = net.steps.get(Int(@step)) else return false
+  floor.is_way(@taken, step, now)
+    and @priority == step.priority
+    and (@oldest_leaf else Int.max_value()) == earliest_plucking(floor, @taken)
+    and every other: List<TokenId> {
+      if floor.is_way(other, step, now) { is_as_old(floor, @taken, other) }
+    }
+}
 
 pub fn oldest_leaf(contents: [Content]) -> Time? {
   claim every content in contents {

@@ -1,4 +1,3 @@
-import ./net { Net, Step }
 import ./token { Leaf }
 
 // Returns the order of steps that have these priorities and oldest leaf.

@@ -71,6 +71,20 @@ pub spec fn Floor.waiting(self, id: TokenId, time: Time) -> Token? {
   if token.taken_by is none and token.arrives <= time { token } else { none }
 }
 
+// Whether the step could fire at `time` by taking these tokens.
+pub spec fn Floor.is_way(self, taken: [TokenId], step: Step, time: Time) -> Bool {
+  taken.size == step.takes.size and taken.all_distinct(id => id) and every at, id in taken {
+    @waiting(id, time) is some(token) and token.suits(step.takes[at], time)
+  }
+}
+
+// Whether no step could fire at `time`, whichever tokens it chose.
+pub spec fn Floor.is_still(self, net: Net, time: Time) -> Bool {
+  every step in net.steps {
+    every taken: List<TokenId> { not @is_way(taken, step, time) }
+  }
+}
+
 // Returns whether `taken` has a different token for each take, and each can fill it.
 pub fn Floor.can_take(self, takes: [Take], taken: [TokenId], now: Time) -> Bool {
   taken.size == takes.size and every i, id in taken {

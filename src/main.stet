@@ -2,6 +2,8 @@
 import cli
 import io
 import system
+import ./contest
+import ./floor { Floor }
 import ./intake { Delivery }
 import ./net { Net }
 import ./parser
@@ -9,6 +11,11 @@ import ./report { Report }
 import ./run { Ending, Run }
 import ./units
 import ./words { InputError }
+
+// Whichever command is run, a step only fires if it's the best of all that could.
+claim before Floor.fire(floor, net, step, taken, now) {
+  contest.is_best(floor, net, step, taken, now)
+}
 
 // Runs a tea factory that's described as a Petri net.
 type Command =

@@ -1,5 +1,7 @@
 // Runs an intake through a net. The clock jumps from each minute at which something happens to the
 // next.
+part proofs/run
+
 import ./contest { Bid }
 import ./floor { BrokenTotal, Floor, TokenId }
 import ./intake { Delivery }
@@ -107,16 +109,51 @@ fn Run.advance_to(edit self, time: Time) {
   send(@floor, @floor.tokens.size, edit @queues, edit @on_the_way, @now)
 }
 
+// Returns none if the step can't fire now.
+fn Run.bid_of(self, step: StepId) -> Bid? {
+  claim if result is some(bid) { bid.step == step and bid.is_honest(@floor, @net, @now) }
+  claim if result is none {
+    every taken: List<TokenId> { not @floor.is_way(taken, @net.steps[step], @now) }
+  }
+
+  proof @queues_see_the_floor(@now)
+  taken = try @queues.choose(step, @now)
+  oldest_leaf = contest.oldest_leaf(@floor.contents_of(taken))
+  prove (oldest_leaf else Int.max_value()) == contest.earliest_plucking(@floor, taken)
+  Bid { step, taken, priority: @net.steps[step].priority, oldest_leaf }
+}
+
 // Returns the steps that can fire now, with the one that goes next first.
 pub fn Run.bids(self) -> List<Bid> {
+  // A step is listed exactly when there's some way for it to fire.
+  claim every bid in result { bid.is_honest(@floor, @net, @now) }
+  claim @has_every_ready_step(result, @net.steps.size)
+
+  claim result.is_empty() == @floor.is_still(@net, @now)
+  claim if result.first() is some(winner) {
+    contest.is_best(@floor, @net, winner.step, winner.taken, @now)
+  }
+
   var bids = List<Bid>()
-  for id: StepId, step in @net.steps {
-    taken = @queues.choose(id, @now) else continue
-    oldest_leaf = contest.oldest_leaf(@floor.contents_of(taken))
-    bids.push(Bid { step: id, taken, priority: step.priority, oldest_leaf })
+  for step: StepId, _ in @net.steps {
+    invariant every bid in bids { bid.is_honest(@floor, @net, @now) }
+    invariant @has_every_ready_step(bids, Int(step))
+
+    if @bid_of(step) is some(bid) { bids.push(bid) }
   }
 
   contest.ranked(bids)
+}
+
+// Whether each of the first `count` steps has a bid, if it could fire.
+spec fn Run.has_every_ready_step(self, bids: [Bid], count: Int) -> Bool {
+  every at, step in @net.steps {
+    every taken: List<TokenId> {
+      if at < count and @floor.is_way(taken, step, @now) {
+        any bid in bids { Int(bid.step) == at }
+      }
+    }
+  }
 }
 
 fn Run.fire(edit self, bid: Bid) {
