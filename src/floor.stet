@@ -31,6 +31,7 @@ pub type Floor { pub readonly tokens: List<Token> = [], pub readonly firings: Li
         and not firing.taken[..i].has(id)
     }
   }
+  claim @tokens.size <= 1 << 32  // Every token has an id.
 
 pub fn Floor.new() -> Floor { Floor {} }
 
@@ -83,6 +84,19 @@ pub spec fn Floor.is_still(self, net: Net, time: Time) -> Bool {
   every step in net.steps {
     every taken: List<TokenId> { not @is_way(taken, step, time) }
   }
+}
+
+// Whether every token has arrived, every firing has ended, and no step can ever fire again.
+pub spec fn Floor.is_over(self, net: Net, now: Time) -> Bool {
+  (every token in @tokens { token.arrives <= now })
+    and (every firing in @firings { firing.end <= now })
+    and every time: Time {
+      if time >= now { @is_still(net, time) }
+    }
+}
+
+pub spec fn Floor.has_event_at(self, time: Time) -> Bool {
+  (any token in @tokens { token.arrives == time }) or any firing in @firings { firing.end == time }
 }
 
 // Returns whether `taken` has a different token for each take, and each can fill it.
@@ -155,6 +169,24 @@ fn Floor.outputs(self, step: Step, taken: [TokenId], now: Time) -> List<Token> {
   })
 }
 
+// Whether this is the floor `earlier`, but for tokens that were taken at `now` or made since.
+pub spec fn Floor.follows(self, earlier: Floor, now: Time) -> Bool {
+  earlier.firings.is_prefix_of(@firings) and every at, token in @tokens {
+    if earlier.tokens.get(at) is some(was) {
+      token == was
+        or was == Token { ..token, taken_by: none }
+          and was.arrives <= now
+          and @taken_at(token) == now
+    } else {
+      token.taken_by is none and token.arrives >= now
+    }
+  }
+}
+
+pub spec fn Floor.taken_at(self, token: Token) -> Time? {
+  (try @firings.get(Int(try token.taken_by))).start
+}
+
 // Takes all of `taken` together and makes the step's tokens, or else fails with BrokenTotal.
 pub fn Floor.fire(edit self, net: Net, step_id: StepId, taken: [TokenId], now: Time) {
   require @can_take(net.steps[step_id].takes, taken, now)
@@ -172,6 +204,8 @@ pub fn Floor.fire(edit self, net: Net, step_id: StepId, taken: [TokenId], now: T
   claim every id: TokenId {
     if Int(id) < (old @tokens).size and not taken.has(id) { @tokens[id] == (old self).tokens[id] }
   }
+
+  claim @follows(old self, now)
 
   // No conserved total changes.
   claim every total in net.totals {

@@ -17,6 +17,9 @@ claim before Floor.fire(floor, net, step, taken, now) {
   contest.is_best(floor, net, step, taken, now)
 }
 
+// Nothing fires after a firing has been refused.
+claim before Floor.fire(_, _, _, _, _) { Floor.fire never failed }
+
 // Runs a tea factory that's described as a Petri net.
 type Command =
   | check(net: cli.File)                              // read a net, and report its first mistake

@@ -30,6 +30,12 @@ pub type Run {
   claim @queues.steps == @net.steps
   claim are_tracked(@floor, @floor.tokens.size, @queues, @on_the_way, @now)
   claim every due in @on_the_way.items() { due.0 > @now }
+  // A token is only taken once it has arrived, by a firing that has started.
+  claim every token in @floor.tokens {
+    token.taken_by is none or @floor.taken_at(token) is some(time) and token.arrives <= time <= @now
+  }
+  claim every firing in @floor.firings { firing.end <= @busy_until }
+  claim @busy_until <= @now or any firing in @floor.firings { firing.end == @busy_until }
 
 // Whether each of the floor's first `count` tokens is taken, queued or on its way.
 spec fn are_tracked(
@@ -104,6 +110,7 @@ fn send(
 
 fn Run.advance_to(edit self, time: Time) {
   require time >= @now
+  claim @net == old @net and @floor == old @floor and @now == time
 
   @now = time
   send(@floor, @floor.tokens.size, edit @queues, edit @on_the_way, @now)
@@ -157,6 +164,13 @@ spec fn Run.has_every_ready_step(self, bids: [Bid], count: Int) -> Bool {
 }
 
 fn Run.fire(edit self, bid: Bid) {
+  claim @net == old @net and @now == old @now
+  claim if fails { @floor == old @floor }
+  claim if succeeds {
+    @floor.firings.size == old @floor.firings.size + 1
+      and any firing in @floor.firings { firing.end >= @now }
+  }
+
   first_made = @floor.tokens.size
   @floor.fire(@net, bid.step, bid.taken, @now)
   @busy_until = max(@busy_until, @now + @net.steps[bid.step].delay)
@@ -178,9 +192,30 @@ fn Run.fire(edit self, bid: Bid) {
 // Returns the next time at which a token arrives, the last firing ends, or a step can fire. Leaf
 // that becomes old enough for a step doesn't count if the step still lacks something else.
 fn Run.next_event(self) -> Time? {
+  proved require @floor.is_still(@net, @now)
+  claim every time: Time {
+    if units.is_between(@now, time, result) { @floor.is_still(@net, time) }
+  }
+
+  claim (result is none) == @floor.is_over(@net, @now)
+  claim if result is some(next) {
+    next > @now and (@floor.has_event_at(next) or not @floor.is_still(@net, next))
+  }
+
   due = @next_due()
+  prove every each: Time {
+    if units.is_between(@now, each, due) { @queues.is_still(each) == @floor.is_still(@net, each) }
+  } by {
+    @queues_see_the_floor(each)
+  }
+
   var time = @now
   while @queues.next_ripening(time) is some(ripe) {
+    invariant units.is_between(@now, time, due)
+    invariant every each: Time {
+      if @now <= each <= time { @queues.is_still(each) }
+    }
+
     if due is some(sooner) and sooner <= ripe { break }
     if @can_fire_at(ripe) { return ripe }
     time = ripe
@@ -189,14 +224,33 @@ fn Run.next_event(self) -> Time? {
   due
 }
 
+// Returns when the next token arrives, or if there's none, when the last firing ends.
 fn Run.next_due(self) -> Time? {
+  claim every due in @on_the_way.items() { result is some(next) and next <= due.0 }
+  claim if result is some(next) { next > @now and @floor.has_event_at(next) }
+  claim if result is none {
+    @busy_until <= @now and every token in @floor.tokens { token.arrives <= @now }
+  }
+
+  prove every at, token in @floor.tokens {
+    token.arrives <= @now or not @on_the_way.is_empty()
+  } by {
+    prove Int(TokenId(at)) == at
+  }
+
   if @on_the_way.peek() is some((arrives, _)) { return arrives }
   if @busy_until > @now { @busy_until } else { none }
 }
 
 // Returns whether the tokens that are waiting now would let some step fire at `time`.
 fn Run.can_fire_at(self, time: Time) -> Bool {
+  claim result == not @queues.is_still(time)
+
   for step: StepId, _ in @net.steps {
+    invariant every done in @net.steps[..Int(step)] {
+      every taken: List<TokenId> { not @queues.is_way(taken, done, time) }
+    }
+
     if @queues.choose(step, time) is not none { return true }
   }
 
@@ -205,7 +259,32 @@ fn Run.can_fire_at(self, time: Time) -> Bool {
 
 // Fires steps until nothing more can happen, or through the minute `until`.
 pub fn Run.proceed(edit self, until: Time?, max_firings: Int) -> Ending {
+  // It says that it's finished exactly when nothing more can happen.
+  claim (result is :finished) == @floor.is_over(@net, @now)
+
+  // The clock then stops at the last arrival, or the end of the last firing.
+  claim if result is :finished { @now == old @now or @floor.has_event_at(@now) }
+
+  // It's only cut off at `until`, once everything has fired that can then, and never goes past it.
+  claim if result is :cut_off { until == @now and @floor.is_still(@net, @now) }
+  claim if until is some(last) { @now <= max(last, old @now) }
+
+  // It only stops at the limit if another step is ready, and never goes over it.
+  claim if result is :too_many_firings {
+    @floor.firings.size >= max_firings and not @floor.is_still(@net, @now)
+  }
+
+  claim @floor.firings.size <= max(max_firings, old @floor.firings.size)
+
+  // A firing that would change a conserved total stops the run, and nothing else is reported as
+  // one.
+  claim (result is :broken(_)) == (Floor.fire failed _)
+
   loop {
+    invariant @now == old @now or @floor.has_event_at(@now) or not @floor.is_over(@net, @now)
+    invariant if until is some(last) { @now <= max(last, old @now) }
+    invariant @floor.firings.size <= max(max_firings, old @floor.firings.size)
+
     if @bids().first() is some(winner) {
       if @floor.firings.size >= max_firings { return :too_many_firings }
       @fire(winner) catch BrokenTotal(broken) { return :broken(broken) }
@@ -224,6 +303,8 @@ pub fn Run.proceed(edit self, until: Time?, max_firings: Int) -> Ending {
 
 // Runs up to the minute `time`, and pauses once its tokens have arrived but before anything fires.
 pub fn Run.pause_at(edit self, time: Time, max_firings: Int) -> Ending {
+  claim if result is :finished | :cut_off { @now == time }
+
   if time == @now { return :cut_off }
 
   ending = @proceed(time - 1, max_firings)
