@@ -86,6 +86,22 @@ pub spec fn Floor.is_still(self, net: Net, time: Time) -> Bool {
   }
 }
 
+// Whether a step's tokens were all there when `minute` ended, and it hadn't taken them.
+pub spec fn Floor.stood_still(self, net: Net, minute: Time) -> Bool {
+  any step in net.steps {
+    any left: List<TokenId> {
+      left.size == step.takes.size
+        and left.all_distinct(id => id)
+        and every at, id in left { @was_left(id, step.takes[at], minute) }
+    }
+  }
+}
+
+pub spec fn Floor.was_left(self, id: TokenId, wanted: Take, minute: Time) -> Bool {
+  token = @tokens.get(Int(id)) else return false
+  token.suits(wanted, minute) and units.is_between(token.arrives, minute, @taken_at(token))
+}
+
 // Whether every token has arrived, every firing has ended, and no step can ever fire again.
 pub spec fn Floor.is_over(self, net: Net, now: Time) -> Bool {
   (every token in @tokens { token.arrives <= now })

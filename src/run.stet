@@ -3,7 +3,7 @@
 part proofs/run
 
 import ./contest { Bid }
-import ./floor { BrokenTotal, Floor, TokenId }
+import ./floor { BrokenTotal, Floor, Token, TokenId }
 import ./intake { Delivery }
 import ./net { Net, PlaceId, StepId }
 import ./queue
@@ -25,6 +25,8 @@ pub type Run {
   // When the last firing ends. One that puts nothing has no token to wait for.
   busy_until: Time = 0,
 }
+  // No step has ever stood still while the leaf and machines that it needs were there.
+  claim every minute in 0..@now { not @floor.stood_still(@net, minute) }
   // The queues have just the tokens that are waiting, and `on_the_way` has those that are still
   // due.
   claim @queues.steps == @net.steps
@@ -64,6 +66,12 @@ spec fn are_tracked(
 // Returns a run at midnight, with nothing fired yet. The floor's first tokens are the deliveries,
 // in the same order.
 pub fn Run.new(take net: Net, deliveries: [Delivery]) -> Run {
+  claim result.net == old net and result.now == 0 and result.floor.firings.is_empty()
+  claim every at, delivery in deliveries {
+    result.floor.tokens.get(at)
+      == Token { content: :batch(delivery.leaf), place: delivery.place, arrives: delivery.arrives }
+  }
+
   var floor = Floor.new()
   for delivery in deliveries {
     _ = floor.add(:batch(delivery.leaf), delivery.place, delivery.arrives)
@@ -110,7 +118,12 @@ fn send(
 
 fn Run.advance_to(edit self, time: Time) {
   require time >= @now
+  proved require every minute in @now..time { @floor.is_still(@net, minute) }
   claim @net == old @net and @floor == old @floor and @now == time
+
+  prove every minute in @now..time { not @floor.stood_still(@net, minute) } by {
+    @leaves_nothing(minute)
+  }
 
   @now = time
   send(@floor, @floor.tokens.size, edit @queues, edit @on_the_way, @now)
@@ -164,6 +177,13 @@ spec fn Run.has_every_ready_step(self, bids: [Bid], count: Int) -> Bool {
 }
 
 fn Run.fire(edit self, bid: Bid) {
+  proved require contest.is_best(@floor, @net, bid.step, bid.taken, @now)
+  claim before Floor.fire(floor, net, step, taken, now) {
+    contest.is_best(floor, net, step, taken, now)
+  }
+
+  claim Floor.fire.calls.size <= 1
+  claim fails == (Floor.fire failed _)
   claim @net == old @net and @now == old @now
   claim if fails { @floor == old @floor }
   claim if succeeds {
@@ -171,8 +191,10 @@ fn Run.fire(edit self, bid: Bid) {
       and any firing in @floor.firings { firing.end >= @now }
   }
 
+  spec before = self
   first_made = @floor.tokens.size
   @floor.fire(@net, bid.step, bid.taken, @now)
+  proof before.past_is_kept(@floor)
   @busy_until = max(@busy_until, @now + @net.steps[bid.step].delay)
 
   for done, id in bid.taken {
@@ -303,6 +325,7 @@ pub fn Run.proceed(edit self, until: Time?, max_firings: Int) -> Ending {
 
 // Runs up to the minute `time`, and pauses once its tokens have arrived but before anything fires.
 pub fn Run.pause_at(edit self, time: Time, max_firings: Int) -> Ending {
+  require time >= @now
   claim if result is :finished | :cut_off { @now == time }
 
   if time == @now { return :cut_off }
