@@ -20,6 +20,9 @@ claim before Floor.fire(floor, net, step, taken, now) {
 // Nothing fires after a firing has been refused.
 claim before Floor.fire(_, _, _, _, _) { Floor.fire never failed }
 
+// Every net that's run is one whose firings can't copy a machine.
+claim before Run.new(net, _) { net.never_copies_a_machine() }
+
 // Runs a tea factory that's described as a Petri net.
 type Command =
   | check(net: cli.File)                              // read a net, and report its first mistake
