@@ -97,6 +97,7 @@ fn can_fill<T: Key + Copy + Owned>(candidates: [List<T>], reserved: [T]) -> Bool
   free = candidates.map(options => options.filter(token => not reserved.has(token)))
   var holders = Map<T, Size>()
   for index in 0..free.size {
+    // Each earlier take holds exactly one token.
     invariant every holder: Size {
       held_by(holder, holders) == if holder < index { 1 } else { 0 }
     }
@@ -168,10 +169,9 @@ fn seat<T: Key + Copy + Owned>(
     return true
   }
 
-  for at, token in candidates[index] {
+  for token in candidates[index] {
     invariant identical(holders, old holders)
     invariant every each in old tried { tried.has(each) }
-    invariant every each in candidates[index][..at] { tried.has(each) }
     invariant every each in tried {
       holders.get(each) is some(holder)
         and ((old tried).has(each) or has_tried_all(holder, candidates, tried))

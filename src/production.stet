@@ -195,7 +195,6 @@ pub fn produce(puts: [Put], inputs: [Content]) -> List<Product> {
     invariant products.sum(product => product.content.grams()) + piles.sum(pile => pile.left)
       == inputs.sum(input => input.grams())
 
-    invariant unreturned.size == inputs.size
     invariant every source, input in inputs {
       unreturned[source] == input
         or any earlier in 0..at { puts[earlier].output == :machine(source) }
@@ -267,17 +266,4 @@ proof fn piles_add_up(piles: [Pile], puts: [Put], inputs: [Content]) {
   claim inputs.sum(input => input.grams()) - piles.sum(pile => pile.left)
     == weight_put(puts, inputs)
   claim if puts_all_leaf(puts, inputs) { piles.sum(pile => pile.left) == 0 }
-
-  prove every source, pile in piles {
-    inputs[source].grams() - pile.left
-      == given(inputs[source].grams(), shares_of(source, portions_of(puts)))
-  }
-
-  prove every source, pile in piles {
-    if are_exhaustive(shares_of(source, portions_of(puts))) { pile.left == 0 }
-  }
-
-  prove if puts_all_leaf(puts, inputs) {
-    every pile in piles { pile.left == 0 }
-  }
 }

@@ -135,7 +135,6 @@ pub fn Queue.next_ripening(self, now: Time) -> Time? {
   claim if result is some(ripe) { ripe > now }
   claim @gains_nothing(now, result)
 
-  proof @always_gives_by_age()
   youngest = try @ages.youngest
   var too_young = @waiting.iter().at_least(start_of(now - youngest + 1))
   (try too_young.next()).key.0 + youngest

@@ -130,13 +130,7 @@ pub fn Queues.next_ripening(self, now: Time) -> Time? {
 
   var first: Time? = none
   for at, row in @by_step {
-    invariant if first is some(ripe) { ripe > now }
-    invariant every done in @by_step[..at] {
-      every queue in done { queue.gains_nothing(now, first) }
-    }
-
     for index, queue in row {
-      invariant if first is some(ripe) { ripe > now }
       invariant every done in @by_step[..at] {
         every each in done { each.gains_nothing(now, first) }
       }
@@ -147,6 +141,5 @@ pub fn Queues.next_ripening(self, now: Time) -> Time? {
     }
   }
 
-  proof @stays_still(now, first)
   first
 }

@@ -109,7 +109,6 @@ fn send(
 
   while on_the_way.peek() is some((arrives, _)) and arrives <= now {
     invariant are_tracked(floor, floor.tokens.size, queues, on_the_way, now)
-    invariant queues.steps == old queues.steps
 
     (_, id) = on_the_way.pop((a, b) => a < b) else panic("there is a first token")
     queues.offer(id, floor.tokens[id])
@@ -120,10 +119,6 @@ fn Run.advance_to(edit self, time: Time) {
   require time >= @now
   proved require every minute in @now..time { @floor.is_still(@net, minute) }
   claim @net == old @net and @floor == old @floor and @now == time
-
-  prove every minute in @now..time { not @floor.stood_still(@net, minute) } by {
-    @leaves_nothing(minute)
-  }
 
   @now = time
   send(@floor, @floor.tokens.size, edit @queues, edit @on_the_way, @now)
@@ -139,7 +134,6 @@ fn Run.bid_of(self, step: StepId) -> Bid? {
   proof @queues_see_the_floor(@now)
   taken = try @queues.choose(step, @now)
   oldest_leaf = contest.oldest_leaf(@floor.contents_of(taken))
-  prove (oldest_leaf else Int.max_value()) == contest.earliest_plucking(@floor, taken)
   Bid { step, taken, priority: @net.steps[step].priority, oldest_leaf }
 }
 
@@ -227,8 +221,6 @@ fn Run.next_event(self) -> Time? {
   due = @next_due()
   prove every each: Time {
     if units.is_between(@now, each, due) { @queues.is_still(each) == @floor.is_still(@net, each) }
-  } by {
-    @queues_see_the_floor(each)
   }
 
   var time = @now
@@ -254,12 +246,6 @@ fn Run.next_due(self) -> Time? {
     @busy_until <= @now and every token in @floor.tokens { token.arrives <= @now }
   }
 
-  prove every at, token in @floor.tokens {
-    token.arrives <= @now or not @on_the_way.is_empty()
-  } by {
-    prove Int(TokenId(at)) == at
-  }
-
   if @on_the_way.peek() is some((arrives, _)) { return arrives }
   if @busy_until > @now { @busy_until } else { none }
 }
@@ -269,10 +255,6 @@ fn Run.can_fire_at(self, time: Time) -> Bool {
   claim result == not @queues.is_still(time)
 
   for step: StepId, _ in @net.steps {
-    invariant every done in @net.steps[..Int(step)] {
-      every taken: List<TokenId> { not @queues.is_way(taken, done, time) }
-    }
-
     if @queues.choose(step, time) is not none { return true }
   }
 
@@ -304,8 +286,6 @@ pub fn Run.proceed(edit self, until: Time?, max_firings: Int) -> Ending {
 
   loop {
     invariant @now == old @now or @floor.has_event_at(@now) or not @floor.is_over(@net, @now)
-    invariant if until is some(last) { @now <= max(last, old @now) }
-    invariant @floor.firings.size <= max(max_firings, old @floor.firings.size)
 
     if @bids().first() is some(winner) {
       if @floor.firings.size >= max_firings { return :too_many_firings }

@@ -63,8 +63,5 @@ proof fn dead_end_is_in_use<T: Key + Copy + Owned>(
   require is_dead_end(way[..at], token, candidates)
   claim way.has(token)
 
-  if not way.has(token) {
-    prove is_way(way.with_item_at(at, token), candidates)
-    prove (way[..at] + [token]).is_prefix_of(way.with_item_at(at, token))
-  }
+  if not way.has(token) { prove is_way(way.with_item_at(at, token), candidates) }
 }

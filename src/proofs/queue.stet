@@ -23,16 +23,6 @@ proof fn Queue.gives_by_age(self, id: TokenId, time: Time) {
   }
 }
 
-proof fn Queue.always_gives_by_age(self) {
-  claim every id: TokenId {
-    every time: Time {
-      @can_give(id, time) == (@lists(id) and @ages.has(time - @plucked(id)))
-    }
-  } by {
-    @gives_by_age(id, time)
-  }
-}
-
 proof fn Queue.range_has_the_matches(self, matches: [sorted.Entry<Position, TokenId>], now: Time) {
   require Int.min_value() <= now <= Int.max_value()
   require every entry in matches {
@@ -56,16 +46,6 @@ proof fn Queue.range_has_the_matches(self, matches: [sorted.Entry<Position, Toke
     }
   }
 
-  prove every entry in matches {
-    @present.get(entry.value) is some(token)
-      and entry.key == position(entry.value, token)
-      and suits_but_for_age(token, @wanted)
-  }
-
-  prove every entry in matches { @can_give(entry.value, now) } by {
-    @gives_by_age(entry.value, now)
-  }
-
   prove every id: TokenId {
     if @can_give(id, now) {
       any entry in matches { entry.value == id }
@@ -78,7 +58,12 @@ proof fn Queue.range_has_the_matches(self, matches: [sorted.Entry<Position, Toke
 proof fn Queue.prefix_is_oldest(self, ids: [TokenId], matches: [sorted.Entry<Position, TokenId>]) {
   require sorted.is_ascending(matches), ids.size <= matches.size
   require every entry in matches { entry.key.0 == @plucked(entry.value) }
+  require every entry in matches {
+    @present.get(entry.value) is some(token) and entry.key == position(entry.value, token)
+  }
+
   require every at, id in ids { id == matches[at].value }
+  claim ids.all_distinct(id => id)
   claim every at, entry in matches {
     if at < ids.size {
       ids.has(entry.value)

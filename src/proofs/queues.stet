@@ -48,7 +48,7 @@ proof fn Queues.candidates_are_enough(
   claim any found: List<TokenId> { matching.is_way(found, candidates) }
 
   if done == way.size {
-    prove matching.is_way(way, candidates)
+    prove matching.is_way(way, candidates)  // Every take has a candidate now.
   } else if candidates[done].has(way[done]) {
     @candidates_are_enough(way, done + 1, candidates, step, time)
   } else if candidates[done].first_where(id => not way.has(id)) is some(free) {
@@ -75,31 +75,7 @@ proof fn Queues.has_the_oldest(
 
   claim @is_as_old(chosen, other)
 
-  prove every at in 0..other.size { candidates[at].size > 0 and chosen.has(candidates[at][0]) }
   prove every at in 0..other.size {
     plucked(@present.get(candidates[at][0])) <= plucked(@present.get(other[at]))
-  }
-}
-
-proof fn Queues.stays_still(self, now: Time, until: Time?) {
-  require every row in @by_step {
-    every queue in row { queue.gains_nothing(now, until) }
-  }
-
-  claim every time: Time {
-    if @is_still(now) and units.is_between(now, time, until) { @is_still(time) }
-  }
-
-  prove every time: Time {
-    every at, step in @steps {
-      every taken: List<TokenId> {
-        if units.is_between(now, time, until) and @is_way(taken, step, time) {
-          @is_way(taken, step, now)
-        }
-      }
-    }
-  } by {
-    prove every index, id in taken { @by_step[at][index].can_give(id, time) }
-    prove every index, id in taken { @by_step[at][index].can_give(id, now) }
   }
 }

@@ -14,29 +14,8 @@ proof fn Run.queues_see_the_floor(self, time: Time) {
   claim @queues.is_still(time) == @floor.is_still(@net, time)
 }
 
-proof fn Run.leaves_nothing(self, minute: Time) {
-  require minute >= @now, @floor.is_still(@net, minute)
-  claim not @floor.stood_still(@net, minute)
-
-  prove every id: TokenId {
-    every wanted: net.Take {
-      if @floor.was_left(id, wanted, minute) {
-        @floor.waiting(id, minute) is some(token) and token.suits(wanted, minute)
-      }
-    }
-  }
-}
-
 // A firing doesn't change what was left at an earlier minute.
 proof fn Run.past_is_kept(self, later: Floor) {
   require later.follows(@floor, @now)
-  claim every minute in 0..@now { not later.stood_still(@net, minute) } by {
-    prove every id: TokenId {
-      every wanted: net.Take {
-        if later.was_left(id, wanted, minute) { @floor.was_left(id, wanted, minute) }
-      }
-    }
-
-    prove not @floor.stood_still(@net, minute)
-  }
+  claim every minute in 0..@now { not later.stood_still(@net, minute) }
 }
