@@ -1,5 +1,7 @@
 // The factory floor: every token that there has ever been, and every firing. Nothing is removed, so
 // this is the run's history too. Only `Floor.fire` can take a token.
+part floor_terms
+
 import ./net { Net, PlaceId, Step, StepId, Take, Total, puts_no_machine_twice }
 import ./production
 import ./token { Content }
@@ -43,76 +45,10 @@ pub fn Floor.add(edit self, take content: Content, place: PlaceId, now: Time) ->
 
 pub fn Token.is_waiting(self, now: Time) -> Bool { @taken_by is none and @arrives <= now }
 
-// When a token's leaf was plucked. Anything else counts as newer than all leaf.
-pub spec fn plucked(token: Token?) -> Time {
-  if token is some(found) and found.content is :batch(leaf) {
-    leaf.plucked
-  } else {
-    Int.max_value()
-  }
-}
-
-// Whether the token belongs in the take's place, and has the weight, grade and age that it asks
-// for.
-pub spec fn Token.suits(self, wanted: Take, time: Time) -> Bool {
-  @place == wanted.place and every condition in wanted.conditions {
-    @content is :batch(leaf) and condition.is_met_by(leaf, time)
-  }
-}
-
 pub fn Token.can_fill(self, wanted: Take, now: Time) -> Bool {
   claim result == (@taken_by is none and @arrives <= now and @suits(wanted, now))
 
   @is_waiting(now) and @place == wanted.place and wanted.matches(@content, now)
-}
-
-// The token with this id, if it has arrived by `time` and hasn't been taken.
-pub spec fn Floor.waiting(self, id: TokenId, time: Time) -> Token? {
-  token = try @tokens.get(Int(id))
-  if token.taken_by is none and token.arrives <= time { token } else { none }
-}
-
-// Whether the step could fire at `time` by taking these tokens.
-pub spec fn Floor.is_way(self, taken: [TokenId], step: Step, time: Time) -> Bool {
-  taken.size == step.takes.size and taken.all_distinct(id => id) and every at, id in taken {
-    @waiting(id, time) is some(token) and token.suits(step.takes[at], time)
-  }
-}
-
-// Whether no step could fire at `time`, whichever tokens it chose.
-pub spec fn Floor.is_still(self, net: Net, time: Time) -> Bool {
-  every step in net.steps {
-    every taken: List<TokenId> { not @is_way(taken, step, time) }
-  }
-}
-
-// Whether a step's tokens were all there when `minute` ended, and it hadn't taken them.
-pub spec fn Floor.stood_still(self, net: Net, minute: Time) -> Bool {
-  any step in net.steps {
-    any left: List<TokenId> {
-      left.size == step.takes.size
-        and left.all_distinct(id => id)
-        and every at, id in left { @was_left(id, step.takes[at], minute) }
-    }
-  }
-}
-
-pub spec fn Floor.was_left(self, id: TokenId, wanted: Take, minute: Time) -> Bool {
-  token = @tokens.get(Int(id)) else return false
-  token.suits(wanted, minute) and units.is_between(token.arrives, minute, @taken_at(token))
-}
-
-// Whether every token has arrived, every firing has ended, and no step can ever fire again.
-pub spec fn Floor.is_over(self, net: Net, now: Time) -> Bool {
-  (every token in @tokens { token.arrives <= now })
-    and (every firing in @firings { firing.end <= now })
-    and every time: Time {
-      if time >= now { @is_still(net, time) }
-    }
-}
-
-pub spec fn Floor.has_event_at(self, time: Time) -> Bool {
-  (any token in @tokens { token.arrives == time }) or any firing in @firings { firing.end == time }
 }
 
 // Returns whether `taken` has a different token for each take, and each can fill it.
@@ -130,17 +66,6 @@ pub fn Floor.amount(self, total: Total) -> Int {
   @tokens.sum(token => token.amount(total))
 }
 
-spec fn amount_in(tokens: [Token], total: Total) -> Int { tokens.sum(token => token.amount(total)) }
-
-spec fn weight_in(tokens: [Token]) -> Int {
-  tokens.sum(token => if token.taken_by is none { token.content.grams() } else { 0 })
-}
-
-// How many of the tokens are this machine, whether it's idle or on its way back.
-spec fn copies_in(tokens: [Token], name: Str) -> Int {
-  tokens.count(token => token.taken_by is none and token.content.is_machine(name))
-}
-
 pub fn Token.amount(self, total: Total) -> Int {
   if @taken_by is none { total.amount_of(@content, @place) } else { 0 }
 }
@@ -151,16 +76,6 @@ pub data BrokenTotal { total: Total, step: StepId, taken: List<TokenId>, removed
 
 pub fn Floor.contents_of(self, ids: [TokenId]) -> List<Content> {
   ids.map(id => copy @tokens[id].content)
-}
-
-// Whether `made` has just the tokens that the step's puts describe, due when its delay is over.
-spec fn are_made_by(made: [Token], step: Step, inputs: [Content], now: Time) -> Bool {
-  fruitful = production.fruitful_puts(step.puts, inputs)
-  made.size == fruitful.size and every i, token in made {
-    production.is_as_put(token.content, token.place, fruitful[i], step.puts, inputs)
-      and token.arrives == now + step.delay
-      and token.taken_by is none
-  }
 }
 
 // Returns the tokens that a step would make from `taken`.
@@ -183,24 +98,6 @@ fn Floor.outputs(self, step: Step, taken: [TokenId], now: Time) -> List<Token> {
     arrives: now + step.delay,
     sources: product.sources,
   })
-}
-
-// Whether this is the floor `earlier`, but for tokens that were taken at `now` or made since.
-pub spec fn Floor.follows(self, earlier: Floor, now: Time) -> Bool {
-  earlier.firings.is_prefix_of(@firings) and every at, token in @tokens {
-    if earlier.tokens.get(at) is some(was) {
-      token == was
-        or was == Token { ..token, taken_by: none }
-          and was.arrives <= now
-          and @taken_at(token) == now
-    } else {
-      token.taken_by is none and token.arrives >= now
-    }
-  }
-}
-
-pub spec fn Floor.taken_at(self, token: Token) -> Time? {
-  (try @firings.get(Int(try token.taken_by))).start
 }
 
 // Takes all of `taken` together and makes the step's tokens, or else fails with BrokenTotal.
