@@ -88,6 +88,24 @@ test "a run says how it ended, in its last line and its exit code" with scenario
   })
 }
 
+test "the last line counts a step under way, but not one that can never fire" with scenarios {
+  dispatch = "step dispatch lasts 2h\ntake tea from packed"
+  bulk = "step bulk lasts 1h\ntake a, b from packed where age >= 72h"
+  with_tool(() => {
+    write_file("uva", "batch,arrives,kg,grade,age\nUva,06:00,100,BOP,20h\n")
+    for (step, options, verdict) in [
+      (dispatch, "", "Finished at 08:00, after 1 firing."),
+      (dispatch, "--until 07:00", "Cut off at 07:00, after 1 firing, with more to come."),
+      (bulk, "", "Finished at 06:00, after 0 firings."),
+      (bulk, "--until 12:00", "Finished at 06:00, after 0 firings."),
+    ] {
+      write_file("store", "grades BOP\nplace packed holds batches\nintake goes into packed\n{step}")
+      result = run_command("run store uva {options}")
+      expect result.exit_code == 0 and result.stdout.lines().last() == verdict
+    }
+  })
+}
+
 test "nothing runs if the intake or an option is wrong" with scenarios {
   with_tool(() => {
     write_file("bad", days_intake.replace("480.5", "lots"))

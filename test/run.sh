@@ -72,3 +72,10 @@ expect_exit 0 "$PROGRAM" run factory.net intake.csv --max-firings 100001
 grep -v 'put roller' factory.net > leaky.net
 expect_exit 1 "$PROGRAM" run leaky.net intake.csv
 expect_text err 'would change the conserved total rollers from 4 to 3'
+
+# Each batch becomes old enough at a different minute, for a step that has no roller.
+sed -e 's/holds 4 machines/holds machines/' -e 's/weight >= 20 kg/age >= 20d/' factory.net > idle.net
+echo batch,arrives,kg,grade,age > intake.csv
+seq 20000 | sed 's/.*/B&,06:00,320,coarse,&m/' >> intake.csv
+expect_exit 0 "$PROGRAM" run idle.net intake.csv --until 12:00
+expect_text out 'Finished at 06:00, after 0 firings.'
