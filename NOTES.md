@@ -17,6 +17,8 @@ SPEC.md is a short brief. These are the readings that were chosen, and the owner
 5. No firing changes a conserved total. One that would stops the run.
 6. Splitting and blending never make leaf out of nothing, and rounding never loses a gram.
 7. No step stands still while the leaf and machines that it needs are there.
+8. What a firing makes reaches the place named, after the step's delay. A machine comes back at most once.
+9. A run is only called finished when nothing more can happen, and only cut off when something will.
 
 ## Other rules
 - Steps that tie on priority and oldest leaf go in the order of the net. One that takes no leaf goes after those of its priority that do.
