@@ -63,7 +63,12 @@ proof fn Queue.prefix_is_oldest(self, ids: [TokenId], matches: [sorted.Entry<Pos
   }
 
   require every at, id in ids { id == matches[at].value }
-  claim ids.all_distinct(id => id)
+  claim every at, id in ids {
+    every earlier in 0..at {
+      ids[earlier] != id and @plucked(ids[earlier]) <= @plucked(id)
+    }
+  }
+
   claim every at, entry in matches {
     if at < ids.size {
       ids.has(entry.value)

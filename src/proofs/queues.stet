@@ -74,8 +74,4 @@ proof fn Queues.has_the_oldest(
   }
 
   claim @is_as_old(chosen, other)
-
-  prove every at in 0..other.size {
-    plucked(@present.get(candidates[at][0])) <= plucked(@present.get(other[at]))
-  }
 }
