@@ -38,6 +38,9 @@ pub fn assign<T: Key + Copy + Owned>(candidates: [List<T>]) -> List<T>? {
     }
   }
 
+  // Most steps lack a token outright, and this saves setting up a search for them.
+  if candidates.any(options => options.is_empty()) { return none }
+
   var chosen = List<T>()
   if not can_fill(candidates, chosen) { return none }
 
