@@ -36,3 +36,24 @@ test "a history shows waits, machines, parts, lost weight and what's still due" 
 test "an empty intake has no histories" {
   expect history_until(none, roll, []) == "The intake has no batches.\n"
 }
+
+const shared_trough = """
+  step wither lasts 1h
+    take a, b from shed
+    put 40% of a + 40% of b into water
+    put 5% of b into water
+    put rest of a into done
+    put 50% of b into done
+  """
+
+test "batches that share a step each show only their own water and loss" {
+  rows = ["Uva,06:00,100,green,1h", "Kandy,06:00,400,green,0m"]
+  expect history_until(none, shared_trough, rows) == """
+    BATCH  START  END    STEP      WAITED  WITH   RESULT
+    Uva           06:00  (intake)                 100 kg green in shed, 1h old
+           06:00  07:00  wither            Kandy  40 kg in water; 60 kg green in done
+    Kandy         06:00  (intake)                 400 kg green in shed, 0m old
+           06:00  07:00  wither            Uva    160 kg in water; 20 kg in water; 200 kg green in done; 20 kg put nowhere
+
+    """
+}
