@@ -1,4 +1,5 @@
 import ./helpers { start }
+import ./sample { Sample }
 
 fn history_until(until: Time?, steps: Str, rows: [Str]) -> Text {
   (fresh, deliveries) = start(steps, rows)
@@ -56,4 +57,38 @@ test "batches that share a step each show only their own water and loss" {
            06:00  07:00  wither            Uva    160 kg in water; 20 kg in water; 200 kg green in done; 20 kg put nowhere
 
     """
+}
+
+fn grams_in(phrase: Str) -> Int {
+  number = phrase.cut_text(" kg").0.words().last() else panic("the phrase has a weight")
+  units.parse_kilograms(number) else panic("a weight is a number")
+}
+
+// This reads the table as the manager would, and doesn't use the model.
+test "each step in a batch's history accounts for just that batch's weight" (sample: Sample) {
+  (fresh, deliveries) = helpers.start_sample(sample)
+  var run = copy fresh
+  _ = run.proceed(25, 20)
+
+  var batch_grams = 0
+  for row in histories(run, Lineage.new(run.floor, deliveries)).lines()[1..] {
+    if not row.starts_with(" ") {
+      batch_grams = grams_in(row)
+      continue
+    }
+
+    cell = row.split_text("  ").last() else panic("the row has a result")
+    results = cell.trim().trim_prefix("due: ").split_text("; ").map(result => copy result)
+
+    // A blend is shown whole, and only some of it is this batch. The parts of a blend have 2 dots.
+    blends = results.filter(result => {
+      result.starts_with("blend.") and result.cut(':').0.count(".") == 1
+    })
+
+    own = results.sum(result => grams_in(result)) - blends.sum(blend => grams_in(blend))
+    if blends.is_empty() { expect own == batch_grams } else { expect own < batch_grams }
+
+    kept = results.filter(result => not result.has(':') and not result.ends_with("in water"))
+    batch_grams = kept.sum(result => grams_in(result))
+  }
 }

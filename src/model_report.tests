@@ -82,16 +82,16 @@ fn Scene.origin_row(self, name: Str, item: Item) -> Text {
 }
 
 fn Scene.event_row(self, event: Event, own: Int) -> Text {
-  var results = List<Text>(), lost = event.taken.sum(at => @items[at].grams)
+  var results = List<Text>()
   for at, item in @items {
-    if item.grams == 0 or not item.parents.any(parent => event.taken.has(parent)) { continue }
+    if not item.parents.has(own) { continue }
     name = @labels[at].name
     label = if name == @labels[own].name or name == "waste" { "" } else { "{name}:" }
     results.push("{label} {placed(item)}")
-    lost -= item.grams
   }
 
-  if lost != 0 { results.push("{kg(lost)} put nowhere") }
+  // A sample's step puts all of a batch, or none of it.
+  if results.is_empty() { results.push("{kg(@items[own].grams)} put nowhere") }
 
   end = event.minute + @sample.recipes[event.step].delay
   wait = event.minute - @items[own].arrives
