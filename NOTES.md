@@ -28,6 +28,7 @@ SPEC.md is a short brief. These are the readings that were chosen, and the owner
 - A run finishes at the last minute at which a token arrives or a step ends, even a step that puts nothing. Leaf that only gets older isn't "more to come", unless that will let a step fire.
 - What a step of `0m` makes competes in the same minute.
 - What a step takes and doesn't put anywhere is gone. The history shows such leaf as "put nowhere".
+- A row of a batch's history shows only what became of that batch: its own parts, waste and loss, and the whole of any blend that it went into.
 - Percentages are of the batch as it was taken, and their running total is rounded down to a gram. A share of no grams makes no token. One batch can't be split both by percentages and by `up to`.
 - Totals include what's still due: deliveries that haven't come, and what a running step will put. So a busy roller still counts.
 - A step that can't fire is *stalled* if one of its places holds leaf that it wants, or that no step wants. Otherwise it's *idle*.

@@ -3,7 +3,7 @@
 part floor_terms
 
 import ./net { Net, PlaceId, Step, StepId, Take, Total, puts_no_machine_twice }
-import ./production
+import ./production { Source }
 import ./token { Content }
 import ./units { Time }
 
@@ -11,12 +11,11 @@ pub type TokenId = index of Floor.tokens
 pub type FiringId = index of Floor.firings
 
 // A firing makes its tokens as it starts, and they're on their way to `place` until `arrives`.
-// `sources` are the positions, among the tokens that it took, of those that went into this one.
 pub data Token {
   content: Content,
   place: PlaceId,
   arrives: Time,
-  sources: List<Size> = [],
+  sources: List<Source> = [],
   taken_by: FiringId? = none,
 }
 

@@ -110,6 +110,6 @@ spec fn are_made_by(made: [Token], step: Step, inputs: [Content], now: Time) -> 
 spec fn Token.is_as_old_as_its_sources(self, inputs: [Content]) -> Bool {
   :batch(made) = @content else return true
   every source in @sources {
-    inputs.get(source) is some(:batch(leaf)) and made.plucked <= leaf.plucked
+    inputs.get(source.position) is some(:batch(leaf)) and made.plucked <= leaf.plucked
   }
 }

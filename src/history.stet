@@ -2,6 +2,7 @@
 import unicode
 import ./floor { Firing, Token, TokenId }
 import ./lineage { Batch, Lineage }
+import ./production { grams_from }
 import ./run { Run }
 import ./units { Time, duration_text, time_text, weight_text }
 
@@ -31,23 +32,30 @@ fn origin_row(run: Run, batch: Batch) -> List<Text> {
   [batch.name, "", time_text(token.arrives), origin, "", batch.parents.join(", "), result]
 }
 
-// The result is all the leaf that came out of the firing, including any from the other batches.
+// The result is what became of this batch, and not of any others that the firing took.
 fn firing_row(run: Run, lineage: Lineage, own: TokenId, firing: Firing) -> List<Text> {
   floor = run.floor
   name = lineage.name_of(floor, own)
   others = firing.taken.filter(id => id != own).map(id => lineage.name_of(floor, id))
   waited = firing.start - floor.tokens[own].arrives
 
-  var results = List<Text>()
+  position = firing.taken.find(own) else panic("the firing took this batch")
+  var results = List<Text>(), lost: Int = floor.tokens[own].content.grams()
   for id in firing.made {
     token = floor.tokens[id]
-    if token.content is :machine(_) { continue }
-    made_name = lineage.name_of(floor, id)
-    label = if token.content is :batch(_) and made_name != name { "{made_name}: " } else { "" }
-    results.push("{label}{placed_text(run, token)}")
+    given = grams_from(position, token.sources)
+    if given == 0 { continue }
+
+    lost -= given
+    if token.content is :waste(_) {
+      results.push("{weight_text(given)} in {run.net.places[token.place].name}")
+    } else {
+      made_name = lineage.name_of(floor, id)
+      label = if made_name != name { "{made_name}: " } else { "" }
+      results.push("{label}{placed_text(run, token)}")
+    }
   }
 
-  lost = weight_of(run, firing.taken) - weight_of(run, firing.made)
   if lost > 0 { results.push("{weight_text(lost)} put nowhere") }
 
   [
@@ -59,10 +67,6 @@ fn firing_row(run: Run, lineage: Lineage, own: TokenId, firing: Firing) -> List<
     others.join(", "),
     "{due_mark(run, firing.end)}{results.join("; ")}",
   ]
-}
-
-fn weight_of(run: Run, ids: [TokenId]) -> Int {
-  ids.sum(id => Int(run.floor.tokens[id].content.grams()))
 }
 
 // Marks what hadn't happened yet when the run stopped.

@@ -66,7 +66,8 @@ fn grams_in(phrase: Str) -> Int {
 
 // This reads the table as the manager would, and doesn't use the model.
 test "each step in a batch's history accounts for just that batch's weight" (sample: Sample) {
-  (fresh, deliveries) = helpers.start_sample(sample)
+  // A conserved total stops most runs before they blend anything.
+  (fresh, deliveries) = helpers.start_sample(each(sample, Sample { ..sample, conserved: [] }))
   var run = copy fresh
   _ = run.proceed(25, 20)
 

@@ -1,6 +1,7 @@
 // Follows each batch from token to token, and names the ones that splitting and blending make.
 import ./floor { Firing, Floor, TokenId }
 import ./intake { Delivery }
+import ./production { grams_from }
 
 // A batch keeps its name until it's split or blended. `family` is the position of the delivery or
 // the blend that it descends from, and `parents` are the batches that it was made from.
@@ -36,12 +37,12 @@ pub fn Lineage.name_of(self, floor: Floor, id: TokenId) -> Text {
 fn Lineage.follow(edit self, floor: Floor, firing: Firing) {
   made = firing.made.filter(id => floor.tokens[id].content is :batch(_))
   for id in made {
-    sources = floor.tokens[id].sources
+    sources = floor.tokens[id].sources.map(source => source.position)
     parents = sources.map(source => @batch_of[firing.taken[source]])
     parent_names = parents.map(parent => copy @batches[parent].name)
     if parents.size > 1 {
       @begin(@next_name("blend"), @batches.size, parent_names, id)
-    } else if made.count(other => floor.tokens[other].sources.has(sources[0])) > 1 {
+    } else if made.count(other => grams_from(sources[0], floor.tokens[other].sources) > 0) > 1 {
       family = @batches[parents[0]].family
       @begin(@next_name(@batches[family].name), family, parent_names, id)
     } else {

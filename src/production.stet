@@ -5,8 +5,15 @@ import ./net { PlaceId, Portion, Put, Share, puts_no_machine_twice }
 import ./token { Content, Leaf }
 import ./units { Grams, Percent, hundred_percent }
 
-// `sources` are the positions, among the tokens that were taken, of those that went into it.
-pub data Product { content: Content, place: PlaceId, sources: List<Size> }
+// A token that went into a product: its position among those that were taken, and what it gave.
+pub data Source { position: Size, grams: Grams }
+
+pub data Product { content: Content, place: PlaceId, sources: List<Source> }
+
+// Returns how much of a product came from the token that was taken at `position`.
+pub fn grams_from(position: Size, sources: [Source]) -> Int {
+  sources.sum(source => if source.position == position { Int(source.grams) } else { 0 })
+}
 
 // A batch that's being shared out. `shares` are those that have been cut from it.
 type Pile {
@@ -54,27 +61,28 @@ spec fn are_cut_from(piles: [Pile], before: [Pile], portions: [Portion]) -> Bool
 }
 
 // Returns the portions' weight together, and the sources that gave any of it.
-fn gather(edit piles: List<Pile>, portions: [Portion]) -> (Grams, List<Size>) {
+fn gather(edit piles: List<Pile>, portions: [Portion]) -> (Grams, List<Source>) {
   claim result.0 + piles.sum(pile => pile.left) == (old piles).sum(pile => pile.left)
   claim are_cut_from(piles, old piles, portions)
 
-  var total: Grams = 0, sources = List<Size>()
+  var total: Grams = 0, sources = List<Source>()
   for at, portion in portions {
     invariant are_cut_from(piles, old piles, portions[..at])
 
     grams = piles[portion.source].cut(portion.share)
     total += grams
-    if grams > 0 { sources.push(portion.source) }
+    if grams > 0 { sources.push(Source { position: portion.source, grams }) }
   }
 
   (total, sources)
 }
 
 // A blend is as old as the oldest leaf in it, so that blending can't make stale leaf fresh.
-fn blend(inputs: [Content], sources: [Size], grams: Grams, grade: Text?) -> Leaf {
+fn blend(inputs: [Content], sources: [Source], grams: Grams, grade: Text?) -> Leaf {
   claim result.grams == grams
 
-  leaves = sources.map(source => inputs[source].leaf() else panic("a portion is of a batch"))
+  leaves =
+    sources.map(source => inputs[source.position].leaf() else panic("a portion is of a batch"))
   oldest = leaves.min_by(leaf => leaf.plucked) else panic("leaf that has weight has a source")
   Leaf { grams, grade: grade else oldest.grade, plucked: oldest.plucked }
 }
@@ -110,7 +118,7 @@ pub fn produce(puts: [Put], inputs: [Content]) -> List<Product> {
   claim every product in result {
     every source in product.sources {
       if product.content is :batch(made) {
-        inputs.get(source) is some(:batch(leaf)) and made.plucked <= leaf.plucked
+        inputs.get(source.position) is some(:batch(leaf)) and made.plucked <= leaf.plucked
       }
     }
   }
@@ -171,7 +179,8 @@ fn make(put: Put, edit piles: List<Pile>, inputs: [Content]) -> Product? {
   match put.output {
     :machine(source) => {
       :machine(name) = inputs[source] else panic("only a machine is put back as one")
-      Product { content: :machine(name), place: put.place, sources: [source] }
+      sources: List<Source> = [Source { position: source, grams: 0 }]
+      Product { content: :machine(name), place: put.place, sources }
     }
     :batch(portions, grade) => {
       (grams, sources) = gather(edit piles, portions)

@@ -35,7 +35,8 @@ test "parts keep the batch's age, and its grade unless they're given one" {
   )
   expect contents(products)
     == [batch(700, "fine", -30), :waste(100), batch(201, "green", -30), :machine("R")]
-  expect products.map(product => copy product.sources) == [[0], [0], [0], [2]]
+  expect products.map(product => product.sources.map(source => (source.position, source.grams)))
+    == [[(0, 700)], [(0, 100)], [(0, 201)], [(2, 0)]]
 }
 
 test "`up to` takes a full charge, or all there is, and an empty share makes no token" {

@@ -134,7 +134,8 @@ fn Run.outcome(self, ending: Ending) -> Outcome {
 
   for firing in @floor.firings {
     for id in firing.made {
-      items[Int(id)].parents = @floor.tokens[id].sources.map(source => Int(firing.taken[source]))
+      items[Int(id)].parents =
+        @floor.tokens[id].sources.map(source => Int(firing.taken[source.position]))
     }
   }
 
