@@ -52,3 +52,20 @@ test "a step whose machine was never put back lacks it for good" {
   expect explained(none, steps, ["A,06:00,1,green,0m", "B,06:00,1,green,0m"])
     == ["roll stalled: roller from rollers: none is there"]
 }
+
+test "a batch that's due is promised to only one take" {
+  expect explained(6 * 60, "step mix lasts 1h\ntake a, b from shed", ["A,07:00,1,green,0m"])
+    == ["mix idle: a from shed: none is there; one is due at 07:00 | b from shed: none is there"]
+
+  ripe = "step mix lasts 1h\ntake a from shed\ntake b from shed where age >= 2h"
+  expect explained(none, ripe, ["A,06:00,1,green,30m"])
+    == ["mix stalled: b from shed where age >= 2h: A is 30m old"]
+}
+
+test "a take of any leaf isn't promised the only fine batch, if another take needs it" {
+  steps = "step mix lasts 1h\ntake a from shed\ntake b from shed where grade is fine"
+  expect explained(6 * 60, steps, ["A,07:00,1,fine,0m", "B,08:00,1,green,0m"]) == [
+    "mix idle: a from shed: none is there; one is due at 08:00"
+      + " | b from shed where grade is fine: none is there; one is due at 07:00",
+  ]
+}
