@@ -191,14 +191,52 @@ fn Scene.lack(self, recipe: Recipe, slot: Int) -> Text {
     "lacks machine{at} from {rack.name}: {@shortage(recipe, slot, rack.name)}"
   }
 
+  promise = @promises(recipe).first_where(each => each.slot == slot) else return text
+  "{text}; one is due at {clock(promise.minute)}"
+}
+
+data Promise { slot: Int, item: Int, minute: Int }
+
+// Gives an item that's still to come to each missing slot that can have one, earlier slots first.
+fn Scene.promises(self, recipe: Recipe) -> List<Promise> {
+  missing = @missing_slots(recipe)
+  var promises = List<Promise>()
+  for slot in missing {
+    slots = promises.map(promise => promise.slot) + [slot]
+    promises = @soonest_promises(recipe, missing, slots) else promises
+  }
+
+  promises
+}
+
+// No item is promised twice, or if the slots that aren't missing can't do without it.
+fn Scene.soonest_promises(
+  self,
+  recipe: Recipe,
+  missing: [Int],
+  slots: [Int],
+  made: List<Promise> = [],
+) -> List<Promise>? {
+  slot = slots.get(made.size) else {
+    filled = List
+      .filled_by(recipe.batches.size + recipe.machines.size, at => Int(at))
+      .filter(at => not missing.has(at))
+    ways = ways_to_fill(recipe, filled, @items, @now)
+    return if ways.any(way => not made.any(promise => way.has(promise.item))) { made } else { none }
+  }
+
   // Every item arrives within 6 minutes, and after 7 more it's older than any sample asks.
   for minute in @now + 1..=@now + 13 {
-    if @items.any(item => fits(recipe, slot, item, minute) and not fits(recipe, slot, item, @now)) {
-      return "{text}; one is due at {clock(minute)}"
+    for at, item in @items {
+      is_due = fits(recipe, slot, item, minute) and not fits(recipe, slot, item, minute - 1)
+      if not is_due or made.any(promise => promise.item == at) { continue }
+
+      more = made + [Promise { slot, item: at, minute }]
+      if @soonest_promises(recipe, missing, slots, more) is some(found) { return found }
     }
   }
 
-  text
+  none
 }
 
 fn Scene.shortage(self, recipe: Recipe, slot: Int, place: Str) -> Text {
