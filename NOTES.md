@@ -32,6 +32,7 @@ SPEC.md is a short brief. These are the readings that were chosen, and the owner
 - Percentages are of the batch as it was taken, and their running total is rounded down to a gram. A share of no grams makes no token. One batch can't be split both by percentages and by `up to`.
 - Totals include what's still due: deliveries that haven't come, and what a running step will put. So a busy roller still counts.
 - A step that can't fire is *stalled* if one of its places holds leaf that it wants, or that no step wants. Otherwise it's *idle*.
+- "One is due" promises each of a step's takes a different token, and never one that its other takes need. Another step may still get that token first.
 - `ready` looks after that minute's arrivals and before its firings. It lists a step whose tokens are there, even if firing it would break a total.
 - The parts of Uva are named Uva.1, Uva.2 and so on, blends blend.1, and machines rollers#1.
 - Weights are whole grams and times whole minutes. An intake weighs at most a million tonnes, a written time is at most 10,000 days, and a place starts with at most 65,535 machines.

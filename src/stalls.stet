@@ -1,5 +1,6 @@
 // Explains why each step that can't fire can't.
 import ./condition { age_range }
+import ./floor { Token, TokenId }
 import ./lineage { Lineage }
 import ./matching
 import ./net { StepId, Take }
@@ -14,13 +15,15 @@ pub data Standstill { step: StepId, is_stalled: Bool, lacks: List<Text> }
 pub fn standstills(run: Run, lineage: Lineage) -> List<Standstill> {
   var found = List<Standstill>()
   for id: StepId, step in run.net.steps {
-    missing = matching.unfilled(run.queues.candidates(id, run.now))
+    candidates = run.queues.candidates(id, run.now)
+    missing = matching.unfilled(candidates)
     if missing.is_empty() { continue }
 
+    due = due_times(run, step.takes, candidates, missing)
     found.push(Standstill {
       step: id,
       is_stalled: step.takes.any(wanted => holds_up_leaf(run, wanted)),
-      lacks: missing.map(at => lack_text(run, lineage, step.takes[at])),
+      lacks: missing.map(at => lack_text(run, lineage, step.takes[at], due.get(at))),
     })
   }
 
@@ -37,14 +40,14 @@ fn holds_up_leaf(run: Run, wanted: Take) -> Bool {
   })
 }
 
-fn lack_text(run: Run, lineage: Lineage, wanted: Take) -> Text {
+fn lack_text(run: Run, lineage: Lineage, wanted: Take, due: Time?) -> Text {
   var text = "{wanted.name} from {run.net.places[wanted.place].name}"
   if not wanted.conditions.is_empty() {
     text += " where {wanted.conditions.map(condition => condition.text()).join(" and ")}"
   }
 
   text += ": {shortage_text(run, lineage, wanted)}"
-  if next_due(run, wanted) is some(time) { text += "; one is due at {units.time_text(time)}" }
+  if due is some(time) { text += "; one is due at {units.time_text(time)}" }
   text
 }
 
@@ -77,18 +80,53 @@ fn misfit_text(leaf: Leaf, wanted: Take, now: Time) -> Text {
   facts.join(" and ")
 }
 
-// Returns the next time at which a token will match, because it arrives or becomes old enough.
-fn next_due(run: Run, wanted: Take) -> Time? {
-  youngest = age_range(wanted.conditions).youngest
-  var times = List<Time>()
-  for token in run.floor.tokens {
-    var time = token.arrives
-    if youngest is some(age) and token.content is :batch(leaf) {
-      time = max(time, leaf.plucked + age)
-    }
-
-    if time > run.now and token.can_fill(wanted, time) { times.push(time) }
+// Returns when a token is due, for as many of the missing takes as can have one. Each is promised a
+// different token, and never one that the step's other takes can't do without.
+fn due_times(
+  run: Run,
+  takes: [Take],
+  candidates: [List<TokenId>],
+  missing: [Size],
+) -> Map<Size, Time> {
+  var present = List<List<TokenId>>()
+  for at, options in candidates {
+    if not missing.has(at) { present.push(options) }
   }
 
-  times.min()
+  coming = missing.map(at => first_due(run, takes[at], takes.size))
+  unserved = matching.unfilled(present + coming).map(at => at - present.size)
+  served = List.filled_by(missing.size, at => at).filter(at => not unserved.has(at))
+  if served.is_empty() { return Map() }
+
+  // The missing takes choose first, so that they get the soonest tokens.
+  promised = matching.assign(served.map(at => copy coming[at]) + present)
+    else panic("the takes that go without were left out")
+
+  var times = Map<Size, Time>()
+  for turn, at in served.map(each => missing[each]) {
+    times[at] = ready_time(run.floor.tokens[promised[turn]], takes[at])
+  }
+
+  times
+}
+
+// Returns the first `count` tokens that will begin to match a take, soonest first.
+fn first_due(run: Run, wanted: Take, count: Size) -> List<TokenId> {
+  var due = List<(Time, TokenId)>()
+  for id: TokenId, token in run.floor.tokens {
+    if token.place != wanted.place { continue }
+
+    time = ready_time(token, wanted)
+    if time > run.now and token.can_fill(wanted, time) { due.push((time, id)) }
+  }
+
+  due.sort()
+  due.first_items(count).map(((_, id)) => id)
+}
+
+// Returns when a token has both arrived and become old enough for a take.
+fn ready_time(token: Token, wanted: Take) -> Time {
+  age = age_range(wanted.conditions).youngest else return token.arrives
+  leaf = token.content.leaf() else panic("only a take of leaf asks about age")
+  max(token.arrives, leaf.plucked + age)
 }
