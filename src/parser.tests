@@ -205,3 +205,8 @@ test "a mistake in a total is reported with its line" {
     expect step_mistake(line) == "5: {message}"
   }
 }
+
+test "a conserved total isn't lost in a comment that ends with a lone carriage return" {
+  expect step_mistake("# No roller may go missing.\rconserve rollers = count of rollers")
+    == "5: the line has a line break in it that isn't LF or CR LF"
+}
