@@ -210,3 +210,12 @@ test "a conserved total isn't lost in a comment that ends with a lone carriage r
   expect step_mistake("# No roller may go missing.\rconserve rollers = count of rollers")
     == "5: the line has a line break in it that isn't LF or CR LF"
 }
+
+// These are all the characters at which Unicode says that a line has to break.
+test "a statement after any line break is read as a line of its own, or else refused" {
+  line_break = each("\n", "\r\n", "\r", "\u{b}", "\u{c}", "\u{85}", "\u{2028}", "\u{2029}")
+  above = each("", "# A comment.", "grades dust", "grades dust  # A comment.", "grades dust,")
+  below = each("conserve rollers = count of rollers", "fannings")
+  net = parse("{declarations}\n{above}{line_break}{below}") catch _ { return }
+  expect net == parse("{declarations}\n{above}\n{below}")
+}
