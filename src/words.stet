@@ -1,4 +1,5 @@
 // Splits a line of a net into words, and reads them one at a time.
+import unicode
 
 // A mistake in a net or an intake. Lines are counted from 1.
 pub data InputError { line: Int, message: Text }
@@ -10,6 +11,14 @@ pub type Line { pub readonly number: Int, words: List<Text>, at: Size = 0 }
 
 // Any other character may be in a word, so that names can be written in Sinhala or Tamil.
 pub fn Line.new(number: Int, text: Str) -> Line {
+  // An editor would show two lines, and a comment on the first would hide the second.
+  if unicode.trim(text).chars.any(is_line_break) {
+    fail InputError {
+      line: number,
+      message: "the line has a line break in it that isn't LF or CR LF",
+    }
+  }
+
   (code, _) = text.cut('#')
   var words = List<Text>(), ends_word = true
   for char in code.chars {
@@ -30,6 +39,8 @@ pub fn Line.new(number: Int, text: Str) -> Line {
 
   Line { number, words }
 }
+
+fn is_line_break(char: Char) -> Bool { char is '\n'..='\r' | '\u{85}' | '\u{2028}' | '\u{2029}' }
 
 pub fn Line.error(self, message: Str) -> InputError { InputError { line: @number, message } }
 
