@@ -61,3 +61,25 @@ test "a mistake in a row is reported with its line" {
   expect mistake_in("{start}\nB,06:00,1,green,0m,", parser.parse(places))
     == "3: the row names no place, and the net has no `intake goes into` line"
 }
+
+// The vowel sign of කොළ and of கொழுந்து may be typed as one character or as two.
+test "a name is the same however its letters were typed" {
+  (composed, decomposed) =
+    each(("ක\u{ddc}ළ", "ක\u{dd9}\u{dcf}ළ"), ("க\u{bca}ழுந்து", "க\u{bc6}\u{bbe}ழுந்து"))
+  declared = each(composed, decomposed)
+  used = each(composed, decomposed)
+  net = parser.parse("grades {declared}\nplace {declared} holds batches\nintake goes into {used}")
+  start = "batch,arrives,kg,grade,age,place\n{declared},06:00,1,{used},0m,{used}"
+  expect mistake_in(start, net) == "no mistake"
+  expect mistake_in("{start}\n{used},06:00,1,{used},0m,", net)
+    == "3: there is already a batch called `{composed}`"
+}
+
+test "a no-break space around a cell doesn't make a new name" {
+  start = "batch,arrives,kg,grade,age\nA,06:00,1,green,0m"
+  expect mistake_in("{start}\nA\u{a0},06:00,1,green,0m", factory())
+    == "3: there is already a batch called `A`"
+  expect mistake_in("{start}\n\u{a0},06:00,1,green,0m", factory())
+    == "3: `batch` should be a name on one line, but is ``"
+  expect mistake_in(start.replace(",", "\u{a0},"), factory()) == "no mistake"
+}
