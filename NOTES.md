@@ -36,4 +36,5 @@ SPEC.md is a short brief. These are the readings that were chosen, and the owner
 - `ready` looks after that minute's arrivals and before its firings. It lists a step whose tokens are there, even if firing it would break a total.
 - The parts of Uva are named Uva.1, Uva.2 and so on, blends blend.1, and machines rollers#1.
 - A net's lines end with LF or CR LF. Any other kind of line break in the middle of one is a mistake, even in a comment.
+- A name is the same whether a vowel sign or an accent was typed as one character or two. Capitals count, and spaces around a cell don't.
 - Weights are whole grams and times whole minutes. An intake weighs at most a million tonnes, a written time is at most 10,000 days, and a place starts with at most 65,535 machines.

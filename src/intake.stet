@@ -1,5 +1,6 @@
 // Reads a day's intake: a CSV file with a row for each batch that comes to the factory.
 import csv
+import unicode
 import ./net { Net, PlaceId }
 import ./token { Leaf }
 import ./units { Time }
@@ -18,14 +19,14 @@ table Column | is_required: Bool {
 
 // Returns the deliveries in the order of the file.
 pub fn parse(text: Str, net: Net) -> List<Delivery> {
-  parse_rows(text, net) catch csv.ParseError(e) {
+  parse_rows(unicode.nfc(text), net) catch csv.ParseError(e) {
     fail InputError { line: e.line, message: "{e.kind.message()}" }
   }
 }
 
 fn parse_rows(text: Str, net: Net) -> List<Delivery> {
   var reader = csv.named_reader(text, ',')
-  reader.rename_columns(name => name.trim().lower_ascii())
+  reader.rename_columns(name => unicode.trim(name).lower_ascii())
   check_columns(reader)
 
   var deliveries = List<Delivery>(), names = Set<Text>(), total_grams = 0
@@ -101,7 +102,7 @@ fn place_of(row: csv.Reader, net: Net) -> PlaceId {
 }
 
 // A column that's left out is the same as a blank cell.
-fn cell(row: csv.Reader, column: Column) -> Str { (row.get(column.name) else "").trim() }
+fn cell(row: csv.Reader, column: Column) -> Str { unicode.trim(row.get(column.name) else "") }
 
 fn bad_cell(row: csv.Reader, column: Column, expected: Str) -> InputError {
   mistake(row, "`{column.name}` should be {expected}, but is `{cell(row, column)}`")

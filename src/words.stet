@@ -21,7 +21,7 @@ pub fn Line.new(number: Int, text: Str) -> Line {
 
   (code, _) = text.cut('#')
   var words = List<Text>(), ends_word = true
-  for char in code.chars {
+  for char in unicode.nfc(code).chars {
     if char.is_space() or char == '\u{a0}' {
       ends_word = true
       continue
