@@ -79,3 +79,24 @@ echo batch,arrives,kg,grade,age > intake.csv
 seq 20000 | sed 's/.*/B&,06:00,320,coarse,&m/' >> intake.csv
 expect_exit 0 "$PROGRAM" run idle.net intake.csv --until 12:00
 expect_text out 'Finished at 06:00, after 0 firings.'
+
+# Once 200 sacks are packed, the lot could fire, but it's outranked until all 2,000 are.
+sacks=$(seq -s , 200 | sed 's/[0-9][0-9]*/sack&/g')
+cat > lots.net <<NET
+grades coarse, fine
+place dried holds batches
+place packed holds batches
+intake goes into dried
+
+step lot lasts 1h
+  take $sacks from packed
+
+step pack lasts 0m, priority 1
+  take tea from dried
+  put tea into packed
+NET
+
+echo batch,arrives,kg,grade,age > intake.csv
+seq 2000 | sed 's/.*/B&,06:00,50,coarse,1h/' >> intake.csv
+expect_exit 0 timeout 20 "$PROGRAM" run lots.net intake.csv
+expect_text out 'Finished at 07:00, after 2,010 firings.'
