@@ -80,23 +80,37 @@ seq 20000 | sed 's/.*/B&,06:00,320,coarse,&m/' >> intake.csv
 expect_exit 0 "$PROGRAM" run idle.net intake.csv --until 12:00
 expect_text out 'Finished at 06:00, after 0 firings.'
 
-# Once 200 sacks are packed, the lot could fire, but it's outranked until all 2,000 are.
-sacks=$(seq -s , 200 | sed 's/[0-9][0-9]*/sack&/g')
-cat > lots.net <<NET
-grades coarse, fine
+# A large step mustn't slow the others while it waits. This lot of 200 sacks is outranked by
+# priority, or by older leaf, or else is short of sacks. Its last take may need one of the oldest.
+sacks=$(seq -s , 199 | sed 's/[0-9][0-9]*/sack&/g')
+echo batch,arrives,kg,grade,age > intake.csv
+seq 10 | sed 's/.*/F&,06:00,50,fine,2h/' >> intake.csv
+seq 1990 | sed 's/.*/C&,06:00,50,coarse,1h/' >> intake.csv
+seq 2000 | sed 's/.*/S&,06:00,50,stalk,3h/' >> intake.csv
+
+for priority in -1 0 2; do
+  for last_grade in 'coarse or fine' fine; do
+    cat > lots.net <<NET
+grades coarse, fine, stalk
 place dried holds batches
 place packed holds batches
 intake goes into dried
 
-step lot lasts 1h
+step lot lasts 1h, priority $priority
   take $sacks from packed
+  take last from packed where grade is $last_grade
 
 step pack lasts 0m, priority 1
-  take tea from dried
+  take tea from dried where grade is coarse or fine
   put tea into packed
+
+step discard lasts 0m
+  take refuse from dried where grade is stalk
 NET
 
-echo batch,arrives,kg,grade,age > intake.csv
-seq 2000 | sed 's/.*/B&,06:00,50,coarse,1h/' >> intake.csv
-expect_exit 0 timeout 20 "$PROGRAM" run lots.net intake.csv
-expect_text out 'Finished at 07:00, after 2,010 firings.'
+    # The first lot gets all ten fine sacks, which are the oldest.
+    if [ "$last_grade" = fine ]; then firings=4,001; else firings=4,010; fi
+    expect_exit 0 timeout 20 "$PROGRAM" run lots.net intake.csv
+    expect_text out "Finished at 07:00, after $firings firings."
+  done
+done
