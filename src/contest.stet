@@ -33,16 +33,32 @@ pub spec fn is_best(floor: Floor, net: Net, step_id: StepId, taken: [TokenId], n
   }
 }
 
-// A step that can fire, and the tokens that it would take. `oldest_leaf` is when the oldest of them
-// was plucked, or none if it takes only machines.
-pub data Bid { step: StepId, taken: List<TokenId>, priority: Int, oldest_leaf: Time? }
+// Where a step stands among the others. `oldest_leaf` is when the oldest batch that it wants was
+// plucked, or none if it takes only machines. If the step can fire at all, it takes leaf that old.
+pub data Rank { step: StepId, priority: Int, oldest_leaf: Time? }
+
+// Whether the rank has its step's priority, and the oldest leaf that the step wants.
+pub spec fn Rank.is_honest(self, floor: Floor, net: Net, now: Time) -> Bool {
+  step = net.steps.get(Int(@step)) else return false
+  oldest = @oldest_leaf else Int.max_value()
+  @priority == step.priority
+    and (every id: TokenId {
+      if floor.is_wanted(id, step, now) { oldest <= plucked(floor.tokens.get(Int(id))) }
+    })
+    and (@oldest_leaf is none or any id: TokenId {
+      floor.is_wanted(id, step, now) and oldest == plucked(floor.tokens.get(Int(id)))
+    })
+}
+
+// A step that can fire, and the tokens that it would take.
+pub data Bid { rank: Rank, taken: List<TokenId> }
 
 // Whether the bid is true of its step, and has the oldest leaf that the step could take.
 pub spec fn Bid.is_honest(self, floor: Floor, net: Net, now: Time) -> Bool {
-  step = net.steps.get(Int(@step)) else return false
+  step = net.steps.get(Int(@rank.step)) else return false
   floor.is_way(@taken, step, now)
-    and @priority == step.priority
-    and (@oldest_leaf else Int.max_value()) == earliest_plucking(floor, @taken)
+    and @rank.priority == step.priority
+    and (@rank.oldest_leaf else Int.max_value()) == earliest_plucking(floor, @taken)
     and every other: List<TokenId> {
       if floor.is_way(other, step, now) { is_as_old(floor, @taken, other) }
     }
@@ -60,7 +76,7 @@ pub fn oldest_leaf(contents: [Content]) -> Time? {
   contents.filter_map(content => content.leaf()?.plucked).min()
 }
 
-fn Bid.beats(self, other: Bid) -> Bool {
+fn Rank.beats(self, other: Rank) -> Bool {
   if @priority != other.priority { return @priority > other.priority }
   if @oldest_leaf == other.oldest_leaf { return @step < other.step }
 
@@ -69,20 +85,22 @@ fn Bid.beats(self, other: Bid) -> Bool {
   mine < theirs
 }
 
-// Returns the bids with the winner first.
-pub fn ranked(take bids: List<Bid>) -> List<Bid> {
-  claim is_permutation(result, old bids)
-
-  // No step goes before one of higher priority, or before one of equal priority with older leaf.
-  claim every at, earlier in result {
-    every later in result[at + 1..] {
+// No step goes before one of higher priority, or before one of equal priority with older leaf.
+pub spec fn are_in_order(ranks: [Rank]) -> Bool {
+  every at, earlier in ranks {
+    every later in ranks[at + 1..] {
       earlier.priority >= later.priority
         and if earlier.priority == later.priority and later.oldest_leaf is some(theirs) {
           earlier.oldest_leaf is some(mine) and mine <= theirs
         }
     }
   }
+}
 
-  bids.sort_with((one, other) => one.beats(other))
-  bids
+// Returns the ranks with the best first.
+pub fn ranked(take ranks: List<Rank>) -> List<Rank> {
+  claim is_permutation(result, old ranks) and are_in_order(result)
+
+  ranks.sort_with((one, other) => one.beats(other))
+  ranks
 }

@@ -3,14 +3,13 @@ import ./token { Leaf }
 // Returns the order of steps that have these priorities and oldest leaf.
 fn order(entries: List<(Int, Time?)>) -> List<Int> {
   net = Net { steps: entries.map(((priority, _)) => Step { name: "", delay: 0, priority }) }
-  bids = List.filled_by(entries.size, at => Bid {
+  ranks = List.filled_by(entries.size, at => Rank {
     step: StepId.at(net.steps, at),
-    taken: [],
     priority: entries[at].0,
     oldest_leaf: entries[at].1,
   })
 
-  ranked(bids.reversed()).map(bid => Int(bid.step))
+  ranked(ranks.reversed()).map(rank => Int(rank.step))
 }
 
 test "priority decides first, then the oldest leaf, then the order in the net" {

@@ -24,6 +24,11 @@ pub spec fn Floor.waiting(self, id: TokenId, time: Time) -> Token? {
   if token.taken_by is none and token.arrives <= time { token } else { none }
 }
 
+// Whether the token is waiting, and suits one of the step's takes.
+pub spec fn Floor.is_wanted(self, id: TokenId, step: Step, time: Time) -> Bool {
+  @waiting(id, time) is some(token) and any wanted in step.takes { token.suits(wanted, time) }
+}
+
 // Whether the step could fire at `time` by taking these tokens.
 pub spec fn Floor.is_way(self, taken: [TokenId], step: Step, time: Time) -> Bool {
   taken.size == step.takes.size and taken.all_distinct(id => id) and every at, id in taken {

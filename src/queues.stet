@@ -30,6 +30,10 @@ pub spec fn Queues.is_way(self, taken: [TokenId], step: Step, time: Time) -> Boo
   }
 }
 
+pub spec fn Queues.is_wanted(self, id: TokenId, step: Step, time: Time) -> Bool {
+  @present.get(id) is some(token) and any wanted in step.takes { token.suits(wanted, time) }
+}
+
 pub spec fn Queues.is_still(self, time: Time) -> Bool {
   every step in @steps {
     every taken: List<TokenId> { not @is_way(taken, step, time) }
@@ -87,37 +91,68 @@ pub fn Queues.candidates(self, step: StepId, time: Time) -> List<List<TokenId>> 
   row.map(queue => queue.first(row.size, time))
 }
 
+// Returns the best token for each of a step's takes, or none if some take has none. Two takes may
+// have the same one.
+pub fn Queues.heads(self, step: StepId, time: Time) -> List<TokenId>? {
+  claim Int(step) < @steps.size
+  claim if result is some(heads) {
+    @has_oldest(heads, @steps[Int(step)], time)
+      and every id in heads { @is_wanted(id, @steps[Int(step)], time) }
+  }
+
+  claim if result is none {
+    every taken: List<TokenId> { not @is_way(taken, @steps[Int(step)], time) }
+  }
+
+  var heads = List<TokenId>()
+  for at, queue in @by_step[Int(step)] {
+    invariant heads.size == at
+    invariant every done, head in heads { @is_head(head, @steps[Int(step)].takes[done], time) }
+
+    heads.push(try queue.first(1, time).first())
+  }
+
+  heads
+}
+
+spec fn Queues.is_head(self, head: TokenId, wanted: net.Take, time: Time) -> Bool {
+  @present.get(head) is some(oldest) and oldest.suits(wanted, time) and every id: TokenId {
+    if @present.get(id) is some(token) and token.suits(wanted, time) {
+      plucked(oldest) <= plucked(token)
+    }
+  }
+}
+
 // Returns the tokens that a step would take at `time`, or none if it couldn't fire.
 pub fn Queues.choose(self, step: StepId, time: Time) -> List<TokenId>? {
   claim Int(step) < @steps.size
   claim if result is some(chosen) { @is_way(chosen, @steps[Int(step)], time) }
+  claim if result is some(chosen) { @has_oldest(chosen, @steps[Int(step)], time) }
 
-  // If there's any way to fill the step, it finds one, and with leaf that's at least as old.
+  // If there's any way to fill the step, it finds one.
   claim every other: List<TokenId> {
-    if @is_way(other, @steps[Int(step)], time) {
-      result is some(chosen) and @is_as_old(chosen, other)
-    }
+    if @is_way(other, @steps[Int(step)], time) { result is not none }
   }
 
   candidates = @candidates(step, time)
   found = matching.assign(candidates)
   prove every other: List<TokenId> {
-    if @is_way(other, @steps[Int(step)], time) {
-      found is some(chosen) and @is_as_old(chosen, other)
-    }
+    if @is_way(other, @steps[Int(step)], time) { found is not none }
   } by {
     @candidates_are_enough(other, 0, candidates, @steps[Int(step)], time)
-    if found is some(chosen) {
-      @has_the_oldest(chosen, other, candidates, @steps[Int(step)], time)
-    }
   }
 
-  found
+  chosen = try found
+  proof @gets_the_oldest(chosen, candidates, @steps[Int(step)], time)
+  chosen
 }
 
-pub spec fn Queues.is_as_old(self, chosen: [TokenId], other: [TokenId]) -> Bool {
-  every theirs in other {
-    any mine in chosen { plucked(@present.get(mine)) <= plucked(@present.get(theirs)) }
+// Whether `chosen` has leaf that's at least as old as any that the step wants.
+pub spec fn Queues.has_oldest(self, chosen: [TokenId], step: Step, time: Time) -> Bool {
+  every id: TokenId {
+    if @is_wanted(id, step, time) {
+      any mine in chosen { plucked(@present.get(mine)) <= plucked(@present.get(id)) }
+    }
   }
 }
 

@@ -89,9 +89,9 @@ fn bids_section(run: Run, lineage: Lineage, bids: [Bid]) -> Text {
   var rows = List<List<Text>>()
   for bid in bids {
     rows.push([
-      run.net.steps[bid.step].name,
-      "priority {bid.priority}",
-      if bid.oldest_leaf is some(plucked) {
+      run.net.steps[bid.rank.step].name,
+      "priority {bid.rank.priority}",
+      if bid.rank.oldest_leaf is some(plucked) {
         "leaf {duration_text(run.now - plucked)} old"
       } else {
         "no leaf"

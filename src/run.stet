@@ -2,7 +2,7 @@
 // next.
 part proofs/run
 
-import ./contest { Bid }
+import ./contest { Bid, Rank }
 import ./floor { BrokenTotal, Floor, Token, TokenId }
 import ./intake { Delivery }
 import ./net { Net, PlaceId, StepId }
@@ -124,54 +124,101 @@ fn Run.advance_to(edit self, time: Time) {
   send(@floor, @floor.tokens.size, edit @queues, edit @on_the_way, @now)
 }
 
-// Returns none if the step can't fire now.
-fn Run.bid_of(self, step: StepId) -> Bid? {
-  claim if result is some(bid) { bid.step == step and bid.is_honest(@floor, @net, @now) }
-  claim if result is none {
-    every taken: List<TokenId> { not @floor.is_way(taken, @net.steps[step], @now) }
-  }
+// Returns none if the step lacks a token outright.
+fn Run.rank_of(self, step: StepId) -> Rank? {
+  claim if result is some(rank) { rank.step == step and rank.is_honest(@floor, @net, @now) }
+  claim if result is none { not @is_ready(Int(step)) }
 
   proof @queues_see_the_floor(@now)
-  taken = try @queues.choose(step, @now)
-  oldest_leaf = contest.oldest_leaf(@floor.contents_of(taken))
-  Bid { step, taken, priority: @net.steps[step].priority, oldest_leaf }
+  heads = try @queues.heads(step, @now)
+  oldest_leaf = contest.oldest_leaf(@floor.contents_of(heads))
+  Rank { step, priority: @net.steps[step].priority, oldest_leaf }
 }
 
-// Returns the steps that can fire now, with the one that goes next first.
-pub fn Run.bids(self) -> List<Bid> {
+// Returns the steps that may be able to fire now, best first.
+fn Run.ranks(self) -> List<Rank> {
+  claim every rank in result { rank.is_honest(@floor, @net, @now) }
+  claim contest.are_in_order(result)
+  claim every at in 0..@net.steps.size {
+    if @is_ready(at) {
+      any rank in result { Int(rank.step) == at }
+    }
+  }
+
+  var ranks = List<Rank>()
+  for step: StepId, _ in @net.steps {
+    invariant every rank in ranks { rank.is_honest(@floor, @net, @now) }
+    invariant every at in 0..Int(step) {
+      if @is_ready(at) {
+        any rank in ranks { Int(rank.step) == at }
+      }
+    }
+
+    if @rank_of(step) is some(rank) { ranks.push(rank) }
+  }
+
+  contest.ranked(ranks)
+}
+
+// Returns none if the step can't fire now.
+fn Run.bid_of(self, rank: Rank) -> Bid? {
+  proved require rank.is_honest(@floor, @net, @now)
+  claim if result is some(bid) { bid.rank == rank and bid.is_honest(@floor, @net, @now) }
+  claim (result is not none) == @is_ready(Int(rank.step))
+
+  proof @queues_see_the_floor(@now)
+  Bid { rank, taken: try @queues.choose(rank.step, @now) }
+}
+
+// Returns the steps that can fire now, with the one that goes next first. Choosing a large step's
+// tokens is slow, so a run asks for the winner only.
+pub fn Run.bids(self, winner_only: Bool = false) -> List<Bid> {
   // A step is listed exactly when there's some way for it to fire.
   claim every bid in result { bid.is_honest(@floor, @net, @now) }
-  claim @has_every_ready_step(result, @net.steps.size)
+  claim winner_only or every at in 0..@net.steps.size {
+    if @is_ready(at) {
+      any bid in result { Int(bid.rank.step) == at }
+    }
+  }
 
   claim result.is_empty() == @floor.is_still(@net, @now)
   claim if result.first() is some(winner) {
-    contest.is_best(@floor, @net, winner.step, winner.taken, @now)
+    contest.is_best(@floor, @net, winner.rank.step, winner.taken, @now)
   }
 
+  ranks = @ranks()
   var bids = List<Bid>()
-  for step: StepId, _ in @net.steps {
+  for at, rank in ranks {
     invariant every bid in bids { bid.is_honest(@floor, @net, @now) }
-    invariant @has_every_ready_step(bids, Int(step))
-
-    if @bid_of(step) is some(bid) { bids.push(bid) }
-  }
-
-  contest.ranked(bids)
-}
-
-// Whether each of the first `count` steps has a bid, if it could fire.
-spec fn Run.has_every_ready_step(self, bids: [Bid], count: Int) -> Bool {
-  every at, step in @net.steps {
-    every taken: List<TokenId> {
-      if at < count and @floor.is_way(taken, step, @now) {
-        any bid in bids { Int(bid.step) == at }
+    invariant every done in ranks[..at] {
+      if @is_ready(Int(done.step)) {
+        any bid in bids { bid.rank == done }
       }
     }
+
+    invariant if bids.first() is some(winner) {
+      contest.is_best(@floor, @net, winner.rank.step, winner.taken, @now)
+    }
+
+    bid = @bid_of(rank) else continue
+    prove if bids.is_empty() { contest.is_best(@floor, @net, rank.step, bid.taken, @now) } by {
+      @first_ready_is_best(ranks, at, bid)
+    }
+
+    bids.push(bid)
+    if winner_only { break }
   }
+
+  bids
+}
+
+// Whether the step at this position could fire now.
+spec fn Run.is_ready(self, at: Int) -> Bool {
+  @net.steps.get(at) is some(step) and any taken: List<TokenId> { @floor.is_way(taken, step, @now) }
 }
 
 fn Run.fire(edit self, bid: Bid) {
-  proved require contest.is_best(@floor, @net, bid.step, bid.taken, @now)
+  proved require contest.is_best(@floor, @net, bid.rank.step, bid.taken, @now)
   claim before Floor.fire(floor, net, step, taken, now) {
     contest.is_best(floor, net, step, taken, now)
   }
@@ -187,9 +234,9 @@ fn Run.fire(edit self, bid: Bid) {
 
   spec before = self
   first_made = @floor.tokens.size
-  @floor.fire(@net, bid.step, bid.taken, @now)
+  @floor.fire(@net, bid.rank.step, bid.taken, @now)
   proof before.past_is_kept(@floor)
-  @busy_until = max(@busy_until, @now + @net.steps[bid.step].delay)
+  @busy_until = max(@busy_until, @now + @net.steps[bid.rank.step].delay)
 
   for done, id in bid.taken {
     invariant @queues.steps == old @queues.steps
@@ -287,7 +334,7 @@ pub fn Run.proceed(edit self, until: Time?, max_firings: Int) -> Ending {
   loop {
     invariant @now == old @now or @floor.has_event_at(@now) or not @floor.is_over(@net, @now)
 
-    if @bids().first() is some(winner) {
+    if @bids(winner_only: true).first() is some(winner) {
       if @floor.firings.size >= max_firings { return :too_many_firings }
       @fire(winner) catch BrokenTotal(broken) { return :broken(broken) }
       continue

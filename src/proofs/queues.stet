@@ -59,19 +59,18 @@ proof fn Queues.candidates_are_enough(
 }
 
 // Each take's first candidate is its oldest, and some take gets it.
-proof fn Queues.has_the_oldest(
+proof fn Queues.gets_the_oldest(
   self,
   chosen: [TokenId],
-  other: [TokenId],
   candidates: [List<TokenId>],
   step: Step,
   time: Time,
 ) {
-  require @are_candidates(candidates, step, time), @is_way(other, step, time)
+  require @are_candidates(candidates, step, time)
   require matching.is_way(chosen, candidates)
   require every at, id in chosen {
     every better in matching.better_than(id, candidates[at]) { chosen.has(better) }
   }
 
-  claim @is_as_old(chosen, other)
+  claim @has_oldest(chosen, step, time)
 }
