@@ -108,13 +108,13 @@ spec fn are_made_by(made: [Token], step: Step, inputs: [Content], now: Time) -> 
     production.is_as_put(token.content, token.place, fruitful[i], step.puts, inputs)
       and token.arrives == now + step.delay
       and token.taken_by is none
-      and token.is_as_old_as_its_sources(inputs)
-  }
-}
-
-spec fn Token.is_as_old_as_its_sources(self, inputs: [Content]) -> Bool {
-  :batch(made) = @content else return true
-  every source in @sources {
-    inputs.get(source.position) is some(:batch(leaf)) and made.plucked <= leaf.plucked
+      and production.are_true_sources(token.sources, fruitful[i], step.puts, inputs)
+      and production.takes_after_its_sources(
+        token.content,
+        token.sources,
+        fruitful[i],
+        step.puts,
+        inputs,
+      )
   }
 }

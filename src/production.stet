@@ -12,6 +12,8 @@ pub data Product { content: Content, place: PlaceId, sources: List<Source> }
 
 // Returns how much of a product came from the token that was taken at `position`.
 pub fn grams_from(position: Size, sources: [Source]) -> Int {
+  claim result == credited_to(position, sources)
+
   sources.sum(source => if source.position == position { Int(source.grams) } else { 0 })
 }
 
@@ -60,14 +62,23 @@ spec fn are_cut_from(piles: [Pile], before: [Pile], portions: [Portion]) -> Bool
   }
 }
 
+spec fn are_credited(sources: [Source], piles: [Pile], before: [Pile]) -> Bool {
+  piles.size == before.size and every position, pile in piles {
+    credited_to(position, sources) == before[position].left - pile.left
+  }
+}
+
 // Returns the portions' weight together, and the sources that gave any of it.
 fn gather(edit piles: List<Pile>, portions: [Portion]) -> (Grams, List<Source>) {
   claim result.0 + piles.sum(pile => pile.left) == (old piles).sum(pile => pile.left)
   claim are_cut_from(piles, old piles, portions)
+  claim every source in result.1 { source.grams > 0 }
+  claim are_credited(result.1, piles, old piles)
 
   var total: Grams = 0, sources = List<Source>()
   for at, portion in portions {
     invariant are_cut_from(piles, old piles, portions[..at])
+    invariant are_credited(sources, piles, old piles)
 
     grams = piles[portion.source].cut(portion.share)
     total += grams
@@ -79,7 +90,7 @@ fn gather(edit piles: List<Pile>, portions: [Portion]) -> (Grams, List<Source>) 
 
 // A blend is as old as the oldest leaf in it, so that blending can't make stale leaf fresh.
 fn blend(inputs: [Content], sources: [Source], grams: Grams, grade: Text?) -> Leaf {
-  claim result.grams == grams
+  claim result.grams == grams and is_blend_of(result, sources, grade, inputs)
 
   leaves =
     sources.map(source => inputs[source.position].leaf() else panic("a portion is of a batch"))
@@ -104,6 +115,12 @@ pub fn produce(puts: [Put], inputs: [Content]) -> List<Product> {
   claim result.size == fruitful_puts(puts, inputs).size
   claim every i, at in fruitful_puts(puts, inputs) {
     is_as_put(result[i].content, result[i].place, at, puts, inputs)
+  }
+
+  // Each token records just the batches that went into it, and gets its age and grade from them.
+  claim every i, at in fruitful_puts(puts, inputs) {
+    are_true_sources(result[i].sources, at, puts, inputs)
+      and takes_after_its_sources(result[i].content, result[i].sources, at, puts, inputs)
   }
 
   // A machine comes out no more often than it went in.
@@ -152,12 +169,22 @@ pub fn produce(puts: [Put], inputs: [Content]) -> List<Product> {
       is_as_put(products[i].content, products[i].place, each, puts, inputs)
     }
 
+    invariant every i, each in fruitful {
+      are_true_sources(products[i].sources, each, puts, inputs)
+        and takes_after_its_sources(products[i].content, products[i].sources, each, puts, inputs)
+    }
+
     proof piles_add_up(piles, puts[..at], inputs)
     made = make(put, edit piles, inputs)
     prove are_cut_from(piles, uncut, portions_of(puts[..at + 1]))
     proof piles_add_up(piles, puts[..at + 1], inputs)
     prove (made is not none) == is_fruitful(at, puts, inputs)
     prove if made is some(product) { is_as_put(product.content, product.place, at, puts, inputs) }
+    prove if made is some(product) {
+      are_true_sources(product.sources, at, puts, inputs)
+        and takes_after_its_sources(product.content, product.sources, at, puts, inputs)
+    }
+
     if take made is some(product) { products.push(product) }
     spec unreturned = if put.output is :machine(source) {
       unreturned.with_item_at(source, :waste(0))
@@ -175,6 +202,7 @@ fn make(put: Put, edit piles: List<Pile>, inputs: [Content]) -> Product? {
   claim are_cut_from(piles, old piles, put.portions())
   claim (result?.content.grams() else 0) + piles.sum(pile => pile.left)
     == (old piles).sum(pile => pile.left)
+  claim if result is some(product) { are_credited(product.sources, piles, old piles) }
 
   match put.output {
     :machine(source) => {

@@ -63,6 +63,53 @@ pub spec fn is_as_put(
   }
 }
 
+// What the put at `at` asks of one input, after the earlier puts have had theirs.
+spec fn asked_of(position: Int, at: Int, puts: [Put], inputs: [Content]) -> Int {
+  input = inputs.get(position) else return 0
+  if not 0 <= at < puts.size { return 0 }
+  given(input.grams(), shares_of(position, portions_of(puts[..at + 1])))
+    - given(input.grams(), shares_of(position, portions_of(puts[..at])))
+}
+
+spec fn credited_to(position: Int, sources: [Source]) -> Int {
+  sources.sum(source => if source.position == position { source.grams } else { 0 })
+}
+
+// Whether `sources` has just the batches that gave leaf to the put at `at`, with what each gave.
+pub spec fn are_true_sources(sources: [Source], at: Int, puts: [Put], inputs: [Content]) -> Bool {
+  put = puts.get(at) else return false
+  (put.output is :machine(_) or every source in sources { source.grams > 0 })
+    and every position in 0..inputs.size {
+      credited_to(position, sources) == asked_of(position, at, puts, inputs)
+    }
+}
+
+// Whether a batch is just as old as its oldest source, and has that one's grade unless the put at
+// `at` gives it another.
+pub spec fn takes_after_its_sources(
+  content: Content,
+  sources: [Source],
+  at: Int,
+  puts: [Put],
+  inputs: [Content],
+) -> Bool {
+  :batch(made) = content else return true
+  puts.get(at) is some(put)
+    and put.output is :batch(_, grade)
+    and is_blend_of(made, sources, grade, inputs)
+}
+
+spec fn is_blend_of(made: Leaf, sources: [Source], grade: Text?, inputs: [Content]) -> Bool {
+  (every source in sources {
+    inputs.get(source.position) is some(:batch(leaf)) and made.plucked <= leaf.plucked
+  })
+    and any source in sources {
+      inputs.get(source.position) is some(:batch(leaf))
+        and made.plucked == leaf.plucked
+        and (grade is not none or made.grade == leaf.grade)
+    }
+}
+
 spec fn are_exhaustive(shares: [Share]) -> Bool {
   shares.has(:rest) or percent_in(shares) == 10_000
 }
