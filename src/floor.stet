@@ -120,9 +120,7 @@ pub fn Floor.fire(edit self, net: Net, step_id: StepId, taken: [TokenId], now: T
   claim @follows(old self, now)
 
   // No conserved total changes.
-  claim every total in net.totals {
-    if total.is_conserved { amount_in(@tokens, total) == amount_in(old @tokens, total) }
-  }
+  claim @has_the_totals_of(old self, net)
 
   // A firing is only refused if it would put back more or less of a conserved total than it takes.
   claim if fails {

@@ -92,6 +92,15 @@ pub spec fn Floor.taken_at(self, token: Token) -> Time? {
 
 spec fn amount_in(tokens: [Token], total: Total) -> Int { tokens.sum(token => token.amount(total)) }
 
+// Whether every conserved total is what it was on the floor `earlier`.
+pub spec fn Floor.has_the_totals_of(self, earlier: Floor, net: Net) -> Bool {
+  every total in net.totals {
+    if total.is_conserved {
+      amount_in(@tokens, total) == amount_in(earlier.tokens, total)
+    }
+  }
+}
+
 spec fn weight_in(tokens: [Token]) -> Int {
   tokens.sum(token => if token.taken_by is none { token.content.grams() } else { 0 })
 }

@@ -5,7 +5,7 @@ part proofs/run
 import ./contest { Bid, Rank }
 import ./floor { BrokenTotal, Floor, Token, TokenId }
 import ./intake { Delivery }
-import ./net { Net, PlaceId, StepId }
+import ./net { Net, Place, PlaceId, StepId }
 import ./queue
 import ./queues { Queues }
 import ./units { Time }
@@ -36,7 +36,7 @@ pub type Run {
   claim every token in @floor.tokens {
     token.taken_by is none or @floor.taken_at(token) is some(time) and token.arrives <= time <= @now
   }
-  claim every firing in @floor.firings { firing.end <= @busy_until }
+  claim every firing in @floor.firings { firing.start <= @now and firing.end <= @busy_until }
   claim @busy_until <= @now or any firing in @floor.firings { firing.end == @busy_until }
 
 // Whether each of the floor's first `count` tokens is taken, queued or on its way.
@@ -72,20 +72,45 @@ pub fn Run.new(take net: Net, deliveries: [Delivery]) -> Run {
       == Token { content: :batch(delivery.leaf), place: delivery.place, arrives: delivery.arrives }
   }
 
+  // The only other tokens are the machines that the net declares, and they're all idle.
+  claim deliveries.size <= result.floor.tokens.size
+  claim are_machines_of(result.floor.tokens[deliveries.size..], result.net.places)
+
   var floor = Floor.new()
   for delivery in deliveries {
     _ = floor.add(:batch(delivery.leaf), delivery.place, delivery.arrives)
   }
 
   for id: PlaceId, place in net.places {
-    for number in 1..=Int(place.machine_count) {
-      _ = floor.add(:machine("{place.name}#{number}"), id, 0)
+    invariant are_machines_of(floor.tokens[deliveries.size..], net.places[..Int(id)])
+
+    for added in 0..Int(place.machine_count) {
+      invariant every at: Int {
+        count_in(at, floor.tokens[deliveries.size..])
+          == if at == Int(id) { added } else { declared_machines(at, net.places[..Int(id)]) }
+      }
+
+      _ = floor.add(:machine("{place.name}#{added + 1}"), id, 0)
     }
   }
 
   var queues = Queues.new(net.steps), on_the_way = Heap<(Time, TokenId)>()
   send(floor, 0, edit queues, edit on_the_way, 0)
   Run { net, floor, queues, on_the_way }
+}
+
+spec fn are_machines_of(tokens: [Token], places: [Place]) -> Bool {
+  (every token in tokens {
+    token.content is :machine(_) and token.arrives == 0 and token.taken_by is none
+  }) and every at: Int { count_in(at, tokens) == declared_machines(at, places) }
+}
+
+spec fn count_in(place: Int, tokens: [Token]) -> Int {
+  tokens.count(token => Int(token.place) == place)
+}
+
+spec fn declared_machines(place: Int, places: [Place]) -> Int {
+  places.get(place)?.machine_count else 0
 }
 
 // Sends off the tokens from `first_new` on, and lets the steps see every one that has arrived.
@@ -226,6 +251,7 @@ fn Run.fire(edit self, bid: Bid) {
   claim Floor.fire.calls.size <= 1
   claim fails == (Floor.fire failed _)
   claim @net == old @net and @now == old @now
+  claim @floor.has_the_totals_of(old @floor, @net)
   claim if fails { @floor == old @floor }
   claim if succeeds {
     @floor.firings.size == old @floor.firings.size + 1
@@ -330,6 +356,7 @@ pub fn Run.proceed(edit self, until: Time?, max_firings: Int) -> Ending {
   // A firing that would change a conserved total stops the run, and nothing else is reported as
   // one.
   claim (result is :broken(_)) == (Floor.fire failed _)
+  claim @net == old @net and @floor.has_the_totals_of(old @floor, @net)
 
   loop {
     invariant @now == old @now or @floor.has_event_at(@now) or not @floor.is_over(@net, @now)
@@ -354,6 +381,17 @@ pub fn Run.proceed(edit self, until: Time?, max_firings: Int) -> Ending {
 pub fn Run.pause_at(edit self, time: Time, max_firings: Int) -> Ending {
   require time >= @now
   claim if result is :finished | :cut_off { @now == time }
+
+  // Nothing has fired in that minute, or later.
+  claim @floor == old @floor or every firing in @floor.firings { firing.start < time }
+
+  // It keeps the limit and the conserved totals, and only stops early for one of them.
+  claim @floor.firings.size <= max(max_firings, old @floor.firings.size)
+  claim @net == old @net and @floor.has_the_totals_of(old @floor, @net)
+  claim (result is :broken(_)) == (Floor.fire failed _)
+  claim if result is :too_many_firings {
+    @floor.firings.size >= max_firings and not @floor.is_still(@net, @now)
+  }
 
   if time == @now { return :cut_off }
 
