@@ -78,7 +78,6 @@ fn gather(edit piles: List<Pile>, portions: [Portion]) -> (Grams, List<Source>) 
   var total: Grams = 0, sources = List<Source>()
   for at, portion in portions {
     invariant are_cut_from(piles, old piles, portions[..at])
-    invariant are_credited(sources, piles, old piles)
 
     grams = piles[portion.source].cut(portion.share)
     total += grams

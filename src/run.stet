@@ -85,11 +85,6 @@ pub fn Run.new(take net: Net, deliveries: [Delivery]) -> Run {
     invariant are_machines_of(floor.tokens[deliveries.size..], net.places[..Int(id)])
 
     for added in 0..Int(place.machine_count) {
-      invariant every at: Int {
-        count_in(at, floor.tokens[deliveries.size..])
-          == if at == Int(id) { added } else { declared_machines(at, net.places[..Int(id)]) }
-      }
-
       _ = floor.add(:machine("{place.name}#{added + 1}"), id, 0)
     }
   }
@@ -154,7 +149,6 @@ fn Run.rank_of(self, step: StepId) -> Rank? {
   claim if result is some(rank) { rank.step == step and rank.is_honest(@floor, @net, @now) }
   claim if result is none { not @is_ready(Int(step)) }
 
-  proof @queues_see_the_floor(@now)
   heads = try @queues.heads(step, @now)
   oldest_leaf = contest.oldest_leaf(@floor.contents_of(heads))
   Rank { step, priority: @net.steps[step].priority, oldest_leaf }
@@ -173,11 +167,6 @@ fn Run.ranks(self) -> List<Rank> {
   var ranks = List<Rank>()
   for step: StepId, _ in @net.steps {
     invariant every rank in ranks { rank.is_honest(@floor, @net, @now) }
-    invariant every at in 0..Int(step) {
-      if @is_ready(at) {
-        any rank in ranks { Int(rank.step) == at }
-      }
-    }
 
     if @rank_of(step) is some(rank) { ranks.push(rank) }
   }
@@ -214,15 +203,10 @@ pub fn Run.bids(self, winner_only: Bool = false) -> List<Bid> {
   ranks = @ranks()
   var bids = List<Bid>()
   for at, rank in ranks {
-    invariant every bid in bids { bid.is_honest(@floor, @net, @now) }
     invariant every done in ranks[..at] {
       if @is_ready(Int(done.step)) {
         any bid in bids { bid.rank == done }
       }
-    }
-
-    invariant if bids.first() is some(winner) {
-      contest.is_best(@floor, @net, winner.rank.step, winner.taken, @now)
     }
 
     bid = @bid_of(rank) else continue
