@@ -8,6 +8,10 @@ SPEC.md is a short brief. These are the readings that were chosen, and the owner
 - **When does a broken total stop the run?** When the firing would start, before it takes anything. The report then shows the factory with its totals still whole.
 - **Does the run end at midnight?** No. Withering alone takes most of a day, so the day's intake is followed until nothing more can happen, unless `--until` says otherwise.
 - **What if leaf goes round a loop forever?** The brief gives no limit, but such a run would fill the memory. It stops after 100,000 firings and says so, and `--max-firings` changes that number.
+- **Can a step "fire" if that would break a conserved total?** Yes. `ready` lists any step whose tokens are there, with no warning, and exits with 0. It could mark such a step, or leave it out.
+- **Should a total that isn't conserved count what's still due?** It does. So at `--until`, made tea includes what's in the dryer, and the report says how much that is. It could count only what has arrived.
+- **What does a step lack, if either of two takes could have its one batch?** A token for the later take. So it may be told that it lacks fine leaf, and fire sooner because other leaf comes for the earlier take. The report could name both.
+- **Can a step ask for one machine by name?** No. In `take roller from rollers#2`, the `#` begins a comment, so it takes any roller. A `#` inside a word could be refused.
 
 ## Rules that must always hold
 1. A step takes all its tokens together, or takes none.
@@ -33,7 +37,7 @@ SPEC.md is a short brief. These are the readings that were chosen, and the owner
 - Totals include what's still due: deliveries that haven't come, and what a running step will put. So a busy roller still counts.
 - A step that can't fire is *stalled* if one of its places holds leaf that it wants, or that no step wants. Otherwise it's *idle*.
 - "One is due" promises each of a step's takes a different token, and never one that its other takes need. Another step may still get that token first.
-- `ready` looks after that minute's arrivals and before its firings. It lists a step whose tokens are there, even if firing it would break a total.
+- `ready` looks after that minute's arrivals and before its firings.
 - The parts of Uva are named Uva.1, Uva.2 and so on, blends blend.1, and machines rollers#1.
 - A net's lines end with LF or CR LF. Any other kind of line break in the middle of one is a mistake, even in a comment.
 - A name is the same whether a vowel sign or an accent was typed as one character or two. Capitals count, and spaces around a cell don't.

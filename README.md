@@ -98,22 +98,23 @@ Proved, for every net and intake once they've been read:
 **Which step fires**
 - When a step fires, no other could have, with any choice of tokens, that has a higher priority, or the same priority and older leaf. How ties are broken, and which of several matching tokens each `take` gets, are only tested.
 - No minute of a run passes with a step standing still while its leaf and machines are there.
-- The steps that are found able to fire are exactly those that can. That `ready` looks before its minute's firings is only tested.
+- The steps that are found able to fire are exactly those whose tokens are there, including any that a conserved total would then refuse. `ready` looks before any of its minute's firings.
 
 **Putting**
-- Each `put` makes one token, unless its share comes to no grams, and nothing else is made. The token is due in the place named when the step's delay is over, with the weight that its shares come to and any grade that `as` gives it. That leaf otherwise keeps its grade is only tested.
+- Each `put` makes one token, unless its share comes to no grams, and nothing else is made. The token is due in the place named when the step's delay is over, with the weight that its shares come to and any grade that `as` gives it. Otherwise leaf keeps its grade.
 - No firing adds weight to the factory. If a step's shares of each batch include its rest or come to 100%, the firing doesn't lose a gram either, however it splits and blends.
 - A machine comes back at most once, and only from a firing that took it.
-- A batch that a step makes is never younger than the batches that it's recorded as coming from. That record, and the exact age, are only tested.
+- What a step makes records just the batches that went into it, and how much each gave. A batch is exactly as old as the oldest of them.
 
 **Conserved totals**
-- No firing changes a conserved total, and a firing is only refused if it would. Nothing fires after a refusal. Which tokens a total counts is only tested.
+- No firing changes a conserved total, and a firing is only refused if it would. So a run ends with the conserved totals that it began with. Nothing fires after a refusal. Which tokens a total counts is only tested.
 
-**How a run ends**
+**How a run starts and ends**
+- A run starts with the intake's batches, as many idle machines as each place declares, and nothing else.
 - A run is finished exactly when every token has arrived, every firing has ended, and no step can ever fire again. Its clock then stands at the last arrival or the end of the last firing, whichever is later.
 - A run is only cut off at `--until`, when nothing more can fire in that minute and something is still to come.
 - A run never fires more often than `--max-firings`, and only stops there if another step can fire.
 
 The proofs begin with the net and the intake as they were read, and stop before the report is written. They cover runs that return, and don't show that the program can't crash.
 
-Only tested: reading nets, intakes and options, the machines that a run starts with, the names of parts and machines, what a stalled step is said to lack, the exit code, and all that's printed. For small generated factories, the exit code and every word of the reports of `run` and `ready` are compared with a slow, plain model that tries every choice at every minute. A script runs 20,000 batches through the built program.
+Only tested: reading nets, intakes and options, the names of parts and machines, what a stalled step is said to lack, the exit code, and all that's printed. For small generated factories, the exit code and every word of the reports of `run` and `ready` are compared with a slow, plain model that tries every choice at every minute. A script runs 20,000 batches, and steps that take 200 at once, through the built program.
