@@ -219,3 +219,7 @@ test "a statement after any line break is read as a line of its own, or else ref
   net = parse("{declarations}\n{above}{line_break}{below}") catch _ { return }
   expect net == parse("{declarations}\n{above}\n{below}")
 }
+
+test "a control character doesn't hide a mistake on an earlier line" {
+  expect mistake("grades a, a\ngrades b\u{1b}") == "1: there is already a grade called `a`"
+}
