@@ -223,3 +223,27 @@ test "a statement after any line break is read as a line of its own, or else ref
 test "a control character doesn't hide a mistake on an earlier line" {
   expect mistake("grades a, a\ngrades b\u{1b}") == "1: there is already a grade called `a`"
 }
+
+test "of two mistakes of any kinds, the earlier is reported" {
+  mistakes = [
+    "grades fine",
+    "place loft",
+    "step idle lasts 1h",
+    "step roll lasts 1h\ntake leaf from nowhere",
+    "step tip lasts 1h\ntake leaf from shed\u{1b}",
+    "grades dust\u{1b}",
+    "grades dust\rgrades fannings",
+  ]
+  first = each(mistakes)
+  expect step_mistake(first) != "no mistake"
+  expect step_mistake("{first}\n{each(mistakes)}") == step_mistake(first)
+}
+
+test "a step isn't said to have no take, when its take can't be read" {
+  for (line, message) in [
+    ("ta\u{200e}ke leaf from shed", "the line has a control character in it"),
+    ("# Any.\rtake leaf from shed", "the line has a line break in it that isn't LF or CR LF"),
+  ] {
+    expect step_mistake("step roll lasts 1h\n{line}") == "6: {message}"
+  }
+}
