@@ -15,12 +15,13 @@ pub fn parse(text: Str) -> Net {
   var lines = Deque<Line>()
   for index, line_text in text.lines() {
     line = Line.new(index + 1, line_text)
-    if not line.is_at_end() { lines.push_back(line) }
+    if not line.is_blank() { lines.push_back(line) }
   }
 
   var net = Net {}
   loop {
     var line = lines.pop_front() else return net
+    line.expect_no_flaw()
     if line.eat("step") {
       net.steps.push(parse_step(edit line, edit lines, net))
     } else {

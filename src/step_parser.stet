@@ -6,8 +6,11 @@ fn parse_step(edit heading: Line, edit lines: Deque<Line>, net: Net) -> Step {
   claim if succeeds { puts_no_machine_twice(result.puts) }
 
   var step = parse_heading(edit heading, net)
-  while lines.first()?.peek() is some("take" | "put") {
+
+  // A line whose first word can't be read may belong to the step too.
+  while lines.first() is some(next) and next.peek() is none | some("take" | "put") {
     var line = lines.pop_front() else panic("there is a first line")
+    line.expect_no_flaw()
     if line.eat("take") {
       parse_takes(edit line, edit step, net)
     } else {

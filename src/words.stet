@@ -7,16 +7,17 @@ pub data InputError { line: Int, message: Text }
 // These are words of their own, even with no space around them.
 const symbols = ascii_set(",+=<>")
 
-pub type Line { pub readonly number: Int, words: List<Text>, at: Size = 0 }
+// A line with a character that it mustn't have has a `flaw`, and may lack its later words. That
+// isn't reported until the parser reaches the line, so that it doesn't hide an earlier mistake.
+pub type Line { pub readonly number: Int, words: List<Text>, at: Size = 0, flaw: Text? = none }
 
 // Any other character may be in a word, so that names can be written in Sinhala or Tamil.
 pub fn Line.new(number: Int, text: Str) -> Line {
+  var flaw: Text? = none
+
   // An editor would show two lines, and a comment on the first would hide the second.
   if unicode.trim(text).chars.any(is_line_break) {
-    fail InputError {
-      line: number,
-      message: "the line has a line break in it that isn't LF or CR LF",
-    }
+    flaw = "the line has a line break in it that isn't LF or CR LF"
   }
 
   (code, _) = text.cut('#')
@@ -28,7 +29,8 @@ pub fn Line.new(number: Int, text: Str) -> Line {
     }
 
     if char.is_unsafe_to_print() {
-      fail InputError { line: number, message: "the line has a control character in it" }
+      if not ends_word { _ = words.pop() }
+      return Line { number, words, flaw: flaw else "the line has a control character in it" }
     }
 
     is_symbol = u8.of(Int(char)) is some(byte) and symbols.has(byte)
@@ -37,7 +39,7 @@ pub fn Line.new(number: Int, text: Str) -> Line {
     ends_word = is_symbol
   }
 
-  Line { number, words }
+  Line { number, words, flaw }
 }
 
 fn is_line_break(char: Char) -> Bool { char is '\n'..='\r' | '\u{85}' | '\u{2028}' | '\u{2029}' }
@@ -50,9 +52,15 @@ pub fn Line.expected(self, what: Str) -> InputError {
   @error("expected {what}, but found `{word}`")
 }
 
+pub fn Line.is_blank(self) -> Bool { @words.is_empty() and @flaw is none }
+
+pub fn Line.expect_no_flaw(self) {
+  if @flaw is some(message) { fail @error(message) }
+}
+
 pub fn Line.peek(self) -> Str? { try @words.get(@at) }
 
-pub fn Line.is_at_end(self) -> Bool { @at == @words.size }
+fn Line.is_at_end(self) -> Bool { @at == @words.size }
 
 // Consumes the words of `phrase` if they all come next.
 pub fn Line.eat(edit self, phrase: Str) -> Bool {
