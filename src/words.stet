@@ -20,9 +20,9 @@ pub fn Line.new(number: Int, text: Str) -> Line {
     flaw = "the line has a line break in it that isn't LF or CR LF"
   }
 
-  (code, _) = text.cut('#')
+  chars = unicode.nfc(text).char_list()
   var words = List<Text>(), ends_word = true
-  for char in unicode.nfc(code).chars {
+  for char in chars[..comment_start(chars)] {
     if char.is_space() or char == '\u{a0}' {
       ends_word = true
       continue
@@ -40,6 +40,20 @@ pub fn Line.new(number: Int, text: Str) -> Line {
   }
 
   Line { number, words, flaw }
+}
+
+// Returns the size of the line if it has no comment.
+fn comment_start(chars: [Char]) -> Size {
+  // No word is cut short: the line is never parted straight after one of a word's characters.
+  claim result <= chars.size and if 0 < result < chars.size { chars[result - 1].is_space() }
+
+  // Only a comment is left out, and any `#` that's kept comes straight after part of a word.
+  claim if result < chars.size { chars[result] == '#' }
+  claim every at in 0..result {
+    if chars[at] == '#' { at > 0 and not chars[at - 1].is_space() }
+  }
+
+  chars.find('#') else chars.size
 }
 
 fn is_line_break(char: Char) -> Bool { char is '\n'..='\r' | '\u{85}' | '\u{2028}' | '\u{2029}' }
