@@ -69,7 +69,7 @@ An intake is a CSV file, such as examples/rolling.csv. `age` is the time since p
 
 ## The language
 
-Each line is one statement, and `#` begins a comment. Declare a name before you use it. Names may be in Sinhala or Tamil.
+Each line is one statement. A `#` begins a comment at the start of a line, or after a space or a tab. Outside a comment any other `#` is a mistake, as in `Dust#1` or `30m# slow`. Declare a name before you use it. Names may be in Sinhala or Tamil.
 
 | Statement | Meaning |
 |-|-|
@@ -86,6 +86,8 @@ Each line is one statement, and `#` begins a comment. Declare a name before you 
 | `put a + 50% of b into shed as fine` | Blends shares into one batch. |
 | `total best = weight of shed, loft where grade is fine` | A total to print. It's a `count of` or a `weight of` some places, or `weight of everything`. |
 | `conserve rollers = count of rollers` | A total that no firing may change. One that would stops the run. |
+
+A step can't ask for one machine by name, though the report calls it `rollers#2`. Such a machine needs a place of its own, as in `place big_roller holds 1 machine`.
 
 ## What's proved, and what isn't
 

@@ -220,6 +220,13 @@ test "a statement after any line break is read as a line of its own, or else ref
   expect net == parse("{declarations}\n{above}\n{below}")
 }
 
+const misplaced_hash = "a name can't have a `#` in it, and a comment needs a space before it"
+
+test "a comment needs a space before it, even after an amount or a symbol" {
+  line = each("step roll lasts 30m# slow", "grades dust,# more", "grades dust#", "grades a#1 # b")
+  expect step_mistake(line) == "5: {misplaced_hash}"
+}
+
 test "a control character doesn't hide a mistake on an earlier line" {
   expect mistake("grades a, a\ngrades b\u{1b}") == "1: there is already a grade called `a`"
 }
@@ -232,6 +239,7 @@ test "of two mistakes of any kinds, the earlier is reported" {
     "step roll lasts 1h\ntake leaf from nowhere",
     "step tip lasts 1h\ntake leaf from shed\u{1b}",
     "grades dust\u{1b}",
+    "grades dust#1",
     "grades dust\rgrades fannings",
   ]
   first = each(mistakes)
@@ -241,6 +249,7 @@ test "of two mistakes of any kinds, the earlier is reported" {
 
 test "a step isn't said to have no take, when its take can't be read" {
   for (line, message) in [
+    ("take# leaf from shed", misplaced_hash),
     ("ta\u{200e}ke leaf from shed", "the line has a control character in it"),
     ("# Any.\rtake leaf from shed", "the line has a line break in it that isn't LF or CR LF"),
   ] {

@@ -23,14 +23,14 @@ pub fn Line.new(number: Int, text: Str) -> Line {
   chars = unicode.nfc(text).char_list()
   var words = List<Text>(), ends_word = true
   for char in chars[..comment_start(chars)] {
-    if char.is_space() or char == '\u{a0}' {
+    if char.is_space() {
       ends_word = true
       continue
     }
 
-    if char.is_unsafe_to_print() {
+    if objection_to(char) is some(objection) {
       if not ends_word { _ = words.pop() }
-      return Line { number, words, flaw: flaw else "the line has a control character in it" }
+      return Line { number, words, flaw: flaw else objection }
     }
 
     is_symbol = u8.of(Int(char)) is some(byte) and symbols.has(byte)
@@ -53,7 +53,21 @@ fn comment_start(chars: [Char]) -> Size {
     if chars[at] == '#' { at > 0 and not chars[at - 1].is_space() }
   }
 
-  chars.find('#') else chars.size
+  for at, char in chars {
+    if char == '#' and (at == 0 or chars[at - 1].is_space()) { return at }
+  }
+
+  chars.size
+}
+
+// Says why a character can't be part of a word, if it can't.
+fn objection_to(char: Char) -> Text? {
+  if char == '#' {
+    return "a name can't have a `#` in it, and a comment needs a space before it"
+  }
+
+  if char.is_unsafe_to_print() { return "the line has a control character in it" }
+  none
 }
 
 fn is_line_break(char: Char) -> Bool { char is '\n'..='\r' | '\u{85}' | '\u{2028}' | '\u{2029}' }
