@@ -69,8 +69,8 @@ pub fn Token.amount(self, total: Total) -> Int {
   if @taken_by is none { total.amount_of(@content, @place) } else { 0 }
 }
 
-// A firing that was refused, because it would take `removed` out of a conserved total and put a
-// different amount back.
+// A firing that has to be refused, because it would take `removed` out of a conserved total and put
+// a different amount back.
 pub data BrokenTotal { total: Total, step: StepId, taken: List<TokenId>, removed: Int, added: Int }
 
 pub fn Floor.contents_of(self, ids: [TokenId]) -> List<Content> {
@@ -97,6 +97,29 @@ fn Floor.outputs(self, step: Step, taken: [TokenId], now: Time) -> List<Token> {
     arrives: now + step.delay,
     sources: product.sources,
   })
+}
+
+// Returns the first conserved total that would change if `outputs` took the place of `taken`.
+fn Floor.first_broken_total(
+  self,
+  net: Net,
+  step: StepId,
+  taken: [TokenId],
+  outputs: [Token],
+) -> BrokenTotal? {
+  for total in net.totals {
+    if not total.is_conserved { continue }
+    removed = taken.sum(id => @tokens[id].amount(total))
+    added = outputs.sum(token => token.amount(total))
+    if added != removed { return BrokenTotal { total, step, taken, removed, added } }
+  }
+
+  none
+}
+
+// Returns what `fire` would fail with, or none if it would succeed.
+pub fn Floor.refusal(self, net: Net, step: StepId, taken: [TokenId], now: Time) -> BrokenTotal? {
+  @first_broken_total(net, step, taken, @outputs(net.steps[step], taken, now))
 }
 
 // Takes all of `taken` together and makes the step's tokens, or else fails with BrokenTotal.
@@ -164,14 +187,7 @@ pub fn Floor.fire(edit self, net: Net, step_id: StepId, taken: [TokenId], now: T
 
   step = net.steps[step_id]
   outputs = @outputs(step, taken, now)
-  for total in net.totals {
-    if not total.is_conserved { continue }
-    removed = taken.sum(id => @tokens[id].amount(total))
-    added = outputs.sum(token => token.amount(total))
-    if added != removed {
-      fail BrokenTotal { total, step: step_id, taken, removed, added }
-    }
-  }
+  if @first_broken_total(net, step_id, taken, outputs) is some(broken) { fail broken }
 
   @firings.push(Firing { step: step_id, start: now, end: now + step.delay, taken, made: [] })
   firing = FiringId.at(@firings, @firings.size - 1)

@@ -278,3 +278,127 @@ test "a comment and a batch's name may have # in them" with scenarios {
     }
   })
 }
+
+const keep_rollers = "conserve rollers = count of rollers"
+const keep_leaf = "conserve leaf = weight of everything"
+
+// In this room, crush loses both a roller and a tenth of its leaf.
+fn write_crushing_room(crush_priority: Int, totals: [Str]) {
+  write_file(
+    "room.net",
+    """
+      grades withered, rolled
+      place shed holds batches
+      place done holds batches
+      place rollers holds 2 machines
+      intake goes into shed
+      step roll lasts 30m
+        take leaf from shed
+        take roller from rollers
+        put leaf into done as rolled
+        put roller into rollers
+      step crush lasts 10m, priority {crush_priority}
+        take leaf from shed where weight < 200 kg
+        take roller from rollers
+        put 90% of leaf into done as rolled
+      {totals.join("\n")}
+      """,
+  )
+  write_file(
+    "day.csv",
+    "batch,arrives,kg,grade,age\nUva,06:00,200,withered,16h\nKandy,06:00,180,withered,15h\n",
+  )
+}
+
+test "a winner that would change a conserved total is marked, and stops the run" with scenarios {
+  with_tool(() => {
+    write_crushing_room(crush_priority: 1, totals: [keep_rollers, keep_leaf])
+    expect run_command("ready room.net day.csv --at 06:00") == CommandResult {
+      stdout: """
+        Steps that can fire, winner first
+          crush  priority 1  leaf 15h old  takes Kandy, rollers#1; would change the conserved total rollers from 2 to 1
+          roll   priority 0  leaf 16h old  takes Uva, rollers#1
+
+        At 06:00, 2 steps can fire.
+
+        """,
+    }
+
+    verdict = "Stopped at 06:00: crush (taking Kandy, rollers#1) would change the conserved total rollers from 2 to 1."
+    expect run_command("run room.net day.csv") == CommandResult {
+      exit_code: 1,
+      stdout: """
+        Batch histories
+          BATCH  START  END    STEP      WAITED  WITH  RESULT
+          Uva           06:00  (intake)                200 kg withered in shed, 16h old
+          Kandy         06:00  (intake)                180 kg withered in shed, 15h old
+
+        Places
+          shed     380 kg in 2 batches
+          rollers  2 idle machines
+
+        Totals
+          rollers       2  conserved
+          leaf     380 kg  conserved
+
+        Steps that can fire, winner first
+          crush  priority 1  leaf 15h old  takes Kandy, rollers#1; would change the conserved total rollers from 2 to 1
+          roll   priority 0  leaf 16h old  takes Uva, rollers#1
+
+        {verdict}
+
+        """,
+      stderr: "teanet: {verdict}\n",
+    }
+  })
+}
+
+test "a step that loses is marked too, with the first total that it would change" with scenarios {
+  with_tool(() => {
+    write_crushing_room(crush_priority: 0, totals: [keep_leaf, keep_rollers])
+    expect run_command("ready room.net day.csv --at 06:00") == CommandResult {
+      stdout: """
+        Steps that can fire, winner first
+          roll   priority 0  leaf 16h old  takes Uva, rollers#1
+          crush  priority 0  leaf 15h old  takes Kandy, rollers#1; would change the conserved total leaf from 380 kg to 362 kg
+
+        At 06:00, 2 steps can fire.
+
+        """,
+    }
+
+    expect run_command("run room.net day.csv") == CommandResult {
+      stdout: """
+        Batch histories
+          BATCH  START  END    STEP      WAITED  WITH       RESULT
+          Uva           06:00  (intake)                     200 kg withered in shed, 16h old
+                 06:00  06:30  roll              rollers#1  200 kg rolled in done
+          Kandy         06:00  (intake)                     180 kg withered in shed, 15h old
+                 06:00  06:30  roll              rollers#2  180 kg rolled in done
+
+        Places
+          done     380 kg in 2 batches
+          rollers  2 idle machines
+
+        Totals
+          leaf     380 kg  conserved
+          rollers       2  conserved
+
+        Idle steps
+          roll   lacks leaf from shed: none is there
+          crush  lacks leaf from shed where weight < 200 kg: none is there
+
+        Finished at 06:30, after 2 firings.
+
+        """,
+    }
+  })
+}
+
+test "a step isn't marked for a total that isn't conserved" with scenarios {
+  with_tool(() => {
+    write_crushing_room(crush_priority: 1, totals: ["total rollers = count of rollers"])
+    expect run_command("ready room.net day.csv").stdout.lines()[1]
+      == "  crush  priority 1  leaf 15h old  takes Kandy, rollers#1"
+  })
+}

@@ -157,7 +157,9 @@ fn Scene.ready_row(self, event: Event) -> Text {
   leaves = event.taken.filter(at => @items[at].grade is not none)
   age = leaves.map(at => @now - @items[at].plucked).max()
   leaf = age.map(minutes => "leaf {minutes}m old") else "no leaf"
-  "step{event.step} priority {@sample.recipes[event.step].priority} {leaf} takes {@names(event.taken)}"
+  priority = @sample.recipes[event.step].priority
+  mark = @change(event).map(change => "; {change}") else ""
+  "step{event.step} priority {priority} {leaf} takes {@names(event.taken)}{mark}"
 }
 
 // A slot goes without if it can't be filled together with the earlier ones that can.
@@ -274,18 +276,23 @@ fn Scene.verdict(self, outcome: Outcome) -> (Int, Text) {
   }
 }
 
-// Names the first total that the winner would change.
 fn Scene.breach(self) -> Text {
   event = @ready()[0]
+  change = @change(event) else panic("the model stopped at a broken total")
+  "step{event.step} (taking {@names(event.taken)}) {change}"
+}
+
+// Names the first total that the event would change, if it came next.
+fn Scene.change(self, event: Event) -> Text? {
   after = model.fired(@sample.recipes[event.step], event, @items)
   for at, total in @sample.conserved {
     (from, to) = (amount(total, @items), amount(total, after))
-    if from == to { continue }
-    return "step{event.step} (taking {@names(event.taken)}) would change the conserved total"
-      + " total{at} from {from} to {to}"
+    if from != to {
+      return "would change the conserved total total{at} from {from} to {to}"
+    }
   }
 
-  panic("the model stopped at a broken total")
+  none
 }
 
 fn amount(total: Conserved, items: [Item]) -> Text {

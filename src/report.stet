@@ -88,6 +88,8 @@ fn totals_table(run: Run) -> Text {
 fn bids_section(run: Run, lineage: Lineage, bids: [Bid]) -> Text {
   var rows = List<List<Text>>()
   for bid in bids {
+    refusal = run.floor.refusal(run.net, bid.rank.step, bid.taken, run.now)
+    mark = refusal.map(broken => "; {change_text(run, broken)}") else ""
     rows.push([
       run.net.steps[bid.rank.step].name,
       "priority {bid.rank.priority}",
@@ -96,7 +98,7 @@ fn bids_section(run: Run, lineage: Lineage, bids: [Bid]) -> Text {
       } else {
         "no leaf"
       },
-      "takes {names_text(run, lineage, bid.taken)}",
+      "takes {names_text(run, lineage, bid.taken)}{mark}",
     ])
   }
 
@@ -138,11 +140,15 @@ fn verdict_on(run: Run, lineage: Lineage, ending: Ending) -> Text {
 }
 
 fn breach_text(run: Run, lineage: Lineage, broken: BrokenTotal) -> Text {
+  taken = names_text(run, lineage, broken.taken)
+  "{run.net.steps[broken.step].name} (taking {taken}) {change_text(run, broken)}"
+}
+
+fn change_text(run: Run, broken: BrokenTotal) -> Text {
   total = broken.total
   before = run.floor.amount(total)
   after = before - broken.removed + broken.added
-  taken = names_text(run, lineage, broken.taken)
-  "{run.net.steps[broken.step].name} (taking {taken}) would change the conserved total {total.name}"
+  "would change the conserved total {total.name}"
     + " from {amount_text(total, before)} to {amount_text(total, after)}"
 }
 
