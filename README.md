@@ -112,6 +112,7 @@ Proved, for every net and intake once they've been read:
 
 **Conserved totals**
 - No firing changes a conserved total, and a firing is only refused if it would. So a run ends with the conserved totals that it began with. Nothing fires after a refusal. Which tokens a total counts is only tested.
+- The check behind a step's mark finds a broken total exactly when firing that step with those tokens would be refused. It gives the same total and amounts as the refusal, and that's the first such total in the net. Printing the mark on the right row, with the right figures, is only tested.
 
 **How a run starts and ends**
 - A run starts with the intake's batches, as many idle machines as each place declares, and nothing else.

@@ -107,6 +107,8 @@ fn Floor.first_broken_total(
   taken: [TokenId],
   outputs: [Token],
 ) -> BrokenTotal? {
+  claim @is_true_refusal(result, net, taken, outputs)
+
   for total in net.totals {
     if not total.is_conserved { continue }
     removed = taken.sum(id => @tokens[id].amount(total))
@@ -119,6 +121,8 @@ fn Floor.first_broken_total(
 
 // Returns what `fire` would fail with, or none if it would succeed.
 pub fn Floor.refusal(self, net: Net, step: StepId, taken: [TokenId], now: Time) -> BrokenTotal? {
+  claim @is_true_refusal(result, net, taken, @outputs(net.steps[step], taken, now))
+
   @first_broken_total(net, step, taken, @outputs(net.steps[step], taken, now))
 }
 
@@ -153,6 +157,10 @@ pub fn Floor.fire(edit self, net: Net, step_id: StepId, taken: [TokenId], now: T
           != amount_in((old self).outputs(net.steps[step_id], taken, now), total)
     }
   }
+
+  // A warning is always borne out, and no firing is refused without one.
+  claim fails == ((old self).refusal(net, step_id, taken, now) is not none)
+  claim if fails BrokenTotal(broken) { (old self).refusal(net, step_id, taken, now) == broken }
 
   // Whatever the net declares, the factory never holds more weight than it did.
   claim weight_in(@tokens) <= weight_in(old @tokens)

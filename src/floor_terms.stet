@@ -92,6 +92,30 @@ pub spec fn Floor.taken_at(self, token: Token) -> Time? {
 
 spec fn amount_in(tokens: [Token], total: Total) -> Int { tokens.sum(token => token.amount(total)) }
 
+spec fn Floor.amount_of(self, ids: [TokenId], total: Total) -> Int {
+  ids.sum(id => @tokens.get(Int(id))?.amount(total) else 0)
+}
+
+// Whether the total is conserved, and would change if `made` took the place of `taken`.
+spec fn Floor.would_break(self, total: Total, taken: [TokenId], made: [Token]) -> Bool {
+  total.is_conserved and @amount_of(taken, total) != amount_in(made, total)
+}
+
+// Whether `refusal` names the first such total in the net, with what would be taken out of it and
+// put back, or else is none because there's no such total.
+spec fn Floor.is_true_refusal(
+  self,
+  refusal: BrokenTotal?,
+  net: Net,
+  taken: [TokenId],
+  made: [Token],
+) -> Bool {
+  broken = refusal else return every total in net.totals { not @would_break(total, taken, made) }
+  net.totals.first_where(total => @would_break(total, taken, made)) == broken.total
+    and broken.removed == @amount_of(taken, broken.total)
+    and broken.added == amount_in(made, broken.total)
+}
+
 // Whether every conserved total is what it was on the floor `earlier`.
 pub spec fn Floor.has_the_totals_of(self, earlier: Floor, net: Net) -> Bool {
   every total in net.totals {
