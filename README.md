@@ -120,6 +120,8 @@ Proved, for every net and intake once they've been read:
 - A run is only cut off at `--until`, when nothing more can fire in that minute and something is still to come.
 - A run never fires more often than `--max-firings`, and only stops there if another step can fire.
 
-The proofs begin with the net and the intake as they were read, and stop before the report is written. They cover runs that return, and don't show that the program can't crash.
+One thing is proved about reading a net: a line's comment begins at the first `#` that starts the line or follows a space, so it never cuts a word short. Refusing any other `#`, and splitting the rest of the line into words, are only tested.
+
+The other proofs begin with the net and the intake as they were read, and stop before the report is written. They cover runs that return, and don't show that the program can't crash.
 
 Only tested: reading nets, intakes and options, the names of parts and machines, what a stalled step is said to lack, the exit code, and all that's printed. For small generated factories, the exit code and every word of the reports of `run` and `ready` are compared with a slow, plain model that tries every choice at every minute. A script runs 20,000 batches, and steps that take 200 at once, through the built program.
