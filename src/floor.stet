@@ -195,7 +195,12 @@ pub fn Floor.fire(edit self, net: Net, step_id: StepId, taken: [TokenId], now: T
 
   step = net.steps[step_id]
   outputs = @outputs(step, taken, now)
-  if @first_broken_total(net, step_id, taken, outputs) is some(broken) { fail broken }
+  if @first_broken_total(net, step_id, taken, outputs) is some(broken) {
+    // This is the total that justifies the refusal.
+    prove net.totals.has(broken.total) and @would_break(broken.total, taken, outputs)
+    prove broken.removed == taken.sum(id => @tokens[id].amount(broken.total))
+    fail broken
+  }
 
   @firings.push(Firing { step: step_id, start: now, end: now + step.delay, taken, made: [] })
   firing = FiringId.at(@firings, @firings.size - 1)
