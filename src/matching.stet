@@ -45,6 +45,7 @@ pub fn assign<T: Key + Copy + Owned>(candidates: [List<T>]) -> List<T>? {
   if not can_fill(candidates, chosen) { return none }
 
   for index, options in candidates {
+    // Each take so far has a token of its own.
     invariant is_way(chosen, candidates[..index])
     invariant every at, token in chosen {
       every better in better_than(token, candidates[at]) {

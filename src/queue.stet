@@ -110,6 +110,8 @@ pub fn Queue.first(self, count: Size, now: Time) -> List<TokenId> {
   while ids.size < count and entries.next() is some(entry) {
     invariant entries.is_valid() and ids.size <= count and ids.size <= matches.size
     invariant identical(entries.remaining(), matches[ids.size..])
+
+    // The ids so far are the first matches, in order.
     invariant every at, id in ids { id == matches[at].value }
 
     ids.push(entry.value)
