@@ -2,16 +2,19 @@
 
 ## Rules that must always hold
 1. A step takes all its tokens together, or takes none.
-2. No batch or machine is taken twice.
+2. No batch or machine is taken twice. What a load leaves of a batch hasn't been taken.
 3. A step only takes tokens that are in the place it names, and that match its weight, grade and age.
 4. Among steps that can fire, the highest priority goes first, and then the one with the oldest leaf.
 5. No firing changes a conserved total. One that would stops the run.
 6. Splitting and blending never make leaf out of nothing, and rounding never loses a gram.
-7. No step stands still while the leaf and machines that it needs are there.
+7. No step stands still while its loads are ready and the other leaf and machines that it needs are there.
 8. What a firing makes reaches the place named, after the step's delay. A machine comes back at most once.
 9. A run is only called finished when nothing more can happen, and only cut off when something will.
 10. No word of a net is cut short by a comment. It's read whole, or the net is refused.
 11. A listed step is marked exactly when firing it with those tokens would stop the run for a conserved total.
+12. A load is never empty or over its second weight, and is only under its first once the wait is over.
+13. A load leaves no matching leaf behind while it has room, and none that's older than leaf it took.
+14. Each gram of a loaded batch is either in the load or stays. None is lost or taken twice.
 
 ## Other rules
 - The "oldest leaf" is the leaf that was plucked first, not the batch that has queued longest. A blend is as old as its oldest part.
@@ -24,7 +27,7 @@
 - A run that needs more than 100,000 firings, as an endless loop does, stops there and says so. `--max-firings` changes that number.
 - A firing that would change a conserved total stops the run before it takes anything, so the report shows the totals still whole. If it would change several, the first in the net is named.
 - A step that would change a conserved total still "can fire". Wherever such steps are listed, each is judged as if it fired next, and marked with the total and amounts that the "Stopped at" line would give. The mark doesn't affect their order, their count or the exit code.
-- A run finishes at the last minute at which a token arrives or a step ends, even a step that puts nothing. Leaf that only gets older isn't "more to come", unless that will let a step fire.
+- A run finishes at the last minute at which a token arrives or a step ends, even a step that puts nothing. Leaf that only gets older, or waits longer, isn't "more to come", unless that will let a step fire.
 - What a step of `0m` makes competes in the same minute.
 - What a step takes and doesn't put anywhere is gone. The history shows such leaf as "put nowhere".
 - A row of a batch's history shows only what became of that batch: its own parts, waste and loss, and the whole of any blend that it went into.
@@ -35,6 +38,10 @@
 - "One is due" promises each of a step's takes a different token, and never one that its other takes need. Another step may still get that token first.
 - `ready` looks after that minute's arrivals and before its firings.
 - The parts of Uva are named Uva.1, Uva.2 and so on, blends blend.1, and machines rollers#1.
+- What stays of a cut batch is judged by its new weight from then on, so it may stop matching the load that cut it.
+- Only a batch that matches at that minute can end a load's wait, but all its time in the place counts, even from before it matched. A batch that a step puts back begins a new wait.
+- A load's "one is due" allows for leaf that will be too old by then. It doesn't allow for other steps, or for what else its own step lacks.
+- A load's line has one name. A second would be another take from its place.
 - A step can't ask for one machine by name.
 - In a net, `#` begins a comment only at the start of a line, or after any space that separates words, such as a tab or a no-break space. Outside a comment, any other `#` is a mistake. A batch in an intake may have one in its name.
 - A net's lines end with LF or CR LF. Any other kind of line break in the middle of one is a mistake, even in a comment.
