@@ -50,12 +50,12 @@ fn can_fire_after(sample: Sample, items: [Item], minute: Int) -> Bool {
 }
 
 fn first_items(sample: Sample) -> List<Item> {
-  var items = sample.loads.map(load => Item {
-    place: load.bin.name,
-    arrives: load.arrives,
-    grams: load.grams,
-    grade: load.grade,
-    plucked: load.arrives - load.age,
+  var items = sample.lots.map(lot => Item {
+    place: lot.bin.name,
+    arrives: lot.arrives,
+    grams: lot.grams,
+    grade: lot.grade,
+    plucked: lot.arrives - lot.age,
   })
 
   for rack in Rack.all {
@@ -211,7 +211,7 @@ pub fn measure(total: Conserved, items: [Item]) -> Int {
   }
 }
 
-// `family` is the position of the load or the blend that an item descends from.
+// `family` is the position of the lot or the blend that an item descends from.
 pub data Label { name: Text, family: Int }
 
 pub fn labels(items: [Item]) -> List<Label> {
@@ -220,7 +220,7 @@ pub fn labels(items: [Item]) -> List<Label> {
     found.push(match item.parents {
       _ if item.place == "water" => Label { name: "waste", family: at }
       [] if item.grade is none => Label { name: numbered(edit counts, "{item.place}#"), family: at }
-      [] => Label { name: "load{at}", family: at }
+      [] => Label { name: "lot{at}", family: at }
       [parent] if is_split(items, parent) => {
         family = found[parent].family
         Label { name: numbered(edit counts, "{found[family].name}."), family }

@@ -39,8 +39,8 @@ pub type Priority = Int where -1 <= it <= 1
 pub data Recipe { delay: Small, priority: Priority, batches: BatchUses, machines: MachineUses }
   where batches.size + machines.size > 0
 
-pub type LoadGrams = Int where 1 <= it <= 9
-pub data Load { bin: Bin, arrives: Small, grams: LoadGrams, grade: Grade, age: Small }
+pub type LotGrams = Int where 1 <= it <= 9
+pub data Lot { bin: Bin, arrives: Small, grams: LotGrams, grade: Grade, age: Small }
 pub type MachineCount = Int where 1 <= it <= 2
 
 pub table Conserved | measure: Str {
@@ -56,7 +56,7 @@ pub type ConservedTotals = List<Conserved> where it.size <= 3
 
 pub data Sample {
   recipes: [Recipe; 4],
-  loads: [Load; 7],
+  lots: [Lot; 7],
   machines_per_rack: MachineCount,
   conserved: ConservedTotals,
 }
@@ -78,9 +78,9 @@ pub fn Sample.net_text(self) -> Text {
 
 pub fn Sample.intake_text(self) -> Text {
   var text = "batch,arrives,kg,grade,age,place\n"
-  for at, load in @loads {
-    text += "load{at},00:0{load.arrives},0.00{load.grams},"
-    text += "{load.grade.name},{load.age}m,{load.bin.name}\n"
+  for at, lot in @lots {
+    text += "lot{at},00:0{lot.arrives},0.00{lot.grams},"
+    text += "{lot.grade.name},{lot.age}m,{lot.bin.name}\n"
   }
 
   text
