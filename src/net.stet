@@ -16,8 +16,16 @@ pub table Kind | plural: Str {
 // `machine_count` is how many idle machines the place starts with.
 pub data Place { name: Text, kind: Kind, machine_count: u16 = 0 }
 
-// One token that a step needs. Only a take of a batch has conditions.
-pub data Take { name: Text, place: PlaceId, conditions: List<Condition> = [] }
+// What a load may weigh. Once a batch has waited for `patience`, less than `least` will do.
+pub data LoadLimits { least: Grams, most: Grams, patience: Minutes? = none } where 0 < least <= most
+
+// One token that a step needs, or one load of leaf. Only a take of leaf has conditions.
+pub data Take {
+  name: Text,
+  place: PlaceId,
+  conditions: List<Condition> = [],
+  load: LoadLimits? = none,
+}
 
 // A percentage is of the batch as it was taken. The rest is what earlier puts have left of it.
 pub type Share = percent(Percent) | up_to(Grams) | rest

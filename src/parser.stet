@@ -3,7 +3,8 @@ part step_parser, put_parser
 
 import ./condition { Comparison, Condition }
 import ./net {
-  Kind, Measure, Net, Place, PlaceId, Portion, Put, Share, Step, Take, Total, puts_no_machine_twice,
+  Kind, LoadLimits, Measure, Net, Place, PlaceId, Portion, Put, Share, Step, Take, Total,
+  puts_no_machine_twice,
 }
 import ./units
 import ./words { InputError, Line }

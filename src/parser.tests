@@ -256,3 +256,61 @@ test "a step isn't said to have no take, when its take can't be read" {
     expect step_mistake("step roll lasts 1h\n{line}") == "6: {message}"
   }
 }
+
+test "a load has two weights, and may have conditions and a wait" {
+  for (ending, condition_count, patience) in [
+    ("", 0, none),
+    (", or less after 0m", 0, some(0)),
+    ("where grade is coarse or fine", 1, none),
+    ("where grade is fine and age < 2h,or less after 1h 30m", 2, some(90)),
+  ] {
+    net = parse("{declarations}\nstep roll lasts 1h\ntake 0.001 kg to 2kg of to from shed {ending}")
+    [wanted] = net.steps[0].takes else panic("there is one take")
+    limits = wanted.load else panic("it's a load")
+    expect wanted.name == "to" and wanted.conditions.size == condition_count
+    expect limits.least == 1 and limits.most == 2000 and limits.patience == patience
+  }
+}
+
+test "a mistake in a load is reported with its line" {
+  for (line, message) in [
+    ("0 kg to 2 kg of a from shed", "a load's first weight has to be more than 0"),
+    ("2.001 kg to 2 kg of a from shed", "a load's first weight can't be above its second"),
+    ("1 kg to 2 kg of a from rollers", "machines can't be taken by weight"),
+    ("1 kg to 2 kg of a from water", "waste can't be taken"),
+    ("1 kg to 2 kg of a, b from shed", shared_shed),
+    ("1 to 2 kg of a from shed", "expected a name, or a weight such as 12.5 kg, but found `1`"),
+    ("1 kg of a from shed", "expected `to`, but found `of`"),
+    ("1 kg to 2 kg a from shed", "expected `of`, but found `a`"),
+    (
+      "1 kg to 2 kg of a from shed or less after 1h",
+      "expected the end of the line, but found `or`",
+    ),
+    (
+      "1 kg to 2 kg of a from shed, or less after",
+      "expected a length of time such as 1h30m, but the line ends",
+    ),
+    ("a from shed, or less after 1h", "only a load can have `or less after`"),
+    ("a from shed where age < 1h, or less after 1h", "only a load can have `or less after`"),
+    ("a from rollers, or less after 1h", "only a load can have `or less after`"),
+  ] {
+    expect step_mistake("step roll lasts 1h\ntake {line}") == "6: {message}"
+  }
+}
+
+const shared_shed = "a step that loads from `shed` can't take from it twice"
+const load_heading = "step roll lasts 1h\ntake 2 kg to 2 kg of leaf from shed"
+
+test "a load shares its place with no other take of its step, and the later line is named" {
+  other = each("take more from shed where grade is fine", "take 1 kg to 2 kg of more from shed")
+  expect step_mistake("{load_heading}\ntake roller from rollers\n{other}") == "8: {shared_shed}"
+  expect step_mistake("{roll_heading}\ntake 1 kg to 2 kg of c from shed") == "8: {shared_shed}"
+  expect step_mistake("{load_heading}\nstep tip lasts 1h\n{other}") == "no mistake"
+}
+
+test "any share of a load needs a grade, unless it's waste" {
+  put = "{load_heading}\nput {each("", "rest of", "0% of", "up to 1 kg of")} leaf into"
+  expect step_mistake("{put} shed")
+    == "7: expected `as` and a grade for the load, but the line ends"
+  expect step_mistake("{put} {each("shed as fine", "water")}") == "no mistake"
+}

@@ -31,6 +31,10 @@ fn parse_put(edit line: Line, step: Step, net: Net) -> Put {
         fail line.expected("`as` and a grade for the blend")
       }
 
+      if grade is none and step.takes[portions[0].source].load is not none {
+        fail line.expected("`as` and a grade for the load")
+      }
+
       Put { output: :batch(portions, grade), place }
     }
   }

@@ -44,7 +44,9 @@ fn parse_heading(edit line: Line, net: Net) -> Step {
 }
 
 // take first, second from rolled where grade is fine and age < 3h
+// take 200 kg to 250 kg of leaf from waiting where grade is withered, or less after 45m
 fn parse_takes(edit line: Line, edit step: Step, net: Net) {
+  var load = parse_load_weights(edit line)
   var names = step.takes.map(wanted => copy wanted.name)
   loop {
     if line.peek() is some("rest" | "up") { fail line.expected("a name that `put` doesn't use") }
@@ -56,6 +58,7 @@ fn parse_takes(edit line: Line, edit step: Step, net: Net) {
   place = known_place(edit line, net)
   kind = net.places[place].kind
   if kind == :waste { fail line.error("waste can't be taken") }
+  if kind == :machine and load is not none { fail line.error("machines can't be taken by weight") }
 
   var conditions = List<Condition>()
   if line.eat("where") {
@@ -67,7 +70,38 @@ fn parse_takes(edit line: Line, edit step: Step, net: Net) {
     while line.eat("and") { conditions.push(parse_condition(edit line, net)) }
   }
 
-  for name in names.split_off(step.takes.size) { step.takes.push(Take { name, place, conditions }) }
+  if line.eat(", or less after") {
+    limits = load else fail line.error("only a load can have `or less after`")
+    load = LoadLimits { ..limits, patience: parse_duration(edit line) }
+  }
+
+  for name in names.split_off(step.takes.size) {
+    wanted = Take { name, place, conditions, load }
+    if step.takes.any(other => other.place == place and (other.load else load) is not none) {
+      fail line.error("a step that loads from `{net.places[place].name}` can't take from it twice")
+    }
+
+    step.takes.push(wanted)
+  }
+}
+
+// Returns none for an ordinary take, which begins with a name.
+fn parse_load_weights(edit line: Line) -> LoadLimits? {
+  if not (line.peek() is some(word) and word[0].is_digit()) { return none }
+
+  least = line.amount("a name, or a weight such as 12.5 kg", units.parse_weight)
+  line.expect_words("to")
+  most = parse_weight(edit line)
+  line.expect_words("of")
+  if least == 0 {
+    fail line.error("a load's first weight has to be more than 0")
+  }
+
+  if least > most {
+    fail line.error("a load's first weight can't be above its second")
+  }
+
+  LoadLimits { least, most }
 }
 
 fn parse_condition(edit line: Line, net: Net) -> Condition {
