@@ -1,6 +1,7 @@
 // Decides which step goes first when several can fire.
 import ./floor { Floor, TokenId, plucked }
 import ./net { Net, Step, StepId }
+import ./pick { Pick, ids_of }
 import ./token { Content }
 import ./units { Time }
 
@@ -21,7 +22,8 @@ pub spec fn earliest_plucking(floor: Floor, ids: [TokenId]) -> Time {
 
 // The brief's rule: this step can fire with these tokens, and no step could fire, with any choice
 // of tokens, that has a higher priority, or the same priority and older leaf.
-pub spec fn is_best(floor: Floor, net: Net, step_id: StepId, taken: [TokenId], now: Time) -> Bool {
+pub spec fn is_best(floor: Floor, net: Net, step_id: StepId, picks: [Pick], now: Time) -> Bool {
+  taken = ids_of(picks)
   step = net.steps.get(Int(step_id)) else return false
   floor.is_way(taken, step, now) and every rival in net.steps {
     every other: List<TokenId> {
@@ -51,16 +53,16 @@ pub spec fn Rank.is_honest(self, floor: Floor, net: Net, now: Time) -> Bool {
 }
 
 // A step that can fire, and the tokens that it would take.
-pub data Bid { rank: Rank, taken: List<TokenId> }
+pub data Bid { rank: Rank, picks: List<Pick> }
 
 // Whether the bid is true of its step, and has the oldest leaf that the step could take.
 pub spec fn Bid.is_honest(self, floor: Floor, net: Net, now: Time) -> Bool {
   step = net.steps.get(Int(@rank.step)) else return false
-  floor.is_way(@taken, step, now)
+  floor.is_way(ids_of(@picks), step, now)
     and @rank.priority == step.priority
-    and (@rank.oldest_leaf else Int.max_value()) == earliest_plucking(floor, @taken)
+    and (@rank.oldest_leaf else Int.max_value()) == earliest_plucking(floor, ids_of(@picks))
     and every other: List<TokenId> {
-      if floor.is_way(other, step, now) { is_as_old(floor, @taken, other) }
+      if floor.is_way(other, step, now) { is_as_old(floor, ids_of(@picks), other) }
     }
 }
 

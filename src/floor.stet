@@ -1,35 +1,43 @@
 // The factory floor: every token that there has ever been, and every firing. Nothing is removed, so
 // this is the run's history too. Only `Floor.fire` can take a token.
-part floor_terms
+part floor_loads, floor_terms
 
-import ./net { Net, PlaceId, Step, StepId, Take, Total, puts_no_machine_twice }
+import ./net { LoadLimits, Net, PlaceId, Step, StepId, Take, Total, puts_no_machine_twice }
+import ./pick { Load, Pick, ids_of }
 import ./production { Source }
-import ./token { Content }
-import ./units { Time }
+import ./token { Content, Leaf }
+import ./units { Grams, Time }
 
 pub type TokenId = index of Floor.tokens
 pub type FiringId = index of Floor.firings
 
+// When a batch came to a place, and the token that it came as.
+pub data Arrival { time: Time, token: TokenId }
+
 // A firing makes its tokens as it starts, and they're on their way to `place` until `arrives`.
+// A load takes the whole token of a batch that it cuts. What stays is a new token that's there at
+// once, and keeps the batch's wait and its turn by `cut_from`.
 pub data Token {
   content: Content,
   place: PlaceId,
   arrives: Time,
   sources: List<Source> = [],
   taken_by: FiringId? = none,
+  cut_from: Arrival? = none,
 }
 
-// `taken` has a token for each of the step's takes, in the same order.
-pub data Firing { step: StepId, start: Time, end: Time, taken: List<TokenId>, made: List<TokenId> }
+// `picks` has one for each of the step's takes, in the same order. `made` has what the step put,
+// and then what stays of the batches that it cut.
+pub data Firing { step: StepId, start: Time, end: Time, picks: List<Pick>, made: List<TokenId> }
 
 pub type Floor { pub readonly tokens: List<Token> = [], pub readonly firings: List<Firing> = [] }
   // No token is taken twice: each names the one firing that took it, and is in its list only once.
   claim every at, firing in @firings {
-    every i, id in firing.taken {
+    every i, id in ids_of(firing.picks) {
       Int(id) < @tokens.size
         and @tokens[id].taken_by is some(taker)
         and Int(taker) == at
-        and not firing.taken[..i].has(id)
+        and not ids_of(firing.picks)[..i].has(id)
     }
   }
   claim @tokens.size <= 1 << 32  // Every token has an id.
@@ -44,17 +52,42 @@ pub fn Floor.add(edit self, take content: Content, place: PlaceId, now: Time) ->
 
 pub fn Token.is_waiting(self, now: Time) -> Bool { @taken_by is none and @arrives <= now }
 
+pub fn Token.waiting_since(self) -> Time { @cut_from?.time else @arrives }
+
+// Returns whether the batch has waited long enough to go in a light load.
+fn Token.is_overdue(self, limits: LoadLimits, now: Time) -> Bool {
+  limits.patience is some(patience) and now - @waiting_since() >= patience
+}
+
 pub fn Token.can_fill(self, wanted: Take, now: Time) -> Bool {
   claim result == (@taken_by is none and @arrives <= now and @suits(wanted, now))
 
   @is_waiting(now) and @place == wanted.place and wanted.matches(@content, now)
 }
 
-// Returns whether `taken` has a different token for each take, and each can fill it.
-pub fn Floor.can_take(self, takes: [Take], taken: [TokenId], now: Time) -> Bool {
-  taken.size == takes.size and every i, id in taken {
-    @tokens[id].can_fill(takes[i], now) and not taken[..i].has(id)
+// Returns whether `picks` can fill the takes, with no token in them twice.
+pub fn Floor.can_take(self, takes: [Take], picks: [Pick], now: Time) -> Bool {
+  picks.size == takes.size
+    and (every at, pick in picks { @can_fill(pick, takes[at], now) })
+    and are_distinct(ids_of(picks))
+}
+
+fn Floor.can_fill(self, pick: Pick, wanted: Take, now: Time) -> Bool {
+  match pick {
+    :whole(id) => wanted.load is none and @tokens[id].can_fill(wanted, now)
+    :load(load) => wanted.load is some(limits)
+      and load.batches.all(id => @tokens[id].can_fill(wanted, now))
+      and @is_sound(load, limits, now)
   }
+}
+
+fn are_distinct(ids: [TokenId]) -> Bool {
+  var seen = Set<TokenId>()
+  for id in ids {
+    if not seen.add(id) { return false }
+  }
+
+  true
 }
 
 // Returns the value of a total. It includes tokens that are on their way, so that a roller still
@@ -71,17 +104,26 @@ pub fn Token.amount(self, total: Total) -> Int {
 
 // A firing that has to be refused, because it would take `removed` out of a conserved total and put
 // a different amount back.
-pub data BrokenTotal { total: Total, step: StepId, taken: List<TokenId>, removed: Int, added: Int }
+pub data BrokenTotal { total: Total, step: StepId, picks: List<Pick>, removed: Int, added: Int }
 
 pub fn Floor.contents_of(self, ids: [TokenId]) -> List<Content> {
   ids.map(id => copy @tokens[id].content)
 }
 
-// Returns the tokens that a step would make from `taken`.
-fn Floor.outputs(self, step: Step, taken: [TokenId], now: Time) -> List<Token> {
-  claim are_made_by(result, step, @contents_of(taken), now)
+// Returns what a step's puts share out.
+pub fn Floor.inputs(self, picks: [Pick]) -> List<Content> {
+  picks.map(pick => match pick {
+    :whole(id) => copy @tokens[id].content
+    :load(load) => Content.batch(@leaf_of(load))
+  })
+}
+
+// Returns the tokens that a step would make from `picks`, and then what would stay of them.
+fn Floor.outputs(self, step: Step, picks: [Pick], now: Time) -> List<Token> {
+  spec taken = ids_of(picks)
+  claim are_made_by(result, step, @inputs(picks), now)
   claim weight_in(result) <= taken.sum(id => @tokens[id].content.grams())
-  claim if production.puts_all_leaf(step.puts, @contents_of(taken)) {
+  claim if production.puts_all_leaf(step.puts, @inputs(picks)) {
     weight_in(result) == taken.sum(id => @tokens[id].content.grams())
   }
 
@@ -91,46 +133,51 @@ fn Floor.outputs(self, step: Step, taken: [TokenId], now: Time) -> List<Token> {
     }
   }
 
-  production.produce(step.puts, @contents_of(taken)).map(product => Token {
+  var tokens = production.produce(step.puts, @inputs(picks)).map(product => Token {
     content: product.content,
     place: product.place,
     arrives: now + step.delay,
     sources: product.sources,
   })
+
+  tokens.append(picks.filter_map(pick => @remainder(pick, now)))
+  tokens
 }
 
-// Returns the first conserved total that would change if `outputs` took the place of `taken`.
+// Returns the first conserved total that would change if `outputs` took the place of `picks`.
 fn Floor.first_broken_total(
   self,
   net: Net,
   step: StepId,
-  taken: [TokenId],
+  picks: [Pick],
   outputs: [Token],
 ) -> BrokenTotal? {
-  claim @is_true_refusal(result, net, taken, outputs)
+  claim @is_true_refusal(result, net, ids_of(picks), outputs)
 
+  taken = ids_of(picks)
   for total in net.totals {
     if not total.is_conserved { continue }
     removed = taken.sum(id => @tokens[id].amount(total))
     added = outputs.sum(token => token.amount(total))
-    if added != removed { return BrokenTotal { total, step, taken, removed, added } }
+    if added != removed { return BrokenTotal { total, step, picks, removed, added } }
   }
 
   none
 }
 
 // Returns what `fire` would fail with, or none if it would succeed.
-pub fn Floor.refusal(self, net: Net, step: StepId, taken: [TokenId], now: Time) -> BrokenTotal? {
-  claim @is_true_refusal(result, net, taken, @outputs(net.steps[step], taken, now))
+pub fn Floor.refusal(self, net: Net, step: StepId, picks: [Pick], now: Time) -> BrokenTotal? {
+  claim @is_true_refusal(result, net, ids_of(picks), @outputs(net.steps[step], picks, now))
 
-  @first_broken_total(net, step, taken, @outputs(net.steps[step], taken, now))
+  @first_broken_total(net, step, picks, @outputs(net.steps[step], picks, now))
 }
 
 // Takes all of `taken` together and makes the step's tokens, or else fails with BrokenTotal.
-pub fn Floor.fire(edit self, net: Net, step_id: StepId, taken: [TokenId], now: Time) {
-  require @can_take(net.steps[step_id].takes, taken, now)
+pub fn Floor.fire(edit self, net: Net, step_id: StepId, picks: [Pick], now: Time) {
+  require @can_take(net.steps[step_id].takes, picks, now)
 
   // All the tokens are taken, and no others, or else nothing changes.
+  spec taken = ids_of(picks)
   claim if succeeds {
     every id in taken {
       @tokens[id].taken_by is some(taker)
@@ -154,19 +201,19 @@ pub fn Floor.fire(edit self, net: Net, step_id: StepId, taken: [TokenId], now: T
     any total in net.totals {
       total.is_conserved
         and taken.sum(id => (old self).tokens[id].amount(total))
-          != amount_in((old self).outputs(net.steps[step_id], taken, now), total)
+          != amount_in((old self).outputs(net.steps[step_id], picks, now), total)
     }
   }
 
   // A warning is always borne out, and no firing is refused without one.
-  claim fails == ((old self).refusal(net, step_id, taken, now) is not none)
-  claim if fails BrokenTotal(broken) { (old self).refusal(net, step_id, taken, now) == broken }
+  claim fails == ((old self).refusal(net, step_id, picks, now) is not none)
+  claim if fails BrokenTotal(broken) { (old self).refusal(net, step_id, picks, now) == broken }
 
   // Whatever the net declares, the factory never holds more weight than it did.
   claim weight_in(@tokens) <= weight_in(old @tokens)
 
   // A step that puts all its leaf somewhere doesn't lose a gram of it.
-  spec inputs = (old self).contents_of(taken)
+  spec inputs = (old self).inputs(picks)
   claim if production.puts_all_leaf(net.steps[step_id].puts, inputs) {
     weight_in(@tokens) == weight_in(old @tokens)
   }
@@ -187,25 +234,25 @@ pub fn Floor.fire(edit self, net: Net, step_id: StepId, taken: [TokenId], now: T
     @firings.last() is some(firing)
       and @firings == old @firings + [firing]
       and firing.step == step_id
-      and firing.taken == taken
+      and firing.picks == picks
       and firing.start == now
       and firing.end == now + net.steps[step_id].delay
       and firing.made.map(id => Int(id)) == range_list((old @tokens).size, @tokens.size)
   }
 
   step = net.steps[step_id]
-  outputs = @outputs(step, taken, now)
-  if @first_broken_total(net, step_id, taken, outputs) is some(broken) {
+  outputs = @outputs(step, picks, now)
+  if @first_broken_total(net, step_id, picks, outputs) is some(broken) {
     // This is the total that justifies the refusal.
     prove net.totals.has(broken.total) and @would_break(broken.total, taken, outputs)
     prove broken.removed == taken.sum(id => @tokens[id].amount(broken.total))
     fail broken
   }
 
-  @firings.push(Firing { step: step_id, start: now, end: now + step.delay, taken, made: [] })
+  @firings.push(Firing { step: step_id, start: now, end: now + step.delay, picks, made: [] })
   firing = FiringId.at(@firings, @firings.size - 1)
   spec before = @tokens
-  for done, id in taken {
+  for done, id in ids_of(picks) {
     invariant every later in taken[done..] { @tokens[later] == before[Int(later)] }
     invariant every total in net.totals {
       amount_in(@tokens, total)

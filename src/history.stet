@@ -2,6 +2,7 @@
 import unicode
 import ./floor { Firing, Token, TokenId }
 import ./lineage { Batch, Lineage }
+import ./pick { ids_of }
 import ./production { grams_from }
 import ./run { Run }
 import ./units { Time, duration_text, time_text, weight_text }
@@ -36,10 +37,10 @@ fn origin_row(run: Run, batch: Batch) -> List<Text> {
 fn firing_row(run: Run, lineage: Lineage, own: TokenId, firing: Firing) -> List<Text> {
   floor = run.floor
   name = lineage.name_of(floor, own)
-  others = firing.taken.filter(id => id != own).map(id => lineage.name_of(floor, id))
+  others = ids_of(firing.picks).filter(id => id != own).map(id => lineage.name_of(floor, id))
   waited = firing.start - floor.tokens[own].arrives
 
-  position = firing.taken.find(own) else panic("the firing took this batch")
+  position = ids_of(firing.picks).find(own) else panic("the firing took this batch")
   var results = List<Text>(), lost: Int = floor.tokens[own].content.grams()
   for id in firing.made {
     token = floor.tokens[id]

@@ -1,6 +1,7 @@
 // Follows each batch from token to token, and names the ones that splitting and blending make.
 import ./floor { Firing, Floor, TokenId }
 import ./intake { Delivery }
+import ./pick { ids_of }
 import ./production { grams_from }
 
 // A batch keeps its name until it's split or blended. `family` is the position of the delivery or
@@ -38,7 +39,7 @@ fn Lineage.follow(edit self, floor: Floor, firing: Firing) {
   made = firing.made.filter(id => floor.tokens[id].content is :batch(_))
   for id in made {
     sources = floor.tokens[id].sources.map(source => source.position)
-    parents = sources.map(source => @batch_of[firing.taken[source]])
+    parents = sources.map(source => @batch_of[ids_of(firing.picks)[source]])
     parent_names = parents.map(parent => copy @batches[parent].name)
     if parents.size > 1 {
       @begin(@next_name("blend"), @batches.size, parent_names, id)

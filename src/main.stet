@@ -13,8 +13,8 @@ import ./units
 import ./words { InputError }
 
 // Whichever command is run, a step only fires if it's the best of all that could.
-claim before Floor.fire(floor, net, step, taken, now) {
-  contest.is_best(floor, net, step, taken, now)
+claim before Floor.fire(floor, net, step, picks, now) {
+  contest.is_best(floor, net, step, picks, now)
 }
 
 // Nothing fires after a firing has been refused.

@@ -6,6 +6,7 @@ import ./history
 import ./intake { Delivery }
 import ./lineage { Lineage }
 import ./net { Kind, PlaceId, Total }
+import ./pick { Pick, ids_of }
 import ./run { Ending, Run }
 import ./stalls { Standstill }
 import ./units { duration_text, time_text, weight_text }
@@ -88,7 +89,7 @@ fn totals_table(run: Run) -> Text {
 fn bids_section(run: Run, lineage: Lineage, bids: [Bid]) -> Text {
   var rows = List<List<Text>>()
   for bid in bids {
-    refusal = run.floor.refusal(run.net, bid.rank.step, bid.taken, run.now)
+    refusal = run.floor.refusal(run.net, bid.rank.step, bid.picks, run.now)
     mark = refusal.map(broken => "; {change_text(run, broken)}") else ""
     rows.push([
       run.net.steps[bid.rank.step].name,
@@ -98,15 +99,15 @@ fn bids_section(run: Run, lineage: Lineage, bids: [Bid]) -> Text {
       } else {
         "no leaf"
       },
-      "takes {names_text(run, lineage, bid.taken)}{mark}",
+      "takes {names_text(run, lineage, bid.picks)}{mark}",
     ])
   }
 
   section("Steps that can fire, winner first", unicode.format_table(rows, []))
 }
 
-fn names_text(run: Run, lineage: Lineage, ids: [TokenId]) -> Text {
-  ids.map(id => lineage.name_of(run.floor, id)).join(", ")
+fn names_text(run: Run, lineage: Lineage, picks: [Pick]) -> Text {
+  ids_of(picks).map(id => lineage.name_of(run.floor, id)).join(", ")
 }
 
 fn standstill_sections(run: Run, lineage: Lineage) -> Text {
@@ -140,7 +141,7 @@ fn verdict_on(run: Run, lineage: Lineage, ending: Ending) -> Text {
 }
 
 fn breach_text(run: Run, lineage: Lineage, broken: BrokenTotal) -> Text {
-  taken = names_text(run, lineage, broken.taken)
+  taken = names_text(run, lineage, broken.picks)
   "{run.net.steps[broken.step].name} (taking {taken}) {change_text(run, broken)}"
 }
 

@@ -6,6 +6,7 @@ import ./contest { Bid, Rank }
 import ./floor { BrokenTotal, Floor, Token, TokenId }
 import ./intake { Delivery }
 import ./net { Net, Place, PlaceId, StepId }
+import ./pick { Pick, ids_of }
 import ./queue
 import ./queues { Queues }
 import ./units { Time }
@@ -181,7 +182,7 @@ fn Run.bid_of(self, rank: Rank) -> Bid? {
   claim (result is not none) == @is_ready(Int(rank.step))
 
   proof @queues_see_the_floor(@now)
-  Bid { rank, taken: try @queues.choose(rank.step, @now) }
+  Bid { rank, picks: (try @queues.choose(rank.step, @now)).map(id => Pick.whole(id)) }
 }
 
 // Returns the steps that can fire now, with the one that goes next first. Choosing a large step's
@@ -197,7 +198,7 @@ pub fn Run.bids(self, winner_only: Bool = false) -> List<Bid> {
 
   claim result.is_empty() == @floor.is_still(@net, @now)
   claim if result.first() is some(winner) {
-    contest.is_best(@floor, @net, winner.rank.step, winner.taken, @now)
+    contest.is_best(@floor, @net, winner.rank.step, winner.picks, @now)
   }
 
   ranks = @ranks()
@@ -210,7 +211,7 @@ pub fn Run.bids(self, winner_only: Bool = false) -> List<Bid> {
     }
 
     bid = @bid_of(rank) else continue
-    prove if bids.is_empty() { contest.is_best(@floor, @net, rank.step, bid.taken, @now) } by {
+    prove if bids.is_empty() { contest.is_best(@floor, @net, rank.step, bid.picks, @now) } by {
       @first_ready_is_best(ranks, at, bid)
     }
 
@@ -227,9 +228,9 @@ spec fn Run.is_ready(self, at: Int) -> Bool {
 }
 
 fn Run.fire(edit self, bid: Bid) {
-  proved require contest.is_best(@floor, @net, bid.rank.step, bid.taken, @now)
-  claim before Floor.fire(floor, net, step, taken, now) {
-    contest.is_best(floor, net, step, taken, now)
+  proved require contest.is_best(@floor, @net, bid.rank.step, bid.picks, @now)
+  claim before Floor.fire(floor, net, step, picks, now) {
+    contest.is_best(floor, net, step, picks, now)
   }
 
   claim Floor.fire.calls.size <= 1
@@ -244,15 +245,16 @@ fn Run.fire(edit self, bid: Bid) {
 
   spec before = self
   first_made = @floor.tokens.size
-  @floor.fire(@net, bid.rank.step, bid.taken, @now)
+  @floor.fire(@net, bid.rank.step, bid.picks, @now)
   proof before.past_is_kept(@floor)
   @busy_until = max(@busy_until, @now + @net.steps[bid.rank.step].delay)
 
-  for done, id in bid.taken {
+  taken = ids_of(bid.picks)
+  for done, id in taken {
     invariant @queues.steps == old @queues.steps
     invariant every each: TokenId {
       @queues.present.get(each)
-        == if bid.taken[..done].has(each) { none } else { (old @queues).present.get(each) }
+        == if taken[..done].has(each) { none } else { (old @queues).present.get(each) }
     }
 
     @queues.remove(id, @floor.tokens[id])

@@ -5,7 +5,7 @@ import ./sample { Grade, Sample }
 // Lists each firing's time, step, and the weight of each batch that it took.
 fn Run.log(self) -> List<Text> {
   @floor.firings.map(firing => {
-    weights = firing.taken.filter_map(id => @floor.tokens[id].content.leaf()?.grams)
+    weights = ids_of(firing.picks).filter_map(id => @floor.tokens[id].content.leaf()?.grams)
     "{units.time_text(firing.start)} {@net.steps[firing.step].name} {weights.map(grams => grams / 1000)}"
   })
 }
@@ -135,7 +135,7 @@ fn Run.outcome(self, ending: Ending) -> Outcome {
   for firing in @floor.firings {
     for id in firing.made {
       items[Int(id)].parents =
-        @floor.tokens[id].sources.map(source => Int(firing.taken[source.position]))
+        @floor.tokens[id].sources.map(source => Int(ids_of(firing.picks)[source.position]))
     }
   }
 
@@ -144,7 +144,7 @@ fn Run.outcome(self, ending: Ending) -> Outcome {
     events: @floor.firings.map(firing => Event {
       minute: firing.start,
       step: Int(firing.step),
-      taken: firing.taken.map(id => Int(id)),
+      taken: ids_of(firing.picks).map(id => Int(id)),
     }),
     stop: match ending {
       :finished => :finished

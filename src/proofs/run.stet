@@ -31,5 +31,5 @@ proof fn Run.first_ready_is_best(self, ranks: [Rank], at: Int, bid: Bid) {
 
   require ranks.get(at) == bid.rank, bid.is_honest(@floor, @net, @now)
   require every earlier in ranks[..at] { not @is_ready(Int(earlier.step)) }
-  claim contest.is_best(@floor, @net, bid.rank.step, bid.taken, @now)
+  claim contest.is_best(@floor, @net, bid.rank.step, bid.picks, @now)
 }

@@ -1,0 +1,17 @@
+// What one take of a step gets: a whole token, or a load.
+import ./floor { TokenId }
+import ./units { Grams }
+
+// `batches` are in loading order. Only the last can be cut, and `stays` is what didn't fit of it.
+pub data Load { batches: List<TokenId> = [], grams: Grams = 0, stays: Grams = 0 }
+
+pub type Pick = whole(TokenId) | load(Load)
+
+pub fn Pick.ids(self) -> List<TokenId> {
+  match self {
+    :whole(id) => [id]
+    :load(load) => load.batches
+  }
+}
+
+pub fn ids_of(picks: [Pick]) -> List<TokenId> { picks.flat_map(pick => pick.ids()) }
