@@ -36,3 +36,13 @@ pub fn rolling(name: Str, conditions: Str = "", priority: Int = 0) -> Text {
 
     """
 }
+
+// Returns a step that loads 4 to 6 kg from the shed. `ending` finishes its take.
+pub fn loading(ending: Str = "") -> Text {
+  """
+    step load lasts 1h
+      take 4 kg to 6 kg of leaf from shed {ending}
+      put leaf into done as fine
+
+    """
+}

@@ -5,13 +5,14 @@ part proofs/queue
 import sorted { SortedMap }
 import ./condition { AgeRange }
 import ./floor { Token, TokenId }
+import ./gauge { Gauge }
 import ./net { Take }
 import ./token { Leaf }
 import ./units { Time }
 
-// When the leaf was plucked, when the token reached its place, and its id. Machines all count as
-// newer than any leaf, and the one that has been idle longest comes first.
-pub type Position = (Time, Time, Int)
+// When the leaf was plucked, when it reached its place, the id that it had then, and its id now.
+// Machines all count as newer than any leaf, and the one that has been idle longest comes first.
+pub type Position = (Time, Time, u32, u32)
 
 // Age changes as a token waits, so `waiting` has tokens of every age, and `ages` picks a range.
 // `present` has every token that has been offered and not removed, whether or not it's wanted.
@@ -19,6 +20,7 @@ pub type Queue {
   pub readonly wanted: Take,
   ages: AgeRange,
   waiting: SortedMap<Position, TokenId>,
+  gauge: Gauge,
   pub readonly present: ProofOnly<SpecMap<TokenId, Token>> = proof_only(SpecMap<TokenId, Token>()),
 }
   claim @waiting.is_valid() and @ages.sums_up(@wanted.conditions)
@@ -49,15 +51,22 @@ pub spec fn Queue.plucked(self, id: TokenId) -> Time { floor.plucked(@present.ge
 pub fn Queue.new(wanted: Take) -> Queue {
   claim result.wanted == wanted and result.present.is_empty()
 
-  Queue { wanted, ages: condition.age_range(wanted.conditions), waiting: SortedMap.new() }
+  Queue {
+    wanted,
+    ages: condition.age_range(wanted.conditions),
+    waiting: SortedMap.new(),
+    gauge: Gauge.new(wanted),
+  }
 }
 
 pub fn position(id: TokenId, token: Token) -> Position {
-  (token.content.leaf()?.plucked else Int.max_value(), token.arrives, Int(id))
+  plucked = token.content.leaf()?.plucked else Int.max_value()
+  turn = token.cut_from?.token else id
+  (plucked, token.waiting_since(), u32(Int(turn)), u32(Int(id)))
 }
 
 // Returns a position that's after all leaf plucked before `plucked`, and before all other leaf.
-fn start_of(plucked: Time) -> Position { (plucked, Int.min_value(), 0) }
+fn start_of(plucked: Time) -> Position { (plucked, Int.min_value(), 0, 0) }
 
 // Adds a token that has just arrived, if it's one that this take wants at some age.
 pub fn Queue.offer(edit self, id: TokenId, token: Token) {
@@ -72,7 +81,7 @@ pub fn Queue.offer(edit self, id: TokenId, token: Token) {
       and (condition is :age(_, _) or condition.holds(leaf, token.arrives))
   })
 
-  if is_suitable { _ = @waiting.put(position(id, token), id) }
+  if is_suitable and @waiting.put(position(id, token), id) is none { @gauge.count(token, 1) }
 }
 
 pub fn Queue.remove(edit self, id: TokenId, token: Token) {
@@ -80,8 +89,13 @@ pub fn Queue.remove(edit self, id: TokenId, token: Token) {
   claim @wanted == old @wanted and identical(@present, (old @present).without(id))
 
   @present = proof_only(@present.without(id))
-  if token.place == @wanted.place { _ = @waiting.remove(position(id, token)) }
+  if token.place == @wanted.place and @waiting.remove(position(id, token)) is not none {
+    @gauge.count(token, -1)
+  }
 }
+
+// Returns false if this take is of a load, and the tokens wouldn't make it ready at `time`.
+pub fn Queue.is_ready(self, time: Time) -> Bool { @gauge.is_ready(time) }
 
 // Returns the first `count` tokens that match now, or all of them if there are fewer.
 pub fn Queue.first(self, count: Size, now: Time) -> List<TokenId> {
@@ -132,10 +146,13 @@ pub spec fn Queue.gains_nothing(self, now: Time, until: Time?) -> Bool {
   }
 }
 
-// Returns the next time after `now` at which a waiting batch becomes old enough for this take.
+// Returns the next time after `now` at which a waiting batch becomes old enough for this take, or
+// its load may become ready.
 pub fn Queue.next_ripening(self, now: Time) -> Time? {
   claim if result is some(ripe) { ripe > now }
   claim @gains_nothing(now, result)
+
+  if @wanted.load is not none { return @gauge.next_change(now) }
 
   youngest = try @ages.youngest
   var too_young = @waiting.iter().at_least(start_of(now - youngest + 1))

@@ -123,7 +123,18 @@ spec fn Queues.is_head(self, head: TokenId, wanted: net.Take, time: Time) -> Boo
   }
 }
 
-// Returns the tokens that a step would take at `time`, or none if it couldn't fire.
+// Returns whether each of a step's loads is ready.
+fn Queues.can_load(self, step: StepId, time: Time) -> Bool {
+  @by_step[Int(step)].all(queue => queue.is_ready(time))
+}
+
+// Returns the best `count` tokens for the take at `at`, or all of them if there are fewer.
+pub fn Queues.first(self, step: StepId, at: Size, count: Size, time: Time) -> List<TokenId> {
+  @by_step[Int(step)][at].first(count, time)
+}
+
+// Returns the first token that each of a step's takes would get at `time`, or none if the step
+// couldn't fire. Only a load gets more.
 pub fn Queues.choose(self, step: StepId, time: Time) -> List<TokenId>? {
   claim Int(step) < @steps.size
   claim if result is some(chosen) { @is_way(chosen, @steps[Int(step)], time) }
@@ -133,6 +144,8 @@ pub fn Queues.choose(self, step: StepId, time: Time) -> List<TokenId>? {
   claim every other: List<TokenId> {
     if @is_way(other, @steps[Int(step)], time) { result is not none }
   }
+
+  if not @can_load(step, time) { return none }
 
   candidates = @candidates(step, time)
   found = matching.assign(candidates)
@@ -156,7 +169,8 @@ pub spec fn Queues.has_oldest(self, chosen: [TokenId], step: Step, time: Time) -
   }
 }
 
-// Returns the first time after `now` at which a waiting batch becomes old enough for some step.
+// Returns the first time after `now` at which a waiting batch becomes old enough for some step, or
+// a load may become ready.
 pub fn Queues.next_ripening(self, now: Time) -> Time? {
   claim if result is some(ripe) { ripe > now }
   claim every time: Time {
@@ -172,7 +186,7 @@ pub fn Queues.next_ripening(self, now: Time) -> Time? {
 
       invariant every each in row[..index] { each.gains_nothing(now, first) }
 
-      if queue.next_ripening(now) is some(ripe) { first = min(first else ripe, ripe) }
+      first = units.sooner(first, queue.next_ripening(now))
     }
   }
 

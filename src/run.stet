@@ -6,10 +6,10 @@ import ./contest { Bid, Rank }
 import ./floor { BrokenTotal, Floor, Token, TokenId }
 import ./intake { Delivery }
 import ./net { Net, Place, PlaceId, StepId }
-import ./pick { Pick, ids_of }
+import ./pick { Load, Pick, ids_of }
 import ./queue
 import ./queues { Queues }
-import ./units { Time }
+import ./units { Grams, Time }
 
 pub type Ending =
   | finished  // Nothing more can ever happen.
@@ -182,7 +182,27 @@ fn Run.bid_of(self, rank: Rank) -> Bid? {
   claim (result is not none) == @is_ready(Int(rank.step))
 
   proof @queues_see_the_floor(@now)
-  Bid { rank, picks: (try @queues.choose(rank.step, @now)).map(id => Pick.whole(id)) }
+  chosen = try @queues.choose(rank.step, @now)
+  var picks = List<Pick>()
+  for at, wanted in @net.steps[rank.step].takes {
+    picks.push(match wanted.load {
+      some(limits) => :load(@load_for(rank.step, at, limits.most))
+      none => :whole(chosen[at])
+    })
+  }
+
+  Bid { rank, picks }
+}
+
+// Returns the load for a step's take at `at`. It looks little further down the queue than it loads.
+fn Run.load_for(self, step: StepId, at: Size, most: Grams) -> Load {
+  var count: Size = 1
+  loop {
+    oldest = @queues.first(step, at, count, @now)
+    load = @floor.pack(oldest, most)
+    if load.grams == most or oldest.size < count { return load }
+    count *= 2
+  }
 }
 
 // Returns the steps that can fire now, with the one that goes next first. Choosing a large step's

@@ -1,11 +1,11 @@
-import ./helpers { rolling, start }
+import ./helpers { loading, rolling, start }
 import ./model { Event, Item, Outcome }
 import ./sample { Grade, Sample }
 
-// Lists each firing's time, step, and the weight of each batch that it took.
+// Lists each firing's time, step, and the weight of each batch or load that it took.
 fn Run.log(self) -> List<Text> {
   @floor.firings.map(firing => {
-    weights = ids_of(firing.picks).filter_map(id => @floor.tokens[id].content.leaf()?.grams)
+    weights = @floor.inputs(firing.picks).filter_map(input => input.leaf()?.grams)
     "{units.time_text(firing.start)} {@net.steps[firing.step].name} {weights.map(grams => grams / 1000)}"
   })
 }
@@ -119,6 +119,55 @@ test "a firing that would lose a roller stops the whole run" {
   expect run.proceed(none, 100) is :broken(BrokenTotal { removed: 1, added: 0, .. })
   expect run.log() == ["06:00 roll [1]"] and run.now == 7 * 60
   expect run.floor.amount(run.net.totals[0]) == 1
+}
+
+test "a load waits for its first weight, and then fills up to its second" {
+  rows = ["A,06:00,3.999,green,0m", "B,06:10,0.001,green,0m", "C,07:00,15,green,0m"]
+  expect finished_log(loading(), rows) == ["06:10 load [4]", "07:00 load [6]", "07:00 load [6]"]
+}
+
+test "a light load goes by itself once the wait is over, and a cut doesn't begin a new wait" {
+  rows = ["A,06:00,7,green,0m", "B,06:30,1,green,9h"]
+  expect finished_log(loading(", or less after 45m"), rows) == ["06:00 load [6]", "06:45 load [2]"]
+  expect finished_log(loading(", or less after 0m"), rows)
+    == ["06:00 load [6]", "06:00 load [1]", "06:30 load [1]"]
+  expect finished_log(loading(", or less after 10000d"), rows)[1] == "06:00+10000 load [2]"
+}
+
+test "only a batch that matches ends the wait, but its wait began when it came" {
+  rows = ["A,06:00,1,green,0m", "B,06:30,2,fine,0m"]
+  for (conditions, log) in [
+    ("grade is fine", "07:15 load [2]"),
+    ("age >= 1h", "07:00 load [1], 07:30 load [2]"),
+    ("age <= 45m", "06:45 load [3]"),
+  ] {
+    expect finished_log(loading("where {conditions}, or less after 45m"), rows).join(", ") == log
+  }
+}
+
+test "a wait that lets no step fire doesn't keep a run going" {
+  steps = each(
+    loading("where age < 45m, or less after 45m"),
+    loading(", or less after 45m") + "take one, two from rollers",
+  )
+  var run = start(steps, ["A,06:00,1,green,0m"]).0
+  expect run.proceed(6 * 60 + 10, 100) == :finished and run.now == 6 * 60
+}
+
+test "what stays of a batch is judged by its new weight, in the same minute" {
+  steps = loading("where weight > 5 kg") + rolling("roll", "where weight <= 5 kg")
+  expect finished_log(steps, ["A,06:00,11,green,0m"]) == ["06:00 load [6]", "06:00 roll [5]"]
+}
+
+test "what stays of a batch keeps its turn among equals, however often it's cut" {
+  steps = loading() + rolling("roll", "where age >= 1h")
+  expect finished_log(steps, ["A,06:00,13,green,0m", "B,06:00,2,green,0m"])
+    == ["06:00 load [6]", "06:00 load [6]", "07:00 roll [1]", "08:00 roll [2]"]
+}
+
+test "nothing is cut until all of a step's loads are ready" {
+  steps = loading() + "take 9 kg to 9 kg of more from done\n" + rolling("roll", priority: -1)
+  expect finished_log(steps, ["A,06:00,8,green,0m"]) == ["06:00 roll [8]"]
 }
 
 // Describes a run in the model's terms.
