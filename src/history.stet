@@ -1,23 +1,34 @@
 // The table of batch histories.
 import unicode
 import ./floor { Firing, Token, TokenId }
-import ./lineage { Batch, Lineage }
-import ./pick { ids_of }
+import ./lineage { Batch, Lineage, Loading }
 import ./production { grams_from }
 import ./run { Run }
 import ./units { Time, duration_text, time_text, weight_text }
 
-// Each delivery is followed by its parts, and blends come last.
+// Each delivery is followed by its parts, and loads and blends come last.
 pub fn histories(run: Run, lineage: Lineage) -> Text {
   if lineage.batches.is_empty() { return "The intake has no batches.\n" }
 
   var rows: List<List<Text>> = [["BATCH", "START", "END", "STEP", "WAITED", "WITH", "RESULT"]]
   for batch in lineage.batches.sorted_by(batch => batch.family) {
-    rows.push(origin_row(run, batch))
+    if batch.loading is some(loading) {
+      rows.push(load_origin_row(run, batch, loading))
+      rows.push(firing_row(run, lineage, run.floor.firings[loading.firing], loading.position))
+    } else {
+      rows.push(origin_row(run, batch))
+    }
+
     for id in batch.tokens {
-      if run.floor.tokens[id].taken_by is some(firing) {
-        rows.push(firing_row(run, lineage, id, run.floor.firings[firing]))
+      taker = run.floor.tokens[id].taken_by else continue
+      if lineage.load_with(id) is some(load) {
+        rows.push(loaded_row(run, id, load))
+        continue
       }
+
+      firing = run.floor.firings[taker]
+      position = firing.picks.find(:whole(id)) else panic("the firing took this batch")
+      rows.push(firing_row(run, lineage, firing, position))
     }
   }
 
@@ -33,15 +44,38 @@ fn origin_row(run: Run, batch: Batch) -> List<Text> {
   [batch.name, "", time_text(token.arrives), origin, "", batch.parents.join(", "), result]
 }
 
-// The result is what became of this batch, and not of any others that the firing took.
-fn firing_row(run: Run, lineage: Lineage, own: TokenId, firing: Firing) -> List<Text> {
-  floor = run.floor
-  name = lineage.name_of(floor, own)
-  others = ids_of(firing.picks).filter(id => id != own).map(id => lineage.name_of(floor, id))
-  waited = firing.start - floor.tokens[own].arrives
+fn load_origin_row(run: Run, batch: Batch, loading: Loading) -> List<Text> {
+  firing = run.floor.firings[loading.firing]
+  place = run.net.places[run.net.steps[firing.step].takes[loading.position].place]
+  leaf = run.floor.leaf_of(loading.load)
+  age = duration_text(leaf.age(firing.start))
+  result = "{weight_text(leaf.grams)} from {place.name}, {age} old"
+  [batch.name, "", time_text(firing.start), "(made)", "", batch.parents.join(", "), result]
+}
 
-  position = ids_of(firing.picks).find(own) else panic("the firing took this batch")
-  var results = List<Text>(), lost: Int = floor.tokens[own].content.grams()
+fn loaded_row(run: Run, own: TokenId, into: Batch) -> List<Text> {
+  loading = into.loading else panic("the batch is a load")
+  token = run.floor.tokens[own]
+  time = run.floor.firings[loading.firing].start
+  stays = loading.load.left_of(own)
+
+  var result = "{weight_text(token.content.grams() - stays)} into {into.name}"
+  if stays > 0 { result += "; {weight_text(stays)} stays" }
+  ["", "", time_text(time), "(loaded)", wait_text(time - token.waiting_since()), "", result]
+}
+
+// The result is what became of the batch or the load at `position`, and not of any others that the
+// firing took.
+fn firing_row(run: Run, lineage: Lineage, firing: Firing, position: Size) -> List<Text> {
+  floor = run.floor
+  var others = firing.picks.map(pick => lineage.name_of_pick(floor, pick))
+  name = others.remove(position)
+  (grams, came) = match firing.picks[position] {
+    :whole(id) => (floor.tokens[id].content.grams(), floor.tokens[id].waiting_since())
+    :load(load) => (load.grams, firing.start)
+  }
+
+  var results = List<Text>(), lost: Int = grams
   for id in firing.made {
     token = floor.tokens[id]
     given = grams_from(position, token.sources)
@@ -64,10 +98,14 @@ fn firing_row(run: Run, lineage: Lineage, own: TokenId, firing: Firing) -> List<
     time_text(firing.start),
     time_text(firing.end),
     run.net.steps[firing.step].name,
-    if waited == 0 { "" } else { duration_text(waited) },
+    wait_text(firing.start - came),
     others.join(", "),
     "{due_mark(run, firing.end)}{results.join("; ")}",
   ]
+}
+
+fn wait_text(minutes: Int) -> Text {
+  if minutes == 0 { "" } else { duration_text(minutes) }
 }
 
 // Marks what hadn't happened yet when the run stopped.

@@ -1,4 +1,4 @@
-import ./helpers { start }
+import ./helpers { loading, start }
 import ./model
 import ./sample { Sample }
 
@@ -38,6 +38,18 @@ test "a blend begins a family of its own" {
     """
   expect batches_after(steps, ["A,06:00,1,green,0m", "B,06:00,1,green,1h"])
     == ["A() 1", "B() 1", "blend.1(B A) 1", "blend.1.1(blend.1) 1", "blend.1.2(blend.1) 1"]
+}
+
+test "a load that's put whole keeps its name, and can be cut by another" {
+  steps = loading() + "step tip lasts 1h\ntake 4 kg to 4 kg of leaf from done"
+  expect batches_after(steps, ["A,06:00,7,green,0m", "load.2,06:00,1,green,1h"])
+    == ["A() 2", "load.2() 1", "load.1(load.2 A) 2", "load.3(load.1) 0"]
+}
+
+test "loads share their numbers with the parts of a batch that's called load" {
+  expect batches_after(loading() + halve, ["load,06:00,8,green,0m", "B,08:00,4,green,0m"]) == [
+    "load() 2", "B() 1", "load.1(load) 1", "load.2(load) 1", "load.3(load) 1", "load.4(load.3 B) 1",
+  ]
 }
 
 test "parts, blends and machines have the names that the model gives them" (sample: Sample) {

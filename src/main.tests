@@ -402,3 +402,145 @@ test "a step isn't marked for a total that isn't conserved" with scenarios {
       == "  crush  priority 1  leaf 15h old  takes Kandy, rollers#1"
   })
 }
+
+const loading_room = """
+  grades withered, coarse, fine
+  place waiting holds batches
+  place rolled holds batches
+  place rollers holds 2 machines
+  step roll lasts 30m
+    take 200 kg to 250 kg of leaf from waiting, or less after 45m
+    take roller from rollers
+    put 70% of leaf into rolled as fine
+    put rest of leaf into rolled as coarse
+    put roller into rollers
+  conserve all_leaf = weight of everything
+  """
+
+test "a history shows a full load, and then a light one of what stayed" with scenarios {
+  with_tool(() => {
+    write_file("f.net", loading_room)
+    write_file(
+      "day.csv",
+      """
+        batch,arrives,kg,grade,age,place
+        Uva,06:00,120,withered,15h,waiting
+        Kandy,06:10,200,withered,16h,waiting
+        """,
+    )
+    expect run_command("run f.net day.csv") == CommandResult {
+      stdout: """
+        Batch histories
+          BATCH     START  END    STEP      WAITED  WITH        RESULT
+          Uva              06:00  (intake)                      120 kg withered in waiting, 15h old
+                           06:10  (loaded)  10m                 50 kg into load.1; 70 kg stays
+                           06:45  (loaded)  45m                 70 kg into load.2
+          Kandy            06:10  (intake)                      200 kg withered in waiting, 16h old
+                           06:10  (loaded)                      200 kg into load.1
+          load.1           06:10  (made)            Kandy, Uva  250 kg from waiting, 16h old
+                    06:10  06:40  roll              rollers#1   load.1.1: 175 kg fine in rolled; load.1.2: 75 kg coarse in rolled
+          load.1.1         06:40  (made)            load.1      175 kg fine in rolled, 16h30m old
+          load.1.2         06:40  (made)            load.1      75 kg coarse in rolled, 16h30m old
+          load.2           06:45  (made)            Uva         70 kg from waiting, 15h45m old
+                    06:45  07:15  roll              rollers#2   load.2.1: 49 kg fine in rolled; load.2.2: 21 kg coarse in rolled
+          load.2.1         07:15  (made)            load.2      49 kg fine in rolled, 16h15m old
+          load.2.2         07:15  (made)            load.2      21 kg coarse in rolled, 16h15m old
+
+        Places
+          rolled   320 kg in 4 batches
+          rollers  2 idle machines
+
+        Totals
+          all_leaf  320 kg  conserved
+
+        Idle steps
+          roll  lacks 200 kg to 250 kg of leaf from waiting: none is there
+
+        Finished at 07:15, after 2 firings.
+
+        """,
+    }
+  })
+}
+
+test "two loads are blended, and another step takes what stays" with scenarios {
+  with_tool(() => {
+    write_file(
+      "f.net",
+      """
+        grades BOP, Dust, breakfast
+        place high_grown holds batches
+        place low_grown holds batches
+        place chests holds batches
+        place samples holds batches
+        place floor holds waste
+        step pack lasts 20m
+          take 30 kg to 30 kg of high from high_grown
+          take 20 kg to 20 kg of low from low_grown
+          put 1% of high into floor
+          put high + low into chests as breakfast
+        step sample lasts 5m
+          take leaf from high_grown where weight <= 5 kg
+          put leaf into samples
+        conserve all_tea = weight of everything
+        """,
+    )
+    write_file(
+      "day.csv",
+      """
+        batch,arrives,kg,grade,age,place
+        Uva,09:00,12,BOP,30h,high_grown
+        Dimbula,09:10,22.5,Dust,28h,high_grown
+        load.1,09:30,20,BOP,40h,low_grown
+        """,
+    )
+    expect run_command("run f.net day.csv") == CommandResult {
+      stdout: """
+        Batch histories
+          BATCH    START  END    STEP      WAITED  WITH            RESULT
+          Uva             09:00  (intake)                          12 kg BOP in high_grown, 30h old
+                          09:30  (loaded)  30m                     12 kg into load.2
+          Dimbula         09:10  (intake)                          22.5 kg Dust in high_grown, 28h old
+                          09:30  (loaded)  20m                     18 kg into load.2; 4.5 kg stays
+                   09:30  09:35  sample    20m                     4.5 kg Dust in samples
+          load.1          09:30  (intake)                          20 kg BOP in low_grown, 40h old
+                          09:30  (loaded)                          20 kg into load.3
+          load.2          09:30  (made)            Uva, Dimbula    30 kg from high_grown, 30h30m old
+                   09:30  09:50  pack              load.3          0.3 kg in floor; blend.1: 49.7 kg breakfast in chests
+          load.3          09:30  (made)            load.1          20 kg from low_grown, 40h old
+                   09:30  09:50  pack              load.2          blend.1: 49.7 kg breakfast in chests
+          blend.1         09:50  (made)            load.2, load.3  49.7 kg breakfast in chests, 40h20m old
+
+        Places
+          chests   49.7 kg in 1 batch
+          samples  4.5 kg in 1 batch
+          floor    0.3 kg
+
+        Totals
+          all_tea  54.5 kg  conserved
+
+        Idle steps
+          pack    lacks 30 kg to 30 kg of high from high_grown: none is there
+                  lacks 20 kg to 20 kg of low from low_grown: none is there
+          sample  lacks leaf from high_grown where weight <= 5 kg: none is there
+
+        Finished at 09:50, after 2 firings.
+
+        """,
+    }
+  })
+}
+
+test "check refuses a second take from a load's place, and a load with no grade" with scenarios {
+  with_tool(() => {
+    for (net, line) in [
+      (loading_room.replace("from rollers\n", "from rollers\n  take more from waiting\n"), 8),
+      (loading_room.replace(" as coarse", ""), 9),
+    ] {
+      write_file("f.net", net)
+      result = run_command("check f.net")
+      expect result.exit_code == 2 and result.stdout == ""
+      expect result.stderr.starts_with("teanet: f.net:{line}: ")
+    }
+  })
+}

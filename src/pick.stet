@@ -5,6 +5,11 @@ import ./units { Grams }
 // `batches` are in loading order. Only the last can be cut, and `stays` is what didn't fit of it.
 pub data Load { batches: List<TokenId> = [], grams: Grams = 0, stays: Grams = 0 }
 
+// Returns what stays of one of the load's batches.
+pub fn Load.left_of(self, id: TokenId) -> Grams {
+  if @batches.last() == id { @stays } else { 0 }
+}
+
 pub type Pick = whole(TokenId) | load(Load)
 
 pub fn Pick.ids(self) -> List<TokenId> {

@@ -1,12 +1,12 @@
 // What the commands print about a run.
 import unicode
 import ./contest { Bid }
-import ./floor { BrokenTotal, Token, TokenId }
+import ./floor { BrokenTotal, Token }
 import ./history
 import ./intake { Delivery }
 import ./lineage { Lineage }
 import ./net { Kind, PlaceId, Total }
-import ./pick { Pick, ids_of }
+import ./pick { Pick }
 import ./run { Ending, Run }
 import ./stalls { Standstill }
 import ./units { duration_text, time_text, weight_text }
@@ -106,8 +106,19 @@ fn bids_section(run: Run, lineage: Lineage, bids: [Bid]) -> Text {
   section("Steps that can fire, winner first", unicode.format_table(rows, []))
 }
 
+// A load is shown as its batches, and only one that's cut has its weight.
 fn names_text(run: Run, lineage: Lineage, picks: [Pick]) -> Text {
-  ids_of(picks).map(id => lineage.name_of(run.floor, id)).join(", ")
+  var names = List<Text>()
+  for pick in picks {
+    for id in pick.ids() {
+      name = lineage.name_of(run.floor, id)
+      stays = if pick is :load(load) { load.left_of(id) } else { 0 }
+      taken = run.floor.tokens[id].content.grams() - stays
+      names.push(if stays == 0 { name } else { "{weight_text(taken)} of {name}" })
+    }
+  }
+
+  names.join(", ")
 }
 
 fn standstill_sections(run: Run, lineage: Lineage) -> Text {

@@ -6,7 +6,7 @@ import ./matching
 import ./net { StepId, Take }
 import ./run { Run }
 import ./token { Leaf }
-import ./units { Time }
+import ./units { Time, weight_text }
 
 // A stalled step is holding up leaf, and an idle one isn't. `lacks` has a sentence for each take
 // that can't be filled.
@@ -42,6 +42,10 @@ fn holds_up_leaf(run: Run, wanted: Take) -> Bool {
 
 fn lack_text(run: Run, lineage: Lineage, wanted: Take, due: Time?) -> Text {
   var text = "{wanted.name} from {run.net.places[wanted.place].name}"
+  if wanted.load is some(limits) {
+    text = "{weight_text(limits.least)} to {weight_text(limits.most)} of {text}"
+  }
+
   if not wanted.conditions.is_empty() {
     text += " where {wanted.conditions.map(condition => condition.text()).join(" and ")}"
   }
@@ -72,7 +76,7 @@ fn misfit_text(leaf: Leaf, wanted: Take, now: Time) -> Text {
     if condition.holds(leaf, now) { continue }
     _ = facts.push_unique(match condition {
       :grade(_) => "is {leaf.grade}"
-      :weight(_, _) => "weighs {units.weight_text(leaf.grams)}"
+      :weight(_, _) => "weighs {weight_text(leaf.grams)}"
       :age(_, _) => "is {units.duration_text(leaf.age(now))} old"
     })
   }
