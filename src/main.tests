@@ -544,3 +544,171 @@ test "check refuses a second take from a load's place, and a load with no grade"
     }
   })
 }
+
+test "a large batch fills several loads, and one that's a gram short stalls" with scenarios {
+  with_tool(() => {
+    write_file("f.net", loading_room.replace(", or less after 45m", " where grade is withered"))
+    write_file(
+      "day.csv",
+      """
+        batch,arrives,kg,grade,age,place
+        Uva,06:00,600,withered,15h,waiting
+        Galle,06:00,150,coarse,18h,waiting
+        Kandy,07:00,100,withered,14h,waiting
+        Ruhuna,08:00,199.999,withered,14h,waiting
+        """,
+    )
+    expect run_command("run f.net day.csv") == CommandResult {
+      stdout: """
+        Batch histories
+          BATCH     START  END    STEP      WAITED  WITH        RESULT
+          Uva              06:00  (intake)                      600 kg withered in waiting, 15h old
+                           06:00  (loaded)                      250 kg into load.1; 350 kg stays
+                           06:00  (loaded)                      250 kg into load.2; 100 kg stays
+                           07:00  (loaded)  1h                  100 kg into load.3
+          Galle            06:00  (intake)                      150 kg coarse in waiting, 18h old
+          Kandy            07:00  (intake)                      100 kg withered in waiting, 14h old
+                           07:00  (loaded)                      100 kg into load.3
+          Ruhuna           08:00  (intake)                      199.999 kg withered in waiting, 14h old
+          load.1           06:00  (made)            Uva         250 kg from waiting, 15h old
+                    06:00  06:30  roll              rollers#1   load.1.1: 175 kg fine in rolled; load.1.2: 75 kg coarse in rolled
+          load.1.1         06:30  (made)            load.1      175 kg fine in rolled, 15h30m old
+          load.1.2         06:30  (made)            load.1      75 kg coarse in rolled, 15h30m old
+          load.2           06:00  (made)            Uva         250 kg from waiting, 15h old
+                    06:00  06:30  roll              rollers#2   load.2.1: 175 kg fine in rolled; load.2.2: 75 kg coarse in rolled
+          load.2.1         06:30  (made)            load.2      175 kg fine in rolled, 15h30m old
+          load.2.2         06:30  (made)            load.2      75 kg coarse in rolled, 15h30m old
+          load.3           07:00  (made)            Uva, Kandy  200 kg from waiting, 16h old
+                    07:00  07:30  roll              rollers#1   load.3.1: 140 kg fine in rolled; load.3.2: 60 kg coarse in rolled
+          load.3.1         07:30  (made)            load.3      140 kg fine in rolled, 16h30m old
+          load.3.2         07:30  (made)            load.3      60 kg coarse in rolled, 16h30m old
+
+        Places
+          waiting  349.999 kg in 2 batches
+          rolled   700 kg in 6 batches
+          rollers  2 idle machines
+
+        Totals
+          all_leaf  1049.999 kg  conserved
+
+        Stalled steps
+          roll  lacks 200 kg to 250 kg of leaf from waiting where grade is withered: only 199.999 kg matches
+
+        Finished at 08:00, after 3 firings.
+
+        """,
+    }
+  })
+}
+
+test "a load is due when enough leaf will have come" with scenarios {
+  with_tool(() => {
+    write_file("f.net", loading_room)
+    write_file(
+      "day.csv",
+      """
+        batch,arrives,kg,grade,age,place
+        Uva,06:00,80,withered,15h,waiting
+        Kandy,06:20,70,withered,15h,waiting
+        Galle,06:35,60,withered,15h,waiting
+        """,
+    )
+    expect run_command("run f.net day.csv --until 06:10") == CommandResult {
+      stdout: """
+        Batch histories
+          BATCH  START  END    STEP      WAITED  WITH  RESULT
+          Uva           06:00  (intake)                80 kg withered in waiting, 15h old
+          Kandy         06:20  (intake)                due: 70 kg withered in waiting, 15h old
+          Galle         06:35  (intake)                due: 60 kg withered in waiting, 15h old
+
+        Places
+          waiting  80 kg in 1 batch
+          rollers  2 idle machines
+
+        Totals
+          all_leaf  210 kg  conserved, includes 130 kg still due
+
+        Stalled steps
+          roll  lacks 200 kg to 250 kg of leaf from waiting: only 80 kg matches; one is due at 06:35
+
+        Cut off at 06:10, after 0 firings, with more to come.
+
+        """,
+    }
+  })
+}
+
+test "a listed step and a stopped run name a load's batches" with scenarios {
+  with_tool(() => {
+    write_file(
+      "f.net",
+      """
+        grades withered, fine
+        place waiting holds batches
+        place rolled holds batches
+        place rollers holds 1 machine
+        step by_hand lasts 1h
+          take leaf from waiting where weight >= 150 kg
+          put leaf into rolled as fine
+        step roll lasts 30m
+          take 200 kg to 250 kg of leaf from waiting
+          take roller from rollers
+          put 90% of leaf into rolled as fine
+          put roller into rollers
+        step bulk lasts 10m, priority 1
+          take 500 kg to 600 kg of leaf from waiting where age < 18h, or less after 1h
+          put leaf into rolled as withered
+        conserve all_leaf = weight of everything
+        """,
+    )
+    write_file(
+      "day.csv",
+      """
+        batch,arrives,kg,grade,age,place
+        Uva,06:00,120,withered,16h,waiting
+        Kandy,06:10,200,withered,15h,waiting
+        """,
+    )
+    expect run_command("ready f.net day.csv --at 06:10") == CommandResult {
+      stdout: """
+        Steps that can fire, winner first
+          roll     priority 0  leaf 16h10m old  takes Uva, 130 kg of Kandy, rollers#1; would change the conserved total all_leaf from 320 kg to 295 kg
+          by_hand  priority 0  leaf 15h old     takes Kandy
+
+        Stalled steps
+          bulk  lacks 500 kg to 600 kg of leaf from waiting where age < 18h: only 320 kg matches; one is due at 07:00
+
+        At 06:10, 2 steps can fire.
+
+        """,
+    }
+
+    expect run_command("run f.net day.csv") == CommandResult {
+      exit_code: 1,
+      stdout: """
+        Batch histories
+          BATCH  START  END    STEP      WAITED  WITH  RESULT
+          Uva           06:00  (intake)                120 kg withered in waiting, 16h old
+          Kandy         06:10  (intake)                200 kg withered in waiting, 15h old
+
+        Places
+          waiting  320 kg in 2 batches
+          rollers  1 idle machine
+
+        Totals
+          all_leaf  320 kg  conserved
+
+        Steps that can fire, winner first
+          roll     priority 0  leaf 16h10m old  takes Uva, 130 kg of Kandy, rollers#1; would change the conserved total all_leaf from 320 kg to 295 kg
+          by_hand  priority 0  leaf 15h old     takes Kandy
+
+        Stalled steps
+          bulk  lacks 500 kg to 600 kg of leaf from waiting where age < 18h: only 320 kg matches; one is due at 07:00
+
+        Stopped at 06:10: roll (taking Uva, 130 kg of Kandy, rollers#1) would change the conserved total all_leaf from 320 kg to 295 kg.
+
+        """,
+      stderr: "teanet: Stopped at 06:10: roll (taking Uva, 130 kg of Kandy, rollers#1) would change the conserved total all_leaf from 320 kg to 295 kg.\n",
+    }
+  })
+}

@@ -123,9 +123,9 @@ spec fn Queues.is_head(self, head: TokenId, wanted: net.Take, time: Time) -> Boo
   }
 }
 
-// Returns whether each of a step's loads is ready.
-fn Queues.can_load(self, step: StepId, time: Time) -> Bool {
-  @by_step[Int(step)].all(queue => queue.is_ready(time))
+// Returns false if the take at `at` is of a load that isn't ready.
+pub fn Queues.is_ready(self, step: StepId, at: Size, time: Time) -> Bool {
+  @by_step[Int(step)][at].is_ready(time)
 }
 
 // Returns the best `count` tokens for the take at `at`, or all of them if there are fewer.
@@ -145,7 +145,7 @@ pub fn Queues.choose(self, step: StepId, time: Time) -> List<TokenId>? {
     if @is_way(other, @steps[Int(step)], time) { result is not none }
   }
 
-  if not @can_load(step, time) { return none }
+  if not @by_step[Int(step)].all(queue => queue.is_ready(time)) { return none }
 
   candidates = @candidates(step, time)
   found = matching.assign(candidates)

@@ -1,6 +1,7 @@
 // Explains why each step that can't fire can't.
 import ./condition { age_range }
 import ./floor { Token, TokenId }
+import ./gauge { Gauge }
 import ./lineage { Lineage }
 import ./matching
 import ./net { StepId, Take }
@@ -15,7 +16,11 @@ pub data Standstill { step: StepId, is_stalled: Bool, lacks: List<Text> }
 pub fn standstills(run: Run, lineage: Lineage) -> List<Standstill> {
   var found = List<Standstill>()
   for id: StepId, step in run.net.steps {
-    candidates = run.queues.candidates(id, run.now)
+    var candidates = run.queues.candidates(id, run.now)
+    for at in 0..candidates.size {
+      if not run.queues.is_ready(id, at, run.now) { candidates[at].clear() }
+    }
+
     missing = matching.unfilled(candidates)
     if missing.is_empty() { continue }
 
@@ -60,6 +65,11 @@ fn shortage_text(run: Run, lineage: Lineage, wanted: Take) -> Text {
   oldest = present.first() else return "none is there"
   suitable = present.filter(id => run.floor.tokens[id].can_fill(wanted, run.now))
   if not suitable.is_empty() {
+    if wanted.load is not none {
+      grams = suitable.sum(id => Int(run.floor.tokens[id].content.grams()))
+      return "only {weight_text(grams)} matches"
+    }
+
     names = suitable.map(id => lineage.name_of(run.floor, id)).join(", ")
     return "the step already needs {names}"
   }
@@ -84,8 +94,8 @@ fn misfit_text(leaf: Leaf, wanted: Take, now: Time) -> Text {
   facts.join(" and ")
 }
 
-// Returns when a token is due, for as many of the missing takes as can have one. Each is promised a
-// different token, and never one that the step's other takes can't do without.
+// Returns when a token or a load is due, for as many of the missing takes as can have one. Each is
+// promised a different token, and never one that the step's other takes can't do without.
 fn due_times(
   run: Run,
   takes: [Take],
@@ -97,21 +107,42 @@ fn due_times(
     if not missing.has(at) { present.push(options) }
   }
 
-  coming = missing.map(at => first_due(run, takes[at], takes.size))
+  // A load has its place to itself, so it competes with no other take.
+  var times = Map<Size, Time>(), ordinary = List<Size>()
+  for at in missing {
+    if takes[at].load is none {
+      ordinary.push(at)
+    } else if load_ready_time(run, takes[at]) is some(time) {
+      times[at] = time
+    }
+  }
+
+  coming = ordinary.map(at => first_due(run, takes[at], takes.size))
   unserved = matching.unfilled(present + coming).map(at => at - present.size)
-  served = List.filled_by(missing.size, at => at).filter(at => not unserved.has(at))
-  if served.is_empty() { return Map() }
+  served = List.filled_by(ordinary.size, at => at).filter(at => not unserved.has(at))
+  if served.is_empty() { return times }
 
   // The missing takes choose first, so that they get the soonest tokens.
   promised = matching.assign(served.map(at => copy coming[at]) + present)
     else panic("the takes that go without were left out")
 
-  var times = Map<Size, Time>()
-  for turn, at in served.map(each => missing[each]) {
+  for turn, at in served.map(each => ordinary[each]) {
     times[at] = ready_time(run.floor.tokens[promised[turn]], takes[at])
   }
 
   times
+}
+
+// Returns the first minute at which the leaf that's there or due would make a load ready.
+fn load_ready_time(run: Run, wanted: Take) -> Time? {
+  var gauge = Gauge.new(wanted)
+  for token in run.floor.tokens {
+    if token.taken_by is none { gauge.count(token, 1) }
+  }
+
+  var time = run.now
+  while not gauge.is_ready(time) { time = try gauge.next_change(time) }
+  time
 }
 
 // Returns the first `count` tokens that will begin to match a take, soonest first.

@@ -1,4 +1,4 @@
-import ./helpers { rolling, start }
+import ./helpers { loading, rolling, start }
 
 fn explained(until: Time?, steps: Str, rows: [Str]) -> List<Text> {
   (fresh, deliveries) = start(steps, rows)
@@ -68,4 +68,28 @@ test "a take of any leaf isn't promised the only fine batch, if another take nee
     "mix idle: a from shed: none is there; one is due at 08:00"
       + " | b from shed where grade is fine: none is there; one is due at 07:00",
   ]
+}
+
+const load_lack = "4 kg to 6 kg of leaf from shed"
+
+test "a load that nothing matches gives the usual reason, and is due when a wait will be over" {
+  steps = loading("where grade is fine, or less after 20m")
+  expect explained(6 * 60, steps, ["A,06:00,9,green,0m", "B,07:00,1,fine,0m", "C,08:00,9,fine,0m"])
+    == ["load stalled: {load_lack} where grade is fine: A is green; one is due at 07:20"]
+}
+
+test "a load isn't due by leaf that will be too old by then" {
+  steps = loading("where age < 1h, or less after 1h")
+  rows = ["A,06:00,3,green,0m", "B,07:00,3,green,0m", "C,07:59,1,green,0m"]
+  lack = "load stalled: {load_lack} where age < 1h: only 3 kg matches"
+  expect explained(6 * 60, steps, rows) == ["{lack}; one is due at 07:59"]
+  expect explained(6 * 60, steps, rows[..2]) == [lack]
+}
+
+test "a load that's ready isn't lacked, even if it's light" {
+  steps = loading(", or less after 10m") + "take roller from rollers\nput roller into rollers"
+  roller = "roller from rollers: none is there; one is due at 07:00"
+  expect explained(6 * 60 + 9, steps, ["A,06:00,7,green,0m"])
+    == ["load stalled: {load_lack}: only 1 kg matches; one is due at 06:10 | {roller}"]
+  expect explained(6 * 60 + 10, steps, ["A,06:00,7,green,0m"]) == ["load stalled: {roller}"]
 }
