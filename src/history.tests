@@ -65,7 +65,9 @@ fn grams_in(phrase: Str) -> Int {
 }
 
 // This reads the table as the manager would, and doesn't use the model.
-test "each step in a batch's history accounts for just that batch's weight" (sample: Sample) {
+test "each step in a batch's history accounts for just that batch's weight" (drawn: Sample) {
+  sample = each(drawn.without_loads(), drawn)
+
   // A conserved total stops most runs before they blend anything.
   (fresh, deliveries) = helpers.start_sample(each(sample, Sample { ..sample, conserved: [] }))
   var run = copy fresh
@@ -80,6 +82,13 @@ test "each step in a batch's history accounts for just that batch's weight" (sam
 
     cell = row.split_text("  ").last() else panic("the row has a result")
     results = cell.trim().trim_prefix("due: ").split_text("; ").map(result => copy result)
+
+    // What's loaded of a batch and what stays are all of it.
+    if row.contains("(loaded)") {
+      expect results.sum(result => grams_in(result)) == batch_grams
+      batch_grams -= grams_in(results[0])
+      continue
+    }
 
     // A blend is shown whole, and only some of it is this batch. The parts of a blend have 2 dots.
     blends = results.filter(result => {

@@ -52,7 +52,8 @@ test "loads share their numbers with the parts of a batch that's called load" {
   ]
 }
 
-test "parts, blends and machines have the names that the model gives them" (sample: Sample) {
+test "parts, blends and machines have the names that the model gives them" (drawn: Sample) {
+  sample = drawn.without_loads()  // Loads' names are compared as they're printed, in main.tests.
   (fresh, deliveries) = helpers.start_sample(sample)
   var run = copy fresh
   _ = run.proceed(25, 20)

@@ -186,7 +186,13 @@ fn printout(sample: Sample, command: Str, options: Str) -> Printout {
   Printout { exit_code: result.exit_code, lines: model_report.squeezed(result.stdout) }
 }
 
-test "ready prints what the model does, for a generated factory" (sample: Sample) with scenarios {
+// A conserved total stops most runs before they've loaded much.
+fn variants(sample: Sample) -> List<Sample> {
+  [sample.without_loads(), sample, Sample { ..sample, conserved: [] }]
+}
+
+test "ready prints what the model does, for a generated factory" (drawn: Sample) with scenarios {
+  sample = each(variants(drawn))
   with_tool(
     () => for minute in [0, 2, 5, 9] {
       expect printout(sample, "ready", "--at 00:0{minute} --max-firings 20")
@@ -195,7 +201,8 @@ test "ready prints what the model does, for a generated factory" (sample: Sample
   )
 }
 
-test "run prints what the model does, for a generated factory" (sample: Sample) with scenarios {
+test "run prints what the model does, for a generated factory" (drawn: Sample) with scenarios {
+  sample = each(variants(drawn))
   with_tool(
     () => for minute in [0, 4, 7, 25] {
       expect printout(sample, "run", "--until 00:{minute.zero_pad(2)} --max-firings 20")

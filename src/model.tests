@@ -2,7 +2,11 @@
 // code. It looks at every minute, and tries every way of giving tokens to every step.
 import ./sample { Conserved, Demand, Grade, Operator, Rack, Recipe, Sample }
 
+// What a load took of the item at `from`, and what that left.
+pub data Scoop { from: Int, grams: Int, left: Int }
+
 // Only leaf has a grade. `parents` are the positions of the items that this one was made from.
+// A load is an item with `scoops` and no grade, which is taken as soon as it's made.
 pub data Item {
   place: Text,
   arrives: Int,
@@ -10,9 +14,11 @@ pub data Item {
   grade: Grade? = none,
   plucked: Int = 0,
   parents: List<Int> = [],
+  scoops: List<Scoop> = [],
   is_taken: Bool = false,
 }
 
+// Until an event has happened, `taken` has a load's oldest batch in place of the load.
 pub data Event { minute: Int, step: Int, taken: List<Int> }
 pub type Stop = finished | cut_off | broken_total | firing_limit
 
@@ -25,13 +31,13 @@ pub fn play(sample: Sample, last_minute: Int, max_firings: Int) -> Outcome {
     while ready(sample, items, clock).first() is some(event) {
       if events.size == max_firings { return Outcome { items, events, stop: :firing_limit, clock } }
 
-      after = fired(sample.recipes[event.step], event, items)
+      (after, happened) = fired(sample.recipes[event.step], event, items)
       if sample.conserved.any(total => measure(total, after) != measure(total, items)) {
         return Outcome { items, events, stop: :broken_total, clock }
       }
 
       items = after
-      events.push(event)
+      events.push(happened)
     }
   }
 
@@ -102,6 +108,7 @@ pub fn ways_to_fill(
   chosen: List<Int> = [],
 ) -> List<List<Int>> {
   slot = slots.get(chosen.size) else return [chosen]
+  if not can_load(recipe, slot, items, minute) { return [] }
 
   var ways = List<List<Int>>()
   for at, item in items {
@@ -111,6 +118,29 @@ pub fn ways_to_fill(
   }
 
   ways
+}
+
+// This is true of any slot that isn't a load.
+pub fn can_load(recipe: Recipe, slot: Int, items: [Item], minute: Int) -> Bool {
+  limits = recipe.load_at(slot) else return true
+  matching = items.filter(item => fits(recipe, slot, item, minute))
+  matching.sum(item => item.grams) >= limits.least
+    or limits.patience is some(wait) and matching.any(item => item.arrives + wait <= minute)
+}
+
+// Lines up every matching gram, oldest first, and loads as many as fit.
+pub fn scoops(recipe: Recipe, slot: Int, items: [Item], minute: Int) -> List<Scoop> {
+  limits = recipe.load_at(slot) else return []
+  grams = List
+    .filled_by(items.size, at => Int(at))
+    .filter(at => fits(recipe, slot, items[at], minute))
+    .sorted_by(at => (items[at].plucked, items[at].arrives))
+    .flat_map(at => List.filled(items[at].grams, at))
+  loaded = grams.first_items(limits.least + limits.room)
+  Set.of(loaded).keys().map(from => {
+    count = loaded.count(at => at == from)
+    Scoop { from, grams: count, left: items[from].grams - count }
+  })
 }
 
 // A recipe's slots are its batches and then its machines.
@@ -134,10 +164,28 @@ fn compare(left: Int, operator: Operator, right: Int) -> Bool {
   operator.symbol.has(if left < right { '<' } else if left > right { '>' } else { '=' })
 }
 
-pub fn fired(recipe: Recipe, event: Event, take items: List<Item>) -> List<Item> {
+pub fn fired(recipe: Recipe, event: Event, take items: List<Item>) -> (List<Item>, Event) {
+  var taken = event.taken
+  for slot, batch in recipe.batches {
+    load = scoops(recipe, slot, items, event.minute)
+    plucked = load.map(scoop => items[scoop.from].plucked).min() else continue
+    for scoop in load {
+      items[scoop.from].grams = scoop.left
+      items[scoop.from].is_taken = scoop.left == 0
+    }
+
+    taken[slot] = items.size
+    grams = load.sum(scoop => scoop.grams)
+    items.push(Item { place: batch.bin.name, arrives: event.minute, grams, plucked, scoops: load })
+  }
+
   arrives = event.minute + recipe.delay
-  inputs = event.taken.map(at => Item { ..items[at], arrives, parents: [at] })
-  for at in event.taken { items[at].is_taken = true }
+  inputs = taken.map(at => {
+    grade: Grade? = if items[at].scoops.is_empty() { items[at].grade } else { :green }
+    Item { ..items[at], arrives, grade, parents: [at], scoops: [] }
+  })
+
+  for at in taken { items[at].is_taken = true }
 
   items.append(processed(recipe, inputs).filter(item => item.grams > 0))
   for at, machine in recipe.machines {
@@ -145,7 +193,7 @@ pub fn fired(recipe: Recipe, event: Event, take items: List<Item>) -> List<Item>
     items.push(Item { ..inputs[recipe.batches.size + at], place: rack.name })
   }
 
-  items
+  (items, Event { ..event, taken })
 }
 
 // Returns what becomes of the leaf among `inputs`.
@@ -211,7 +259,7 @@ pub fn measure(total: Conserved, items: [Item]) -> Int {
   }
 }
 
-// `family` is the position of the lot or the blend that an item descends from.
+// `family` is the position of the lot, the load or the blend that an item descends from.
 pub data Label { name: Text, family: Int }
 
 pub fn labels(items: [Item]) -> List<Label> {
@@ -219,6 +267,7 @@ pub fn labels(items: [Item]) -> List<Label> {
   for at, item in items {
     found.push(match item.parents {
       _ if item.place == "water" => Label { name: "waste", family: at }
+      _ if not item.scoops.is_empty() => Label { name: numbered(edit counts, "load."), family: at }
       [] if item.grade is none => Label { name: numbered(edit counts, "{item.place}#"), family: at }
       [] => Label { name: "lot{at}", family: at }
       [parent] if is_split(items, parent) => {

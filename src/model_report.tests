@@ -1,7 +1,7 @@
 // What the commands should print about the model's runs, written from README.md and NOTES.md. It
 // calls none of the program's code, and leaves out the spaces that line columns up.
 import ./model { Event, Item, Label, Outcome, fits, meets, ways_to_fill }
-import ./sample { Conserved, Recipe, Sample, kg, where_clause }
+import ./sample { Conserved, Recipe, Sample, kg }
 
 // A factory at the minute that's being reported on.
 data Scene { sample: Sample, items: List<Item>, labels: List<Label>, now: Int }
@@ -63,11 +63,12 @@ fn Scene.waiting_in(self, place: Str) -> List<Int> {
 
 fn Scene.histories(self, events: [Event]) -> Text {
   var rows: List<Text> = ["BATCH START END STEP WAITED WITH RESULT"]
-  leaves = @positions().filter(at => @items[at].grade is not none)
+  leaves = @positions().filter(at => @items[at].place is "shed" | "loft")
   for name in Set.of(leaves.sorted_by(at => @labels[at].family).map(at => copy @labels[at].name)) {
     stages = leaves.filter(at => @labels[at].name == name)
-    rows.push(@origin_row(name, @items[stages[0]]))
+    rows.push(@origin_row(name, stages[0]))
     for at in stages {
+      rows.append(@loaded_rows(at))
       for event in events.filter(each => each.taken.has(at)) { rows.push(@event_row(event, at)) }
     }
   }
@@ -75,10 +76,34 @@ fn Scene.histories(self, events: [Event]) -> Text {
   section("Batch histories", rows)
 }
 
-fn Scene.origin_row(self, name: Str, item: Item) -> Text {
+fn Scene.origin_row(self, name: Str, at: Int) -> Text {
+  item = @items[at]
+  age = "{item.arrives - item.plucked}m old"
+  if not item.scoops.is_empty() {
+    batches = @names(item.scoops.map(scoop => scoop.from))
+    return "{name} {clock(item.arrives)} (made) {batches} {kg(item.grams)} from {item.place}, {age}"
+  }
+
   origin = if item.parents.is_empty() { "(intake)" } else { "(made) {@names(item.parents)}" }
-  result = "{@due(item.arrives)} {placed(item)}, {item.arrives - item.plucked}m old"
+  result = "{@due(item.arrives)} {@placed(at)}, {age}"
   "{name} {clock(item.arrives)} {origin} {result}"
+}
+
+fn Scene.loaded_rows(self, own: Int) -> List<Text> {
+  var rows = List<Text>()
+  for at, load in @items {
+    scoop = load.scoops.first_where(each => each.from == own) else continue
+    stays = if scoop.left == 0 { "" } else { "; {kg(scoop.left)} stays" }
+    result = "{kg(scoop.grams)} into {@labels[at].name}{stays}"
+    rows.push("{clock(load.arrives)} (loaded) {@waited(own, load.arrives)} {result}")
+  }
+
+  rows
+}
+
+fn Scene.waited(self, at: Int, minute: Int) -> Text {
+  wait = minute - @items[at].arrives
+  if wait == 0 { "" } else { "{wait}m" }
 }
 
 fn Scene.event_row(self, event: Event, own: Int) -> Text {
@@ -87,15 +112,14 @@ fn Scene.event_row(self, event: Event, own: Int) -> Text {
     if not item.parents.has(own) { continue }
     name = @labels[at].name
     label = if name == @labels[own].name or name == "waste" { "" } else { "{name}:" }
-    results.push("{label} {placed(item)}")
+    results.push("{label} {@placed(at)}")
   }
 
   // A sample's step puts all of a batch, or none of it.
   if results.is_empty() { results.push("{kg(@items[own].grams)} put nowhere") }
 
   end = event.minute + @sample.recipes[event.step].delay
-  wait = event.minute - @items[own].arrives
-  waited = if wait == 0 { "" } else { "{wait}m" }
+  waited = @waited(own, event.minute)
   others = @names(event.taken.filter(at => at != own))
   "{clock(event.minute)} {clock(end)} step{event.step} {waited} {others}"
     + " {@due(end)} {results.join("; ")}"
@@ -105,7 +129,12 @@ fn Scene.due(self, minute: Int) -> Str {
   if minute > @now { "due:" } else { "" }
 }
 
-fn placed(item: Item) -> Text { "{kg(item.grams)} {grade_of(item)} in {item.place}" }
+// Describes an item as it arrived, before any load took from it.
+fn Scene.placed(self, at: Int) -> Text {
+  item = @items[at]
+  scoops = @items.flat_map(load => load.scoops.filter(scoop => scoop.from == at))
+  "{kg(item.grams + scoops.sum(scoop => scoop.grams))} {grade_of(item)} in {item.place}"
+}
 
 fn Scene.places(self) -> Text {
   var rows = List<Text>()
@@ -159,7 +188,21 @@ fn Scene.ready_row(self, event: Event) -> Text {
   leaf = age.map(minutes => "leaf {minutes}m old") else "no leaf"
   priority = @sample.recipes[event.step].priority
   mark = @change(event).map(change => "; {change}") else ""
-  "step{event.step} priority {priority} {leaf} takes {@names(event.taken)}{mark}"
+  "step{event.step} priority {priority} {leaf} takes {@takings(event)}{mark}"
+}
+
+fn Scene.takings(self, event: Event) -> Text {
+  var names = List<Text>()
+  for slot, at in event.taken {
+    scoops = model.scoops(@sample.recipes[event.step], slot, @items, @now)
+    if scoops.is_empty() { names.push(@labels[at].name) }
+    for scoop in scoops {
+      weight = if scoop.left == 0 { "" } else { "{kg(scoop.grams)} of " }
+      names.push("{weight}{@labels[scoop.from].name}")
+    }
+  }
+
+  names.join(", ")
 }
 
 // A slot goes without if it can't be filled together with the earlier ones that can.
@@ -185,17 +228,32 @@ fn Scene.wants(self, recipe: Recipe, at: Int) -> Bool {
 
 fn Scene.lack(self, recipe: Recipe, slot: Int) -> Text {
   text = if recipe.batches.get(slot) is some(batch) {
-    "lacks leaf{slot} from {batch.bin.name}{where_clause(batch.demands)}: "
-      + @shortage(recipe, slot, batch.bin.name)
+    "lacks {recipe.take_text(slot)}: " + @shortage(recipe, slot, batch.bin.name)
   } else {
     at = slot - recipe.batches.size
     rack = recipe.machines[at].rack
     "lacks machine{at} from {rack.name}: {@shortage(recipe, slot, rack.name)}"
   }
 
-  promise = @promises(recipe).first_where(each => each.slot == slot) else return text
-  "{text}; one is due at {clock(promise.minute)}"
+  minute = @due_minute(recipe, slot) else return text
+  "{text}; one is due at {clock(minute)}"
 }
+
+fn Scene.due_minute(self, recipe: Recipe, slot: Int) -> Int? {
+  if recipe.load_at(slot) is none {
+    return @promises(recipe).first_where(each => each.slot == slot)?.minute
+  }
+
+  for minute in @now + 1..=@now + horizon {
+    if model.can_load(recipe, slot, @items, minute) { return minute }
+  }
+
+  none
+}
+
+// Every item arrives within 6 minutes, and after 7 more it's older, and has waited longer, than any
+// sample asks.
+const horizon = 13
 
 data Promise { slot: Int, item: Int, minute: Int }
 
@@ -203,7 +261,7 @@ data Promise { slot: Int, item: Int, minute: Int }
 fn Scene.promises(self, recipe: Recipe) -> List<Promise> {
   missing = @missing_slots(recipe)
   var promises = List<Promise>()
-  for slot in missing {
+  for slot in missing.filter(each => recipe.load_at(each) is none) {
     slots = promises.map(promise => promise.slot) + [slot]
     promises = @soonest_promises(recipe, missing, slots) else promises
   }
@@ -227,8 +285,7 @@ fn Scene.soonest_promises(
     return if ways.any(way => not made.any(promise => way.has(promise.item))) { made } else { none }
   }
 
-  // Every item arrives within 6 minutes, and after 7 more it's older than any sample asks.
-  for minute in @now + 1..=@now + 13 {
+  for minute in @now + 1..=@now + horizon {
     for at, item in @items {
       is_due = fits(recipe, slot, item, minute) and not fits(recipe, slot, item, minute - 1)
       if not is_due or made.any(promise => promise.item == at) { continue }
@@ -245,7 +302,10 @@ fn Scene.shortage(self, recipe: Recipe, slot: Int, place: Str) -> Text {
   present = @waiting_in(place)
   suitable = present.filter(at => fits(recipe, slot, @items[at], @now))
   if present.is_empty() { return "none is there" }
-  if not suitable.is_empty() { return "the step already needs {@names(suitable)}" }
+  if not suitable.is_empty() {
+    if recipe.load_at(slot) is none { return "the step already needs {@names(suitable)}" }
+    return "only {kg(suitable.sum(at => @items[at].grams))} matches"
+  }
 
   oldest = @items[present[0]]
   unmet = recipe.batches[slot].demands.filter(demand => not meets(oldest, demand, @now))
@@ -279,12 +339,12 @@ fn Scene.verdict(self, outcome: Outcome) -> (Int, Text) {
 fn Scene.breach(self) -> Text {
   event = @ready()[0]
   change = @change(event) else panic("the model stopped at a broken total")
-  "step{event.step} (taking {@names(event.taken)}) {change}"
+  "step{event.step} (taking {@takings(event)}) {change}"
 }
 
 // Names the first total that the event would change, if it came next.
 fn Scene.change(self, event: Event) -> Text? {
-  after = model.fired(@sample.recipes[event.step], event, @items)
+  (after, _) = model.fired(@sample.recipes[event.step], event, @items)
   for at, total in @sample.conserved {
     (from, to) = (amount(total, @items), amount(total, after))
     if from != to {

@@ -205,7 +205,10 @@ fn Run.outcome(self, ending: Ending) -> Outcome {
   }
 }
 
-test "a generated factory runs just as it does in the plain model" (sample: Sample) {
+// The model cuts a batch in place and has no token for what stays, so runs with loads are compared
+// by what they print, in main.tests.
+test "a generated factory runs just as it does in the plain model" (drawn: Sample) {
+  sample = drawn.without_loads()
   last_minute = each(3, 6, 9, 25)
   max_firings = 20
   var run = helpers.start_sample(sample).0

@@ -30,7 +30,10 @@ pub type Fate =
   | blended(Helping)    // All such helpings of the step go to the loft together, as fine.
   | dropped
 
-pub data BatchUse { bin: Bin, demands: Demands, fate: Fate }
+// A load weighs from `least` to `least + room`.
+pub data Limits { least: LotGrams, room: Small, patience: Small? }
+
+pub data BatchUse { bin: Bin, demands: Demands, fate: Fate, limits: Limits? }
 pub data MachineUse { rack: Rack, returned_to: Rack? }
 pub type BatchUses = List<BatchUse> where it.size <= 3
 pub type MachineUses = List<MachineUse> where it.size <= 2
@@ -59,6 +62,24 @@ pub data Sample {
   lots: [Lot; 7],
   machines_per_rack: MachineCount,
   conserved: ConservedTotals,
+}
+
+// A slot is only a load if it has its bin to itself, since a net that shares one is refused.
+pub fn Recipe.load_at(self, slot: Int) -> Limits? {
+  batch = try @batches.get(slot)
+  if @batches.count(other => other.bin == batch.bin) == 1 { batch.limits } else { none }
+}
+
+pub fn Sample.without_loads(self) -> Sample {
+  var plain = copy self
+  for edit recipe in plain.recipes {
+    recipe = Recipe {
+      ..recipe,
+      batches: recipe.batches.map(batch => BatchUse { ..batch, limits: none }),
+    }
+  }
+
+  plain
 }
 
 pub fn Sample.net_text(self) -> Text {
@@ -90,14 +111,17 @@ fn Recipe.step_text(self, name: Str) -> Text {
   var text = "step {name} lasts {@delay}m, priority {@priority}\n", blended = List<Text>()
   for at, batch in @batches {
     leaf = "leaf{at}"
-    text += "take {leaf} from {batch.bin.name}{where_clause(batch.demands)}\n"
-    text += batch.fate.puts_text(leaf)
+    wait = @load_at(at)?.patience.map(minutes => ", or less after {minutes}m") else ""
+    text += "take {@take_text(at)}{wait}\n"
+    text += batch.fate.puts_text(leaf, @regrading(at))
     if batch.fate is :blended(helping) { blended.push(helping.portion_text(leaf)) }
   }
 
   if not blended.is_empty() { text += "put {blended.join(" + ")} into loft as fine\n" }
   for at, batch in @batches {
-    if batch.fate is :blended(:share(_) | :up_to(_)) { text += "put rest of leaf{at} into shed\n" }
+    if batch.fate is :blended(:share(_) | :up_to(_)) {
+      text += "put rest of leaf{at} into shed{@regrading(at)}\n"
+    }
   }
 
   for at, machine in @machines {
@@ -108,7 +132,18 @@ fn Recipe.step_text(self, name: Str) -> Text {
   text
 }
 
-pub fn where_clause(demands: [Demand]) -> Text {
+pub fn Recipe.take_text(self, slot: Int) -> Text {
+  batch = @batches[slot]
+  weights = @load_at(slot).map(load => "{kg(load.least)} to {kg(load.least + load.room)} of ")
+  "{weights else ""}leaf{slot} from {batch.bin.name}{where_clause(batch.demands)}"
+}
+
+// Where a batch would keep its grade, a load is put as green.
+fn Recipe.regrading(self, slot: Int) -> Str {
+  if @load_at(slot) is none { "" } else { " as green" }
+}
+
+fn where_clause(demands: [Demand]) -> Text {
   if demands.is_empty() { return "" }
 
   conditions = demands.map(demand => match demand {
@@ -125,12 +160,14 @@ pub fn kg(grams: Int) -> Text {
   if grams == 0 { "0 kg" } else { "0{".{grams.zero_pad(3)}".trim_chars("0")} kg" }
 }
 
-fn Fate.puts_text(self, leaf: Str) -> Text {
+fn Fate.puts_text(self, leaf: Str, grade: Str) -> Text {
   match self {
-    :moved(bin) => "put {leaf} into {bin.name}\n"
+    :moved(bin) => "put {leaf} into {bin.name}{grade}\n"
     :sifted(share) => "put {share}% of {leaf} into loft as fine\nput {leaf} into shed as coarse\n"
-    :dried(share) => "put {share}% of {leaf} into water\nput {100 - share}% of {leaf} into loft\n"
-    :charged(grams) => "put up to 0.00{grams} kg of {leaf} into loft\nput {leaf} into shed\n"
+    :dried(share) =>
+      "put {share}% of {leaf} into water\nput {100 - share}% of {leaf} into loft{grade}\n"
+    :charged(grams) =>
+      "put up to 0.00{grams} kg of {leaf} into loft{grade}\nput {leaf} into shed{grade}\n"
     :blended(_) | :dropped => ""
   }
 }
