@@ -114,3 +114,45 @@ NET
     expect_text out "Finished at 07:00, after $firings firings."
   done
 done
+
+# The heaviest batch there can be is cut as often as the default limit allows.
+cat > loads.net <<'NET'
+grades coarse, fine
+place waiting holds batches
+place rolled holds batches
+place rollers holds 4 machines
+intake goes into waiting
+
+step roll lasts 30m
+  take 10000 kg to 10000 kg of leaf from waiting
+  take roller from rollers
+  put leaf into rolled as fine
+  put roller into rollers
+
+conserve leaf = weight of everything
+NET
+
+printf 'batch,arrives,kg,grade,age\nUva,06:00,1000000000,coarse,0m\n' > intake.csv
+expect_exit 0 timeout 20 "$PROGRAM" run loads.net intake.csv
+expect_text out '10000 kg into load.99999; 10000 kg stays'
+expect_text out 'Finished at 02:00+521, after 100,000 firings.'
+
+# A load mustn't slow the other steps while 100,000 batches pile up for it. It's short of a machine,
+# or of leaf that's old enough, or of leaf that's young enough.
+for takes in \
+  '1 kg to 1000000000 kg of tea from rolled\n  take a, b, c, d, e from rollers' \
+  '1000000000 kg to 1000000000 kg of tea from rolled where age > 100d, or less after 900d' \
+  '900000000 kg to 900000000 kg of tea from rolled where age < 300d, or less after 300d'
+do
+  { cat loads.net; printf 'step ship lasts 1h, priority 1\n  take %b\n' "$takes"; } > ship.net
+  expect_exit 0 timeout 20 "$PROGRAM" ready ship.net intake.csv --at 01:59+521
+  expect_text out 'ship  lacks'
+  expect_text out 'At 01:59+521, 0 steps can fire.'
+done
+
+# One load takes all of those batches, but for a gram.
+{ cat loads.net; echo 'step ship lasts 1h'; } > ship.net
+echo '  take 999999999 kg to 999999999.999 kg of tea from rolled' >> ship.net
+expect_exit 1 timeout 20 "$PROGRAM" run ship.net intake.csv --max-firings 100001
+expect_text err 'load.99999, 9999.999 kg of load.100000) would change'
+expect_text err 'from 1000000000 kg to 0.001 kg'
