@@ -55,7 +55,7 @@ pub fn Token.is_waiting(self, now: Time) -> Bool { @taken_by is none and @arrive
 pub fn Token.waiting_since(self) -> Time { @cut_from?.time else @arrives }
 
 // Returns whether the batch has waited long enough to go in a light load.
-pub fn Token.is_overdue(self, limits: LoadLimits, now: Time) -> Bool {
+fn Token.is_overdue(self, limits: LoadLimits, now: Time) -> Bool {
   limits.patience is some(patience) and now - @waiting_since() >= patience
 }
 

@@ -6,12 +6,13 @@ import ./net { Take }
 import ./timeline { Timeline }
 import ./units { Time }
 
-// `grams` is what the matching batches weigh, and `overdue` is how many have waited long enough.
-pub type Gauge { pub readonly wanted: Take, ages: AgeRange, grams: Timeline, overdue: Timeline }
+// `worth` is what the matching batches weigh, except that one whose wait is over counts as a whole
+// load.
+pub type Gauge { pub readonly wanted: Take, ages: AgeRange, worth: Timeline }
 
 pub fn Gauge.new(wanted: Take) -> Gauge {
   ages = condition.age_range(wanted.conditions)
-  Gauge { wanted, ages, grams: Timeline.new(), overdue: Timeline.new() }
+  Gauge { wanted, ages, worth: Timeline.new() }
 }
 
 // Counts a token in if `sign` is 1, or out again if it's -1.
@@ -24,9 +25,10 @@ pub fn Gauge.count(edit self, token: Token, sign: Int) {
   if token.place != @wanted.place or not @wanted.matches(token.content, start) { return }
 
   too_old = @ages.oldest.map(age => leaf.plucked + age + 1)
-  add_between(edit @grams, start, too_old, sign * leaf.grams)
+  add_between(edit @worth, start, too_old, sign * leaf.grams)
   if limits.patience is some(patience) {
-    add_between(edit @overdue, max(start, token.waiting_since() + patience), too_old, sign)
+    overdue = max(start, token.waiting_since() + patience)
+    add_between(edit @worth, overdue, too_old, sign * (limits.least - leaf.grams))
   }
 }
 
@@ -38,10 +40,8 @@ fn add_between(edit timeline: Timeline, start: Time, until: Time?, amount: Int) 
 // An ordinary take has no load to wait for, so its gauge is always ready.
 pub fn Gauge.is_ready(self, time: Time) -> Bool {
   limits = @wanted.load else return true
-  @grams.at(time) >= limits.least or @overdue.at(time) > 0
+  @worth.at(time) >= limits.least
 }
 
 // Returns the first minute after `now` at which `is_ready` may be different.
-pub fn Gauge.next_change(self, now: Time) -> Time? {
-  units.sooner(@grams.next_change(now), @overdue.next_change(now))
-}
+pub fn Gauge.next_change(self, now: Time) -> Time? { @worth.next_change(now) }

@@ -186,7 +186,7 @@ pub fn Queues.next_ripening(self, now: Time) -> Time? {
 
       invariant every each in row[..index] { each.gains_nothing(now, first) }
 
-      first = units.sooner(first, queue.next_ripening(now))
+      if queue.next_ripening(now) is some(ripe) { first = min(first else ripe, ripe) }
     }
   }
 

@@ -23,12 +23,6 @@ pub spec fn is_between(from: Time, time: Time, until: Time?) -> Bool {
   from <= time and if until is some(end) { time < end }
 }
 
-// None means never.
-pub fn sooner(one: Time?, other: Time?) -> Time? {
-  time = one else return other
-  min(time, other else time)
-}
-
 // Reads digits with at most `places` decimals. Unlike `decimal.read`, it takes no sign or exponent.
 fn parse_decimal(text: Str, places: Int) -> Int? {
   if not text.bytes.all(byte => byte.is_digit() or byte == '.') { return none }
