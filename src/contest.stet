@@ -1,7 +1,7 @@
 // Decides which step goes first when several can fire.
 import ./floor { Floor, TokenId, plucked }
 import ./net { Net, Step, StepId }
-import ./pick { Pick, ids_of }
+import ./pick { Pick, tokens_in }
 import ./token { Content }
 import ./units { Time }
 
@@ -17,15 +17,16 @@ pub spec fn earliest_plucking(floor: Floor, ids: [TokenId]) -> Time {
   claim result <= Int.max_value()
   claim result == Int.max_value() or any id in ids { result == plucked(floor.tokens.get(Int(id))) }
 
-  ids.map(id => plucked(floor.tokens.get(Int(id)))).min() else Int.max_value()
+  last = ids.last() else return Int.max_value()
+  min(earliest_plucking(floor, ids[..ids.size - 1]), plucked(floor.tokens.get(Int(last))))
 }
 
-// The brief's rule: this step can fire with these tokens, and no step could fire, with any choice
+// The brief's rule: this step can fire with these picks, and no step could fire, with any choice
 // of tokens, that has a higher priority, or the same priority and older leaf.
 pub spec fn is_best(floor: Floor, net: Net, step_id: StepId, picks: [Pick], now: Time) -> Bool {
-  taken = ids_of(picks)
+  taken = tokens_in(picks)
   step = net.steps.get(Int(step_id)) else return false
-  floor.is_way(taken, step, now) and every rival in net.steps {
+  floor.are_right_picks(picks, step, now) and every rival in net.steps {
     every other: List<TokenId> {
       if floor.is_way(other, rival, now) {
         step.priority > rival.priority
@@ -58,11 +59,12 @@ pub data Bid { rank: Rank, picks: List<Pick> }
 // Whether the bid is true of its step, and has the oldest leaf that the step could take.
 pub spec fn Bid.is_honest(self, floor: Floor, net: Net, now: Time) -> Bool {
   step = net.steps.get(Int(@rank.step)) else return false
-  floor.is_way(ids_of(@picks), step, now)
+  floor.are_right_picks(@picks, step, now)
+    and (any way: List<TokenId> { floor.is_way(way, step, now) })
     and @rank.priority == step.priority
-    and (@rank.oldest_leaf else Int.max_value()) == earliest_plucking(floor, ids_of(@picks))
+    and (@rank.oldest_leaf else Int.max_value()) == earliest_plucking(floor, tokens_in(@picks))
     and every other: List<TokenId> {
-      if floor.is_way(other, step, now) { is_as_old(floor, ids_of(@picks), other) }
+      if floor.is_way(other, step, now) { is_as_old(floor, tokens_in(@picks), other) }
     }
 }
 

@@ -1,9 +1,9 @@
 // The factory floor: every token that there has ever been, and every firing. Nothing is removed, so
 // this is the run's history too. Only `Floor.fire` can take a token.
-part floor_loads, floor_terms
+part floor_loads, floor_terms, load_terms, proofs/floor
 
 import ./net { LoadLimits, Net, PlaceId, Step, StepId, Take, Total, puts_no_machine_twice }
-import ./pick { Load, Pick, ids_of }
+import ./pick { Load, Pick, ids_of, tokens_in }
 import ./production { Source }
 import ./token { Content, Leaf }
 import ./units { Grams, Time }
@@ -33,11 +33,11 @@ pub data Firing { step: StepId, start: Time, end: Time, picks: List<Pick>, made:
 pub type Floor { pub readonly tokens: List<Token> = [], pub readonly firings: List<Firing> = [] }
   // No token is taken twice: each names the one firing that took it, and is in its list only once.
   claim every at, firing in @firings {
-    every i, id in ids_of(firing.picks) {
+    every i, id in tokens_in(firing.picks) {
       Int(id) < @tokens.size
         and @tokens[id].taken_by is some(taker)
         and Int(taker) == at
-        and not ids_of(firing.picks)[..i].has(id)
+        and not tokens_in(firing.picks)[..i].has(id)
     }
   }
   claim @tokens.size <= 1 << 32  // Every token has an id.
@@ -67,6 +67,12 @@ pub fn Token.can_fill(self, wanted: Take, now: Time) -> Bool {
 
 // Returns whether `picks` can fill the takes, with no token in them twice.
 pub fn Floor.can_take(self, takes: [Take], picks: [Pick], now: Time) -> Bool {
+  claim if result {
+    tokens_in(picks).all_distinct(id => id)
+      and @accounts_for_all(picks)
+      and every id in tokens_in(picks) { @waiting(id, now) is not none }
+  }
+
   picks.size == takes.size
     and (every at, pick in picks { @can_fill(pick, takes[at], now) })
     and are_distinct(ids_of(picks))
@@ -82,8 +88,13 @@ fn Floor.can_fill(self, pick: Pick, wanted: Take, now: Time) -> Bool {
 }
 
 fn are_distinct(ids: [TokenId]) -> Bool {
+  claim result == ids.all_distinct(id => id)
+
   var seen = Set<TokenId>()
-  for id in ids {
+  for at, id in ids {
+    invariant ids[..at].all_distinct(each => each)
+    invariant every each: TokenId { seen.has(each) == ids[..at].has(each) }
+
     if not seen.add(id) { return false }
   }
 
@@ -112,6 +123,8 @@ pub fn Floor.contents_of(self, ids: [TokenId]) -> List<Content> {
 
 // Returns what a step's puts share out.
 pub fn Floor.inputs(self, picks: [Pick]) -> List<Content> {
+  claim @are_inputs(result, picks)
+
   picks.map(pick => match pick {
     :whole(id) => copy @tokens[id].content
     :load(load) => Content.batch(@leaf_of(load))
@@ -120,28 +133,44 @@ pub fn Floor.inputs(self, picks: [Pick]) -> List<Content> {
 
 // Returns the tokens that a step would make from `picks`, and then what would stay of them.
 fn Floor.outputs(self, step: Step, picks: [Pick], now: Time) -> List<Token> {
-  spec taken = ids_of(picks)
-  claim are_made_by(result, step, @inputs(picks), now)
-  claim weight_in(result) <= taken.sum(id => @tokens[id].content.grams())
-  claim if production.puts_all_leaf(step.puts, @inputs(picks)) {
-    weight_in(result) == taken.sum(id => @tokens[id].content.grams())
+  spec taken = tokens_in(picks)
+  claim @are_outputs(result, step, picks, @inputs(picks), now)
+  claim every token in result { token.taken_by is none and token.arrives >= now }
+  claim if @accounts_for_all(picks) { weight_in(result) <= taken.sum(id => @grams_of(id)) }
+  claim if @accounts_for_all(picks) and production.puts_all_leaf(step.puts, @inputs(picks)) {
+    weight_in(result) == taken.sum(id => @grams_of(id))
   }
 
   claim if puts_no_machine_twice(step.puts) {
     every name: Text {
-      copies_in(result, name) <= taken.count(id => @tokens[id].content.is_machine(name))
+      copies_in(result, name) <= taken.count(id => @is_machine(id, name))
     }
   }
 
-  var tokens = production.produce(step.puts, @inputs(picks)).map(product => Token {
+  inputs = @inputs(picks)
+  proof @inputs_add_up(inputs, picks)
+  products(step, inputs, now) + @remainders(picks, now)
+}
+
+fn products(step: Step, inputs: [Content], now: Time) -> List<Token> {
+  claim are_made_by(result, step, inputs, now)
+  claim weight_in(result) <= inputs.sum(input => input.grams())
+  claim if production.puts_all_leaf(step.puts, inputs) {
+    weight_in(result) == inputs.sum(input => input.grams())
+  }
+
+  claim if puts_no_machine_twice(step.puts) {
+    every name: Text {
+      copies_in(result, name) <= inputs.count(input => input.is_machine(name))
+    }
+  }
+
+  production.produce(step.puts, inputs).map(product => Token {
     content: product.content,
     place: product.place,
     arrives: now + step.delay,
     sources: product.sources,
   })
-
-  tokens.append(picks.filter_map(pick => @remainder(pick, now)))
-  tokens
 }
 
 // Returns the first conserved total that would change if `outputs` took the place of `picks`.
@@ -152,7 +181,7 @@ fn Floor.first_broken_total(
   picks: [Pick],
   outputs: [Token],
 ) -> BrokenTotal? {
-  claim @is_true_refusal(result, net, ids_of(picks), outputs)
+  claim @is_true_refusal(result, net, tokens_in(picks), outputs)
 
   taken = ids_of(picks)
   for total in net.totals {
@@ -167,7 +196,7 @@ fn Floor.first_broken_total(
 
 // Returns what `fire` would fail with, or none if it would succeed.
 pub fn Floor.refusal(self, net: Net, step: StepId, picks: [Pick], now: Time) -> BrokenTotal? {
-  claim @is_true_refusal(result, net, ids_of(picks), @outputs(net.steps[step], picks, now))
+  claim @is_true_refusal(result, net, tokens_in(picks), @outputs(net.steps[step], picks, now))
 
   @first_broken_total(net, step, picks, @outputs(net.steps[step], picks, now))
 }
@@ -177,7 +206,7 @@ pub fn Floor.fire(edit self, net: Net, step_id: StepId, picks: [Pick], now: Time
   require @can_take(net.steps[step_id].takes, picks, now)
 
   // All the tokens are taken, and no others, or else nothing changes.
-  spec taken = ids_of(picks)
+  spec taken = tokens_in(picks)
   claim if succeeds {
     every id in taken {
       @tokens[id].taken_by is some(taker)
@@ -218,10 +247,11 @@ pub fn Floor.fire(edit self, net: Net, step_id: StepId, picks: [Pick], now: Time
     weight_in(@tokens) == weight_in(old @tokens)
   }
 
-  // What the step puts reaches the floor, in the place that it names and after its delay.
+  // What the step puts reaches the floor, in the place that it names and after its delay. So does
+  // what stays of each batch that's cut, and nothing else.
   claim (old @tokens).size <= @tokens.size
   claim if succeeds {
-    are_made_by(@tokens[(old @tokens).size..], net.steps[step_id], inputs, now)
+    (old self).are_outputs(@tokens[(old @tokens).size..], net.steps[step_id], picks, inputs, now)
   }
 
   // A machine comes back at most once, and only if it was taken, so there are never more of it.

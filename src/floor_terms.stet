@@ -29,11 +29,15 @@ pub spec fn Floor.is_wanted(self, id: TokenId, step: Step, time: Time) -> Bool {
   @waiting(id, time) is some(token) and any wanted in step.takes { token.suits(wanted, time) }
 }
 
-// Whether the step could fire at `time` by taking these tokens.
+// Whether the step could fire at `time`: its loads are ready, and these tokens can begin them and
+// fill its other takes.
 pub spec fn Floor.is_way(self, taken: [TokenId], step: Step, time: Time) -> Bool {
-  taken.size == step.takes.size and taken.all_distinct(id => id) and every at, id in taken {
-    @waiting(id, time) is some(token) and token.suits(step.takes[at], time)
-  }
+  (every wanted in step.takes { @can_load(wanted, time) })
+    and taken.size == step.takes.size
+    and taken.all_distinct(id => id)
+    and every at, id in taken {
+      @waiting(id, time) is some(token) and token.suits(step.takes[at], time)
+    }
 }
 
 // Whether no step could fire at `time`, whichever tokens it chose.
@@ -43,14 +47,16 @@ pub spec fn Floor.is_still(self, net: Net, time: Time) -> Bool {
   }
 }
 
-// Whether a step's tokens were all there when `minute` ended, and it hadn't taken them.
+// Whether a step's loads were ready and its tokens all there when `minute` ended, and it hadn't
+// taken them.
 pub spec fn Floor.stood_still(self, net: Net, minute: Time) -> Bool {
   any step in net.steps {
-    any left: List<TokenId> {
-      left.size == step.takes.size
-        and left.all_distinct(id => id)
-        and every at, id in left { @was_left(id, step.takes[at], minute) }
-    }
+    (every wanted in step.takes { wanted.is_ready_with(@worth_left(wanted, minute)) })
+      and any left: List<TokenId> {
+        left.size == step.takes.size
+          and left.all_distinct(id => id)
+          and every at, id in left { @was_left(id, step.takes[at], minute) }
+      }
   }
 }
 
@@ -140,6 +146,7 @@ spec fn are_made_by(made: [Token], step: Step, inputs: [Content], now: Time) -> 
   made.size == fruitful.size and every i, token in made {
     production.is_as_put(token.content, token.place, fruitful[i], step.puts, inputs)
       and token.arrives == now + step.delay
+      and token.cut_from is none
       and token.taken_by is none
       and production.are_true_sources(token.sources, fruitful[i], step.puts, inputs)
       and production.takes_after_its_sources(

@@ -9,14 +9,25 @@ import ./units { Time }
 // `worth` is what the matching batches weigh, except that one whose wait is over counts as a whole
 // load.
 pub type Gauge { pub readonly wanted: Take, ages: AgeRange, worth: Timeline }
+  claim @ages.sums_up(@wanted.conditions)
+
+pub spec fn Gauge.reading(self, time: Time) -> Int { @worth.number(time) }
 
 pub fn Gauge.new(wanted: Take) -> Gauge {
+  claim result.wanted == wanted and every time: Time { result.reading(time) == 0 }
+
   ages = condition.age_range(wanted.conditions)
   Gauge { wanted, ages, worth: Timeline.new() }
 }
 
+pub type Sign = Int where it == 1 or it == -1
+
 // Counts a token in if `sign` is 1, or out again if it's -1.
-pub fn Gauge.count(edit self, token: Token, sign: Int) {
+pub fn Gauge.count(edit self, token: Token, sign: Sign) {
+  claim @wanted == old @wanted and every time: Time {
+    @reading(time) == (old self).reading(time) + sign * token.worth(@wanted, time)
+  }
+
   limits = @wanted.load else return
   :batch(leaf) = token.content else return
 
@@ -33,15 +44,29 @@ pub fn Gauge.count(edit self, token: Token, sign: Int) {
 }
 
 fn add_between(edit timeline: Timeline, start: Time, until: Time?, amount: Int) {
+  claim every time: Time {
+    timeline.number(time)
+      == (old timeline).number(time) + if units.is_between(start, time, until) { amount } else { 0 }
+  }
+
   timeline.add_from(start, amount)
   if until is some(end) { timeline.add_from(max(start, end), -amount) }
 }
 
 // An ordinary take has no load to wait for, so its gauge is always ready.
 pub fn Gauge.is_ready(self, time: Time) -> Bool {
+  claim result == @wanted.is_ready_with(@reading(time))
+
   limits = @wanted.load else return true
   @worth.at(time) >= limits.least
 }
 
 // Returns the first minute after `now` at which `is_ready` may be different.
-pub fn Gauge.next_change(self, now: Time) -> Time? { @worth.next_change(now) }
+pub fn Gauge.next_change(self, now: Time) -> Time? {
+  claim if result is some(next) { next > now }
+  claim every time: Time {
+    if units.is_between(now, time, result) { @reading(time) == @reading(now) }
+  }
+
+  @worth.next_change(now)
+}

@@ -12,7 +12,8 @@ import ./run { Ending, Run }
 import ./units
 import ./words { InputError }
 
-// Whichever command is run, a step only fires if it's the best of all that could.
+// Whichever command is run, a step only fires if it's the best of all that could, and its
+// loads keep to their rules.
 claim before Floor.fire(floor, net, step, picks, now) {
   contest.is_best(floor, net, step, picks, now)
 }

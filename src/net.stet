@@ -27,6 +27,22 @@ pub data Take {
   load: LoadLimits? = none,
 }
 
+// Whether batches that are worth this much make the take's load ready, if it has one.
+pub spec fn Take.is_ready_with(self, worth: Int) -> Bool {
+  if @load is some(limits) { worth >= limits.least } else { true }
+}
+
+// Whether no load shares its place with another take.
+pub spec fn are_loads_apart(takes: [Take]) -> Bool {
+  every at, wanted in takes {
+    every earlier in 0..at {
+      if takes[earlier].place == wanted.place {
+        takes[earlier].load is none and wanted.load is none
+      }
+    }
+  }
+}
+
 // A percentage is of the batch as it was taken. The rest is what earlier puts have left of it.
 pub type Share = percent(Percent) | up_to(Grams) | rest
 
@@ -87,6 +103,10 @@ pub data Net {
 
 pub spec fn Net.never_copies_a_machine(self) -> Bool {
   every step in @steps { puts_no_machine_twice(step.puts) }
+}
+
+pub spec fn Net.keeps_loads_apart(self) -> Bool {
+  every step in @steps { are_loads_apart(step.takes) }
 }
 
 pub fn Net.find_place(self, name: Str) -> PlaceId? {

@@ -4,7 +4,7 @@ part step_parser, put_parser
 import ./condition { Comparison, Condition }
 import ./net {
   Kind, LoadLimits, Measure, Net, Place, PlaceId, Portion, Put, Share, Step, Take, Total,
-  puts_no_machine_twice,
+  are_loads_apart, puts_no_machine_twice,
 }
 import ./units
 import ./words { InputError, Line }
@@ -12,6 +12,9 @@ import ./words { InputError, Line }
 pub fn parse(text: Str) -> Net {
   // No step puts the same machine back twice.
   claim if succeeds { result.never_copies_a_machine() }
+
+  // No step takes anything else from a place that it loads from.
+  claim if succeeds { result.keeps_loads_apart() }
 
   var lines = Deque<Line>()
   for index, line_text in text.lines() {

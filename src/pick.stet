@@ -12,11 +12,26 @@ pub fn Load.left_of(self, id: TokenId) -> Grams {
 
 pub type Pick = whole(TokenId) | load(Load)
 
-pub fn Pick.ids(self) -> List<TokenId> {
+pub spec fn Pick.tokens(self) -> [TokenId] {
   match self {
     :whole(id) => [id]
     :load(load) => load.batches
   }
 }
 
-pub fn ids_of(picks: [Pick]) -> List<TokenId> { picks.flat_map(pick => pick.ids()) }
+pub spec fn tokens_in(picks: [Pick]) -> [TokenId] { picks.flat_map(pick => pick.tokens()) }
+
+pub fn Pick.ids(self) -> List<TokenId> {
+  claim result == @tokens()
+
+  match self {
+    :whole(id) => [id]
+    :load(load) => load.batches
+  }
+}
+
+pub fn ids_of(picks: [Pick]) -> List<TokenId> {
+  claim result == tokens_in(picks)
+
+  picks.flat_map(pick => pick.ids())
+}

@@ -35,6 +35,16 @@ pub type Queue {
       and suits_but_for_age(token, @wanted)
       and entry.key == position(entry.value, token)
   }
+  claim @gauge.wanted == @wanted
+  claim every time: Time { @gauge.reading(time) == worth_of(@present, @wanted, time) }
+
+pub spec fn worth_of(tokens: SpecMap<TokenId, Token>, wanted: Take, time: Time) -> Int {
+  tokens.entry_list().sum(entry => entry.value.worth(wanted, time))
+}
+
+pub spec fn Queue.can_load(self, time: Time) -> Bool {
+  @wanted.is_ready_with(worth_of(@present, @wanted, time))
+}
 
 spec fn suits_but_for_age(token: Token, wanted: Take) -> Bool {
   token.place == wanted.place and every condition in wanted.conditions {
@@ -95,7 +105,11 @@ pub fn Queue.remove(edit self, id: TokenId, token: Token) {
 }
 
 // Returns false if this take is of a load, and the tokens wouldn't make it ready at `time`.
-pub fn Queue.is_ready(self, time: Time) -> Bool { @gauge.is_ready(time) }
+pub fn Queue.is_ready(self, time: Time) -> Bool {
+  claim result == @can_load(time)
+
+  @gauge.is_ready(time)
+}
 
 // Returns the first `count` tokens that match now, or all of them if there are fewer.
 pub fn Queue.first(self, count: Size, now: Time) -> List<TokenId> {
@@ -135,11 +149,12 @@ pub fn Queue.first(self, count: Size, now: Time) -> List<TokenId> {
   ids
 }
 
-// Whether no token begins to match after `now` and before `until`, or ever if that's none.
+// Whether no token begins to match, and no load becomes ready, after `now` and before `until`, or
+// ever if that's none.
 pub spec fn Queue.gains_nothing(self, now: Time, until: Time?) -> Bool {
   every time: Time {
     if units.is_between(now, time, until) {
-      every id: TokenId {
+      (if @can_load(time) { @can_load(now) }) and every id: TokenId {
         if @can_give(id, time) { @can_give(id, now) }
       }
     }
@@ -152,9 +167,10 @@ pub fn Queue.next_ripening(self, now: Time) -> Time? {
   claim if result is some(ripe) { ripe > now }
   claim @gains_nothing(now, result)
 
-  if @wanted.load is not none { return @gauge.next_change(now) }
-
-  youngest = try @ages.youngest
+  change = @gauge.next_change(now)
+  youngest = @ages.youngest else return change
   var too_young = @waiting.iter().at_least(start_of(now - youngest + 1))
-  (try too_young.next()).key.0 + youngest
+  next = too_young.next() else return change
+  ripe = next.key.0 + youngest
+  min(ripe, change else ripe)
 }

@@ -4,7 +4,7 @@ part proofs/queues
 import ./floor { Token, TokenId, plucked }
 import ./matching
 import ./net { Step, StepId }
-import ./queue { Queue }
+import ./queue { Queue, worth_of }
 import ./units { Time }
 
 // `present` has every token that has been offered and not removed.
@@ -23,11 +23,18 @@ spec fn serves(row: [Queue], step: Step, present: SpecMap<TokenId, Token>) -> Bo
 }
 
 // Whether `taken` has a different token for each of the step's takes, which is present and suits
-// it.
+// it, and the step's loads are ready.
 pub spec fn Queues.is_way(self, taken: [TokenId], step: Step, time: Time) -> Bool {
-  taken.size == step.takes.size and taken.all_distinct(id => id) and every at, id in taken {
-    @present.get(id) is some(token) and token.suits(step.takes[at], time)
-  }
+  @can_load(step, time)
+    and taken.size == step.takes.size
+    and taken.all_distinct(id => id)
+    and every at, id in taken {
+      @present.get(id) is some(token) and token.suits(step.takes[at], time)
+    }
+}
+
+spec fn Queues.can_load(self, step: Step, time: Time) -> Bool {
+  every wanted in step.takes { wanted.is_ready_with(worth_of(@present, wanted, time)) }
 }
 
 pub spec fn Queues.is_wanted(self, id: TokenId, step: Step, time: Time) -> Bool {
@@ -130,6 +137,10 @@ pub fn Queues.is_ready(self, step: StepId, at: Size, time: Time) -> Bool {
 
 // Returns the best `count` tokens for the take at `at`, or all of them if there are fewer.
 pub fn Queues.first(self, step: StepId, at: Size, count: Size, time: Time) -> List<TokenId> {
+  claim @steps.get(Int(step)) is some(own)
+    and own.takes.get(at) is some(wanted)
+    and @are_first(result, count, wanted, time)
+
   @by_step[Int(step)][at].first(count, time)
 }
 

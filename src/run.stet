@@ -3,10 +3,10 @@
 part proofs/run
 
 import ./contest { Bid, Rank }
-import ./floor { BrokenTotal, Floor, Token, TokenId }
+import ./floor { BrokenTotal, Floor, Token, TokenId, plucked, worth_in }
 import ./intake { Delivery }
-import ./net { Net, Place, PlaceId, StepId }
-import ./pick { Load, Pick, ids_of }
+import ./net { Net, Place, PlaceId, Step, StepId, Take }
+import ./pick { Load, Pick, ids_of, tokens_in }
 import ./queue
 import ./queues { Queues }
 import ./units { Grams, Time }
@@ -26,8 +26,9 @@ pub type Run {
   // When the last firing ends. One that puts nothing has no token to wait for.
   busy_until: Time = 0,
 }
-  // No step has ever stood still while the leaf and machines that it needs were there.
+  // No step has ever stood still while its loads were ready and its other tokens were there.
   claim every minute in 0..@now { not @floor.stood_still(@net, minute) }
+  claim @net.keeps_loads_apart()
   // The queues have just the tokens that are waiting, and `on_the_way` has those that are still
   // due.
   claim @queues.steps == @net.steps
@@ -67,6 +68,7 @@ spec fn are_tracked(
 // Returns a run at midnight, with nothing fired yet. The floor's first tokens are the deliveries,
 // in the same order.
 pub fn Run.new(take net: Net, deliveries: [Delivery]) -> Run {
+  proved require net.keeps_loads_apart()
   claim result.net == old net and result.now == 0 and result.floor.firings.is_empty()
   claim every at, delivery in deliveries {
     result.floor.tokens.get(at)
@@ -185,22 +187,38 @@ fn Run.bid_of(self, rank: Rank) -> Bid? {
   chosen = try @queues.choose(rank.step, @now)
   var picks = List<Pick>()
   for at, wanted in @net.steps[rank.step].takes {
+    invariant picks.size == at and every done, pick in picks {
+      @floor.is_right_pick(pick, @net.steps[rank.step].takes[done], @now)
+        and if pick is :whole(id) { id == chosen[done] }
+    }
+
     picks.push(match wanted.load {
       some(limits) => :load(@load_for(rank.step, at, limits.most))
       none => :whole(chosen[at])
     })
   }
 
+  proof @picks_are_right(picks, chosen, @net.steps[rank.step])
   Bid { rank, picks }
 }
 
 // Returns the load for a step's take at `at`. It looks little further down the queue than it loads.
 fn Run.load_for(self, step: StepId, at: Size, most: Grams) -> Load {
+  proved require Int(step) < @net.steps.size and at < @net.steps[step].takes.size
+  spec wanted = @net.steps[step].takes[at]
+  proved require wanted.load?.most == most and @floor.can_load(wanted, @now)
+  claim @floor.is_right_load(result, wanted, @now)
+
+  proof @queues_see_the_floor(@now)
   var count: Size = 1
   loop {
     oldest = @queues.first(step, at, count, @now)
     load = @floor.pack(oldest, most)
-    if load.grams == most or oldest.size < count { return load }
+    if load.grams == most or oldest.size < count {
+      proof @loads_the_oldest(load, oldest, count, wanted)
+      return load
+    }
+
     count *= 2
   }
 }
@@ -300,6 +318,8 @@ fn Run.next_event(self) -> Time? {
   due = @next_due()
   prove every each: Time {
     if units.is_between(@now, each, due) { @queues.is_still(each) == @floor.is_still(@net, each) }
+  } by {
+    @queues_see_the_floor(each)
   }
 
   var time = @now

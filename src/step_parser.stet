@@ -3,7 +3,9 @@ part of parser
 
 // Consumes the step's body from the front of `lines`.
 fn parse_step(edit heading: Line, edit lines: Deque<Line>, net: Net) -> Step {
-  claim if succeeds { puts_no_machine_twice(result.puts) }
+  claim if succeeds {
+    puts_no_machine_twice(result.puts) and are_loads_apart(result.takes)
+  }
 
   var step = parse_heading(edit heading, net)
 
@@ -46,6 +48,9 @@ fn parse_heading(edit line: Line, net: Net) -> Step {
 // take first, second from rolled where grade is fine and age < 3h
 // take 200 kg to 250 kg of leaf from waiting where grade is withered, or less after 45m
 fn parse_takes(edit line: Line, edit step: Step, net: Net) {
+  claim step.puts == old step.puts
+  claim if are_loads_apart(old step.takes) { are_loads_apart(step.takes) }
+
   var load = parse_load_weights(edit line)
   var names = step.takes.map(wanted => copy wanted.name)
   loop {

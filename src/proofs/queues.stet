@@ -8,7 +8,7 @@ spec fn Queues.are_candidates(self, candidates: [List<TokenId>], step: Step, tim
 }
 
 // Whether `options` are the oldest `count` tokens that suit a take, or all of them.
-spec fn Queues.are_first(
+pub spec fn Queues.are_first(
   self,
   options: [TokenId],
   count: Int,
