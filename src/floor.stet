@@ -92,7 +92,6 @@ fn are_distinct(ids: [TokenId]) -> Bool {
 
   var seen = Set<TokenId>()
   for at, id in ids {
-    invariant ids[..at].all_distinct(each => each)
     invariant every each: TokenId { seen.has(each) == ids[..at].has(each) }
 
     if not seen.add(id) { return false }

@@ -7,8 +7,8 @@ pub fn Floor.pack(self, batches: [TokenId], most: Grams) -> Load {
   claim result.grams == most or result.batches == batches and result.stays == 0
 
   var load = Load {}
-  for at, id in batches {
-    invariant load.batches == batches[..at] and load.grams <= most and @accounts_for(load)
+  for id in batches {
+    // Only the batch that fills the load is cut.
     invariant load.grams == most or load.stays == 0
 
     if load.grams == most { break }

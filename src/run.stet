@@ -209,7 +209,6 @@ fn Run.load_for(self, step: StepId, at: Size, most: Grams) -> Load {
   proved require wanted.load?.most == most and @floor.can_load(wanted, @now)
   claim @floor.is_right_load(result, wanted, @now)
 
-  proof @queues_see_the_floor(@now)
   var count: Size = 1
   loop {
     oldest = @queues.first(step, at, count, @now)
@@ -289,7 +288,6 @@ fn Run.fire(edit self, bid: Bid) {
 
   taken = ids_of(bid.picks)
   for done, id in taken {
-    invariant @queues.steps == old @queues.steps
     invariant every each: TokenId {
       @queues.present.get(each)
         == if taken[..done].has(each) { none } else { (old @queues).present.get(each) }

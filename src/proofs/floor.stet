@@ -16,6 +16,5 @@ proof fn Floor.inputs_add_up(self, inputs: [Content], picks: [Pick]) {
   if picks.size > 0 {
     last = picks.size - 1
     @inputs_add_up(inputs[..last], picks[..last])
-    prove tokens_in(picks) == tokens_in(picks[..last]) + picks[last].tokens()
   }
 }

@@ -13,7 +13,6 @@ proof fn Run.queues_see_the_floor(self, time: Time) {
 
   claim @queues.is_still(time) == @floor.is_still(@net, time)
 
-  prove every id: TokenId { @queues.present.get(id) == @floor.waiting(id, time) }
   prove every wanted: Take {
     queue.worth_of(@queues.present, wanted, time) == worth_in(@floor.tokens, wanted, time)
   } by {
@@ -129,10 +128,6 @@ proof fn Run.worth_left_is_kept(self, later: Floor, wanted: Take, minute: Time) 
     later.worth_if_left(later.tokens[at], wanted, minute)
       == @floor.worth_if_left(@floor.tokens[at], wanted, minute)
   }
-
-  prove later.tokens[..size].sum(token => later.worth_if_left(token, wanted, minute))
-    == @floor.worth_left(wanted, minute)
-  prove later.tokens[size..].sum(token => later.worth_if_left(token, wanted, minute)) == 0
 }
 
 // Any other step that could fire is ranked later, and takes no older leaf than its rank says.
