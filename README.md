@@ -83,6 +83,7 @@ Each line is one statement. A `#` begins a comment at the start of a line, or af
 | `step roll lasts 1h30m, priority 2` | A step, followed by its `take` and `put` lines. Higher priority goes first, and it's 0 if left out. |
 | `take a, b from shed` | Takes one token for each name. |
 | `take a from shed where grade is green or fine and weight <= 300 kg and age > 2h` | Takes only matching leaf. The comparisons are `<`, `<=`, `>` and `>=`. |
+| `take 200 kg to 250 kg of a from shed where grade is fine, or less after 45m` | Takes a load. The `where` and the `, or less after` are optional. |
 | `put roller into rollers` | Puts a machine back, or into another place for machines. |
 | `put 70% of a into shed as fine` | Puts a share of a batch, with a new grade if there's an `as`. The other shares are `up to 300 kg of a` and `rest of a`, which may be written just `a`. |
 | `put a + 50% of b into shed as fine` | Blends shares into one batch. |
@@ -91,21 +92,61 @@ Each line is one statement. A `#` begins a comment at the start of a line, or af
 
 A step can't ask for one machine by name, though the report calls it `rollers#2`. Such a machine needs a place of its own, as in `place big_roller holds 1 machine`.
 
+## Loading by weight
+
+This is the step in examples/loading.net:
+
+    step roll lasts 30m
+      take 200 kg to 250 kg of leaf from waiting, or less after 45m
+      take roller from rollers
+      put 70% of leaf into rolled as fine
+      put rest of leaf into rolled as coarse
+      put roller into rollers
+
+The load is ready when the matching batches weigh 200 kg together, or when any of them has waited for 45 minutes. They go in oldest first, up to 250 kg, and the last is cut if it doesn't all fit. What stays keeps its name, grade, age, turn and wait. `tmp/teanet run examples/loading.net examples/loading.csv` begins:
+
+    Batch histories
+      BATCH     START  END    STEP      WAITED  WITH        RESULT
+      Uva              06:00  (intake)                      120 kg withered in waiting, 15h old
+                       06:10  (loaded)  10m                 50 kg into load.1; 70 kg stays
+                       06:45  (loaded)  45m                 70 kg into load.2
+      Kandy            06:10  (intake)                      200 kg withered in waiting, 16h old
+                       06:10  (loaded)                      200 kg into load.1
+      load.1           06:10  (made)            Kandy, Uva  250 kg from waiting, 16h old
+                06:10  06:40  roll              rollers#1   load.1.1: 175 kg fine in rolled; load.1.2: 75 kg coarse in rolled
+      load.1.1         06:40  (made)            load.1      175 kg fine in rolled, 16h30m old
+      load.1.2         06:40  (made)            load.1      75 kg coarse in rolled, 16h30m old
+      load.2           06:45  (made)            Uva         70 kg from waiting, 15h45m old
+                06:45  07:15  roll              rollers#2   load.2.1: 49 kg fine in rolled; load.2.2: 21 kg coarse in rolled
+      load.2.1         07:15  (made)            load.2      49 kg fine in rolled, 16h15m old
+      load.2.2         07:15  (made)            load.2      21 kg coarse in rolled, 16h15m old
+
+To `put`, a load is one batch, as old as its oldest leaf. It has no grade, so it needs `as` unless it goes to waste. A step may have several loads, and ordinary takes too, but no other take from a load's place.
+
+A listed step names a load's batches, as in `takes Kandy, 50 kg of Uva, rollers#1`. A step that lacks a load says so like `only 70 kg matches; one is due at 06:45`.
+
 ## What's proved, and what isn't
 
 Proved, for every net and intake once they've been read:
 
 **Taking**
-- A firing takes all the tokens that were chosen for it and no others, or else changes nothing. No token is taken twice.
+- A firing takes all the tokens that were chosen for it and no others, or else changes nothing. No token is taken twice. What stays of a cut batch counts as a new token.
 - A step only takes tokens that are waiting in the places that it names, and that match its weight, grade and age. This is also checked on every firing.
+
+**Loading**
+- A load is ready exactly when its matching batches weigh at least the first weight, or one of them has waited for its `or less after`.
+- A load has at least one batch, is never over its second weight, and is only under its first if one of its batches has waited that long. That it weighs at least a gram is checked on every firing.
+- Batches go in oldest first. A load leaves no matching leaf behind while it has room, and none that's older than leaf it took. The order among equally old batches is only tested.
+- Each gram of a loaded batch is either in the load or stays. Only the last batch of a full load is cut. What stays is in its place at once, with its grade, age and wait. That it keeps its name and its turn is only tested.
+- To `put`, a load is one batch, as old as its oldest leaf. The rules below count it as one.
 
 **Which step fires**
 - When a step fires, no other could have, with any choice of tokens, that has a higher priority, or the same priority and older leaf. How ties are broken, and which of several matching tokens each `take` gets, are only tested.
-- No minute of a run passes with a step standing still while its leaf and machines are there.
-- The steps that are found able to fire are exactly those whose tokens are there, including any that a conserved total would then refuse. `ready` looks before any of its minute's firings.
+- No minute of a run passes with a step standing still while its loads are ready and its other leaf and machines are there.
+- The steps that are found able to fire are exactly those whose loads are ready and whose tokens are there, including any that a conserved total would then refuse. `ready` looks before any of its minute's firings.
 
 **Putting**
-- Each `put` makes one token, unless its share comes to no grams, and nothing else is made. The token is due in the place named when the step's delay is over, with the weight that its shares come to and any grade that `as` gives it. Otherwise leaf keeps its grade.
+- Each `put` makes one token, unless its share comes to no grams, and nothing else is made but what stays of a cut batch. The token is due in the place named when the step's delay is over, with the weight that its shares come to and any grade that `as` gives it. Otherwise leaf keeps its grade.
 - No firing adds weight to the factory. If a step's shares of each batch include its rest or come to 100%, the firing doesn't lose a gram either, however it splits and blends.
 - A machine comes back at most once, and only from a firing that took it.
 - What a step makes records just the batches that went into it, and how much each gave. A batch is exactly as old as the oldest of them.
@@ -120,8 +161,8 @@ Proved, for every net and intake once they've been read:
 - A run is only cut off at `--until`, when nothing more can fire in that minute and something is still to come.
 - A run never fires more often than `--max-firings`, and only stops there if another step can fire.
 
-One thing is proved about reading a net: a line's comment begins at the first `#` that starts the line or follows a space, so it never cuts a word short. Refusing any other `#`, and splitting the rest of the line into words, are only tested.
+Two things are proved about reading a net. No step that's accepted takes anything else from a load's place. And a line's comment begins at the first `#` that starts the line or follows a space, so it never cuts a word short. Refusing any other `#`, and splitting the rest of the line into words, are only tested.
 
 The other proofs begin with the net and the intake as they were read, and stop before the report is written. They cover runs that return, and don't show that the program can't crash.
 
-Only tested: reading nets, intakes and options, the names of parts and machines, what a stalled step is said to lack, the exit code, and all that's printed. For small generated factories, the exit code and every word of the reports of `run` and `ready` are compared with a slow, plain model that tries every choice at every minute. A script runs 20,000 batches, and steps that take 200 at once, through the built program.
+Only tested: reading nets, intakes and options, the names of parts and machines, what a stalled step is said to lack, the exit code, and all that's printed. For small generated factories, with loads and without, the exit code and every word of the reports of `run` and `ready` are compared with a slow, plain model that tries every choice at every minute. A script runs 20,000 batches, steps that take 200 at once, a batch that fills 100,000 loads and a refused load of 100,000 batches through the built program.

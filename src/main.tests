@@ -7,6 +7,8 @@ const factory: Str = embed "../examples/factory.net"
 const days_intake: Str = embed "../examples/intake.csv"
 const rolling_room: Str = embed "../examples/rolling.net"
 const rolling_intake: Str = embed "../examples/rolling.csv"
+const loading_room: Str = embed "../examples/loading.net"
+const loading_intake: Str = embed "../examples/loading.csv"
 
 fn with_tool(scene: fn()) {
   scenarios.run(main, autostart: false, files: [("net", factory), ("intake", days_intake)], scene)
@@ -410,31 +412,10 @@ test "a step isn't marked for a total that isn't conserved" with scenarios {
   })
 }
 
-const loading_room = """
-  grades withered, coarse, fine
-  place waiting holds batches
-  place rolled holds batches
-  place rollers holds 2 machines
-  step roll lasts 30m
-    take 200 kg to 250 kg of leaf from waiting, or less after 45m
-    take roller from rollers
-    put 70% of leaf into rolled as fine
-    put rest of leaf into rolled as coarse
-    put roller into rollers
-  conserve all_leaf = weight of everything
-  """
-
 test "a history shows a full load, and then a light one of what stayed" with scenarios {
   with_tool(() => {
     write_file("f.net", loading_room)
-    write_file(
-      "day.csv",
-      """
-        batch,arrives,kg,grade,age,place
-        Uva,06:00,120,withered,15h,waiting
-        Kandy,06:10,200,withered,16h,waiting
-        """,
-    )
+    write_file("day.csv", loading_intake)
     expect run_command("run f.net day.csv") == CommandResult {
       stdout: """
         Batch histories

@@ -89,6 +89,7 @@ test "a mistake in a step's heading or takes is reported with its line" {
 
   for (line, message) in [
     ("take x, x from shed", "there is already a token in this step called `x`"),
+    ("take 1st from shed", "expected a name for the token in this step, but found `1st`"),
     ("take x from water", "waste can't be taken"),
     ("take x from rollers where age < 1h", "a machine has no weight, grade or age to ask about"),
     ("take x from shed where grade is dust", "no grade called `dust` is declared above"),
@@ -279,7 +280,7 @@ test "a mistake in a load is reported with its line" {
     ("1 kg to 2 kg of a from rollers", "machines can't be taken by weight"),
     ("1 kg to 2 kg of a from water", "waste can't be taken"),
     ("1 kg to 2 kg of a, b from shed", shared_shed),
-    ("1 to 2 kg of a from shed", "expected a name, or a weight such as 12.5 kg, but found `1`"),
+    ("1 to 2 kg of a from shed", "expected a weight such as 12.5 kg, but found `1`"),
     ("1 kg of a from shed", "expected `to`, but found `of`"),
     ("1 kg to 2 kg a from shed", "expected `of`, but found `a`"),
     (

@@ -90,11 +90,12 @@ fn parse_takes(edit line: Line, edit step: Step, net: Net) {
   }
 }
 
-// Returns none for an ordinary take, which begins with a name.
+// Returns none for an ordinary take, even one whose name wrongly begins with a digit.
 fn parse_load_weights(edit line: Line) -> LoadLimits? {
   if not (line.peek() is some(word) and word[0].is_digit()) { return none }
+  if not line.has_ahead("to") and not line.has_ahead("of") { return none }
 
-  least = line.amount("a name, or a weight such as 12.5 kg", units.parse_weight)
+  least = parse_weight(edit line)
   line.expect_words("to")
   most = parse_weight(edit line)
   line.expect_words("of")

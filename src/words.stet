@@ -88,6 +88,8 @@ pub fn Line.expect_no_flaw(self) {
 
 pub fn Line.peek(self) -> Str? { try @words.get(@at) }
 
+pub fn Line.has_ahead(self, word: Str) -> Bool { @words[@at..].has(word) }
+
 fn Line.is_at_end(self) -> Bool { @at == @words.size }
 
 // Consumes the words of `phrase` if they all come next.
