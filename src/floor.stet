@@ -90,6 +90,11 @@ fn Floor.can_fill(self, pick: Pick, wanted: Take, now: Time) -> Bool {
 fn are_distinct(ids: [TokenId]) -> Bool {
   claim result == ids.all_distinct(id => id)
 
+  // Most firings take a few tokens, and a set only pays for itself on a large one.
+  if ids.size <= 32 {
+    return every at, id in ids { not ids[..at].has(id) }
+  }
+
   var seen = Set<TokenId>()
   for at, id in ids {
     invariant every each: TokenId { seen.has(each) == ids[..at].has(each) }

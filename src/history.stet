@@ -12,7 +12,8 @@ pub fn histories(run: Run, lineage: Lineage) -> Text {
 
   var rows: List<List<Text>> = [["BATCH", "START", "END", "STEP", "WAITED", "WITH", "RESULT"]]
   for batch in lineage.batches.sorted_by(batch => batch.family) {
-    if batch.loading is some(loading) {
+    if batch.loading is some(boxed) {
+      loading = boxed.value
       rows.push(load_origin_row(run, batch, loading))
       rows.push(firing_row(run, lineage, run.floor.firings[loading.firing], loading.position))
     } else {
@@ -54,7 +55,7 @@ fn load_origin_row(run: Run, batch: Batch, loading: Loading) -> List<Text> {
 }
 
 fn loaded_row(run: Run, own: TokenId, into: Batch) -> List<Text> {
-  loading = into.loading else panic("the batch is a load")
+  loading = (into.loading else panic("the batch is a load")).value
   token = run.floor.tokens[own]
   time = run.floor.firings[loading.firing].start
   stays = loading.load.left_of(own)

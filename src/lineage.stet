@@ -15,7 +15,7 @@ pub data Batch {
   name: Text,
   family: Size,
   parents: List<Text>,
-  loading: Loading? = none,
+  loading: Box<Loading>? = none,
   tokens: List<TokenId> = [],
 }
 
@@ -98,7 +98,7 @@ fn Lineage.begin_load(edit self, floor: Floor, take loading: Loading) {
   parents = loading.load.batches.map(id => @name_of(floor, id))
   batch = @begin(@next_name("load"), @batches.size, parents)
   for id in loading.load.batches { @load_of[id] = batch }
-  @batches[batch].loading = loading
+  @batches[batch].loading = Box.of(loading)
 }
 
 // Returns the new batch's position.

@@ -21,17 +21,18 @@ pub spec fn Pick.tokens(self) -> [TokenId] {
 
 pub spec fn tokens_in(picks: [Pick]) -> [TokenId] { picks.flat_map(pick => pick.tokens()) }
 
-pub fn Pick.ids(self) -> List<TokenId> {
-  claim result == @tokens()
-
-  match self {
-    :whole(id) => [id]
-    :load(load) => load.batches
-  }
-}
-
 pub fn ids_of(picks: [Pick]) -> List<TokenId> {
   claim result == tokens_in(picks)
 
-  picks.flat_map(pick => pick.ids())
+  var ids = List<TokenId>()
+  for at, pick in picks {
+    invariant ids == tokens_in(picks[..at])
+
+    match pick {
+      :whole(id) => ids.push(id)
+      :load(load) => ids.extend(load.batches)
+    }
+  }
+
+  ids
 }

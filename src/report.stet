@@ -6,7 +6,7 @@ import ./history
 import ./intake { Delivery }
 import ./lineage { Lineage }
 import ./net { Kind, PlaceId, Total }
-import ./pick { Pick }
+import ./pick { Pick, ids_of }
 import ./run { Ending, Run }
 import ./stalls { Standstill }
 import ./units { duration_text, time_text, weight_text }
@@ -110,7 +110,7 @@ fn bids_section(run: Run, lineage: Lineage, bids: [Bid]) -> Text {
 fn names_text(run: Run, lineage: Lineage, picks: [Pick]) -> Text {
   var names = List<Text>()
   for pick in picks {
-    for id in pick.ids() {
+    for id in ids_of([pick]) {
       name = lineage.name_of(run.floor, id)
       stays = if pick is :load(load) { load.left_of(id) } else { 0 }
       taken = run.floor.tokens[id].content.grams() - stays
