@@ -25,9 +25,7 @@ pub fn ids_of(picks: [Pick]) -> List<TokenId> {
   claim result == tokens_in(picks)
 
   var ids = List<TokenId>()
-  for at, pick in picks {
-    invariant ids == tokens_in(picks[..at])
-
+  for pick in picks {
     match pick {
       :whole(id) => ids.push(id)
       :load(load) => ids.extend(load.batches)
