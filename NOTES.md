@@ -1,5 +1,8 @@
 # Notes
 
+## Open question
+- Should the WITH cell of a load with very many batches be wrapped or cut short? Today it names them all on one line, as the ticket's cases do, and that widens every row of the history. One load of 2,000 batches makes a report of 50 MB, and one of 10,000 makes 1.4 GB and needs 4 GB of memory.
+
 ## Rules that must always hold
 1. A step takes all its tokens together, or takes none.
 2. No batch or machine is taken twice. What a load leaves of a batch hasn't been taken.
