@@ -1,7 +1,7 @@
 # Notes
 
 ## Open question
-- Should the WITH cell of a load with very many batches be wrapped or cut short? Today it names them all on one line, as the ticket's cases do, and that widens every row of the history. One load of 2,000 batches makes a report of 50 MB, and one of 10,000 makes 1.4 GB and needs 4 GB of memory.
+- Which share should bear the difference when rounded shares can't add up? Rounding each by itself, as `weigh` asks, would sometimes make or lose leaf, which rule 6 forbids. To the nearest 1 kg, two halves of 101 kg would be 51 kg each, and two halves of 100.8 kg would be 50 kg each. Today the later share bears it, so they're 51 and 50 kg, and 50 and 50.8 kg. That share may be a weight that the scales can't read. A `rest` after the percentages takes up any that's over.
 
 ## Rules that must always hold
 1. A step takes all its tokens together, or takes none.
@@ -18,6 +18,8 @@
 12. A load is never empty or over its second weight, and is only under its first once the wait is over.
 13. A load leaves no matching leaf behind while it has room, and none that's older than leaf it took.
 14. Each gram of a loaded batch is either in the load or stays. None is lost or taken twice.
+15. Rounding never touches a delivery's weight, an `up to` share, or how much goes into a load.
+16. Only a net with a `weigh` line has its shares rounded to the scales.
 
 ## Other rules
 - The "oldest leaf" is the leaf that was plucked first, not the batch that has queued longest. A blend is as old as its oldest part.
@@ -34,7 +36,10 @@
 - What a step of `0m` makes competes in the same minute.
 - What a step takes and doesn't put anywhere is gone. The history shows such leaf as "put nowhere".
 - A row of a batch's history shows only what became of that batch: its own parts, waste and loss, and the whole of any blend that it went into.
-- Percentages are of the batch as it was taken, and their running total is rounded down to a gram. A share of no grams makes no token. One batch can't be split both by percentages and by `up to`.
+- Percentages are of the batch as it was taken. With no `weigh` line, their running total is rounded down to a gram. A share of no grams makes no token. One batch can't be split both by percentages and by `up to`.
+- With a `weigh` line, each percentage is rounded by itself from its exact weight, with two exceptions that keep rule 6. No share gets more than the earlier ones have left. And if a batch's percentages come to 100% and no `put` has its rest, the share that reaches 100% gets all that's left, even if it would have rounded to nothing.
+- If a batch's percentages come to less than 100% and no `put` has its rest, what the rounded shares leave is "put nowhere".
+- A `weigh` line may stand before, between or after the steps. Like any other statement, it ends the step above it, so it can't stand among a step's `take` and `put` lines.
 - Totals include what's still due: deliveries that haven't come, and what a running step will put. So a busy roller still counts, and at `--until`, made tea includes what's in the dryer. The report says how much is still due.
 - A step that can't fire is *stalled* if one of its places holds leaf that it wants, or that no step wants. Otherwise it's *idle*.
 - If either of two takes could have a step's one batch, the step is said to lack a token for the later take. It may still fire sooner, if other leaf comes for the earlier one.
@@ -44,6 +49,7 @@
 - What stays of a cut batch is judged by its new weight from then on, so it may stop matching the load that cut it.
 - Only a batch that matches at that minute can end a load's wait, but all its time in the place counts, even from before it matched. A batch that a step puts back begins a new wait.
 - A load's "one is due" allows for leaf that will be too old by then. It doesn't allow for other steps, or for what else its own step lacks.
+- The `(made)` row of a load of more than five batches names the first five, in loading order, and counts the others. No other list of names is cut short.
 - A load's line has one name. A second would be another take from its place.
 - A step can't ask for one machine by name.
 - In a net, `#` begins a comment only at the start of a line, or after any space that separates words, such as a tab or a no-break space. Outside a comment, any other `#` is a mistake. A batch in an intake may have one in its name.
