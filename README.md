@@ -123,7 +123,9 @@ The load is ready when the matching batches weigh 200 kg together, or when any o
 
 To `put`, a load is one batch, as old as its oldest leaf. It has no grade, so it needs `as` unless it goes to waste. A step may have several loads, and ordinary takes too, but no other take from a load's place.
 
-A listed step names a load's batches, as in `takes Kandy, 50 kg of Uva, rollers#1`. A step that lacks a load says so like `only 70 kg matches; one is due at 06:45`.
+The `(made)` row of a load of more than five batches names the first five and counts the others, as in `A, B, C, D, E and 1,995 more`. Each batch still has its `(loaded)` row.
+
+A listed step names all of a load's batches, as in `takes Kandy, 50 kg of Uva, rollers#1`. A step that lacks a load says so like `only 70 kg matches; one is due at 06:45`.
 
 ## What's proved, and what isn't
 

@@ -51,7 +51,16 @@ fn load_origin_row(run: Run, batch: Batch, loading: Loading) -> List<Text> {
   leaf = run.floor.leaf_of(loading.load)
   age = duration_text(leaf.age(firing.start))
   result = "{weight_text(leaf.grams)} from {place.name}, {age} old"
-  [batch.name, "", time_text(firing.start), "(made)", "", batch.parents.join(", "), result]
+  [batch.name, "", time_text(firing.start), "(made)", "", abridged(batch.parents), result]
+}
+
+const max_named_batches = 5
+
+// Naming all of a large load's batches would widen every row of the table.
+fn abridged(names: [Text]) -> Text {
+  named = names.first_items(max_named_batches).join(", ")
+  others = names.size - max_named_batches
+  if others > 0 { "{named} and {others.with_commas()} more" } else { named }
 }
 
 fn loaded_row(run: Run, own: TokenId, into: Batch) -> List<Text> {

@@ -59,6 +59,35 @@ test "batches that share a step each show only their own water and loss" {
     """
 }
 
+// The later a sack is listed, the older it is.
+fn sacks(count: Size) -> List<Text> { List.filled_by(count, at => "S{at + 1},06:00,1,green,{at}m") }
+
+test "a load names its first five batches and counts the others, and each has its own row" {
+  for (count, cell) in [
+    (5, "S5, S4, S3, S2, S1"),
+    (6, "S6, S5, S4, S3, S2 and 1 more"),
+    (1005, "S1005, S1004, S1003, S1002, S1001 and 1,000 more"),
+  ] {
+    step = "step fill lasts 1h\ntake {count} kg to {count} kg of leaf from shed"
+    rows = sacks(count)
+    history = history_until(none, step, rows.map(row => row[..]))
+    expect history.contains("  {cell}  {count} kg from shed")
+    expect history.count("1 kg into load.1\n") == count
+  }
+}
+
+test "a blend of more than five batches names them all" {
+  step = """
+    step mix lasts 1h
+      take a, b, c, d, e, f, g from shed
+      put a + b + c + d + e + f + g into done as fine
+    """
+  rows = sacks(7)
+  history = history_until(none, step, rows.map(row => row[..]))
+  expect history.contains("  S7, S6, S5, S4, S3, S2, S1  7 kg fine in done")
+  expect history.contains("  S7, S6, S5, S4, S3, S2      blend.1: 7 kg fine in done")
+}
+
 fn grams_in(phrase: Str) -> Int {
   number = phrase.cut_text(" kg").0.words().last() else panic("the phrase has a weight")
   units.parse_kilograms(number) else panic("a weight is a number")

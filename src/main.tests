@@ -700,3 +700,89 @@ test "a listed step and a stopped run name a load's batches" with scenarios {
     }
   })
 }
+
+test "a load of seven sacks names five, and so does a load of five" with scenarios {
+  with_tool(() => {
+    write_file(
+      "f.net",
+      """
+        grades green, withered
+        place weighed holds batches
+        place withered holds batches
+        place troughs holds 2 machines
+        place water holds waste
+        step wither lasts 14h
+          take 80 kg to 130 kg of leaf from weighed
+          take trough from troughs
+          put 45% of leaf into water
+          put rest of leaf into withered as withered
+          put trough into troughs
+        conserve all_leaf = weight of everything
+        """,
+    )
+    write_file(
+      "day.csv",
+      """
+        batch,arrives,kg,grade,age,place
+        Sack1,06:00,20.1,green,2h,weighed
+        Sack2,06:00,20,green,1h59m,weighed
+        Sack3,06:00,20,green,1h58m,weighed
+        Sack4,06:00,20,green,1h57m,weighed
+        Sack5,06:00,20,green,1h56m,weighed
+        Sack6,06:00,20,green,1h55m,weighed
+        Sack7,06:00,20,green,1h54m,weighed
+        Sack8,06:00,20,green,1h53m,weighed
+        Sack9,06:00,20,green,1h52m,weighed
+        Sack10,06:00,20,green,1h51m,weighed
+        Sack11,06:00,20,green,1h50m,weighed
+        """,
+    )
+    expect run_command("run f.net day.csv") == CommandResult {
+      stdout: """
+        Batch histories
+          BATCH   START  END    STEP      WAITED  WITH                                          RESULT
+          Sack1          06:00  (intake)                                                        20.1 kg green in weighed, 2h old
+                         06:00  (loaded)                                                        20.1 kg into load.1
+          Sack2          06:00  (intake)                                                        20 kg green in weighed, 1h59m old
+                         06:00  (loaded)                                                        20 kg into load.1
+          Sack3          06:00  (intake)                                                        20 kg green in weighed, 1h58m old
+                         06:00  (loaded)                                                        20 kg into load.1
+          Sack4          06:00  (intake)                                                        20 kg green in weighed, 1h57m old
+                         06:00  (loaded)                                                        20 kg into load.1
+          Sack5          06:00  (intake)                                                        20 kg green in weighed, 1h56m old
+                         06:00  (loaded)                                                        20 kg into load.1
+          Sack6          06:00  (intake)                                                        20 kg green in weighed, 1h55m old
+                         06:00  (loaded)                                                        20 kg into load.1
+          Sack7          06:00  (intake)                                                        20 kg green in weighed, 1h54m old
+                         06:00  (loaded)                                                        9.9 kg into load.1; 10.1 kg stays
+                         06:00  (loaded)                                                        10.1 kg into load.2
+          Sack8          06:00  (intake)                                                        20 kg green in weighed, 1h53m old
+                         06:00  (loaded)                                                        20 kg into load.2
+          Sack9          06:00  (intake)                                                        20 kg green in weighed, 1h52m old
+                         06:00  (loaded)                                                        20 kg into load.2
+          Sack10         06:00  (intake)                                                        20 kg green in weighed, 1h51m old
+                         06:00  (loaded)                                                        20 kg into load.2
+          Sack11         06:00  (intake)                                                        20 kg green in weighed, 1h50m old
+                         06:00  (loaded)                                                        20 kg into load.2
+          load.1         06:00  (made)            Sack1, Sack2, Sack3, Sack4, Sack5 and 2 more  130 kg from weighed, 2h old
+                  06:00  20:00  wither            troughs#1                                     58.5 kg in water; 71.5 kg withered in withered
+          load.2         06:00  (made)            Sack7, Sack8, Sack9, Sack10, Sack11           90.1 kg from weighed, 1h54m old
+                  06:00  20:00  wither            troughs#2                                     40.545 kg in water; 49.555 kg withered in withered
+
+        Places
+          withered  121.055 kg in 2 batches
+          troughs   2 idle machines
+          water     99.045 kg
+
+        Totals
+          all_leaf  220.1 kg  conserved
+
+        Idle steps
+          wither  lacks 80 kg to 130 kg of leaf from weighed: none is there
+
+        Finished at 20:00, after 2 firings.
+
+        """,
+    }
+  })
+}

@@ -80,7 +80,13 @@ fn Scene.origin_row(self, name: Str, at: Int) -> Text {
   item = @items[at]
   age = "{item.arrives - item.plucked}m old"
   if not item.scoops.is_empty() {
-    batches = @names(item.scoops.map(scoop => scoop.from))
+    loaded = item.scoops.map(scoop => scoop.from)
+    batches = if loaded.size <= 5 {
+      @names(loaded)
+    } else {
+      "{@names(loaded[..5])} and {loaded.size - 5} more"
+    }
+
     return "{name} {clock(item.arrives)} (made) {batches} {kg(item.grams)} from {item.place}, {age}"
   }
 

@@ -156,3 +156,10 @@ echo '  take 999999999 kg to 999999999.999 kg of tea from rolled' >> ship.net
 expect_exit 1 timeout 20 "$PROGRAM" run ship.net intake.csv --max-firings 100001
 expect_text err 'load.99999, 9999.999 kg of load.100000) would change'
 expect_text err 'from 1000000000 kg to 0.001 kg'
+
+# Once that load is put somewhere, its history counts most of its batches, and stays narrow.
+echo '  put tea into waiting as fine' >> ship.net
+sed 's/of leaf from waiting/& where grade is coarse/' ship.net > shipped.net
+expect_exit 0 timeout 20 "$PROGRAM" run shipped.net intake.csv --max-firings 100001
+expect_text out 'load.1, load.2, load.3, load.4, load.5 and 99,995 more  999999999.999 kg from rolled'
+expect_text out '9999.999 kg into load.100001; 0.001 kg stays'
