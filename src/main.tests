@@ -786,3 +786,36 @@ test "a load of seven sacks names five, and so does a load of five" with scenari
     }
   })
 }
+
+const withering_room = """
+  grades green, withered
+  place weighed holds batches
+  place withered holds batches
+  place troughs holds 2 machines
+  place water holds waste
+  step wither lasts 14h
+    take leaf from weighed
+    take trough from troughs
+    put 45% of leaf into water
+    put rest of leaf into withered as withered
+    put trough into troughs
+  conserve all_leaf = weight of everything
+  """
+
+const half_kilos = "weigh to the nearest 0.5 kg"
+
+test "check refuses to weigh to the nearest 0 kg, and a second weigh line" with scenarios {
+  with_tool(() => {
+    for (net, mistake) in [
+      (
+        withering_room.replace("place weighed", "weigh to the nearest 0 kg\nplace weighed"),
+        "2: the weight to round to has to be more than 0",
+      ),
+      ("{half_kilos}\n{withering_room}\n{half_kilos}", "14: the net already has a `weigh` line"),
+    ] {
+      write_file("f.net", net)
+      expect run_command("check f.net")
+        == CommandResult { exit_code: 2, stderr: "teanet: f.net:{mistake}\n" }
+    }
+  })
+}

@@ -1,7 +1,7 @@
 // A factory as the manager describes it: places that hold tokens, and steps that move them.
 import ./condition { Condition }
 import ./token { Content }
-import ./units { Grams, Minutes, Percent, Time }
+import ./units { Graduation, Grams, Minutes, Percent, Time }
 
 pub type PlaceId = index of Net.places
 pub type StepId = index of Net.steps
@@ -93,12 +93,14 @@ pub data Total {
   grades: List<Text>? = none,
 }
 
+// With a `graduation`, every step's percentages are rounded to multiples of it.
 pub data Net {
   grades: List<Text> = [],
   places: List<Place> = [],
   intake_place: PlaceId? = none,
   steps: List<Step> = [],
   totals: List<Total> = [],
+  graduation: Graduation? = none,
 }
 
 pub spec fn Net.never_copies_a_machine(self) -> Bool {

@@ -48,9 +48,19 @@ fn parse_declaration(edit line: Line, edit net: Net) {
     net.totals.push(parse_total(edit line, net, is_conserved: false))
   } else if line.eat("conserve") {
     net.totals.push(parse_total(edit line, net, is_conserved: true))
+  } else if line.eat("weigh") {
+    if net.graduation is not none { fail line.error("the net already has a `weigh` line") }
+    net.graduation = parse_graduation(edit line)
   } else {
-    fail line.expected("`grades`, `place`, `intake`, `step`, `total` or `conserve`")
+    fail line.expected("`grades`, `place`, `intake`, `step`, `total`, `conserve` or `weigh`")
   }
+}
+
+// weigh to the nearest 0.5 kg
+fn parse_graduation(edit line: Line) -> units.Graduation {
+  line.expect_words("to the nearest")
+  grams = parse_weight(edit line)
+  units.Graduation.of(grams) else fail line.error("the weight to round to has to be more than 0")
 }
 
 // grades green, coarse, fine

@@ -200,7 +200,7 @@ test "a mistake in a total is reported with its line" {
     ),
     (
       "take a from shed",
-      "expected `grades`, `place`, `intake`, `step`, `total` or `conserve`, but found `take`",
+      "expected `grades`, `place`, `intake`, `step`, `total`, `conserve` or `weigh`, but found `take`",
     ),
   ] {
     expect step_mistake(line) == "5: {message}"
@@ -314,4 +314,38 @@ test "any share of a load needs a grade, unless it's waste" {
   expect step_mistake("{put} shed")
     == "7: expected `as` and a grade for the load, but the line ends"
   expect step_mistake("{put} {each("shed as fine", "water")}") == "no mistake"
+}
+
+test "a weigh line may stand before, between or after the steps" {
+  weigh = "weigh to the nearest {each("0.5 kg", "0.500kg")}"
+  tip = "step tip lasts 1h\ntake weigh from shed"
+  plain = parse("{declarations}\n{roll_heading}\n{tip}")
+  expect plain.graduation is none
+  for text in [
+    "{weigh}\n{declarations}\n{roll_heading}\n{tip}",
+    "{declarations}\n{roll_heading}\n  {weigh}\n{tip}",
+    "{declarations}\n{roll_heading}\n{tip}\n{weigh}",
+  ] {
+    expect parse(text) == Net { ..plain, graduation: 500 }
+  }
+}
+
+test "a weigh line ends the step above it" {
+  expect step_mistake("{roll_heading}\nweigh to the nearest 1 kg\nput a into shed")
+    .starts_with("9: expected `grades`")
+}
+
+test "a mistake in a weigh line is reported with its line" {
+  for (line, message) in [
+    ("to the nearest 0 kg", "the weight to round to has to be more than 0"),
+    ("to the nearest 0.0004 kg", "expected a weight such as 12.5 kg, but found `0.0004 kg`"),
+    ("to the nearest -1 kg", "expected a weight such as 12.5 kg, but found `-1`"),
+    ("to the nearest 0.5", "expected a weight such as 12.5 kg, but found `0.5`"),
+    ("to the nearest", "expected a weight such as 12.5 kg, but the line ends"),
+    ("to the nearest 1 kg up", "expected the end of the line, but found `up`"),
+    ("0.5 kg", "expected `to the nearest`, but found `0.5`"),
+    ("to the nearest 1 kg\u{1b}", "the line has a control character in it"),
+  ] {
+    expect step_mistake("weigh {line}") == "5: {message}"
+  }
 }

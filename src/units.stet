@@ -6,6 +6,9 @@ import decimal
 pub const max_grams = 1_000_000_000_000
 pub type Grams = Int where 0 <= it <= max_grams
 
+// The smallest weight that the factory's scales can tell apart.
+pub type Graduation = Int where 1 <= it <= max_grams
+
 // Percentages are counted in hundredths of a percent.
 pub const hundred_percent = 10_000
 pub type Percent = Int where 0 <= it <= hundred_percent
