@@ -6,7 +6,7 @@ import ./net { LoadLimits, Net, PlaceId, Step, StepId, Take, Total, puts_no_mach
 import ./pick { Load, Pick, ids_of, tokens_in }
 import ./production { Source }
 import ./token { Content, Leaf }
-import ./units { Grams, Time }
+import ./units { Graduation, Grams, Time }
 
 pub type TokenId = index of Floor.tokens
 pub type FiringId = index of Floor.firings
@@ -136,7 +136,13 @@ pub fn Floor.inputs(self, picks: [Pick]) -> List<Content> {
 }
 
 // Returns the tokens that a step would make from `picks`, and then what would stay of them.
-fn Floor.outputs(self, step: Step, picks: [Pick], now: Time) -> List<Token> {
+fn Floor.outputs(
+  self,
+  step: Step,
+  picks: [Pick],
+  graduation: Graduation?,
+  now: Time,
+) -> List<Token> {
   spec taken = tokens_in(picks)
   claim @are_outputs(result, step, picks, @inputs(picks), now)
   claim every token in result { token.taken_by is none and token.arrives >= now }
@@ -153,10 +159,10 @@ fn Floor.outputs(self, step: Step, picks: [Pick], now: Time) -> List<Token> {
 
   inputs = @inputs(picks)
   proof @inputs_add_up(inputs, picks)
-  products(step, inputs, now) + @remainders(picks, now)
+  products(step, inputs, graduation, now) + @remainders(picks, now)
 }
 
-fn products(step: Step, inputs: [Content], now: Time) -> List<Token> {
+fn products(step: Step, inputs: [Content], graduation: Graduation?, now: Time) -> List<Token> {
   claim are_made_by(result, step, inputs, now)
   claim weight_in(result) <= inputs.sum(input => input.grams())
   claim if production.puts_all_leaf(step.puts, inputs) {
@@ -169,7 +175,7 @@ fn products(step: Step, inputs: [Content], now: Time) -> List<Token> {
     }
   }
 
-  production.produce(step.puts, inputs).map(product => Token {
+  production.produce(step.puts, inputs, graduation).map(product => Token {
     content: product.content,
     place: product.place,
     arrives: now + step.delay,
@@ -200,9 +206,14 @@ fn Floor.first_broken_total(
 
 // Returns what `fire` would fail with, or none if it would succeed.
 pub fn Floor.refusal(self, net: Net, step: StepId, picks: [Pick], now: Time) -> BrokenTotal? {
-  claim @is_true_refusal(result, net, tokens_in(picks), @outputs(net.steps[step], picks, now))
+  claim @is_true_refusal(
+    result,
+    net,
+    tokens_in(picks),
+    @outputs(net.steps[step], picks, net.graduation, now),
+  )
 
-  @first_broken_total(net, step, picks, @outputs(net.steps[step], picks, now))
+  @first_broken_total(net, step, picks, @outputs(net.steps[step], picks, net.graduation, now))
 }
 
 // Takes all of `taken` together and makes the step's tokens, or else fails with BrokenTotal.
@@ -234,7 +245,7 @@ pub fn Floor.fire(edit self, net: Net, step_id: StepId, picks: [Pick], now: Time
     any total in net.totals {
       total.is_conserved
         and taken.sum(id => (old self).tokens[id].amount(total))
-          != amount_in((old self).outputs(net.steps[step_id], picks, now), total)
+          != amount_in((old self).outputs(net.steps[step_id], picks, net.graduation, now), total)
     }
   }
 
@@ -275,7 +286,7 @@ pub fn Floor.fire(edit self, net: Net, step_id: StepId, picks: [Pick], now: Time
   }
 
   step = net.steps[step_id]
-  outputs = @outputs(step, picks, now)
+  outputs = @outputs(step, picks, net.graduation, now)
   if @first_broken_total(net, step_id, picks, outputs) is some(broken) {
     // This is the total that justifies the refusal.
     prove net.totals.has(broken.total) and @would_break(broken.total, taken, outputs)

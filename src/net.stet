@@ -65,6 +65,11 @@ pub spec fn Put.portions(self) -> [Portion] {
   }
 }
 
+pub fn Put.has_rest_of(self, source: Int) -> Bool {
+  @output is :batch(portions, _) | :waste(portions)
+    and portions.any(portion => portion.source == source and portion.share is :rest)
+}
+
 pub spec fn puts_no_machine_twice(puts: [Put]) -> Bool {
   every at, put in puts {
     if put.output is :machine(_) {

@@ -3,7 +3,7 @@ part production_terms, proofs/production
 
 import ./net { PlaceId, Portion, Put, Share, puts_no_machine_twice }
 import ./token { Content, Leaf }
-import ./units { Grams, Percent, hundred_percent }
+import ./units { Graduation, Grams, Percent, hundred_percent }
 
 // A token that went into a product: its position among those that were taken, and what it gave.
 pub data Source { position: Size, grams: Grams }
@@ -17,18 +17,32 @@ pub fn grams_from(position: Size, sources: [Source]) -> Int {
   sources.sum(source => if source.position == position { Int(source.grams) } else { 0 })
 }
 
+// How one batch's percentages are rounded to the scales. `has_rest` says whether a put of its rest
+// is there to take whatever they leave.
+data Rounding { graduation: Graduation, has_rest: Bool }
+
+fn rounding_of(source: Int, puts: [Put], graduation: Graduation?) -> Rounding? {
+  Rounding { graduation: try graduation, has_rest: puts.any(put => put.has_rest_of(source)) }
+}
+
+// Returns the multiple of `graduation` that's nearest to the exact share. Half-way goes up.
+fn nearest(whole: Grams, percent: Percent, graduation: Graduation) -> Int {
+  unit = graduation * hundred_percent
+  (whole * percent + unit / 2) / unit * graduation
+}
+
 // A batch that's being shared out. `shares` are those that have been cut from it.
 type Pile {
   whole: Grams,
   left: Grams,
+  rounding: Rounding? = none,
   percent_given: Percent = 0,
   shares: ProofOnly<List<Share>> = proof_only([]),
 }
   claim @whole - @left == given(@whole, @shares) and @percent_given == percent_in(@shares)
   claim if are_exhaustive(@shares) { @left == 0 }
 
-// Takes a share off the pile, and returns its weight. It's the running total of the percentages
-// that is rounded, and not each one, so shares that come to 100% leave nothing behind.
+// Takes a share off the pile, and returns its weight.
 fn Pile.cut(edit self, share: Share) -> Grams {
   claim @whole == old @whole and @shares == old @shares + [share]
   claim result + @left == old @left
@@ -46,7 +60,13 @@ fn Pile.cut(edit self, share: Share) -> Grams {
     :up_to(limit) => min(limit, @left)
     :percent(percent) => {
       @percent_given += percent
-      @whole * @percent_given / hundred_percent - (@whole - @left)
+      match @rounding {
+        // The running total is rounded down, so shares that come to 100% leave nothing behind.
+        none => @whole * @percent_given / hundred_percent - (@whole - @left)
+        // Shares that are rounded by themselves may not add up, and mustn't lose leaf or make any.
+        some(rounding) if @percent_given == hundred_percent and not rounding.has_rest => @left
+        some(rounding) => min(nearest(@whole, percent, rounding.graduation), @left)
+      }
     }
   }
 
@@ -98,7 +118,7 @@ fn blend(inputs: [Content], sources: [Source], grams: Grams, grade: Text?) -> Le
 }
 
 // A share that comes to less than a gram produces no token.
-pub fn produce(puts: [Put], inputs: [Content]) -> List<Product> {
+pub fn produce(puts: [Put], inputs: [Content], graduation: Graduation?) -> List<Product> {
   // No leaf is made out of nothing.
   claim result.sum(product => product.content.grams()) <= inputs.sum(input => input.grams())
 
@@ -139,7 +159,11 @@ pub fn produce(puts: [Put], inputs: [Content]) -> List<Product> {
     }
   }
 
-  var piles = inputs.map(input => Pile { whole: input.grams(), left: input.grams() })
+  var piles = List.filled_by(inputs.size, source => {
+    grams = inputs[source].grams()
+    Pile { whole: grams, left: grams, rounding: rounding_of(source, puts, graduation) }
+  })
+
   var products = List<Product>()
   spec uncut = piles
   spec var unreturned = inputs  // Each machine is struck out as it's put back.
