@@ -190,7 +190,10 @@ fn printout(sample: Sample, command: Str, options: Str) -> Printout {
 
 // A conserved total stops most runs before they've loaded much.
 fn variants(sample: Sample) -> List<Sample> {
-  [sample.without_loads(), sample, Sample { ..sample, conserved: [] }]
+  Set.of([sample.graduation, none]).keys().flat_map(graduation => {
+    weighed = Sample { ..sample, graduation }
+    [weighed.without_loads(), weighed, Sample { ..weighed, conserved: [] }]
+  })
 }
 
 test "ready prints what the model does, for a generated factory" (drawn: Sample) with scenarios {

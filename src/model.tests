@@ -31,7 +31,7 @@ pub fn play(sample: Sample, last_minute: Int, max_firings: Int) -> Outcome {
     while ready(sample, items, clock).first() is some(event) {
       if events.size == max_firings { return Outcome { items, events, stop: :firing_limit, clock } }
 
-      (after, happened) = fired(sample.recipes[event.step], event, items)
+      (after, happened) = fired(sample, event, items)
       if sample.conserved.any(total => measure(total, after) != measure(total, items)) {
         return Outcome { items, events, stop: :broken_total, clock }
       }
@@ -164,7 +164,8 @@ fn compare(left: Int, operator: Operator, right: Int) -> Bool {
   operator.symbol.has(if left < right { '<' } else if left > right { '>' } else { '=' })
 }
 
-pub fn fired(recipe: Recipe, event: Event, take items: List<Item>) -> (List<Item>, Event) {
+pub fn fired(sample: Sample, event: Event, take items: List<Item>) -> (List<Item>, Event) {
+  recipe = sample.recipes[event.step]
   var taken = event.taken
   for slot, batch in recipe.batches {
     load = scoops(recipe, slot, items, event.minute)
@@ -187,7 +188,7 @@ pub fn fired(recipe: Recipe, event: Event, take items: List<Item>) -> (List<Item
 
   for at in taken { items[at].is_taken = true }
 
-  items.append(processed(recipe, inputs).filter(item => item.grams > 0))
+  items.append(processed(recipe, inputs, sample.graduation).filter(item => item.grams > 0))
   for at, machine in recipe.machines {
     rack = machine.returned_to else continue
     items.push(Item { ..inputs[recipe.batches.size + at], place: rack.name })
@@ -196,20 +197,29 @@ pub fn fired(recipe: Recipe, event: Event, take items: List<Item>) -> (List<Item
   (items, Event { ..event, taken })
 }
 
+// Returns a batch's first share. It tries every reading of the scales, from the heaviest down.
+fn share_of(grams: Int, share: Int, graduation: Int?) -> Int {
+  step = graduation else return grams * share / 100
+  readings = List.filled_by(grams + 2, count => count * step).reversed()
+  closest = readings.min_by(reading => (reading * 100 - grams * share).abs())
+  min(closest else panic("there are readings"), grams)
+}
+
 // Returns what becomes of the leaf among `inputs`.
-fn processed(recipe: Recipe, inputs: [Item]) -> List<Item> {
+fn processed(recipe: Recipe, inputs: [Item], graduation: Int?) -> List<Item> {
   var made = List<Item>(), blended = List<Item>(), left_over = List<Item>()
   for at, batch in recipe.batches {
     leaf = inputs[at]
     match batch.fate {
       :moved(bin) => made.push(Item { ..leaf, place: bin.name })
       :sifted(share) => {
-        grams = leaf.grams * share / 100
+        grams = share_of(leaf.grams, share, graduation)
         made.push(Item { ..leaf, place: "loft", grams, grade: :fine })
         made.push(Item { ..leaf, place: "shed", grams: leaf.grams - grams, grade: :coarse })
       }
       :dried(share) => {
-        grams = leaf.grams * share / 100
+        // These two shares have no `rest` after them, so the one that reaches 100% gets it.
+        grams = if share == 100 { leaf.grams } else { share_of(leaf.grams, share, graduation) }
         made.push(Item { place: "water", arrives: leaf.arrives, grams, parents: leaf.parents })
         made.push(Item { ..leaf, place: "loft", grams: leaf.grams - grams })
       }
@@ -221,7 +231,7 @@ fn processed(recipe: Recipe, inputs: [Item]) -> List<Item> {
       :blended(helping) => {
         grams = match helping {
           :all => leaf.grams
-          :share(share) => leaf.grams * share / 100
+          :share(share) => share_of(leaf.grams, share, graduation)
           :up_to(limit) => min(leaf.grams, limit)
         }
 

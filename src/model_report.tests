@@ -350,7 +350,7 @@ fn Scene.breach(self) -> Text {
 
 // Names the first total that the event would change, if it came next.
 fn Scene.change(self, event: Event) -> Text? {
-  (after, _) = model.fired(@sample.recipes[event.step], event, @items)
+  (after, _) = model.fired(@sample, event, @items)
   for at, total in @sample.conserved {
     (from, to) = (amount(total, @items), amount(total, after))
     if from != to {

@@ -62,6 +62,7 @@ pub data Sample {
   lots: [Lot; 7],
   machines_per_rack: MachineCount,
   conserved: ConservedTotals,
+  graduation: LotGrams?,
 }
 
 // A slot is only a load if it has its bin to itself, since a net that shares one is refused.
@@ -94,6 +95,7 @@ pub fn Sample.net_text(self) -> Text {
     """
   for at, recipe in @recipes { text += recipe.step_text("step{at}") }
   for at, total in @conserved { text += "conserve total{at} = {total.measure}\n" }
+  if @graduation is some(grams) { text += "weigh to the nearest {kg(grams)}\n" }
   text
 }
 

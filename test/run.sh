@@ -163,3 +163,11 @@ sed 's/of leaf from waiting/& where grade is coarse/' ship.net > shipped.net
 expect_exit 0 timeout 20 "$PROGRAM" run shipped.net intake.csv --max-firings 100001
 expect_text out 'load.1, load.2, load.3, load.4, load.5 and 99,995 more  999999999.999 kg from rolled'
 expect_text out '9999.999 kg into load.100001; 0.001 kg stays'
+
+# The heaviest batch there can be is cut into as many loads again, and their shares are rounded.
+sed 's/put leaf into .*/put 33.33% of leaf into rolled as fine\n  put 66.67% of leaf into rolled as coarse/' \
+  loads.net > weighed.net
+echo 'weigh to the nearest 7 kg' >> weighed.net
+expect_exit 0 timeout 20 "$PROGRAM" run weighed.net intake.csv
+expect_text out 'load.100000.1: 3332 kg fine in rolled; load.100000.2: 6668 kg coarse in rolled'
+expect_text out '1000000000 kg in 200,000 batches'
