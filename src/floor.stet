@@ -144,7 +144,7 @@ fn Floor.outputs(
   now: Time,
 ) -> List<Token> {
   spec taken = tokens_in(picks)
-  claim @are_outputs(result, step, picks, @inputs(picks), now)
+  claim @are_outputs(result, step, picks, @inputs(picks), graduation, now)
   claim every token in result { token.taken_by is none and token.arrives >= now }
   claim if @accounts_for_all(picks) { weight_in(result) <= taken.sum(id => @grams_of(id)) }
   claim if @accounts_for_all(picks) and production.puts_all_leaf(step.puts, @inputs(picks)) {
@@ -163,7 +163,7 @@ fn Floor.outputs(
 }
 
 fn products(step: Step, inputs: [Content], graduation: Graduation?, now: Time) -> List<Token> {
-  claim are_made_by(result, step, inputs, now)
+  claim are_made_by(result, step, inputs, graduation, now)
   claim weight_in(result) <= inputs.sum(input => input.grams())
   claim if production.puts_all_leaf(step.puts, inputs) {
     weight_in(result) == inputs.sum(input => input.grams())
@@ -266,7 +266,14 @@ pub fn Floor.fire(edit self, net: Net, step_id: StepId, picks: [Pick], now: Time
   // what stays of each batch that's cut, and nothing else.
   claim (old @tokens).size <= @tokens.size
   claim if succeeds {
-    (old self).are_outputs(@tokens[(old @tokens).size..], net.steps[step_id], picks, inputs, now)
+    (old self).are_outputs(
+      @tokens[(old @tokens).size..],
+      net.steps[step_id],
+      picks,
+      inputs,
+      net.graduation,
+      now,
+    )
   }
 
   // A machine comes back at most once, and only if it was taken, so there are never more of it.

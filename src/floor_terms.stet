@@ -141,14 +141,20 @@ spec fn copies_in(tokens: [Token], name: Str) -> Int {
 }
 
 // Whether `made` has just the tokens that the step's puts describe, due when its delay is over.
-spec fn are_made_by(made: [Token], step: Step, inputs: [Content], now: Time) -> Bool {
-  fruitful = production.fruitful_puts(step.puts, inputs)
+spec fn are_made_by(
+  made: [Token],
+  step: Step,
+  inputs: [Content],
+  graduation: Graduation?,
+  now: Time,
+) -> Bool {
+  fruitful = production.fruitful_puts(step.puts, inputs, graduation)
   made.size == fruitful.size and every i, token in made {
-    production.is_as_put(token.content, token.place, fruitful[i], step.puts, inputs)
+    production.is_as_put(token.content, token.place, fruitful[i], step.puts, inputs, graduation)
       and token.arrives == now + step.delay
       and token.cut_from is none
       and token.taken_by is none
-      and production.are_true_sources(token.sources, fruitful[i], step.puts, inputs)
+      and production.are_true_sources(token.sources, fruitful[i], step.puts, inputs, graduation)
       and production.takes_after_its_sources(
         token.content,
         token.sources,

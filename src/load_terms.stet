@@ -153,12 +153,13 @@ spec fn Floor.are_outputs(
   step: Step,
   picks: [Pick],
   inputs: [Content],
+  graduation: Graduation?,
   now: Time,
 ) -> Bool {
   opaque
   put_count = made.size - picks.filter(is_cut).size
   put_count >= 0
-    and are_made_by(made[..put_count], step, inputs, now)
+    and are_made_by(made[..put_count], step, inputs, graduation, now)
     and @are_left_by(made[put_count..], picks, now)
 }
 

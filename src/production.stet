@@ -22,11 +22,15 @@ pub fn grams_from(position: Size, sources: [Source]) -> Int {
 data Rounding { graduation: Graduation, has_rest: Bool }
 
 fn rounding_of(source: Int, puts: [Put], graduation: Graduation?) -> Rounding? {
+  claim result == rounding_for(source, puts, graduation)
+
   Rounding { graduation: try graduation, has_rest: puts.any(put => put.has_rest_of(source)) }
 }
 
 // Returns the multiple of `graduation` that's nearest to the exact share. Half-way goes up.
 fn nearest(whole: Grams, percent: Percent, graduation: Graduation) -> Int {
+  claim result == reading(whole, percent, graduation)
+
   unit = graduation * hundred_percent
   (whole * percent + unit / 2) / unit * graduation
 }
@@ -39,21 +43,25 @@ type Pile {
   percent_given: Percent = 0,
   shares: ProofOnly<List<Share>> = proof_only([]),
 }
-  claim @whole - @left == given(@whole, @shares) and @percent_given == percent_in(@shares)
-  claim if are_exhaustive(@shares) { @left == 0 }
+  claim @whole - @left == given(@whole, @shares, @rounding)
+    and @percent_given == percent_in(@shares)
+  claim if @shares.has(:rest) { @left == 0 }
+  claim if @percent_given == hundred_percent and not expects_rest(@rounding) { @left == 0 }
 
 // Takes a share off the pile, and returns its weight.
 fn Pile.cut(edit self, share: Share) -> Grams {
-  claim @whole == old @whole and @shares == old @shares + [share]
+  claim @whole == old @whole and @rounding == old @rounding and @shares == old @shares + [share]
   claim result + @left == old @left
   claim if share is :rest { @left == 0 }
   claim if share is :up_to(limit) { result == min(limit, old @left) }
   claim if share is :percent(percent) {
     @percent_given == old @percent_given + percent
-      and @whole - @left == @whole * @percent_given / hundred_percent
+      and if @rounding is none { @whole - @left == @whole * @percent_given / hundred_percent }
   }
 
-  claim if share is :percent(_) and @percent_given == hundred_percent { @left == 0 }
+  claim if share is :percent(_) and @percent_given == hundred_percent {
+    @left == 0 or expects_rest(@rounding)
+  }
 
   grams: Grams = match share {
     :rest => @left
@@ -78,6 +86,7 @@ fn Pile.cut(edit self, share: Share) -> Grams {
 spec fn are_cut_from(piles: [Pile], before: [Pile], portions: [Portion]) -> Bool {
   piles.size == before.size and every source, pile in piles {
     pile.whole == before[source].whole
+      and pile.rounding == before[source].rounding
       and pile.shares == before[source].shares + shares_of(source, portions)
   }
 }
@@ -128,17 +137,18 @@ pub fn produce(puts: [Put], inputs: [Content], graduation: Graduation?) -> List<
   }
 
   // Where a step puts only part of a batch, the products weigh just what its shares come to.
-  claim result.sum(product => product.content.grams()) == weight_put(puts, inputs)
+  claim result.sum(product => product.content.grams())
+    == weight_put(puts.size, puts, inputs, graduation)
 
   // Each put makes the one token that it describes, and nothing else is made.
-  claim result.size == fruitful_puts(puts, inputs).size
-  claim every i, at in fruitful_puts(puts, inputs) {
-    is_as_put(result[i].content, result[i].place, at, puts, inputs)
+  claim result.size == fruitful_puts(puts, inputs, graduation).size
+  claim every i, at in fruitful_puts(puts, inputs, graduation) {
+    is_as_put(result[i].content, result[i].place, at, puts, inputs, graduation)
   }
 
   // Each token records just the batches that went into it, and gets its age and grade from them.
-  claim every i, at in fruitful_puts(puts, inputs) {
-    are_true_sources(result[i].sources, at, puts, inputs)
+  claim every i, at in fruitful_puts(puts, inputs, graduation) {
+    are_true_sources(result[i].sources, at, puts, inputs, graduation)
       and takes_after_its_sources(result[i].content, result[i].sources, at, puts, inputs)
   }
 
@@ -185,26 +195,29 @@ pub fn produce(puts: [Put], inputs: [Content], graduation: Graduation?) -> List<
       }
     }
 
-    spec fruitful = range_list(0, at).filter(each => is_fruitful(each, puts, inputs))
+    spec fruitful = range_list(0, at).filter(each => is_fruitful(each, puts, inputs, graduation))
 
     invariant products.size == fruitful.size
     invariant every i, each in fruitful {
-      is_as_put(products[i].content, products[i].place, each, puts, inputs)
+      is_as_put(products[i].content, products[i].place, each, puts, inputs, graduation)
     }
 
     invariant every i, each in fruitful {
-      are_true_sources(products[i].sources, each, puts, inputs)
+      are_true_sources(products[i].sources, each, puts, inputs, graduation)
         and takes_after_its_sources(products[i].content, products[i].sources, each, puts, inputs)
     }
 
-    proof piles_add_up(piles, puts[..at], inputs)
+    proof piles_add_up(piles, at, puts, inputs, graduation)
     made = make(put, edit piles, inputs)
     prove are_cut_from(piles, uncut, portions_of(puts[..at + 1]))
-    proof piles_add_up(piles, puts[..at + 1], inputs)
-    prove (made is not none) == is_fruitful(at, puts, inputs)
-    prove if made is some(product) { is_as_put(product.content, product.place, at, puts, inputs) }
+    proof piles_add_up(piles, at + 1, puts, inputs, graduation)
+    prove (made is not none) == is_fruitful(at, puts, inputs, graduation)
     prove if made is some(product) {
-      are_true_sources(product.sources, at, puts, inputs)
+      is_as_put(product.content, product.place, at, puts, inputs, graduation)
+    }
+
+    prove if made is some(product) {
+      are_true_sources(product.sources, at, puts, inputs, graduation)
         and takes_after_its_sources(product.content, product.sources, at, puts, inputs)
     }
 
@@ -216,7 +229,7 @@ pub fn produce(puts: [Put], inputs: [Content], graduation: Graduation?) -> List<
     }
   }
 
-  proof piles_add_up(piles, puts, inputs)
+  proof piles_add_up(piles, puts.size, puts, inputs, graduation)
   products
 }
 

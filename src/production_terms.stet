@@ -11,38 +11,73 @@ spec fn percent_in(shares: [Share]) -> Int {
   shares.sum(share => if share is :percent(percent) { percent } else { 0 })
 }
 
+// A percentage of `whole`, as the scales read it.
+spec fn reading(whole: Int, percent: Int, graduation: Graduation) -> Int {
+  claim if whole >= 0 and percent >= 0 { result >= 0 }
+
+  // It's a multiple of the graduation, and at most half of one away. Half-way goes up.
+  claim result % graduation == 0
+  claim -5000 * graduation < result * 10_000 - whole * percent <= 5000 * graduation
+
+  (whole * percent + 5000 * graduation).floor_div(10_000 * graduation) * graduation
+}
+
+spec fn rounding_for(source: Int, puts: [Put], graduation: Graduation?) -> Rounding? {
+  Rounding { graduation: try graduation, has_rest: shares_of(source, portions_of(puts)).has(:rest) }
+}
+
+spec fn expects_rest(rounding: Rounding?) -> Bool { rounding is some(scales) and scales.has_rest }
+
 // The weight that these shares take, in turn, from a batch that weighs `whole`.
-spec fn given(whole: Int, shares: [Share]) -> Int {
+spec fn given(whole: Int, shares: [Share], rounding: Rounding?) -> Int {
   claim if whole >= 0 { result >= 0 }
 
   last = shares.last() else return 0
+  before = given(whole, shares[..shares.size - 1], rounding)
   match last {
     :rest => whole
-    :up_to(limit) => min(given(whole, shares[..shares.size - 1]) + limit, whole)
-    :percent(_) => whole * percent_in(shares) / 10_000
+    :up_to(limit) => min(before + limit, whole)
+    :percent(percent) => match rounding {
+      none => whole * percent_in(shares) / 10_000
+      some(scales) if percent_in(shares) == 10_000 and not scales.has_rest => whole
+      some(scales) => min(before + reading(whole, percent, scales.graduation), whole)
+    }
   }
 }
 
-// The weight that these puts ask for, out of all the inputs.
-spec fn weight_put(puts: [Put], inputs: [Content]) -> Int {
-  range_list(0, inputs.size).sum(source => {
-    given(inputs[source].grams(), shares_of(source, portions_of(puts)))
-  })
+// The weight that the first `count` puts ask of one input.
+spec fn given_by(
+  count: Int,
+  source: Int,
+  puts: [Put],
+  inputs: [Content],
+  graduation: Graduation?,
+) -> Int {
+  input = inputs.get(source) else return 0
+  if not 0 <= count <= puts.size { return 0 }
+  shares = shares_of(source, portions_of(puts[..count]))
+  given(input.grams(), shares, rounding_for(source, puts, graduation))
+}
+
+// The weight that the first `count` puts ask for, out of all the inputs.
+spec fn weight_put(count: Int, puts: [Put], inputs: [Content], graduation: Graduation?) -> Int {
+  range_list(0, inputs.size).sum(source => given_by(count, source, puts, inputs, graduation))
 }
 
 // The weight that one put asks for, after the earlier ones have had theirs.
-spec fn weight_at(at: Int, puts: [Put], inputs: [Content]) -> Int {
+spec fn weight_at(at: Int, puts: [Put], inputs: [Content], graduation: Graduation?) -> Int {
   if not 0 <= at < puts.size { return 0 }
-  weight_put(puts[..at + 1], inputs) - weight_put(puts[..at], inputs)
+  weight_put(at + 1, puts, inputs, graduation) - weight_put(at, puts, inputs, graduation)
 }
 
-spec fn is_fruitful(at: Int, puts: [Put], inputs: [Content]) -> Bool {
-  puts.get(at) is some(put) and (put.output is :machine(_) or weight_at(at, puts, inputs) != 0)
+spec fn is_fruitful(at: Int, puts: [Put], inputs: [Content], graduation: Graduation?) -> Bool {
+  puts.get(at) is some(put)
+    and (put.output is :machine(_) or weight_at(at, puts, inputs, graduation) != 0)
 }
 
 // The positions of the puts that make a token: all but those whose shares come to no grams.
-pub spec fn fruitful_puts(puts: [Put], inputs: [Content]) -> [Int] {
-  range_list(0, puts.size).filter(at => is_fruitful(at, puts, inputs))
+pub spec fn fruitful_puts(puts: [Put], inputs: [Content], graduation: Graduation?) -> [Int] {
+  range_list(0, puts.size).filter(at => is_fruitful(at, puts, inputs, graduation))
 }
 
 // Whether a token has the place, the kind, the weight and any grade that the put at `at` names.
@@ -52,23 +87,29 @@ pub spec fn is_as_put(
   at: Int,
   puts: [Put],
   inputs: [Content],
+  graduation: Graduation?,
 ) -> Bool {
   put = puts.get(at) else return false
   place == put.place and match put.output {
     :machine(source) => content is :machine(_) and inputs.get(source) == content
-    :waste(_) => content is :waste(grams) and grams == weight_at(at, puts, inputs)
+    :waste(_) => content is :waste(grams) and grams == weight_at(at, puts, inputs, graduation)
     :batch(_, grade) => content is :batch(leaf)
-      and leaf.grams == weight_at(at, puts, inputs)
+      and leaf.grams == weight_at(at, puts, inputs, graduation)
       and (grade is none or grade == leaf.grade)
   }
 }
 
 // What the put at `at` asks of one input, after the earlier puts have had theirs.
-spec fn asked_of(position: Int, at: Int, puts: [Put], inputs: [Content]) -> Int {
-  input = inputs.get(position) else return 0
+spec fn asked_of(
+  position: Int,
+  at: Int,
+  puts: [Put],
+  inputs: [Content],
+  graduation: Graduation?,
+) -> Int {
   if not 0 <= at < puts.size { return 0 }
-  given(input.grams(), shares_of(position, portions_of(puts[..at + 1])))
-    - given(input.grams(), shares_of(position, portions_of(puts[..at])))
+  given_by(at + 1, position, puts, inputs, graduation)
+    - given_by(at, position, puts, inputs, graduation)
 }
 
 spec fn credited_to(position: Int, sources: [Source]) -> Int {
@@ -76,11 +117,17 @@ spec fn credited_to(position: Int, sources: [Source]) -> Int {
 }
 
 // Whether `sources` has just the batches that gave leaf to the put at `at`, with what each gave.
-pub spec fn are_true_sources(sources: [Source], at: Int, puts: [Put], inputs: [Content]) -> Bool {
+pub spec fn are_true_sources(
+  sources: [Source],
+  at: Int,
+  puts: [Put],
+  inputs: [Content],
+  graduation: Graduation?,
+) -> Bool {
   put = puts.get(at) else return false
   (put.output is :machine(_) or every source in sources { source.grams > 0 })
     and every position in 0..inputs.size {
-      credited_to(position, sources) == asked_of(position, at, puts, inputs)
+      credited_to(position, sources) == asked_of(position, at, puts, inputs, graduation)
     }
 }
 
