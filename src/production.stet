@@ -1,5 +1,5 @@
 // Works out the tokens that a step produces from the ones that it took.
-part production_terms, proofs/production
+part production_terms, rounding_rules, proofs/production
 
 import ./net { PlaceId, Portion, Put, Share, puts_no_machine_twice }
 import ./token { Content, Leaf }
