@@ -89,6 +89,7 @@ Each line is one statement. A `#` begins a comment at the start of a line, or af
 | `put a + 50% of b into shed as fine` | Blends shares into one batch. |
 | `total best = weight of shed, loft where grade is fine` | A total to print. It's a `count of` or a `weight of` some places, or `weight of everything`. |
 | `conserve rollers = count of rollers` | A total that no firing may change. One that would stops the run. |
+| `weigh to the nearest 0.5 kg` | Rounds every step's percentages to what the scales can read. A net may have one such line. |
 
 A step can't ask for one machine by name, though the report calls it `rollers#2`. Such a machine needs a place of its own, as in `place big_roller holds 1 machine`.
 
@@ -127,6 +128,18 @@ The `(made)` row of a load of more than five batches names the first five and co
 
 A listed step names all of a load's batches, as in `takes Kandy, 50 kg of Uva, rollers#1`. A step that lacks a load says so like `only 70 kg matches; one is due at 06:45`.
 
+## Rounding to the scales
+
+    weigh to the nearest 0.5 kg
+
+This line applies to every step, and may stand before, between or after them. Each share that's written as a percentage is worked out from the batch or load as it was taken, and rounded by itself to the nearest multiple of that weight. Exactly half-way goes up. So 45% of 991 kg is 446 kg. That goes for waste too, and a blend's shares are rounded before they're added. A share that comes to nothing makes no token.
+
+Conditions, totals and the marks on listed steps go by the rounded weights. Deliveries, `up to` shares and what goes into a load aren't rounded, and `rest` is whatever is left.
+
+Rounding never makes leaf or loses it, so two kinds of share may be a weight that the scales can't read. These examples are to the nearest 1 kg:
+- No share gets more than the earlier ones have left. Two halves of 101 kg are 51 kg and 50 kg, and 60% of 0.9 kg is 0.9 kg.
+- If a batch's percentages come to 100% and no `put` has its rest, the share that reaches 100% gets all that's left. Two halves of 100.8 kg are 50 kg and 50.8 kg. Add a `put rest of` to get 50 kg, 50 kg and 0.8 kg.
+
 ## What's proved, and what isn't
 
 Proved, for every net and intake once they've been read:
@@ -149,9 +162,14 @@ Proved, for every net and intake once they've been read:
 
 **Putting**
 - Each `put` makes one token, unless its share comes to no grams, and nothing else is made but what stays of a cut batch. The token is due in the place named when the step's delay is over, with the weight that its shares come to and any grade that `as` gives it. Otherwise leaf keeps its grade.
-- No firing adds weight to the factory. If a step's shares of each batch include its rest or come to 100%, the firing doesn't lose a gram either, however it splits and blends.
+- No firing adds weight to the factory. If a step's shares of each batch include its rest or come to 100%, the firing doesn't lose a gram either, however it splits, blends and rounds.
 - A machine comes back at most once, and only from a firing that took it.
 - What a step makes records just the batches that went into it, and how much each gave. A batch is exactly as old as the oldest of them.
+
+**Rounding**
+- With a `weigh` line, each percentage is the nearest multiple of that weight, and half-way goes up. A share only differs from that if the batch's rounded shares would come to more than it weighs, or to less when they're 100% of it and no `put` has its rest.
+- With no `weigh` line, the running total of a batch's percentages is rounded down to a gram.
+- A batch that's split by `up to` and `rest` gets the same shares with the line as without. The rules for loading, and for what a run starts with, hold to the gram with it too.
 
 **Conserved totals**
 - No firing changes a conserved total, and a firing is only refused if it would. So a run ends with the conserved totals that it began with. Nothing fires after a refusal. Which tokens a total counts is only tested.
@@ -167,4 +185,4 @@ Two things are proved about reading a net. No step that's accepted takes anythin
 
 The other proofs begin with the net and the intake as they were read, and stop before the report is written. They cover runs that return, and don't show that the program can't crash.
 
-Only tested: reading nets, intakes and options, the names of parts and machines, what a stalled step is said to lack, the exit code, and all that's printed. For small generated factories, with loads and without, the exit code and every word of the reports of `run` and `ready` are compared with a slow, plain model that tries every choice at every minute. A script runs 20,000 batches, steps that take 200 at once, a batch that fills 100,000 loads and a refused load of 100,000 batches through the built program.
+Only tested: reading nets, intakes and options, the names of parts and machines, what a stalled step is said to lack, the exit code, and all that's printed. For small generated factories, with and without loads and rounding, the exit code and every word of the reports of `run` and `ready` are compared with a slow, plain model that tries every choice at every minute. A script runs 20,000 batches, steps that take 200 at once, a batch that fills 100,000 loads, with and without rounding, and a load of 100,000 batches through the built program.
