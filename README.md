@@ -136,44 +136,48 @@ This line applies to every step, and may stand before, between or after them. Ea
 
 Conditions, totals and the marks on listed steps go by the rounded weights. Deliveries, `up to` shares and what goes into a load aren't rounded, and `rest` is whatever is left.
 
-Rounding never makes leaf or loses it, so two kinds of share may be a weight that the scales can't read. These examples are to the nearest 1 kg:
+Rounding never makes leaf, and loses none of a batch whose shares include its rest or come to 100%. So two kinds of share may be a weight that the scales can't read. These examples are to the nearest 1 kg:
 - No share gets more than the earlier ones have left. Two halves of 101 kg are 51 kg and 50 kg, and 60% of 0.9 kg is 0.9 kg.
 - If a batch's percentages come to 100% and no `put` has its rest, the share that reaches 100% gets all that's left. Two halves of 100.8 kg are 50 kg and 50.8 kg. Add a `put rest of` to get 50 kg, 50 kg and 0.8 kg.
 
+If a batch's percentages come to less than 100% and no `put` has its rest, what the rounded shares leave is "put nowhere". Three shares of 33.33% of 100 kg are 33 kg each, and 1 kg is gone.
+
 ## What's proved, and what isn't
 
-Proved, for every net and intake once they've been read:
+These rules are proved for every net and intake. The proofs begin once the files and options have been read, and stop before the report is written. They don't show that the program is quick, or that it can't crash.
 
 **Taking**
-- A firing takes all the tokens that were chosen for it and no others, or else changes nothing. No token is taken twice. What stays of a cut batch counts as a new token.
-- A step only takes tokens that are waiting in the places that it names, and that match its weight, grade and age. This is also checked on every firing.
+- A step takes all its tokens together and no others, or else changes nothing. No token is taken twice, though the part of a batch that a load leaves behind can be taken later.
+- A step only takes tokens that are waiting in the places that it names, and that match its weight, grade and age.
 
 **Loading**
-- A load is ready exactly when its matching batches weigh at least the first weight, or one of them has waited for its `or less after`.
-- A load has at least one batch, is never over its second weight, and is only under its first if one of its batches has waited that long. That it weighs at least a gram is checked on every firing.
+- A load is ready exactly when its matching batches together reach its lower weight, or one of them has waited for the `or less after` time.
+- A load has at least one batch, is never over its upper weight, and is only under its lower weight if one of its batches has waited that long. That it weighs at least a gram is checked on every firing.
 - Batches go in oldest first. A load leaves no matching leaf behind while it has room, and none that's older than leaf it took. The order among equally old batches is only tested.
 - Each gram of a loaded batch is either in the load or stays. Only the last batch of a full load is cut. What stays is in its place at once, with its grade, age and wait. That it keeps its name and its turn is only tested.
 - To `put`, a load is one batch, as old as its oldest leaf. The rules below count it as one.
 
 **Which step fires**
-- When a step fires, no other could have, with any choice of tokens, that has a higher priority, or the same priority and older leaf. How ties are broken, and which of several matching tokens each `take` gets, are only tested.
+- The step that fires has the highest priority of all that could. No step of that priority could have fired with older leaf, whichever tokens it chose. How ties are broken, and which of several matching tokens each `take` gets, are only tested.
 - No minute of a run passes with a step standing still while its loads are ready and its other leaf and machines are there.
-- The steps that are found able to fire are exactly those whose loads are ready and whose tokens are there, including any that a conserved total would then refuse. `ready` looks before any of its minute's firings.
+- `ready` finds exactly the steps whose loads are ready and whose tokens are there, even those that a conserved total would then refuse. It looks before anything fires in that minute, and puts the winner first. The order of the others is only tested.
 
 **Putting**
-- Each `put` makes one token, unless its share comes to no grams, and nothing else is made but what stays of a cut batch. The token is due in the place named when the step's delay is over, with the weight that its shares come to and any grade that `as` gives it. Otherwise leaf keeps its grade.
-- No firing adds weight to the factory. If a step's shares of each batch include its rest or come to 100%, the firing doesn't lose a gram either, however it splits, blends and rounds.
+- Each `put` makes one token, unless its shares come to nothing. A step makes no others, apart from what stays of a cut batch.
+- That token reaches the place named when the step's delay is over, and weighs what its shares come to. Leaf keeps its grade unless `as` gives it another.
+- No firing adds weight to the factory. If a step's shares of each batch include its rest or come to 100%, the firing doesn't lose a gram either, however it splits, blends and rounds. Any other step can lose leaf, and rounding can make it lose more.
 - A machine comes back at most once, and only from a firing that took it.
-- What a step makes records just the batches that went into it, and how much each gave. A batch is exactly as old as the oldest of them.
+- A run records just which batches went into each part or blend, and how much each gave. The part or blend is exactly as old as the oldest of them.
 
 **Rounding**
-- With a `weigh` line, each percentage is the nearest multiple of that weight, and half-way goes up. A share only differs from that if the batch's rounded shares would come to more than it weighs, or to less when they're 100% of it and no `put` has its rest.
+- With a `weigh` line, each percentage is rounded to the nearest multiple of that weight, and half-way goes up. The only exceptions are the two under "Rounding to the scales", where the rounded shares wouldn't add up.
 - With no `weigh` line, the running total of a batch's percentages is rounded down to a gram.
-- A batch that's split by `up to` and `rest` gets the same shares with the line as without. The rules for loading, and for what a run starts with, hold to the gram with it too.
+- Rounding never touches a delivery's weight, what goes into a load, or a batch that's split only by `up to` and `rest`.
 
 **Conserved totals**
-- No firing changes a conserved total, and a firing is only refused if it would. So a run ends with the conserved totals that it began with. Nothing fires after a refusal. Which tokens a total counts is only tested.
-- The check behind a step's mark finds a broken total exactly when firing that step with those tokens would be refused. It gives the same total and amounts as the refusal, and that's the first such total in the net. Printing the mark on the right row, with the right figures, is only tested.
+- No firing changes a conserved total, and a firing is only refused if it would. So a run ends with the conserved totals that it began with. Nothing fires after a refusal.
+- A listed step earns its mark exactly when firing it with those tokens would be refused. The mark and the refusal both name the first total in the net that would change. Printing the mark on the right row, with the right figures, is only tested.
+- Which tokens a total counts, and what each adds to it, are only tested. Totals include what's still due, such as a busy roller or a delivery that hasn't come.
 
 **How a run starts and ends**
 - A run starts with the intake's batches, as many idle machines as each place declares, and nothing else.
@@ -181,8 +185,8 @@ Proved, for every net and intake once they've been read:
 - A run is only cut off at `--until`, when nothing more can fire in that minute and something is still to come.
 - A run never fires more often than `--max-firings`, and only stops there if another step can fire.
 
-Two things are proved about reading a net. No step that's accepted takes anything else from a load's place. And a line's comment begins at the first `#` that starts the line or follows a space, so it never cuts a word short. Refusing any other `#`, and splitting the rest of the line into words, are only tested.
+Two things are also proved about reading a net:
+- No step that's accepted takes anything else from a load's place.
+- A comment begins at the first `#` that starts the line or follows a space, so it never cuts a word short. Refusing any other `#` is only tested.
 
-The other proofs begin with the net and the intake as they were read, and stop before the report is written. They cover runs that return, and don't show that the program can't crash.
-
-Only tested: reading nets, intakes and options, the names of parts and machines, what a stalled step is said to lack, the exit code, and all that's printed. For small generated factories, with and without loads and rounding, the exit code and every word of the reports of `run` and `ready` are compared with a slow, plain model that tries every choice at every minute. A script runs 20,000 batches, steps that take 200 at once, a batch that fills 100,000 loads, with and without rounding, and a load of 100,000 batches through the built program.
+Only tested: the rest of reading nets, intakes and options, the names of parts and machines, what a stalled step is said to lack, the exit code, and all that's printed. For small generated factories, with and without loads and rounding, the exit code and every word of the reports of `run` and `ready` are compared with a slow, plain model that tries every choice at every minute. A script gives the built program these large cases, one at a time: 20,000 batches, a step that takes 200 at once, a load of 100,000 batches, and a batch that fills 100,000 loads, with and without rounding.
