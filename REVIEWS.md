@@ -34,3 +34,35 @@ These follow the ticket or NOTES.md, or neither rules them out, but each could h
 5. **A load can strand what it cuts.** With `200 kg to 250 kg … where weight >= 50 kg, or less after 45m`, a batch of 280 kg leaves 30 kg that's never loaded. The step is reported as stalled.
 6. **One step that takes 200 batches widens every row of the history,** as a large load used to. The factory.net run above prints 576 MB and needs 1.8 GB of memory, against 23 MB and 180 MB. The ticket keeps these rows as they were. Should they be cut short too?
 7. **`06:00+0530` in an intake is read as 530 days later,** though it's also how Sri Lanka's time zone is written. `06:00+05:30` is refused.
+
+## 2027-01-08, second review, at 6c6f887
+
+One more bug, which is slowness again. I found no wrong answer and no panic.
+
+### What I tried
+- The wording of the reports, which the first review checked only by hand. A new model, written after reading the code, ran 20,000 generated factories, each by `run`, `run --until` and `ready`, for up to 14 firings. Every word and exit code agreed, including the names of parts, waits, marks, what each step lacks, and "one is due".
+- 30,000 damaged nets, with words or lines dropped, repeated, swapped or set to their limits. Each one ran, or was refused with its file and line.
+- About 35 odd intakes and options: `1,200` as a weight, stray quotes, short and long rows, escape codes, a file cut short, and the ends of `--until` and `--max-firings`.
+- Other large shapes: 200 competing steps, 50 loads from one place, 65,535 machines, a step with 200 puts, endless loops, 100,000 Sinhala names, and a million batches. None of those took 20 s.
+
+### Bug 1: a step that takes many tokens from one place takes minutes, even when it's never short
+A dryer is filled with all 200 of its trays for each of 5,000 batches:
+
+    { printf 'grades green\nplace shed holds batches\nplace dried holds batches\n'
+      printf 'place trays holds 200 machines\nintake goes into shed\n'
+      printf 'step dry lasts 25m\n  take leaf from shed\n  put leaf into dried\n'
+      seq -f '  take t%g from trays' 200
+      seq -f '  put t%g into trays' 200; } > tmp/trays.net
+    { echo batch,arrives,kg,grade,age; seq -f 'B%g,06:00,50,green,2h' 5000; } > tmp/trays.csv
+    time tmp/main run tmp/trays.net tmp/trays.csv | tail -1
+
+- **Right:** seconds. The trays are all alike, and all there at each firing. With each tray in a place of its own, the same 5,000 firings take 9 s. README.md names a step that takes 200 at once, and 20,000 batches, among its large cases.
+- **Seen:** 3 min 54 s. The last line is right: `Finished at 01:20+87, after 5,000 firings.` With 20, 50 and 100 trays it takes 0.4 s, 5 s and 27 s. With 200 trays and 2,000 batches it takes 92 s, and `ready --at 00:00+40` takes as long, though it prints four lines.
+- Batches do it too: one firing that blends 1,000 sacks takes 12 s.
+- The first review's step was waiting for sacks while others fired. This net has one step, so try both cases on any fix.
+
+### For the owner to decide
+1. **A finished run can say that a step's only lack "is due", though the step can never fire.** A step takes `fresh from shed where age <= 1h` and `ripe from shed where age >= 2h`, and two batches come at 06:00, both 30m old. The report says that it lacks only `ripe`, that `one is due at 07:30`, and then `Finished at 06:00, after 0 firings.` By 07:30 nothing is fresh, so a manager would wait in vain. Should the report say so?
+2. **Explaining a large stalled step can take a minute.** A step wants 400 fine sacks from a store of 100,000 coarse ones, and a later step wants any of them but has no machine. Nothing fires, yet `run` takes 70 s, against 2 s with the two steps in the other order. With 20,000 batches it takes 14 s, so I haven't counted it as a bug. Do such sizes matter?
+3. **A machine that's never put back vanishes without a word, unless a total conserves it.** Take the `put roller` and `conserve` lines out of examples/rolling.net. The run exits with 0, and says only `lacks roller from rollers: none is there`. Lost leaf is shown as "put nowhere". Should a lost machine be too?
+4. **A night shift's intake runs out of order.** Rows that arrive at `23:50` and then `00:10` are both on the first day, so the second is rolled nearly a day before the first, with no warning. It has to be written `00:10+1`, which README.md shows only for `--at`.
