@@ -1097,3 +1097,20 @@ test "a listed step names all of a large load, and its mark goes by the rounded 
     }
   })
 }
+
+test "a time zone isn't read as a number of days, in an intake or an option" with scenarios {
+  with_tool(() => {
+    write_file("f.net", rolling_room)
+    write_file("day.csv", "batch,arrives,kg,grade,age\nUva,06:00+0530,200,withered,16h\n")
+    expect run_command("run f.net day.csv") == CommandResult {
+      exit_code: 2,
+      stderr: "teanet: day.csv:2: `arrives` should be a time such as 06:30, but is `06:00+0530`\n",
+    }
+
+    for (command, option) in [("ready", "--at"), ("run", "--until")] {
+      result = run_command("{command} net intake {option} 06:00+0530")
+      expect result.exit_code == 2 and result.stdout.is_empty()
+      expect result.stderr.contains(option) and result.stderr.contains("must be a time such as")
+    }
+  })
+}
