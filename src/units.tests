@@ -36,3 +36,15 @@ test "what's printed reads back the same" (grams: Grams, minutes: Minutes) {
   expect parse_duration(duration_text(minutes)) == minutes
   expect parse_time(time_text(minutes)) == minutes
 }
+
+type Digit = Int where 0 <= it <= 9
+type Digits = List<Digit> where 1 <= it.size <= 4
+
+test "digits after a + are a day exactly when that's how the number is written" (digits: Digits) {
+  written = digits.map(digit => "{digit}").join("")
+  var days = 0
+  for digit in digits { days = days * 10 + digit }
+
+  expected: Time? = if written == "{days}" { days * 1440 + 360 } else { none }
+  expect parse_time("06:00+{written}") == expected
+}
