@@ -12,6 +12,8 @@ A Petri net language for a tea factory. You describe places, which hold batches 
 
 `check` reports a net's first mistake. `run` goes on until nothing more can happen, or through the minute `--until`. `ready` lists the steps that can fire at a minute, winner first. `00:10+1` is ten past midnight on the next day.
 
+Times have no zone, in an intake or in an option. What follows `+` is always a number of days, even in `+1000`. A day that begins with 0, other than `+0` itself, is refused, so `06:00+0530` is a mistake.
+
 A listed step is marked if firing it next would stop the run, whether or not it's the winner. Its row then ends like `takes Kandy, rollers#1; would change the conserved total rollers from 2 to 1`. The report of a stopped run has the same list. The mark is only a warning, and changes no exit code.
 
 The exit code is 1 if the run stopped because a conserved total would break, 2 for a mistake in the input, 3 if the output was lost, and 4 if the run needs more than `--max-firings`, which is 100,000 unless you set it.

@@ -66,11 +66,15 @@ pub fn parse_duration(text: Str) -> Minutes? {
   if rest.is_empty() { Minutes.of(total) } else { none }
 }
 
-// Reads "06:30" on the intake day, or "06:30+1" on the day after.
+// Reads "06:30" on the intake day, or "06:30+1" on the day after. A day has no leading zero, so
+// that a time zone such as "+0530" isn't taken for one.
 pub fn parse_time(text: Str) -> Time? {
   (clock, days_text) = text.cut('+')
   (hours_text, some(minutes_text)) = clock.cut(':') else return none
-  days = try Minutes.of(try (days_text else "0").parse_digits(10))
+  day_digits = days_text else "0"
+  if day_digits.starts_with("0") and day_digits != "0" { return none }
+
+  days = try Minutes.of(try day_digits.parse_digits(10))
   hours = try hours_text.parse_digits(10)
   minutes = try minutes_text.parse_digits(10)
   if hours_text.size > 2 or minutes_text.size != 2 or hours > 23 or minutes > 59 { return none }

@@ -28,6 +28,8 @@ test "times" {
   expect parse_time("6:30") == 390 and parse_time("00:05+2") == 2 * 1440 + 5
   expect parse_time(each("", "6", "24:00", "06:60", "06:5", "06:30+", "06:30-1", "-6:30")) is none
   expect parse_time("00:00+9223372036854775807") is none
+  expect parse_time(each("06:00+0530", "06:00+05:30", "06:00+01", "06:00+00")) is none
+  expect parse_time("06:00+0") == 360 and parse_time("06:00+1000") == 1000 * 1440 + 360
   expect time_text(390) == "06:30" and time_text(1440) == "00:00+1"
 }
 
