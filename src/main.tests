@@ -1114,3 +1114,50 @@ test "a time zone isn't read as a number of days, in an intake or an option" wit
     }
   })
 }
+
+const night_shift = """
+  grades withered, fine
+  place waiting holds batches
+  place rolled holds batches
+  place rollers holds 1 machine
+  intake goes into waiting
+  step roll lasts 30m
+    take leaf from waiting
+    take roller from rollers
+    put rest of leaf into rolled as fine
+    put roller into rollers
+  """
+
+// Each arrival is "batch,arrives".
+fn run_night_shift(arrivals: List<Text>) -> CommandResult {
+  rows = arrivals.map(arrival => "{arrival},200,withered,16h\n")
+  write_file("f.net", night_shift)
+  write_file("day.csv", "batch,arrives,kg,grade,age\n{rows.join("")}")
+  run_command("run f.net day.csv")
+}
+
+test "a time with no day is refused if it's over 18 hours before the row above" with scenarios {
+  with_tool(() => {
+    expect run_night_shift(["Uva,23:50", "Kandy,00:10"]) == CommandResult {
+      exit_code: 2,
+      stderr: "teanet: day.csv:3: `00:10` is more than 18h before the row above, so give its day,"
+        + " as in `00:10+1` or `00:10+0`\n",
+    }
+
+    late = run_night_shift(["Uva,23:00", "Kandy,05:00", "Dimbula,00:10+1", "Ruhuna,06:09"])
+    expect late.exit_code == 2 and late.stdout.is_empty() and late.stderr.contains("day.csv:5: ")
+  })
+}
+
+test "a row may go back exactly 18 hours, or further if its day is written" with scenarios {
+  with_tool(() => {
+    result = run_night_shift([
+      "Uva,23:00", "Kandy,05:00", "Dimbula,23:50", "Ruhuna,00:10+1", "Galle,00:10+0",
+    ])
+    lines = model_report.squeezed(result.stdout)
+    expect result.exit_code == 0 and lines.last() == "Finished at 00:50+1, after 5 firings."
+    for arrival in ["Kandy 05:00", "Ruhuna 00:10+1", "Galle 00:10"] {
+      expect lines.has("{arrival} (intake) 200 kg withered in waiting, 16h old")
+    }
+  })
+}
