@@ -83,3 +83,35 @@ test "a no-break space around a cell doesn't make a new name" {
     == "3: `batch` should be a name on one line, but is ``"
   expect mistake_in(start.replace(",", "\u{a0},"), factory()) == "no mistake"
 }
+
+// Times are on the hour or a minute past it, so that two are often just about 18 hours apart.
+type Hour = Int where 0 <= it <= 23
+type Day = Int where 0 <= it <= 2
+data Row { hour: Hour, is_past: Bool, day: Day?, follows_a_gap: Bool }
+
+fn Row.clock(self) -> Text { "{@hour.zero_pad(2)}:0{if @is_past { 1 } else { 0 }}" }
+
+fn Row.minute(self) -> Int {
+  ((@day else 0) * 24 + @hour) * 60 + if @is_past { 1 } else { 0 }
+}
+
+test "arrivals are as written, up to the first that may have lost its day" (rows: List<Row>) {
+  net = factory()
+  var text = "batch,arrives,kg,grade,age\n"
+  for at, row in rows {
+    if row.follows_a_gap { text += ",,,,\n" }
+    text += "B{at},{row.clock()}{row.day.map(day => "+{day}") else ""},1,green,0m\n"
+
+    if at > 0 and row.day is none and rows[at - 1].minute() - row.minute() > 1080 {
+      message = mistake_in(text, net)
+      expect message.starts_with("{text.lines().size}: ")
+
+      // One spelling keeps the row where it is, and the other brings it near the row above.
+      near = [1, 2, 3].first_where(day => rows[at - 1].minute() - row.minute() - day * 1440 <= 1080)
+      expect near is some(day) and message.ends_with("`{row.clock()}+{day}` or `{row.clock()}+0`")
+      return
+    }
+
+    expect parse(text, net).map(each => each.arrives) == rows[..at + 1].map(each => each.minute())
+  }
+}
