@@ -20,6 +20,7 @@
 14. Each gram of a loaded batch is either in the load or stays. None is lost or taken twice.
 15. Rounding never touches a delivery's weight, an `up to` share, or how much goes into a load.
 16. Only a net with a `weigh` line has its shares rounded to the scales.
+17. An accepted time is on the day that's written, or on the first day if none is. No day is guessed.
 
 ## Other rules
 - The "oldest leaf" is the leaf that was plucked first, not the batch that has queued longest. A blend is as old as its oldest part.
@@ -55,4 +56,5 @@
 - In a net, `#` begins a comment only at the start of a line, or after any space that separates words, such as a tab or a no-break space. Outside a comment, any other `#` is a mistake. A batch in an intake may have one in its name.
 - A net's lines end with LF or CR LF. Any other kind of line break in the middle of one is a mistake, even in a comment.
 - A name is the same whether a vowel sign or an accent was typed as one character or two. Capitals count, and spaces around a cell don't.
+- An intake's blank rows don't count as "the row just above". A time that's refused for want of a day is offered with `+0`, and with the first day on which it's no more than 18 hours before that row. So `00:10` below `23:50+2` is offered `00:10+3`.
 - Weights are whole grams and times whole minutes. An intake weighs at most a million tonnes, a written time is at most 10,000 days, and a place starts with at most 65,535 machines.

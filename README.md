@@ -45,6 +45,8 @@ An intake is a CSV file, such as examples/rolling.csv. `age` is the time since p
     batch,arrives,kg,grade,age
     Uva,06:00,200,withered,16h
 
+Rows may come in any order, and a time with no `+` day is on the first day. But such a time is refused if it's more than 18 hours before the arrival on the row just above. So after `23:50`, write `00:10+1` for that night, or `00:10+0` for the night before. A jump back of 18 hours or less is read as written, with no warning: `05:00` below `23:00` is the morning of the same day. A time with its day written may go back any distance.
+
 `tmp/teanet run examples/rolling.net examples/rolling.csv` prints:
 
     Batch histories

@@ -44,10 +44,27 @@ fn parse_rows(text: Str, net: Net) -> List<Delivery> {
       fail mistake(reader, "the intake weighs more than a million tonnes")
     }
 
+    if deliveries.last() is some(above) { check_day(reader, delivery.arrives, above.arrives) }
     deliveries.push(delivery)
   }
 
   deliveries
+}
+
+const max_jump_back = 18 * 60
+
+// A time with no day that's long before the row above may be from after midnight, or may not.
+fn check_day(row: csv.Reader, arrives: Time, above: Time) {
+  written = cell(row, :arrives)
+  excess = above - arrives - max_jump_back
+  if written.has('+') or excess <= 0 { return }
+
+  later_day = excess.ceil_div(units.minutes_per_day)
+  fail mistake(
+    row,
+    "`{written}` is more than {units.duration_text(max_jump_back)} before the row above,"
+      + " so give its day, as in `{written}+{later_day}` or `{written}+0`",
+  )
 }
 
 // An unknown column is refused, since a misspelled `place` would otherwise be ignored.

@@ -13,7 +13,7 @@ pub type Graduation = Int where 1 <= it <= max_grams
 pub const hundred_percent = 10_000
 pub type Percent = Int where 0 <= it <= hundred_percent
 
-const minutes_per_day = 24 * 60
+pub const minutes_per_day = 24 * 60
 
 // A length of time as it's written in a net or an intake, which is at most 10,000 days.
 pub type Minutes = Int where 0 <= it <= 10_000 * minutes_per_day
