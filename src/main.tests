@@ -1161,3 +1161,52 @@ test "a row may go back exactly 18 hours, or further if its day is written" with
     }
   })
 }
+
+const mixing_room = """
+  grades green, fine
+  place shed holds batches
+  place mixed holds batches
+  intake goes into shed
+  step mix lasts 30m
+    take fresh from shed where age <= 1h
+    take ripe from shed where age >= 2h
+    put rest of fresh + rest of ripe into mixed as fine
+  """
+
+const mixing_intake =
+  "batch,arrives,kg,grade,age\nUva,06:00,120,green,30m\nKandy,06:00,200,green,30m\n"
+
+test "a finished run says that a step can't fire when its token is due" with scenarios {
+  with_tool(() => {
+    write_file("f.net", mixing_room)
+    write_file("day.csv", mixing_intake)
+    expect run_command("run f.net day.csv {each("", "--until 06:00")}") == CommandResult {
+      stdout: """
+        Batch histories
+          BATCH  START  END    STEP      WAITED  WITH  RESULT
+          Uva           06:00  (intake)                120 kg green in shed, 30m old
+          Kandy         06:00  (intake)                200 kg green in shed, 30m old
+
+        Places
+          shed  320 kg in 2 batches
+
+        Stalled steps
+          mix  lacks ripe from shed where age >= 2h: Uva is 30m old, and no other batch there matches either; one is due at 07:30, but the step can't fire then
+
+        Finished at 06:00, after 0 firings.
+
+        """,
+    }
+
+    expect run_command("ready f.net day.csv --at 07:00").stdout.contains("one is due at 07:30\n")
+  })
+}
+
+test "a finished run says that a step can't fire when its load is due" with scenarios {
+  with_tool(() => {
+    write_file("f.net", loading_room.replace("holds 2 machines", "holds machines"))
+    write_file("day.csv", "batch,arrives,kg,grade,age,place\nUva,06:00,120,withered,15h,waiting\n")
+    expect run_command("run f.net day.csv").stdout
+      .contains("only 120 kg matches; one is due at 06:45, but the step can't fire then\n")
+  })
+}
