@@ -22,7 +22,12 @@ pub fn of_run(sample: Sample, last_minute: Int, max_firings: Int) -> Printout {
   scene = Scene(sample, outcome, outcome.clock)
   (exit_code, verdict) = scene.verdict(outcome)
   text = scene.histories(outcome.events) + scene.places() + scene.totals() + scene.steps() + verdict
-  Printout { exit_code, lines: squeezed(text) }
+  lines = squeezed(text).map(line => {
+    is_vain = verdict.starts_with("Finished") and line.contains("; one is due at ")
+    if is_vain { "{line}, but the step can't fire then" } else { copy line }
+  })
+
+  Printout { exit_code, lines }
 }
 
 pub fn of_ready(sample: Sample, minute: Int, max_firings: Int) -> Printout {

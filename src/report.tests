@@ -68,3 +68,18 @@ test "at any minute, each step either can fire or is told what it lacks" (
     }
   }
 }
+
+test "only a finished report says that waiting is in vain, and it does of all that's due" (
+  sample: Sample,
+) {
+  (fresh, deliveries) = helpers.start_sample(Sample { ..sample, conserved: [] })
+  var run = copy fresh
+  ending = run.proceed(each(3, 40), 20)
+
+  for report in [of_pause(run, deliveries, ending), of_run(run, deliveries, ending)] {
+    for line in report.text.lines().filter(line => line.contains("due")) {
+      expect line.ends_with(", but the step can't fire then")
+        == report.verdict.starts_with("Finished")
+    }
+  }
+}
