@@ -21,6 +21,7 @@
 15. Rounding never touches a delivery's weight, an `up to` share, or how much goes into a load.
 16. Only a net with a `weigh` line has its shares rounded to the scales.
 17. An accepted time is on the day that's written, or on the first day if none is. No day is guessed.
+18. A finished report never says that something is due without saying that the step can't fire then.
 
 ## Other rules
 - The "oldest leaf" is the leaf that was plucked first, not the batch that has queued longest. A blend is as old as its oldest part.

@@ -16,6 +16,8 @@ Times have no zone, in an intake or in an option. What follows `+` is always a n
 
 A listed step is marked if firing it next would stop the run, whether or not it's the winner. Its row then ends like `takes Kandy, rollers#1; would change the conserved total rollers from 2 to 1`. The report of a stopped run has the same list. The mark is only a warning, and changes no exit code.
 
+A step that can't fire has a row for each take that it lacks, which may end like `one is due at 07:30`. That speaks of that take alone, and doesn't promise that the step will fire: it may lack something else by then. In a report that ends with "Finished" no step will ever fire again, so there it reads `one is due at 07:30, but the step can't fire then`.
+
 The exit code is 1 if the run stopped because a conserved total would break, 2 for a mistake in the input, 3 if the output was lost, and 4 if the run needs more than `--max-firings`, which is 100,000 unless you set it.
 
 ## An example

@@ -21,7 +21,7 @@ pub fn of_run(run: Run, deliveries: [Delivery], ending: Ending) -> Report {
     section("Places", places_table(run)),
     section("Totals", totals_table(run)),
     bids_section(run, lineage, run.bids()),
-    standstill_sections(run, lineage),
+    standstill_sections(run, lineage, is_finished: ending is :finished),
     "{verdict}\n",
   ]
   Report { text: sections.join(""), verdict }
@@ -36,7 +36,11 @@ pub fn of_pause(run: Run, deliveries: [Delivery], ending: Ending) -> Report {
     :too_many_firings | :broken(_) => verdict_on(run, lineage, ending)
   }
 
-  sections = [bids_section(run, lineage, bids), standstill_sections(run, lineage), "{verdict}\n"]
+  sections = [
+    bids_section(run, lineage, bids),
+    standstill_sections(run, lineage, is_finished: false),
+    "{verdict}\n",
+  ]
   Report { text: sections.join(""), verdict }
 }
 
@@ -121,8 +125,8 @@ fn names_text(run: Run, lineage: Lineage, picks: [Pick]) -> Text {
   names.join(", ")
 }
 
-fn standstill_sections(run: Run, lineage: Lineage) -> Text {
-  standstills = stalls.standstills(run, lineage)
+fn standstill_sections(run: Run, lineage: Lineage, is_finished: Bool) -> Text {
+  standstills = stalls.standstills(run, lineage, is_finished)
   section("Stalled steps", lacks_table(run, standstills.filter(each => each.is_stalled)))
     + section("Idle steps", lacks_table(run, standstills.filter(each => not each.is_stalled)))
 }

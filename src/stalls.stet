@@ -13,7 +13,8 @@ import ./units { Time, weight_text }
 // that can't be filled.
 pub data Standstill { step: StepId, is_stalled: Bool, lacks: List<Text> }
 
-pub fn standstills(run: Run, lineage: Lineage) -> List<Standstill> {
+// `is_finished` says that the report ends with "Finished", and so that no step will fire again.
+pub fn standstills(run: Run, lineage: Lineage, is_finished: Bool) -> List<Standstill> {
   var found = List<Standstill>()
   for id: StepId, step in run.net.steps {
     var candidates = run.queues.candidates(id, run.now)
@@ -28,7 +29,9 @@ pub fn standstills(run: Run, lineage: Lineage) -> List<Standstill> {
     found.push(Standstill {
       step: id,
       is_stalled: step.takes.any(wanted => holds_up_leaf(run, wanted)),
-      lacks: missing.map(at => lack_text(run, lineage, step.takes[at], due.get(at))),
+      lacks: missing.map(
+        at => lack_text(run, lineage, step.takes[at]) + due_text(due.get(at), is_finished)
+      ),
     })
   }
 
@@ -45,7 +48,7 @@ fn holds_up_leaf(run: Run, wanted: Take) -> Bool {
   })
 }
 
-fn lack_text(run: Run, lineage: Lineage, wanted: Take, due: Time?) -> Text {
+fn lack_text(run: Run, lineage: Lineage, wanted: Take) -> Text {
   var text = "{wanted.name} from {run.net.places[wanted.place].name}"
   if wanted.load is some(limits) {
     text = "{weight_text(limits.least)} to {weight_text(limits.most)} of {text}"
@@ -55,9 +58,13 @@ fn lack_text(run: Run, lineage: Lineage, wanted: Take, due: Time?) -> Text {
     text += " where {wanted.conditions.map(condition => condition.text()).join(" and ")}"
   }
 
-  text += ": {shortage_text(run, lineage, wanted)}"
-  if due is some(time) { text += "; one is due at {units.time_text(time)}" }
-  text
+  "{text}: {shortage_text(run, lineage, wanted)}"
+}
+
+fn due_text(due: Time?, is_finished: Bool) -> Text {
+  time = due else return ""
+  warning = if is_finished { ", but the step can't fire then" } else { "" }
+  "; one is due at {units.time_text(time)}{warning}"
 }
 
 fn shortage_text(run: Run, lineage: Lineage, wanted: Take) -> Text {

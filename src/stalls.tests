@@ -3,8 +3,8 @@ import ./helpers { loading, rolling, start }
 fn explained(until: Time?, steps: Str, rows: [Str]) -> List<Text> {
   (fresh, deliveries) = start(steps, rows)
   var run = copy fresh
-  _ = run.proceed(until, 100)
-  standstills(run, Lineage.new(run.floor, deliveries)).map(each => {
+  ending = run.proceed(until, 100)
+  standstills(run, Lineage.new(run.floor, deliveries), ending is :finished).map(each => {
     state = if each.is_stalled { "stalled" } else { "idle" }
     "{run.net.steps[each.step].name} {state}: {each.lacks.join(" | ")}"
   })
