@@ -1,15 +1,12 @@
 # Notes
 
-## Open question
-- Which share should bear the difference when rounded shares can't add up? Rounding each by itself, as `weigh` asks, would sometimes make or lose leaf, which rule 6 forbids. To the nearest 1 kg, two halves of 101 kg would be 51 kg each, and two halves of 100.8 kg would be 50 kg each. Today the later share bears it, so they're 51 and 50 kg, and 50 and 50.8 kg. That share may be a weight that the scales can't read. A `rest` after the percentages takes up any that's over.
-
 ## Rules that must always hold
 1. A step takes all its tokens together, or takes none.
 2. No batch or machine is taken twice. What a load leaves of a batch hasn't been taken.
 3. A step only takes tokens that are in the place it names, and that match its weight, grade and age.
 4. Among steps that can fire, the highest priority goes first, and then the one with the oldest leaf.
 5. No firing changes a conserved total. One that would stops the run.
-6. Splitting and blending never make leaf out of nothing, and rounding never loses a gram.
+6. Splitting and blending never make leaf out of nothing. Rounding never loses a gram of a batch whose shares include its rest or come to 100%.
 7. No step stands still while its loads are ready and the other leaf and machines that it needs are there.
 8. What a firing makes reaches the place named, after the step's delay. A machine comes back at most once.
 9. A run is only called finished when nothing more can happen, and only cut off when something will.
@@ -39,7 +36,7 @@
 - What a step takes and doesn't put anywhere is gone. The history shows such leaf as "put nowhere".
 - A row of a batch's history shows only what became of that batch: its own parts, waste and loss, and the whole of any blend that it went into.
 - Percentages are of the batch as it was taken. With no `weigh` line, their running total is rounded down to a gram. A share of no grams makes no token. One batch can't be split both by percentages and by `up to`.
-- With a `weigh` line, each percentage is rounded by itself from its exact weight, with two exceptions that keep rule 6. No share gets more than the earlier ones have left. And if a batch's percentages come to 100% and no `put` has its rest, the share that reaches 100% gets all that's left, even if it would have rounded to nothing.
+- With a `weigh` line, each percentage is rounded by itself from its exact weight, with two exceptions that keep rule 6. The later share bears the difference, since the last one drawn off is whatever is on the table. No share gets more than the earlier ones have left. And if a batch's percentages come to 100% and no `put` has its rest, the share that reaches 100% gets all that's left, even if it would have rounded to nothing.
 - If a batch's percentages come to less than 100% and no `put` has its rest, what the rounded shares leave is "put nowhere".
 - A `weigh` line may stand before, between or after the steps. Like any other statement, it ends the step above it, so it can't stand among a step's `take` and `put` lines.
 - Totals include what's still due: deliveries that haven't come, and what a running step will put. So a busy roller still counts, and at `--until`, made tea includes what's in the dryer. The report says how much is still due.
