@@ -171,3 +171,40 @@ echo 'weigh to the nearest 7 kg' >> weighed.net
 expect_exit 0 timeout 20 "$PROGRAM" run weighed.net intake.csv
 expect_text out 'load.100000.1: 3332 kg fine in rolled; load.100000.2: 6668 kg coarse in rolled'
 expect_text out '1000000000 kg in 200,000 batches'
+
+# A dryer takes all 200 of its trays from one place, for each of 5,000 batches.
+cat > trays.net <<NET
+grades green
+place shed holds batches
+place dried holds batches
+place trays holds 200 machines
+intake goes into shed
+
+step dry lasts 25m
+  take leaf from shed
+  take $(seq -f 't%g' -s , 200) from trays
+  put leaf into dried
+$(seq -f '  put t%g into trays' 200)
+NET
+
+{ echo batch,arrives,kg,grade,age; seq -f 'B%g,06:00,50,green,2h' 5000; } > intake.csv
+expect_exit 0 timeout 20 "$PROGRAM" run trays.net intake.csv
+expect_text out 'Finished at 01:20+87, after 5,000 firings.'
+expect_exit 0 timeout 20 "$PROGRAM" ready trays.net intake.csv --at 00:55+87
+expect_text out "takes B5000, $(seq -f 'trays#%g' -s ', ' 200)"
+
+# One firing blends 1,000 sacks.
+cat > blend.net <<NET
+grades green
+place shed holds batches
+place blended holds batches
+intake goes into shed
+
+step blend lasts 1h
+  take $(seq -f 's%g' -s , 1000) from shed
+  put $(seq -f 's%g' -s ' + ' 1000) into blended as green
+NET
+
+head -n 1001 intake.csv > sacks.csv
+expect_exit 0 timeout 5 "$PROGRAM" run blend.net sacks.csv
+expect_text out 'blended  50000 kg in 1 batch'
