@@ -1,20 +1,63 @@
 // Gives each of a step's takes a different token. Handing out the first that fits isn't enough,
 // since a take of any leaf may use up the only batch that a later take of fine leaf can accept.
-//
-// Throughout, `candidates` has a list for each take of the tokens that it accepts, best first.
 part proofs/matching
 
-// Whether `way` gives each take a different one of its candidates.
-pub spec fn is_way<T: Key + Copy + Owned>(way: [T], candidates: [List<T>]) -> Bool {
-  way.size == candidates.size
-    and way.all_distinct(token => token)
-    and every index, token in way { candidates[index].has(token) }
+// The tokens that each take accepts, best first. Takes that ask for the same thing are of one kind,
+// and share a list, so that 200 trays aren't looked through 200 times. `kinds` has each take's
+// position in `lists`.
+pub data Candidates<T> { lists: List<List<T>>, kinds: List<Size> }
+
+// Makes the candidates from a list for each take.
+pub fn Candidates.new<T: Key + Copy + Owned>(by_take: [List<T>]) -> Candidates<T> {
+  (lists, kinds) = sort_into_kinds(by_take)
+  Candidates { lists, kinds }
 }
 
-// Whether no way that begins with `chosen` goes on with `token`.
-spec fn is_dead_end<T: Key + Copy + Owned>(chosen: [T], token: T, candidates: [List<T>]) -> Bool {
+// Returns the different items, and each item's position among them.
+pub fn sort_into_kinds<T: Equal + Copy + Owned>(items: [T]) -> (List<T>, List<Size>) {
+  claim result.1.size == items.size
+    and every at, kind in result.1 { kind < result.0.size and result.0[kind] == items[at] }
+
+  claim every kind in 0..result.0.size { result.1.has(kind) }
+
+  var different = List<T>(), kinds = List<Size>()
+  for item in items {
+    kind = different.find(item) else different.size
+    if kind == different.size { different.push(item) }
+    kinds.push(kind)
+  }
+
+  (different, kinds)
+}
+
+pub spec fn Candidates.of_kind<T: Key + Copy + Owned>(self, kind: Int) -> [T] {
+  if @lists.get(kind) is some(options) { options } else { [] }
+}
+
+pub spec fn Candidates.of_take<T: Key + Copy + Owned>(self, index: Int) -> [T] {
+  kind = @kinds.get(index) else return []
+  @of_kind(kind)
+}
+
+// Whether `way` gives each of the first takes a different one of its candidates.
+spec fn is_start<T: Key + Copy + Owned>(way: [T], candidates: Candidates<T>) -> Bool {
+  way.all_distinct(token => token)
+    and every index, token in way { candidates.of_take(index).has(token) }
+}
+
+// Whether `way` gives each take a different one of its candidates.
+pub spec fn is_way<T: Key + Copy + Owned>(way: [T], candidates: Candidates<T>) -> Bool {
+  way.size == candidates.kinds.size and is_start(way, candidates)
+}
+
+// Whether every way that begins with `chosen` uses `token`.
+spec fn is_spoken_for<T: Key + Copy + Owned>(
+  token: T,
+  chosen: [T],
+  candidates: Candidates<T>,
+) -> Bool {
   every way: List<T> {
-    not (is_way(way, candidates) and (chosen + [token]).is_prefix_of(way))
+    if is_way(way, candidates) and chosen.is_prefix_of(way) { way.has(token) }
   }
 }
 
@@ -25,7 +68,7 @@ pub spec fn better_than<T: Key + Copy + Owned>(token: T, options: [T]) -> [T] {
 
 // Gives each take in turn its best candidate that leaves enough for the later ones. Returns none if
 // they can't all be filled.
-pub fn assign<T: Key + Copy + Owned>(candidates: [List<T>]) -> List<T>? {
+pub fn assign<T: Key + Copy + Owned>(candidates: Candidates<T>) -> List<T>? {
   claim if result is some(way) { is_way(way, candidates) }
   claim if result is none {
     every way: List<T> { not is_way(way, candidates) }
@@ -34,154 +77,228 @@ pub fn assign<T: Key + Copy + Owned>(candidates: [List<T>]) -> List<T>? {
   // A take only passes over a better token if another take has it.
   claim if result is some(way) {
     every index, token in way {
-      every better in better_than(token, candidates[index]) { way.has(better) }
+      every better in better_than(token, candidates.of_take(index)) { way.has(better) }
     }
   }
 
   // Most steps lack a token outright, and this saves setting up a search for them.
-  if candidates.any(options => options.is_empty()) { return none }
+  if candidates.kinds.any(kind => candidates.lists[kind].is_empty()) { return none }
 
-  var chosen = List<T>()
-  if not can_fill(candidates, chosen) { return none }
+  var holders = Map<T, Size>()
+  if not fill(candidates, edit holders).takes.is_empty() { return none }
 
-  for index, options in candidates {
-    // Each take so far has a token of its own.
-    invariant is_way(chosen, candidates[..index])
-    invariant every at, token in chosen {
-      every better in better_than(token, candidates[at]) {
-        is_dead_end(chosen[..at], better, candidates)
+  // Every take has a token now, and each in turn trades it for its best. What one take passes over,
+  // a later one of its kind can't have either.
+  var chosen = List<T>(), passed: List<Size> = List.filled(candidates.lists.size, 0)
+  for index, kind in candidates.kinds {
+    invariant chosen.size == index and is_start(chosen, candidates) and are_settled(chosen, holders)
+    invariant passed.size == candidates.lists.size and every each, count in passed {
+      count <= candidates.lists[each].size and every token in candidates.lists[each][..count] {
+        is_spoken_for(token, chosen, candidates)
       }
     }
 
-    best = options.first_where(token => {
-      not chosen.has(token) and can_fill(candidates[index + 1..], copy chosen + [token])
-    }) else panic("the earlier choices left enough for this take")
-
-    prove every better in better_than(best, options) {
-      is_dead_end(chosen, better, candidates)
-    } by {
-      no_room_is_a_dead_end(chosen, better, candidates)
+    invariant every at, token in chosen {
+      every better in better_than(token, candidates.of_take(at)) {
+        is_spoken_for(better, chosen, candidates)
+      }
     }
 
-    chosen.push(best)
-  }
-
-  prove every at, token in chosen {
-    every better in better_than(token, candidates[at]) { chosen.has(better) }
-  } by {
-    dead_end_is_in_use(chosen, at, better, candidates)
+    options = candidates.lists[kind][passed[kind]..]
+    at = trade_up(chosen, options, candidates, edit holders)
+    chosen.push(options[at])
+    passed[kind] += at + 1
   }
 
   chosen
 }
 
-// Returns the positions of the takes that go without when as many as possible are filled, with the
-// earlier ones served first.
-pub fn unfilled<T: Key + Copy + Owned>(candidates: [List<T>]) -> List<Size> {
-  var holders = Map<T, Size>(), missing = List<Size>()
-  for index in 0..candidates.size {
-    var tried = Set<T>()
-    if not seat(index, candidates, edit holders, edit tried) { missing.push(index) }
-  }
-
-  missing
-}
-
-spec fn has_no_room<T: Key + Copy + Owned>(candidates: [List<T>], reserved: [T]) -> Bool {
-  every way: List<T> {
-    if is_way(way, candidates) {
-      any token in way { reserved.has(token) }
-    }
-  }
-}
-
-fn can_fill<T: Key + Copy + Owned>(candidates: [List<T>], reserved: [T]) -> Bool {
-  claim if not result { has_no_room(candidates, reserved) }
-
-  free = candidates.map(options => options.filter(token => not reserved.has(token)))
-  var holders = Map<T, Size>()
-  for index in 0..free.size {
-    // Each earlier take holds exactly one token.
-    invariant every holder: Size {
-      held_by(holder, holders) == if holder < index { 1 } else { 0 }
-    }
-
-    var tried = Set<T>()
-    if not seat(index, free, edit holders, edit tried) {
-      prove every way: List<T> { not is_way(way, free) } by {
-        too_few_tokens(way, index, free, holders, tried)
-      }
-
-      prove every way: List<T> {
-        if is_way(way, candidates) and not (any token in way { reserved.has(token) }) {
-          is_way(way, free)
-        }
-      }
-
-      return false
-    }
-  }
-
-  true
-}
-
+// How many tokens a take holds. `holders` says which take has each token.
 spec fn held_by<T: Key + Copy + Owned>(holder: Int, holders: Map<T, Size>) -> Int {
   holders.entry_list().count(entry => entry.value == holder)
 }
 
-spec fn has_tried_all<T: Key + Copy + Owned>(
-  index: Int,
-  candidates: [List<T>],
-  tried: Set<T>,
-) -> Bool {
-  0 <= index < candidates.size and every token in candidates[index] { tried.has(token) }
+// Whether no take holds two tokens, and the first ones hold just those in `chosen`.
+spec fn are_settled<T: Key + Copy + Owned>(chosen: [T], holders: Map<T, Size>) -> Bool {
+  (every holder: Size { held_by(holder, holders) <= 1 }) and every token: T {
+    chosen.has(token) == (holders.get(token) is some(holder) and holder < chosen.size)
+  }
 }
 
-// Finds a token for one take, moving other takes to their alternatives if need be. This is the
-// augmenting path of bipartite matching. `holders` says which take has each token.
+// Swaps the next take's token for the first of `options` that the later takes can spare, and
+// returns its position. The earlier takes keep what they've chosen.
+fn trade_up<T: Key + Copy + Owned>(
+  chosen: [T],
+  options: [T],
+  candidates: Candidates<T>,
+  edit holders: Map<T, Size>,
+) -> Size {
+  proved require are_settled(chosen, holders)
+  claim result < options.size and not chosen.has(options[result])
+  claim are_settled(chosen + [options[result]], holders)
+  claim every better in options[..result] { is_spoken_for(better, chosen, candidates) }
+
+  index = chosen.size
+  own = options.first_where(token => holders.get(token) == index) else panic("the take has a token")
+  proof holders_differ(holders)
+  _ = holders.swap_remove(own)
+  prove are_settled(chosen, holders) and held_by(index, holders) == 0
+
+  var tried = Set<Size>()
+  spec released = holders
+  for at, token in options {
+    invariant identical(holders, released)
+    invariant every kind in tried { is_stuck(kind, index, candidates, holders, tried) }
+    invariant every better in options[..at] { is_spoken_for(better, chosen, candidates) }
+
+    if holders.get(token) is some(holder)
+        and not seat(holder, index, candidates, edit holders, edit tried) {
+      proof stuck_token_is_spoken_for(token, chosen, candidates, holders, tried)
+      continue
+    }
+
+    holders[token] = index
+    proof holders_differ(holders)
+    return at
+  }
+
+  panic("the take's own token is still free")
+}
+
+// The positions of the takes that go without, and the kinds that have too few tokens between them.
+pub data Unfilled { takes: List<Size> = [], kinds: Set<Size> = Set() }
+
+// Fills as many takes as possible, with the earlier ones served first, and returns what's left.
+pub fn unfilled<T: Key + Copy + Owned>(candidates: Candidates<T>) -> Unfilled {
+  var holders = Map<T, Size>()
+  fill(candidates, edit holders)
+}
+
+fn fill<T: Key + Copy + Owned>(candidates: Candidates<T>, edit holders: Map<T, Size>) -> Unfilled {
+  proved require holders.is_empty()
+  claim every holder: Size { held_by(holder, holders) <= 1 }
+  claim result.takes.is_empty() or every way: List<T> { not is_way(way, candidates) }
+
+  // No token comes free again, so each kind looks through its list for free ones just once.
+  var left = Unfilled {}, passed: List<Size> = List.filled(candidates.lists.size, 0)
+  for index, kind in candidates.kinds {
+    // Each earlier take holds one token at most, and the others hold none.
+    invariant every holder: Size {
+      held_by(holder, holders) <= if holder < index { 1 } else { 0 }
+    }
+
+    invariant if left.takes.is_empty() {
+      left.kinds.is_empty()
+    } else {
+      every way: List<T> { not is_way(way, candidates) }
+    }
+
+    options = candidates.lists[kind][passed[kind]..]
+    at = options.find_where(token => not holders.has(token)) else options.size
+    passed[kind] += at
+    if options.get(at) is some(free) {
+      holders[free] = index
+      continue
+    }
+
+    // A search that has failed would fail again.
+    var tried = left.kinds
+    if not seat(index, 0, candidates, edit holders, edit tried) {
+      prove every way: List<T> {
+        if left.takes.is_empty() { not is_way(way, candidates) }
+      } by {
+        too_few_tokens(way, index, candidates, holders, tried)
+      }
+
+      left.takes.push(index)
+      left.kinds = tried
+    }
+  }
+
+  left
+}
+
+// Whether a take is among the first `settled`, or of a kind that has been tried.
+spec fn cannot_move<T: Key + Copy + Owned>(
+  index: Int,
+  settled: Int,
+  candidates: Candidates<T>,
+  tried: Set<Size>,
+) -> Bool {
+  index < settled or candidates.kinds.get(index) is some(kind) and tried.has(kind)
+}
+
+// Whether all of a kind's candidates are held by takes that can't move.
+spec fn is_stuck<T: Key + Copy + Owned>(
+  kind: Int,
+  settled: Int,
+  candidates: Candidates<T>,
+  holders: Map<T, Size>,
+  tried: Set<Size>,
+) -> Bool {
+  every token in candidates.of_kind(kind) {
+    holders.get(token) is some(holder) and cannot_move(holder, settled, candidates, tried)
+  }
+}
+
+// Finds a token for one take, moving other takes to their alternatives if need be, but none of the
+// first `settled`. This is the augmenting path of bipartite matching, which tries each kind once.
 fn seat<T: Key + Copy + Owned>(
   index: Size,
-  candidates: [List<T>],
+  settled: Size,
+  candidates: Candidates<T>,
   edit holders: Map<T, Size>,
-  edit tried: Set<T>,
+  edit tried: Set<Size>,
 ) -> Bool {
-  proved require every token in tried { holders.has(token) }
-
   // If it succeeds, this take has one more token, and the others have as many as they had.
   claim if result {
-    every holder: Size {
+    not cannot_move(index, settled, candidates, old tried) and every holder: Size {
       held_by(holder, holders) == held_by(holder, old holders) + if holder == index { 1 } else { 0 }
     }
   }
 
-  claim every token in old tried {
-    tried.has(token) and holders.get(token) == (old holders).get(token)
+  // This take keeps what it had, and so do those that can't move. A settled one gains nothing.
+  claim every kind in old tried { tried.has(kind) }
+  claim every token: T {
+    if (old holders).get(token) is some(holder)
+        and (holder == index or cannot_move(holder, settled, candidates, old tried)) {
+      holders.get(token) == holder
+    }
   }
 
-  // If not, it has tried all its candidates, and all those of the takes that hold them.
+  claim every token: T {
+    if holders.get(token) is some(holder) and holder < settled {
+      (old holders).get(token) == holder
+    }
+  }
+
+  // If it fails, every kind that it has tried is stuck.
   claim if not result {
     identical(holders, old holders)
-      and has_tried_all(index, candidates, tried)
-      and every token in tried {
-        holders.get(token) is some(holder)
-          and ((old tried).has(token) or has_tried_all(holder, candidates, tried))
+      and cannot_move(index, settled, candidates, tried)
+      and every kind in tried {
+        (old tried).has(kind) or is_stuck(kind, settled, candidates, holders, tried)
       }
   }
 
-  if candidates[index].first_where(token => not holders.has(token)) is some(free) {
+  kind = candidates.kinds[index]
+  if index < settled or not tried.add(kind) { return false }
+
+  options = candidates.lists[kind]
+  if options.first_where(token => not holders.has(token)) is some(free) {
     holders[free] = index
     return true
   }
 
-  for token in candidates[index] {
+  for at, token in options {
     invariant identical(holders, old holders)
-    invariant every each in old tried { tried.has(each) }
+    invariant tried.has(kind) and every each in old tried { tried.has(each) }
+    invariant every each in options[..at] { cannot_move(holders[each], settled, candidates, tried) }
     invariant every each in tried {
-      holders.get(each) is some(holder)
-        and ((old tried).has(each) or has_tried_all(holder, candidates, tried))
+      each == kind or (old tried).has(each) or is_stuck(each, settled, candidates, holders, tried)
     }
 
-    if tried.add(token) and seat(holders[token], candidates, edit holders, edit tried) {
+    if seat(holders[token], settled, candidates, edit holders, edit tried) {
       holders[token] = index
       return true
     }

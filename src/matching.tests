@@ -1,19 +1,23 @@
+fn assigned(by_take: [List<Int>]) -> List<Int>? { assign(Candidates.new(by_take)) }
+
+fn missing(by_take: [List<Int>]) -> List<Size> { unfilled(Candidates.new(by_take)).takes }
+
 test "an earlier take leaves the token that a later one can't do without" {
-  expect assign<Int>([[1, 2], [1]]) == [2, 1]
-  expect assign<Int>([[1, 2, 3], [1, 3]]) == [1, 3]
-  expect assign<Int>([[1, 2, 3], [1, 2], [1]]) == [3, 2, 1]
+  expect assigned([[1, 2], [1]]) == [2, 1]
+  expect assigned([[1, 2, 3], [1, 3]]) == [1, 3]
+  expect assigned([[1, 2, 3], [1, 2], [1]]) == [3, 2, 1]
 }
 
 test "when there aren't enough, it's the later takes that go without" {
-  expect assign<Int>([[1], [1], [2]]) is none
-  expect unfilled<Int>([[1], [1], [2], []]) == [1, 3]
-  expect unfilled<Int>([[1, 2], [1]]).is_empty()
+  expect assigned([[1], [1], [2]]) is none
+  expect missing([[1], [1], [2], []]) == [1, 3]
+  expect missing([[1, 2], [1]]).is_empty()
 }
 
 test "forty takes that are one token short are refused without trying every order" {
   tokens = List.filled_by(40, i => Int(i))
-  expect assign(List.filled(41, tokens)) is none
-  expect assign(List.filled(40, tokens)) == tokens
+  expect assigned(List.filled(41, tokens)) is none
+  expect assigned(List.filled(40, tokens)) == tokens
 }
 
 // Tries every way in order of preference, and returns the first that works.
@@ -33,7 +37,29 @@ test "agrees with a full search, for every way that four takes can accept four t
   for bits in 0..1 << 16 {
     candidates = tokens.map(row => tokens.filter(token => (bits >> (row * 4 + token)) & 1 == 1))
     expected = first_by_search(candidates, [])
-    expect assign(candidates) == expected
-    expect unfilled(candidates).is_empty() == (expected is not none)
+    expect assigned(candidates) == expected
+    expect missing(candidates).is_empty() == (expected is not none)
   }
+}
+
+// Each of four kinds has its own order for some of ten sacks.
+type Kind = Int where 0 <= it <= 3
+type Sack = Int where 0 <= it <= 9
+type Takes = List<Kind> where it.size <= 7
+
+test "agrees with a full search, for takes of a few kinds" (kinds: Takes, lists: [[Sack; 7]; 4]) {
+  by_take = kinds.map(kind => Set.of(lists[kind].map(sack => Int(sack))).keys())
+  expect assigned(by_take) == first_by_search(by_take, [])
+
+  // A take goes without if it can't be filled together with the earlier ones that can.
+  var filled = List<List<Int>>(), left = List<Size>()
+  for at, options in by_take {
+    if first_by_search(filled + [options], []) is none {
+      left.push(at)
+    } else {
+      filled.push(options)
+    }
+  }
+
+  expect missing(by_take) == left
 }

@@ -27,6 +27,9 @@ pub data Take {
   load: LoadLimits? = none,
 }
 
+// Returns what the take asks for. Takes of one kind differ only in their names.
+pub fn Take.kind(self) -> Take { Take { ..self, name: "" } }
+
 // Whether batches that are worth this much make the take's load ready, if it has one.
 pub spec fn Take.is_ready_with(self, worth: Int) -> Bool {
   if @load is some(limits) { worth >= limits.least } else { true }

@@ -1,26 +1,42 @@
-// A queue for each take of each step. Together they say which tokens a step would take.
+// A queue for each kind of take in each step. Together they say which tokens a step would take.
 part proofs/queues
 
 import ./floor { Token, TokenId, plucked }
-import ./matching
+import ./matching { Candidates }
 import ./net { Step, StepId }
 import ./queue { Queue, worth_of }
 import ./units { Time }
 
 // `present` has every token that has been offered and not removed.
 pub type Queues {
-  by_step: List<List<Queue>>,
+  by_step: List<Row>,
   pub readonly steps: ProofOnly<List<Step>>,
   pub readonly present: ProofOnly<SpecMap<TokenId, Token>> = proof_only(SpecMap<TokenId, Token>()),
 }
   claim @by_step.size == @steps.size
   claim every at, row in @by_step { @steps.get(at) is some(step) and serves(row, step, @present) }
 
-spec fn serves(row: [Queue], step: Step, present: SpecMap<TokenId, Token>) -> Bool {
-  row.size == step.takes.size and every at, queue in row {
-    queue.wanted == step.takes[at] and identical(queue.present, present)
-  }
+// One step's queues. Takes that ask for the same thing share one, and `kinds` says which each has.
+data Row { queues: List<Queue>, kinds: List<Size> }
+
+spec fn serves(row: Row, step: Step, present: SpecMap<TokenId, Token>) -> Bool {
+  row.kinds.size == step.takes.size
+    and (every at, kind in row.kinds {
+      kind < row.queues.size and row.queues[kind].wanted == step.takes[at].kind()
+    })
+    and every kind, queue in row.queues {
+      row.kinds.has(kind) and identical(queue.present, present)
+    }
 }
+
+fn Row.new(step: Step) -> Row {
+  claim serves(result, step, SpecMap<TokenId, Token>())
+
+  (different, kinds) = matching.sort_into_kinds(step.takes.map(wanted => wanted.kind()))
+  Row { queues: different.map(wanted => Queue.new(wanted)), kinds }
+}
+
+fn Row.queue_for(self, at: Size) -> read Queue { @queues[@kinds[at]] }
 
 // Whether `taken` has a different token for each of the step's takes, which is present and suits
 // it, and the step's loads are ready.
@@ -50,15 +66,14 @@ pub spec fn Queues.is_still(self, time: Time) -> Bool {
 pub fn Queues.new(steps: [Step]) -> Queues {
   claim result.steps == steps and result.present.is_empty()
 
-  by_step = steps.map(step => step.takes.map(wanted => Queue.new(wanted)))
-  Queues { by_step, steps: proof_only(steps) }
+  Queues { by_step: steps.map(step => Row.new(step)), steps: proof_only(steps) }
 }
 
 pub fn Queues.offer(edit self, id: TokenId, token: Token) {
   proved require (@present.get(id) else token) == token
   claim @steps == old @steps and identical(@present, (old @present).with_entry(id, token))
 
-  for edit row in @by_step { offer_to_each(edit row, id, token) }
+  for edit row in @by_step { offer_to_each(edit row.queues, id, token) }
   @present = proof_only(@present.with_entry(id, token))
 }
 
@@ -76,7 +91,7 @@ pub fn Queues.remove(edit self, id: TokenId, token: Token) {
   proved require @present.get(id) == Token { ..token, taken_by: none }
   claim @steps == old @steps and identical(@present, (old @present).without(id))
 
-  for edit row in @by_step { remove_from_each(edit row, id, token) }
+  for edit row in @by_step { remove_from_each(edit row.queues, id, token) }
   @present = proof_only(@present.without(id))
 }
 
@@ -91,15 +106,15 @@ fn remove_from_each(edit row: List<Queue>, id: TokenId, token: Token) {
 
 // Returns the best tokens for each of a step's takes. As many as the step has takes are enough,
 // since the other takes can't use up all of those.
-pub fn Queues.candidates(self, step: StepId, time: Time) -> List<List<TokenId>> {
+pub fn Queues.candidates(self, step: StepId, time: Time) -> Candidates<TokenId> {
   claim @steps.get(Int(step)) is some(own) and @are_candidates(result, own, time)
 
   row = @by_step[Int(step)]
-  row.map(queue => queue.first(row.size, time))
+  Candidates { lists: row.queues.map(queue => queue.first(row.kinds.size, time)), kinds: row.kinds }
 }
 
-// Returns the best token for each of a step's takes, or none if some take has none. Two takes may
-// have the same one.
+// Returns the best token for each kind of take in a step, or none if some kind has none. Two kinds
+// may have the same one.
 pub fn Queues.heads(self, step: StepId, time: Time) -> List<TokenId>? {
   claim Int(step) < @steps.size
   claim if result is some(heads) {
@@ -111,10 +126,11 @@ pub fn Queues.heads(self, step: StepId, time: Time) -> List<TokenId>? {
     every taken: List<TokenId> { not @is_way(taken, @steps[Int(step)], time) }
   }
 
+  queues = @by_step[Int(step)].queues
   var heads = List<TokenId>()
-  for at, queue in @by_step[Int(step)] {
+  for at, queue in queues {
     invariant heads.size == at
-    invariant every done, head in heads { @is_head(head, @steps[Int(step)].takes[done], time) }
+    invariant every done, head in heads { @is_head(head, queues[done].wanted, time) }
 
     heads.push(try queue.first(1, time).first())
   }
@@ -132,7 +148,7 @@ spec fn Queues.is_head(self, head: TokenId, wanted: net.Take, time: Time) -> Boo
 
 // Returns false if the take at `at` is of a load that isn't ready.
 pub fn Queues.is_ready(self, step: StepId, at: Size, time: Time) -> Bool {
-  @by_step[Int(step)][at].is_ready(time)
+  @by_step[Int(step)].queue_for(at).is_ready(time)
 }
 
 // Returns the best `count` tokens for the take at `at`, or all of them if there are fewer.
@@ -141,7 +157,7 @@ pub fn Queues.first(self, step: StepId, at: Size, count: Size, time: Time) -> Li
     and own.takes.get(at) is some(wanted)
     and @are_first(result, count, wanted, time)
 
-  @by_step[Int(step)][at].first(count, time)
+  @by_step[Int(step)].queue_for(at).first(count, time)
 }
 
 // Returns the first token that each of a step's takes would get at `time`, or none if the step
@@ -156,7 +172,7 @@ pub fn Queues.choose(self, step: StepId, time: Time) -> List<TokenId>? {
     if @is_way(other, @steps[Int(step)], time) { result is not none }
   }
 
-  if not @by_step[Int(step)].all(queue => queue.is_ready(time)) { return none }
+  if not @by_step[Int(step)].queues.all(queue => queue.is_ready(time)) { return none }
 
   candidates = @candidates(step, time)
   found = matching.assign(candidates)
@@ -190,12 +206,12 @@ pub fn Queues.next_ripening(self, now: Time) -> Time? {
 
   var first: Time? = none
   for at, row in @by_step {
-    for index, queue in row {
+    for index, queue in row.queues {
       invariant every done in @by_step[..at] {
-        every each in done { each.gains_nothing(now, first) }
+        every each in done.queues { each.gains_nothing(now, first) }
       }
 
-      invariant every each in row[..index] { each.gains_nothing(now, first) }
+      invariant every each in row.queues[..index] { each.gains_nothing(now, first) }
 
       if queue.next_ripening(now) is some(ripe) { first = min(first else ripe, ripe) }
     }

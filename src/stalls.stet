@@ -3,7 +3,7 @@ import ./condition { age_range }
 import ./floor { Token, TokenId }
 import ./gauge { Gauge }
 import ./lineage { Lineage }
-import ./matching
+import ./matching { Candidates }
 import ./net { StepId, Take }
 import ./run { Run }
 import ./token { Leaf }
@@ -18,11 +18,11 @@ pub fn standstills(run: Run, lineage: Lineage, is_finished: Bool) -> List<Stands
   var found = List<Standstill>()
   for id: StepId, step in run.net.steps {
     var candidates = run.queues.candidates(id, run.now)
-    for at in 0..candidates.size {
-      if not run.queues.is_ready(id, at, run.now) { candidates[at].clear() }
+    for at, kind in candidates.kinds {
+      if not run.queues.is_ready(id, at, run.now) { candidates.lists[kind].clear() }
     }
 
-    missing = matching.unfilled(candidates)
+    missing = matching.unfilled(candidates).takes
     if missing.is_empty() { continue }
 
     due = due_times(run, step.takes, candidates, missing)
@@ -106,12 +106,12 @@ fn misfit_text(leaf: Leaf, wanted: Take, now: Time) -> Text {
 fn due_times(
   run: Run,
   takes: [Take],
-  candidates: [List<TokenId>],
+  candidates: Candidates<TokenId>,
   missing: [Size],
 ) -> Map<Size, Time> {
   var present = List<List<TokenId>>()
-  for at, options in candidates {
-    if not missing.has(at) { present.push(options) }
+  for at, kind in candidates.kinds {
+    if not missing.has(at) { present.push(candidates.lists[kind]) }
   }
 
   // A load has its place to itself, so it competes with no other take.
@@ -125,12 +125,12 @@ fn due_times(
   }
 
   coming = ordinary.map(at => first_due(run, takes[at], takes.size))
-  unserved = matching.unfilled(present + coming).map(at => at - present.size)
+  unserved = matching.unfilled(Candidates(present + coming)).takes.map(at => at - present.size)
   served = List.filled_by(ordinary.size, at => at).filter(at => not unserved.has(at))
   if served.is_empty() { return times }
 
   // The missing takes choose first, so that they get the soonest tokens.
-  promised = matching.assign(served.map(at => copy coming[at]) + present)
+  promised = matching.assign(Candidates(served.map(at => copy coming[at]) + present))
     else panic("the takes that go without were left out")
 
   for turn, at in served.map(each => ordinary[each]) {

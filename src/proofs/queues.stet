@@ -1,9 +1,14 @@
 // Why a few candidates for each take are as good as all the tokens.
 part of queues
 
-spec fn Queues.are_candidates(self, candidates: [List<TokenId>], step: Step, time: Time) -> Bool {
-  candidates.size == step.takes.size and every at, options in candidates {
-    @are_first(options, step.takes.size, step.takes[at], time)
+spec fn Queues.are_candidates(
+  self,
+  candidates: Candidates<TokenId>,
+  step: Step,
+  time: Time,
+) -> Bool {
+  candidates.kinds.size == step.takes.size and every at, wanted in step.takes {
+    @are_first(candidates.of_take(at), step.takes.size, wanted, time)
   }
 }
 
@@ -38,23 +43,23 @@ proof fn Queues.candidates_are_enough(
   self,
   way: [TokenId],
   done: Int,
-  candidates: [List<TokenId>],
+  candidates: Candidates<TokenId>,
   step: Step,
   time: Time,
 ) {
   require @are_candidates(candidates, step, time), @is_way(way, step, time)
-  require 0 <= done <= way.size, every at in 0..done { candidates[at].has(way[at]) }
+  require 0 <= done <= way.size, every at in 0..done { candidates.of_take(at).has(way[at]) }
   decreases way.size - done
   claim any found: List<TokenId> { matching.is_way(found, candidates) }
 
   if done == way.size {
     prove matching.is_way(way, candidates)  // Every take has a candidate now.
-  } else if candidates[done].has(way[done]) {
+  } else if candidates.of_take(done).has(way[done]) {
     @candidates_are_enough(way, done + 1, candidates, step, time)
-  } else if candidates[done].first_where(id => not way.has(id)) is some(free) {
+  } else if candidates.of_take(done).first_where(id => not way.has(id)) is some(free) {
     @candidates_are_enough(way.with_item_at(done, free), done + 1, candidates, step, time)
   } else {
-    pigeonhole(candidates[done], id => id, way)
+    pigeonhole(candidates.of_take(done), id => id, way)
   }
 }
 
@@ -62,14 +67,14 @@ proof fn Queues.candidates_are_enough(
 proof fn Queues.gets_the_oldest(
   self,
   chosen: [TokenId],
-  candidates: [List<TokenId>],
+  candidates: Candidates<TokenId>,
   step: Step,
   time: Time,
 ) {
   require @are_candidates(candidates, step, time)
   require matching.is_way(chosen, candidates)
   require every at, id in chosen {
-    every better in matching.better_than(id, candidates[at]) { chosen.has(better) }
+    every better in matching.better_than(id, candidates.of_take(at)) { chosen.has(better) }
   }
 
   claim @has_oldest(chosen, step, time)
