@@ -208,3 +208,39 @@ NET
 head -n 1001 intake.csv > sacks.csv
 expect_exit 0 timeout 5 "$PROGRAM" run blend.net sacks.csv
 expect_text out 'blended  50000 kg in 1 batch'
+
+# A lot of 400 has 399 sacks, while 20,000 batches are rolled four times each.
+cat > short.net <<NET
+grades withered, coarse, fine
+place waiting holds batches
+place rolled holds batches
+place store holds batches
+place rollers holds 1 machine
+intake goes into waiting
+
+step roll lasts 30m
+  take leaf from waiting where weight >= 50 kg
+  take roller from rollers
+  put 70% of leaf into rolled as fine
+  put rest of leaf into waiting as coarse
+  put roller into rollers
+
+step lot lasts 1h, priority 1
+  take $(seq -f 's%g' -s , 400) from store
+NET
+
+{
+  echo batch,arrives,kg,grade,age,place
+  seq -f 'B%g,06:00,2000,withered,16h,' 20000
+  seq -f 'S%g,06:00,50,fine,20h,store' 399
+} > intake.csv
+expect_exit 0 timeout 20 "$PROGRAM" run short.net intake.csv
+expect_text out "lot   lacks s400 from store: the step already needs $(seq -f 'S%g' -s ', ' 399)"
+expect_text out 'Finished at 22:00+1666, after 80,000 firings.'
+expect_exit 0 timeout 20 "$PROGRAM" ready short.net intake.csv --at 21:30+1666
+expect_text out 'At 21:30+1666, 1 step can fire.'
+
+# The lot fills slowly from what's rolled, 200 times over.
+sed 's/from store/from rolled/' short.net > filling.net
+expect_exit 0 timeout 20 "$PROGRAM" run filling.net intake.csv
+expect_text out 'Finished at 23:00+1666, after 80,200 firings.'
