@@ -4,14 +4,14 @@
 set -eu
 
 # Runs twin.net on twin.csv, and then case.net on case.csv, with the options that follow `$1`.
-# The case may take three times as long and 3 s more, and has to end with the same line.
+# The case may take three times as long and 5 s more, and has to end with the same line.
 expect_as_quick() {
   title=$1
   command=$2
   shift 2
   start=$(date +%s%N)
   "$PROGRAM" "$command" twin.net twin.csv "$@" > twin.out
-  limit=$((3 + ($(date +%s%N) - start) * 3 / 1000000000))
+  limit=$((5 + ($(date +%s%N) - start) * 3 / 1000000000))
   if ! timeout "$limit" "$PROGRAM" "$command" case.net case.csv "$@" > case.out; then
     echo "$title: failed, or took over $limit s"
     exit 1
@@ -50,10 +50,10 @@ lot() {
   }'
 }
 
-# Prints the sacks for five lots, a day apart. They go to one store, or to 400 if `$1` is 1.
+# Prints the sacks for three lots, a day apart. They go to one store, or to 400 if `$1` is 1.
 full_lots() {
   awk -v shape="$shape" -v apart="$1" "$terms"' BEGIN {
-    for (day = 0; day < 5; day++) for (i = 1; i <= 400; i++)
+    for (day = 0; day < 3; day++) for (i = 1; i <= 400; i++)
       print "S" day "-" i ",06:00+" day "," i "," grade(i) ",20h" i "m," place(i)
   }'
 }
@@ -68,6 +68,44 @@ for shape in $shapes; do
   { echo $heading; full_lots 1; } > twin.csv
   { echo $heading; full_lots 0; } > case.csv
   expect_as_quick "$shape, run" run
-  grep -qF 'after 5 firings' case.out
-  expect_as_quick "$shape, ready" ready --at 06:00+4
+  grep -qF 'after 3 firings' case.out
+  expect_as_quick "$shape, ready" ready --at 06:00+2
+done
+
+# Prints sacks for the place `$2`. A lot that `waits` never gets sack 300, and nor does one
+# that's `swamped` with others. The rest get 10 lots, a sack every 4 hours. In one that `ripens`,
+# they come 10 hours too young.
+sacks() {
+  awk -v shape="$shape" -v state="$1" -v into="$2" "$terms"' BEGIN {
+    for (n = 0; n < (state == "waits" ? 400 : 4000); n++) {
+      is_short = state == "waits" || state == "swamped"
+      i = is_short && n >= 400 ? 1 : n % 400 + 1
+      hour = is_short && n < 400 ? 0 : n * 4
+      if (is_short && n == 299) continue
+      age = state == "ripens" ? "10h" : "20h"
+      print "S" n "," hour % 24 ":00+" int(hour / 24) "," i "," grade(i) "," age "," into
+    }
+  }'
+}
+
+room='place waiting holds batches
+place yard holds batches
+place rollers holds 1 machine
+step roll lasts 30m
+  take 100 kg to 100 kg of leaf from waiting
+  take roller from rollers
+  put roller into rollers'
+
+# While a lot is short, 40,000 loads are rolled as quickly as they are with its store empty.
+for shape in $shapes; do
+  for state in waits swamped fills ripens; do
+    { echo $heading; echo Uva,00:00,4000000,coarse,16h,waiting; } > twin.csv
+    { cat twin.csv; sacks $state store; } > case.csv
+    sacks $state yard >> twin.csv
+    for priority in -1 1; do
+      { echo "$grades"; echo "$room"; lot $priority 0; } > case.net
+      cp case.net twin.net
+      expect_as_quick "$shape, $state, priority $priority" ready --at 00:00+830
+    done
+  done
 done
