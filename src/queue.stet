@@ -149,6 +149,71 @@ pub fn Queue.first(self, count: Size, now: Time) -> List<TokenId> {
   ids
 }
 
+// Returns whether a token would match at some minute from `from` and before `until`.
+pub fn Queue.can_use(self, token: Token, from: Time, until: Time?) -> Bool {
+  claim every time: Time {
+    if units.is_between(from, time, until) and token.suits(@wanted, time) { result }
+  }
+
+  start = if token.content is :batch(leaf) { @ripe_time(leaf.plucked, from) } else { from }
+  token.place == @wanted.place
+    and not (until is some(end) and end <= start)
+    and @wanted.matches(token.content, start)
+}
+
+// Returns the first minute from `now` on at which leaf is old enough.
+fn Queue.ripe_time(self, plucked: Time, now: Time) -> Time {
+  youngest = @ages.youngest else return now
+  max(now, plucked + youngest)
+}
+
+// Whether no token but these matches from `from` and before `until`.
+pub spec fn Queue.gives_only(self, tokens: Set<TokenId>, from: Time, until: Time?) -> Bool {
+  every time: Time {
+    every id: TokenId {
+      if units.is_between(from, time, until) and @can_give(id, time) { tokens.has(id) }
+    }
+  }
+}
+
+// Returns the tokens that match at some minute from `from` and before `until`.
+pub fn Queue.during(self, from: Time, until: Time?) -> List<TokenId> {
+  claim every time: Time {
+    every id: TokenId {
+      if units.is_between(from, time, until) and @can_give(id, time) { result.has(id) }
+    }
+  }
+
+  var entries = @waiting.iter()
+  if @ages.oldest is some(oldest) { entries = entries.at_least(start_of(from - oldest)) }
+  if @ages.youngest is some(youngest) and until is some(end) {
+    entries = entries.less_than(start_of(end - youngest))
+  }
+
+  prove every time: Time {
+    every id: TokenId {
+      if units.is_between(from, time, until) and @can_give(id, time) {
+        any entry in entries.entries() { entry.value == id }
+      }
+    }
+  } by {
+    @gives_by_age(id, time)
+  }
+
+  entries.map((_, id) => id)
+}
+
+// Returns the first `count` tokens that aren't too old now, and when each is old enough.
+pub fn Queue.ripenings(self, count: Size, now: Time) -> List<(TokenId, Time)> {
+  var entries = @waiting.iter(), found = List<(TokenId, Time)>()
+  if @ages.oldest is some(oldest) { entries = entries.at_least(start_of(now - oldest)) }
+  while found.size < count and entries.next() is some(entry) {
+    found.push((entry.value, @ripe_time(entry.key.0, now)))
+  }
+
+  found
+}
+
 // Whether no token begins to match, and no load becomes ready, after `now` and before `until`, or
 // ever if that's none.
 pub spec fn Queue.gains_nothing(self, now: Time, until: Time?) -> Bool {

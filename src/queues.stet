@@ -1,5 +1,5 @@
 // A queue for each kind of take in each step. Together they say which tokens a step would take.
-part proofs/queues
+part shortage, proofs/queues
 
 import ./floor { Token, TokenId, plucked }
 import ./matching { Candidates }
@@ -17,16 +17,17 @@ pub type Queues {
   claim every at, row in @by_step { @steps.get(at) is some(step) and serves(row, step, @present) }
 
 // One step's queues. Takes that ask for the same thing share one, and `kinds` says which each has.
-data Row { queues: List<Queue>, kinds: List<Size> }
+data Row { queues: List<Queue>, kinds: List<Size>, shortage: Shortage? = none }
 
 spec fn serves(row: Row, step: Step, present: SpecMap<TokenId, Token>) -> Bool {
   row.kinds.size == step.takes.size
     and (every at, kind in row.kinds {
       kind < row.queues.size and row.queues[kind].wanted == step.takes[at].kind()
     })
-    and every kind, queue in row.queues {
+    and (every kind, queue in row.queues {
       row.kinds.has(kind) and identical(queue.present, present)
-    }
+    })
+    and row.has_true_shortage()
 }
 
 fn Row.new(step: Step) -> Row {
@@ -37,6 +38,8 @@ fn Row.new(step: Step) -> Row {
 }
 
 fn Row.queue_for(self, at: Size) -> read Queue { @queues[@kinds[at]] }
+
+fn Row.are_loads_ready(self, time: Time) -> Bool { @queues.all(queue => queue.is_ready(time)) }
 
 // Whether `taken` has a different token for each of the step's takes, which is present and suits
 // it, and the step's loads are ready.
@@ -73,35 +76,54 @@ pub fn Queues.offer(edit self, id: TokenId, token: Token) {
   proved require (@present.get(id) else token) == token
   claim @steps == old @steps and identical(@present, (old @present).with_entry(id, token))
 
-  for edit row in @by_step { offer_to_each(edit row.queues, id, token) }
+  for edit row in @by_step { row.offer(id, token) }
   @present = proof_only(@present.with_entry(id, token))
 }
 
-fn offer_to_each(edit row: List<Queue>, id: TokenId, token: Token) {
-  proved require every queue in row { (queue.present.get(id) else token) == token }
-  claim row.size == (old row).size and every at, queue in old row {
-    row[at].wanted == queue.wanted
-      and identical(row[at].present, queue.present.with_entry(id, token))
-  }
+fn Row.offer(edit self, id: TokenId, token: Token) {
+  proved require every queue in @queues { (queue.present.get(id) else token) == token }
+  claim @kinds == old @kinds
+    and @queues.size == (old @queues).size
+    and every at, queue in old @queues {
+      @queues[at].wanted == queue.wanted
+        and identical(@queues[at].present, queue.present.with_entry(id, token))
+    }
 
-  for edit queue in row { queue.offer(id, token) }
+  claim if (old self).has_true_shortage() { @has_true_shortage() }
+
+  for edit queue in @queues { queue.offer(id, token) }
+
+  edit shortage = @shortage else return
+  if shortage.kinds.any(kind => @queues[kind].can_use(token, shortage.from, shortage.until)) {
+    _ = shortage.tokens.add(id)
+    if shortage.tokens.size >= shortage.needed { @shortage = none }
+  }
 }
 
 pub fn Queues.remove(edit self, id: TokenId, token: Token) {
   proved require @present.get(id) == Token { ..token, taken_by: none }
   claim @steps == old @steps and identical(@present, (old @present).without(id))
 
-  for edit row in @by_step { remove_from_each(edit row.queues, id, token) }
+  for edit row in @by_step { row.remove(id, token) }
   @present = proof_only(@present.without(id))
 }
 
-fn remove_from_each(edit row: List<Queue>, id: TokenId, token: Token) {
-  proved require every queue in row { queue.present.get(id) == Token { ..token, taken_by: none } }
-  claim row.size == (old row).size and every at, queue in old row {
-    row[at].wanted == queue.wanted and identical(row[at].present, queue.present.without(id))
+fn Row.remove(edit self, id: TokenId, token: Token) {
+  proved require every queue in @queues {
+    queue.present.get(id) == Token { ..token, taken_by: none }
   }
 
-  for edit queue in row { queue.remove(id, token) }
+  claim @kinds == old @kinds
+    and @queues.size == (old @queues).size
+    and every at, queue in old @queues {
+      @queues[at].wanted == queue.wanted
+        and identical(@queues[at].present, queue.present.without(id))
+    }
+
+  claim if (old self).has_true_shortage() { @has_true_shortage() }
+
+  for edit queue in @queues { queue.remove(id, token) }
+  if edit @shortage is some(shortage) { _ = shortage.tokens.swap_remove(id) }
 }
 
 // Returns the best tokens for each of a step's takes. As many as the step has takes are enough,
@@ -113,8 +135,8 @@ pub fn Queues.candidates(self, step: StepId, time: Time) -> Candidates<TokenId> 
   Candidates { lists: row.queues.map(queue => queue.first(row.kinds.size, time)), kinds: row.kinds }
 }
 
-// Returns the best token for each kind of take in a step, or none if some kind has none. Two kinds
-// may have the same one.
+// Returns the best token for each kind of take in a step, or none if some kind has none or the step
+// is known to be short. Two kinds may have the same one.
 pub fn Queues.heads(self, step: StepId, time: Time) -> List<TokenId>? {
   claim Int(step) < @steps.size
   claim if result is some(heads) {
@@ -125,6 +147,8 @@ pub fn Queues.heads(self, step: StepId, time: Time) -> List<TokenId>? {
   claim if result is none {
     every taken: List<TokenId> { not @is_way(taken, @steps[Int(step)], time) }
   }
+
+  if @is_short(step, time) { return none }
 
   queues = @by_step[Int(step)].queues
   var heads = List<TokenId>()
@@ -172,7 +196,7 @@ pub fn Queues.choose(self, step: StepId, time: Time) -> List<TokenId>? {
     if @is_way(other, @steps[Int(step)], time) { result is not none }
   }
 
-  if not @by_step[Int(step)].queues.all(queue => queue.is_ready(time)) { return none }
+  if @is_short(step, time) or not @by_step[Int(step)].are_loads_ready(time) { return none }
 
   candidates = @candidates(step, time)
   found = matching.assign(candidates)

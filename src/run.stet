@@ -147,11 +147,12 @@ fn Run.advance_to(edit self, time: Time) {
   send(@floor, @floor.tokens.size, edit @queues, edit @on_the_way, @now)
 }
 
-// Returns none if the step lacks a token outright.
+// Returns none if the step lacks a token outright, or is known to be short.
 fn Run.rank_of(self, step: StepId) -> Rank? {
   claim if result is some(rank) { rank.step == step and rank.is_honest(@floor, @net, @now) }
   claim if result is none { not @is_ready(Int(step)) }
 
+  proof @queues_see_the_floor(@now)
   heads = try @queues.heads(step, @now)
   oldest_leaf = contest.oldest_leaf(@floor.contents_of(heads))
   Rank { step, priority: @net.steps[step].priority, oldest_leaf }
@@ -222,12 +223,11 @@ fn Run.load_for(self, step: StepId, at: Size, most: Grams) -> Load {
   }
 }
 
-// Returns the steps that can fire now, with the one that goes next first. Choosing a large step's
-// tokens is slow, so a run asks for the winner only.
-pub fn Run.bids(self, winner_only: Bool = false) -> List<Bid> {
+// Returns the steps that can fire now, with the one that goes next first.
+pub fn Run.bids(self) -> List<Bid> {
   // A step is listed exactly when there's some way for it to fire.
   claim every bid in result { bid.is_honest(@floor, @net, @now) }
-  claim winner_only or every at in 0..@net.steps.size {
+  claim every at in 0..@net.steps.size {
     if @is_ready(at) {
       any bid in result { Int(bid.rank.step) == at }
     }
@@ -253,10 +253,33 @@ pub fn Run.bids(self, winner_only: Bool = false) -> List<Bid> {
     }
 
     bids.push(bid)
-    if winner_only { break }
   }
 
   bids
+}
+
+// Returns the step that goes next. It doesn't choose tokens for the steps that lose, and it notes
+// why those that would have won can't fire.
+fn Run.winner(edit self) -> Bid? {
+  claim @net == old @net and @floor == old @floor and @now == old @now
+  claim (result is none) == @floor.is_still(@net, @now)
+  claim if result is some(bid) {
+    contest.is_best(@floor, @net, bid.rank.step, bid.picks, @now)
+  }
+
+  ranks = @ranks()
+  for at, rank in ranks {
+    invariant every done in ranks[..at] { not @is_ready(Int(done.step)) }
+
+    if @bid_of(rank) is some(bid) {
+      proof @first_ready_is_best(ranks, at, bid)
+      return bid
+    }
+
+    @queues.note_shortage(rank.step, @now)
+  }
+
+  none
 }
 
 // Whether the step at this position could fire now.
@@ -385,7 +408,7 @@ pub fn Run.proceed(edit self, until: Time?, max_firings: Int) -> Ending {
   loop {
     invariant @now == old @now or @floor.has_event_at(@now) or not @floor.is_over(@net, @now)
 
-    if @bids(winner_only: true).first() is some(winner) {
+    if @winner() is some(winner) {
       if @floor.firings.size >= max_firings { return :too_many_firings }
       @fire(winner) catch BrokenTotal(broken) { return :broken(broken) }
       continue

@@ -79,3 +79,28 @@ proof fn Queues.gets_the_oldest(
 
   claim @has_oldest(chosen, step, time)
 }
+
+// The takes that are short would each need a different one of the shortage's tokens.
+proof fn Queues.shortage_leaves_no_way(self, way: [TokenId], step: Int, time: Time) {
+  require 0 <= step < @steps.size
+  require @by_step[step].shortage is some(shortage)
+    and shortage.tokens.size < shortage.needed
+    and units.is_between(shortage.from, time, shortage.until)
+  claim not @is_way(way, @steps[step], time)
+
+  row = @by_step[step]
+  if row.shortage is some(shortage) and @is_way(way, @steps[step], time) {
+    short = range_list(0, way.size).filter(at => shortage.kinds.has(row.kinds[at]))
+    prove short.size == shortage.needed
+    prove every at in short { row.queues[row.kinds[at]].can_give(way[at], time) }
+    prove every at in short { shortage.tokens.has(way[at]) } by {
+      prove shortage.kinds.has(row.kinds[at])
+      prove row.queues[row.kinds[at]].gives_only(shortage.tokens, shortage.from, shortage.until)
+    }
+
+    prove every at in short { shortage.tokens.keys().has(way[at]) }
+    prove short.all_distinct(at => at)
+    prove short.all_distinct(at => way[at])
+    pigeonhole(short, at => way[at], shortage.tokens.keys())
+  }
+}
