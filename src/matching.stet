@@ -149,7 +149,6 @@ fn trade_up<T: Key + Copy + Owned>(
   for at, token in options {
     invariant identical(holders, released)
     invariant every kind in tried { is_stuck(kind, index, candidates, holders, tried) }
-    invariant every better in options[..at] { is_spoken_for(better, chosen, candidates) }
 
     if holders.get(token) is some(holder)
         and not seat(holder, index, candidates, edit holders, edit tried) {

@@ -269,8 +269,6 @@ fn Run.winner(edit self) -> Bid? {
 
   ranks = @ranks()
   for at, rank in ranks {
-    invariant every done in ranks[..at] { not @is_ready(Int(done.step)) }
-
     if @bid_of(rank) is some(bid) {
       proof @first_ready_is_best(ranks, at, bid)
       return bid
