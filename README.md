@@ -195,4 +195,4 @@ Two things are also proved about reading a net:
 - No step that's accepted takes anything else from a load's place.
 - A comment begins at the first `#` that starts the line or follows a space, so it never cuts a word short. Refusing any other `#` is only tested.
 
-Only tested: the rest of reading nets, intakes and options, the names of parts and machines, what a stalled step is said to lack, the exit code, and all that's printed. For small generated factories, with and without loads and rounding, the exit code and every word of the reports of `run` and `ready` are compared with a slow, plain model that tries every choice at every minute. A script gives the built program these large cases, one at a time: 20,000 batches, a step that takes 200 at once, a load of 100,000 batches, and a batch that fills 100,000 loads, with and without rounding.
+Only tested: the rest of reading nets, intakes and options, including the day that a time is on, the names of parts and machines, what a stalled step is said to lack, the exit code, and all that's printed. For small generated factories, with and without loads and rounding, the exit code and every word of the reports of `run` and `ready` are compared with a slow, plain model that tries every choice at every minute. A script gives the built program these large cases, one at a time: 20,000 batches, a step that takes 200 trays 5,000 times, a blend of 1,000 sacks, a load of 100,000 batches, and a batch that fills 100,000 loads, with and without rounding. Another times lots of 400 sacks, with six mixes of conditions. It compares taking them from one place and from 400, and a run beside a lot that's short or filling with one whose store is empty.
