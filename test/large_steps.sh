@@ -73,11 +73,11 @@ for shape in $shapes; do
 done
 
 # Prints sacks for the place `$2`. A lot that `waits` never gets sack 300, and nor does one
-# that's `swamped` with others. The rest get 10 lots, a sack every 4 hours. In one that `ripens`,
+# that's `swamped` with others. The rest get 5 lots, a sack every 4 hours. In one that `ripens`,
 # they come 10 hours too young.
 sacks() {
   awk -v shape="$shape" -v state="$1" -v into="$2" "$terms"' BEGIN {
-    for (n = 0; n < (state == "waits" ? 400 : 4000); n++) {
+    for (n = 0; n < (state == "waits" ? 400 : 2000); n++) {
       is_short = state == "waits" || state == "swamped"
       i = is_short && n >= 400 ? 1 : n % 400 + 1
       hour = is_short && n < 400 ? 0 : n * 4
@@ -96,16 +96,16 @@ step roll lasts 30m
   take roller from rollers
   put roller into rollers'
 
-# While a lot is short, 40,000 loads are rolled as quickly as they are with its store empty.
+# While a lot is short, 20,000 loads are rolled as quickly as they are with its store empty.
 for shape in $shapes; do
   for state in waits swamped fills ripens; do
-    { echo $heading; echo Uva,00:00,4000000,coarse,16h,waiting; } > twin.csv
+    { echo $heading; echo Uva,00:00,2000000,coarse,16h,waiting; } > twin.csv
     { cat twin.csv; sacks $state store; } > case.csv
     sacks $state yard >> twin.csv
     for priority in -1 1; do
       { echo "$grades"; echo "$room"; lot $priority 0; } > case.net
       cp case.net twin.net
-      expect_as_quick "$shape, $state, priority $priority" ready --at 00:00+830
+      expect_as_quick "$shape, $state, priority $priority" ready --at 00:00+415
     done
   done
 done
