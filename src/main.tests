@@ -1210,3 +1210,273 @@ test "a finished run says that a step can't fire when its load is due" with scen
       .contains("only 120 kg matches; one is due at 06:45, but the step can't fire then\n")
   })
 }
+
+// Only mix asks for a grade, and wash takes no leaf.
+const washing_room = """
+  grades withered, fine, mixed
+  place waiting holds batches
+  place rolled holds batches
+  place rollers holds 1 machines
+  place dirty holds 1 machines
+  step wash lasts 10m, priority 0
+    take roller from dirty
+    put roller into rollers
+  step mix lasts 20m, priority 0
+    take any from waiting
+    take best from waiting where grade is fine
+    put rest of any + rest of best into rolled as mixed
+  step roll lasts 30m, priority 0
+    take leaf from waiting
+    take roller from rollers
+    put rest of leaf into rolled as fine
+    put roller into dirty
+  conserve machines = count of rollers, dirty
+  """
+
+// Writes f.net and day.csv. Each row is "batch,arrives,kg,grade,age,place".
+fn write_day(net: Str, rows: [Str]) {
+  write_file("f.net", net)
+  write_file("day.csv", "batch,arrives,kg,grade,age,place\n{rows.join("\n")}\n")
+}
+
+test "check counts a net's places and steps" with scenarios {
+  with_tool(() => {
+    write_file("f.net", washing_room)
+    expect run_command("check f.net")
+      == CommandResult { stdout: "The net is well formed, with 4 places and 3 steps.\n" }
+  })
+}
+
+test "steps that tie go in the net's order, but one that takes no leaf goes last" with scenarios {
+  with_tool(() => {
+    write_day(washing_room, [
+      "Uva,00:00,100,fine,16h,waiting", "Kandy,00:00,80,withered,15h,waiting",
+    ])
+    expect run_command("ready f.net day.csv") == CommandResult {
+      stdout: """
+        Steps that can fire, winner first
+          mix   priority 0  leaf 16h old  takes Kandy, Uva
+          roll  priority 0  leaf 16h old  takes Uva, rollers#1
+          wash  priority 0  no leaf       takes dirty#1
+
+        At 00:00, 3 steps can fire.
+
+        """,
+    }
+  })
+}
+
+test "a step that takes no leaf fires on a day with no batches" with scenarios {
+  with_tool(() => {
+    write_day(washing_room, [])
+    expect run_command("run f.net day.csv") == CommandResult {
+      stdout: """
+        Batch histories
+          The intake has no batches.
+
+        Places
+          rollers  2 idle machines
+
+        Totals
+          machines  2  conserved
+
+        Idle steps
+          wash  lacks roller from dirty: none is there
+          mix   lacks any from waiting: none is there
+                lacks best from waiting where grade is fine: none is there
+          roll  lacks leaf from waiting: none is there
+
+        Finished at 00:10, after 1 firing.
+
+        """,
+    }
+  })
+}
+
+// Leaf only suits fire for an hour, and never gets too old for bulk.
+const firing_room = """
+  grades dhool, made
+  place beds holds batches
+  place racks holds batches
+  place fired holds batches
+  step fire lasts 20m, priority 0
+    take a from beds where age > 2h and age <= 3h
+    take b from beds where age > 2h and age <= 3h
+    take c from beds where age > 2h and age <= 3h
+    put rest of a + rest of b + rest of c into fired as made
+  step bulk lasts 20m, priority 0
+    take 100 kg to 120 kg of leaf from racks where age > 2h
+    put rest of leaf into fired as made
+  """
+
+test "each take is due as its own leaf ripens, though the step fires later" with scenarios {
+  with_tool(() => {
+    write_day(firing_room, [
+      "Uva,06:00,40,dhool,2h30m,beds",
+      "Kandy,06:00,50,dhool,1h40m,beds",
+      "Galle,06:00,60,dhool,1h30m,beds",
+      "Dimbula,06:40,70,dhool,1h50m,beds",
+      "Ruhuna,06:00,70,dhool,1h50m,racks",
+      "Matale,06:00,60,dhool,1h20m,racks",
+    ])
+    expect run_command("ready f.net day.csv") == CommandResult {
+      stdout: """
+        Stalled steps
+          fire  lacks b from beds where age > 2h and age <= 3h: the step already needs Uva; one is due at 06:21
+                lacks c from beds where age > 2h and age <= 3h: the step already needs Uva; one is due at 06:31
+          bulk  lacks 100 kg to 120 kg of leaf from racks where age > 2h: Ruhuna is 1h50m old, and no other batch there matches either; one is due at 06:41
+
+        At 06:00, 0 steps can fire.
+
+        """,
+    }
+
+    expect run_command("run f.net day.csv") == CommandResult {
+      stdout: """
+        Batch histories
+          BATCH    START  END    STEP      WAITED  WITH                   RESULT
+          Uva             06:00  (intake)                                 40 kg dhool in beds, 2h30m old
+          Kandy           06:00  (intake)                                 50 kg dhool in beds, 1h40m old
+                   06:51  07:11  fire      51m     Galle, Dimbula         blend.1: 180 kg made in fired
+          Galle           06:00  (intake)                                 60 kg dhool in beds, 1h30m old
+                   06:51  07:11  fire      51m     Kandy, Dimbula         blend.1: 180 kg made in fired
+          Dimbula         06:40  (intake)                                 70 kg dhool in beds, 1h50m old
+                   06:51  07:11  fire      11m     Kandy, Galle           blend.1: 180 kg made in fired
+          Ruhuna          06:00  (intake)                                 70 kg dhool in racks, 1h50m old
+                          06:41  (loaded)  41m                            70 kg into load.1
+          Matale          06:00  (intake)                                 60 kg dhool in racks, 1h20m old
+                          06:41  (loaded)  41m                            50 kg into load.1; 10 kg stays
+          load.1          06:41  (made)            Ruhuna, Matale         120 kg from racks, 2h31m old
+                   06:41  07:01  bulk                                     120 kg made in fired
+          blend.1         07:11  (made)            Kandy, Galle, Dimbula  180 kg made in fired, 2h51m old
+
+        Places
+          beds   40 kg in 1 batch
+          racks  10 kg in 1 batch
+          fired  300 kg in 2 batches
+
+        Stalled steps
+          fire  lacks a from beds where age > 2h and age <= 3h: Uva is 3h41m old
+                lacks b from beds where age > 2h and age <= 3h: Uva is 3h41m old
+                lacks c from beds where age > 2h and age <= 3h: Uva is 3h41m old
+          bulk  lacks 100 kg to 120 kg of leaf from racks where age > 2h: only 10 kg matches
+
+        Finished at 07:11, after 2 firings.
+
+        """,
+    }
+  })
+}
+
+test "rounded shares that come to 100% lose nothing, and those that fall short may" with scenarios {
+  net = """
+    grades made, BOP, BOPF, dust
+    place fired holds batches
+    place spare holds batches
+    place bins holds batches
+    step thirds lasts 20m, priority 0
+      take tea from fired
+      put 33.33% of tea into bins as BOP
+      put 33.33% of tea into bins as BOPF
+      put 33.33% of tea into bins as dust
+    step halves lasts 20m, priority 0
+      take tea from spare
+      put 50.00% of tea into bins as BOP
+      put 50.00% of tea into bins as BOPF
+    total all_tea = weight of everything
+    weigh to the nearest 1 kg
+    """
+  with_tool(() => {
+    write_day(net, [
+      "Uva,06:00,100,made,20h,fired",
+      "Kandy,06:00,101,made,20h,spare",
+      "Galle,06:00,100.8,made,20h,spare",
+    ])
+    expect run_command("run f.net day.csv") == CommandResult {
+      stdout: """
+        Batch histories
+          BATCH    START  END    STEP      WAITED  WITH   RESULT
+          Uva             06:00  (intake)                 100 kg made in fired, 20h old
+                   06:00  06:20  thirds                   Uva.1: 33 kg BOP in bins; Uva.2: 33 kg BOPF in bins; Uva.3: 33 kg dust in bins; 1 kg put nowhere
+          Uva.1           06:20  (made)            Uva    33 kg BOP in bins, 20h20m old
+          Uva.2           06:20  (made)            Uva    33 kg BOPF in bins, 20h20m old
+          Uva.3           06:20  (made)            Uva    33 kg dust in bins, 20h20m old
+          Kandy           06:00  (intake)                 101 kg made in spare, 20h old
+                   06:00  06:20  halves                   Kandy.1: 51 kg BOP in bins; Kandy.2: 50 kg BOPF in bins
+          Kandy.1         06:20  (made)            Kandy  51 kg BOP in bins, 20h20m old
+          Kandy.2         06:20  (made)            Kandy  50 kg BOPF in bins, 20h20m old
+          Galle           06:00  (intake)                 100.8 kg made in spare, 20h old
+                   06:00  06:20  halves                   Galle.1: 50 kg BOP in bins; Galle.2: 50.8 kg BOPF in bins
+          Galle.1         06:20  (made)            Galle  50 kg BOP in bins, 20h20m old
+          Galle.2         06:20  (made)            Galle  50.8 kg BOPF in bins, 20h20m old
+
+        Places
+          bins  300.8 kg in 7 batches
+
+        Totals
+          all_tea  300.8 kg
+
+        Idle steps
+          thirds  lacks tea from fired: none is there
+          halves  lacks tea from spare: none is there
+
+        Finished at 06:20, after 3 firings.
+
+        """,
+    }
+  })
+}
+
+test "a loop is endless once the share that leaves it rounds to nothing" with scenarios {
+  net = """
+    grades coarse, fine
+    place waiting holds batches
+    place rolled holds batches
+    step roll lasts 30m, priority 0
+      take leaf from waiting where weight >= 1 kg
+      put 20.00% of leaf into rolled as fine
+      put rest of leaf into waiting
+    {half_kilos}
+    """
+  verdict = "Stopped at 07:30, at the limit of 3 firings. Look for a loop that never ends, or raise --max-firings."
+  with_tool(() => {
+    write_day(net, ["Uva,06:00,1.5,coarse,16h,waiting"])
+    expect run_command("run f.net day.csv --max-firings 3") == CommandResult {
+      exit_code: 4,
+      stdout: """
+        Batch histories
+          BATCH  START  END    STEP      WAITED  WITH  RESULT
+          Uva           06:00  (intake)                1.5 kg coarse in waiting, 16h old
+                 06:00  06:30  roll                    Uva.1: 0.5 kg fine in rolled; Uva.2: 1 kg coarse in waiting
+          Uva.1         06:30  (made)            Uva   0.5 kg fine in rolled, 16h30m old
+          Uva.2         06:30  (made)            Uva   1 kg coarse in waiting, 16h30m old
+                 06:30  07:00  roll                    1 kg coarse in waiting
+                 07:00  07:30  roll                    1 kg coarse in waiting
+
+        Places
+          waiting  1 kg in 1 batch
+          rolled   0.5 kg in 1 batch
+
+        Steps that can fire, winner first
+          roll  priority 0  leaf 17h30m old  takes Uva.2
+
+        {verdict}
+
+        """,
+      stderr: "teanet: {verdict}\n",
+    }
+  })
+}
+
+test "a time with no day is offered the day after the last row that isn't blank" with scenarios {
+  with_tool(() => {
+    write_day(washing_room, [
+      "Uva,23:50+2,100,withered,16h,waiting", ",,,,,", "Kandy,00:10,80,withered,15h,waiting",
+    ])
+    expect run_command("run f.net day.csv") == CommandResult {
+      exit_code: 2,
+      stderr: "teanet: day.csv:4: `00:10` is more than 18h before the row above, so give its day,"
+        + " as in `00:10+3` or `00:10+0`\n",
+    }
+  })
+}
