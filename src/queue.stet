@@ -10,9 +10,11 @@ import ./net { Take }
 import ./token { Leaf }
 import ./units { Time }
 
-// When the leaf was plucked, when it reached its place, the id that it had then, and its id now.
-// Machines all count as newer than any leaf, and the one that has been idle longest comes first.
-pub type Position = (Time, Time, u32, u32)
+// Where a token stands in a queue. `turn` is the id that it had when it reached its place. Machines
+// all count as newer than any leaf, and the one that has been idle longest comes first.
+pub data Position { plucked: Time, waiting_since: Time, turn: u32, id: u32 }
+
+Position is Ordered
 
 // Age changes as a token waits, so `waiting` has tokens of every age, and `ages` picks a range.
 // `present` has every token that has been offered and not removed, whether or not it's wanted.
@@ -72,11 +74,13 @@ pub fn Queue.new(wanted: Take) -> Queue {
 pub fn position(id: TokenId, token: Token) -> Position {
   plucked = token.content.leaf()?.plucked else Int.max_value()
   turn = token.cut_from?.token else id
-  (plucked, token.waiting_since(), u32(Int(turn)), u32(Int(id)))
+  Position { plucked, waiting_since: token.waiting_since(), turn: u32(Int(turn)), id: u32(Int(id)) }
 }
 
 // Returns a position that's after all leaf plucked before `plucked`, and before all other leaf.
-fn start_of(plucked: Time) -> Position { (plucked, Int.min_value(), 0, 0) }
+fn start_of(plucked: Time) -> Position {
+  Position { plucked, waiting_since: Int.min_value(), turn: 0, id: 0 }
+}
 
 // Adds a token that has just arrived, if it's one that this take wants at some age.
 pub fn Queue.offer(edit self, id: TokenId, token: Token) {
@@ -208,7 +212,7 @@ pub fn Queue.ripenings(self, count: Size, now: Time) -> List<(TokenId, Time)> {
   var entries = @waiting.iter(), found = List<(TokenId, Time)>()
   if @ages.oldest is some(oldest) { entries = entries.at_least(start_of(now - oldest)) }
   while found.size < count and entries.next() is some(entry) {
-    found.push((entry.value, @ripe_time(entry.key.0, now)))
+    found.push((entry.value, @ripe_time(entry.key.plucked, now)))
   }
 
   found
@@ -236,6 +240,6 @@ pub fn Queue.next_ripening(self, now: Time) -> Time? {
   youngest = @ages.youngest else return change
   var too_young = @waiting.iter().at_least(start_of(now - youngest + 1))
   next = too_young.next() else return change
-  ripe = next.key.0 + youngest
+  ripe = next.key.plucked + youngest
   min(ripe, change else ripe)
 }

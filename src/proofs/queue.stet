@@ -2,7 +2,7 @@
 part of queue
 
 spec fn Queue.lists(self, id: TokenId) -> Bool {
-  any entry in @waiting.entries() { entry.value == id and entry.key.0 == @plucked(id) }
+  any entry in @waiting.entries() { entry.value == id and entry.key.plucked == @plucked(id) }
 }
 
 proof fn Queue.gives_by_age(self, id: TokenId, time: Time) {
@@ -26,16 +26,16 @@ proof fn Queue.gives_by_age(self, id: TokenId, time: Time) {
 proof fn Queue.range_has_the_matches(self, matches: [sorted.Entry<Position, TokenId>], now: Time) {
   require Int.min_value() <= now <= Int.max_value()
   require every entry in matches {
-    sorted.has_entry(@waiting.entries(), entry) and @ages.has(now - entry.key.0)
+    sorted.has_entry(@waiting.entries(), entry) and @ages.has(now - entry.key.plucked)
   }
 
   require every entry in @waiting.entries() {
-    if @ages.has(now - entry.key.0) { sorted.has_entry(matches, entry) }
+    if @ages.has(now - entry.key.plucked) { sorted.has_entry(matches, entry) }
   }
 
   claim every entry in matches {
     @can_give(entry.value, now)
-      and entry.key.0 == @plucked(entry.value)
+      and entry.key.plucked == @plucked(entry.value)
       and @present.get(entry.value) is some(token)
       and entry.key == position(entry.value, token)
   }
@@ -57,7 +57,7 @@ proof fn Queue.range_has_the_matches(self, matches: [sorted.Entry<Position, Toke
 
 proof fn Queue.prefix_is_oldest(self, ids: [TokenId], matches: [sorted.Entry<Position, TokenId>]) {
   require sorted.is_ascending(matches), ids.size <= matches.size
-  require every entry in matches { entry.key.0 == @plucked(entry.value) }
+  require every entry in matches { entry.key.plucked == @plucked(entry.value) }
   require every entry in matches {
     @present.get(entry.value) is some(token) and entry.key == position(entry.value, token)
   }
