@@ -93,3 +93,12 @@ pub fn age_range(conditions: [Condition]) -> AgeRange {
       .min(),
   }
 }
+
+// Returns the first minute from `from` on at which leaf is old enough.
+pub fn AgeRange.ripe_time(self, plucked: Time, from: Time) -> Time {
+  youngest = @youngest else return from
+  max(from, plucked + youngest)
+}
+
+// Returns when leaf becomes too old, which is the minute after it reaches the oldest age.
+pub fn AgeRange.stale_time(self, plucked: Time) -> Time? { plucked + (try @oldest) + 1 }

@@ -1,6 +1,6 @@
 // Says when a load is ready, without looking through its batches. Each batch is counted ahead of
 // time, for just the minutes at which it will match, so a load that's short doesn't slow a run.
-import ./condition { AgeRange }
+import ./filter { Filter }
 import ./floor { Token }
 import ./net { Take }
 import ./timeline { Timeline }
@@ -8,38 +8,33 @@ import ./units { Time }
 
 // `worth` is what the matching batches weigh, except that one whose wait is over counts as a whole
 // load.
-pub type Gauge { pub readonly wanted: Take, ages: AgeRange, worth: Timeline }
-  claim @ages.sums_up(@wanted.conditions)
+pub type Gauge { worth: Timeline }
 
 pub spec fn Gauge.reading(self, time: Time) -> Int { @worth.number(time) }
 
-pub fn Gauge.new(wanted: Take) -> Gauge {
-  claim result.wanted == wanted and every time: Time { result.reading(time) == 0 }
+pub fn Gauge.new() -> Gauge {
+  claim every time: Time { result.reading(time) == 0 }
 
-  ages = condition.age_range(wanted.conditions)
-  Gauge { wanted, ages, worth: Timeline.new() }
+  Gauge { worth: Timeline.new() }
 }
 
 pub type Sign = Int where it == 1 or it == -1
 
-// Counts a token in if `sign` is 1, or out again if it's -1.
-pub fn Gauge.count(edit self, token: Token, sign: Sign) {
-  claim @wanted == old @wanted and every time: Time {
-    @reading(time) == (old self).reading(time) + sign * token.worth(@wanted, time)
+// Counts a token in toward the filter's load if `sign` is 1, or out again if it's -1.
+pub fn Gauge.count(edit self, filter: Filter, token: Token, sign: Sign) {
+  claim every time: Time {
+    @reading(time) == (old self).reading(time) + sign * token.worth(filter.wanted, time)
   }
 
-  limits = @wanted.load else return
+  limits = filter.wanted.load else return
   :batch(leaf) = token.content else return
+  start = filter.first_match(token, token.arrives) else return
 
-  var start = token.arrives
-  if @ages.youngest is some(age) { start = max(start, leaf.plucked + age) }
-  if token.place != @wanted.place or not @wanted.matches(token.content, start) { return }
-
-  too_old = @ages.oldest.map(age => leaf.plucked + age + 1)
-  add_between(edit @worth, start, too_old, sign * leaf.grams)
+  stale = filter.ages.stale_time(leaf.plucked)
+  add_between(edit @worth, start, stale, sign * leaf.grams)
   if limits.patience is some(patience) {
     overdue = max(start, token.waiting_since() + patience)
-    add_between(edit @worth, overdue, too_old, sign * (limits.least - leaf.grams))
+    add_between(edit @worth, overdue, stale, sign * (limits.least - leaf.grams))
   }
 }
 
@@ -54,10 +49,10 @@ fn add_between(edit timeline: Timeline, start: Time, until: Time?, amount: Int) 
 }
 
 // An ordinary take has no load to wait for, so its gauge is always ready.
-pub fn Gauge.is_ready(self, time: Time) -> Bool {
-  claim result == @wanted.is_ready_with(@reading(time))
+pub fn Gauge.is_ready(self, wanted: Take, time: Time) -> Bool {
+  claim result == wanted.is_ready_with(@reading(time))
 
-  limits = @wanted.load else return true
+  limits = wanted.load else return true
   @worth.at(time) >= limits.least
 }
 

@@ -3,7 +3,7 @@
 part proofs/queue
 
 import sorted { SortedMap }
-import ./condition { AgeRange }
+import ./filter { Filter }
 import ./floor { Token, TokenId }
 import ./gauge { Gauge }
 import ./net { Take }
@@ -16,36 +16,36 @@ pub data Position { plucked: Time, waiting_since: Time, turn: u32, id: u32 }
 
 Position is Ordered
 
-// Age changes as a token waits, so `waiting` has tokens of every age, and `ages` picks a range.
+// Age changes as a token waits, so `waiting` has tokens of every age, and `filter` picks a range.
 // `present` has every token that has been offered and not removed, whether or not it's wanted.
 pub type Queue {
-  pub readonly wanted: Take,
-  ages: AgeRange,
+  filter: Filter,
   waiting: SortedMap<Position, TokenId>,
   gauge: Gauge,
   pub readonly present: ProofOnly<SpecMap<TokenId, Token>> = proof_only(SpecMap<TokenId, Token>()),
 }
-  claim @waiting.is_valid() and @ages.sums_up(@wanted.conditions)
+  claim @waiting.is_valid()
   // It has all the tokens that the take wants at some age, and no others.
   claim every id: TokenId {
-    if @present.get(id) is some(token) and suits_but_for_age(token, @wanted) {
+    if @present.get(id) is some(token) and suits_but_for_age(token, @wanted()) {
       @waiting.has(position(id, token))
     }
   }
   claim every entry in @waiting.entries() {
     @present.get(entry.value) is some(token)
-      and suits_but_for_age(token, @wanted)
+      and suits_but_for_age(token, @wanted())
       and entry.key == position(entry.value, token)
   }
-  claim @gauge.wanted == @wanted
-  claim every time: Time { @gauge.reading(time) == worth_of(@present, @wanted, time) }
+  claim every time: Time { @gauge.reading(time) == worth_of(@present, @wanted(), time) }
+
+pub spec fn Queue.wanted(self) -> Take { @filter.wanted }
 
 pub spec fn worth_of(tokens: SpecMap<TokenId, Token>, wanted: Take, time: Time) -> Int {
   tokens.entry_list().sum(entry => entry.value.worth(wanted, time))
 }
 
 pub spec fn Queue.can_load(self, time: Time) -> Bool {
-  @wanted.is_ready_with(worth_of(@present, @wanted, time))
+  @wanted().is_ready_with(worth_of(@present, @wanted(), time))
 }
 
 spec fn suits_but_for_age(token: Token, wanted: Take) -> Bool {
@@ -55,20 +55,15 @@ spec fn suits_but_for_age(token: Token, wanted: Take) -> Bool {
 }
 
 pub spec fn Queue.can_give(self, id: TokenId, time: Time) -> Bool {
-  @present.get(id) is some(token) and token.suits(@wanted, time)
+  @present.get(id) is some(token) and token.suits(@wanted(), time)
 }
 
 pub spec fn Queue.plucked(self, id: TokenId) -> Time { floor.plucked(@present.get(id)) }
 
 pub fn Queue.new(wanted: Take) -> Queue {
-  claim result.wanted == wanted and result.present.is_empty()
+  claim result.wanted() == wanted and result.present.is_empty()
 
-  Queue {
-    wanted,
-    ages: condition.age_range(wanted.conditions),
-    waiting: SortedMap.new(),
-    gauge: Gauge.new(wanted),
-  }
+  Queue { filter: Filter.new(wanted), waiting: SortedMap.new(), gauge: Gauge.new() }
 }
 
 pub fn position(id: TokenId, token: Token) -> Position {
@@ -85,26 +80,29 @@ fn start_of(plucked: Time) -> Position {
 // Adds a token that has just arrived, if it's one that this take wants at some age.
 pub fn Queue.offer(edit self, id: TokenId, token: Token) {
   proved require (@present.get(id) else token) == token
-  claim @wanted == old @wanted and identical(@present, (old @present).with_entry(id, token))
+  claim @wanted() == (old self).wanted()
+    and identical(@present, (old @present).with_entry(id, token))
 
   @present = proof_only(@present.with_entry(id, token))
-  if token.place != @wanted.place { return }
+  if token.place != @filter.wanted.place { return }
 
-  is_suitable = @wanted.conditions.all(condition => {
+  is_suitable = @filter.wanted.conditions.all(condition => {
     token.content is :batch(leaf)
       and (condition is :age(_, _) or condition.holds(leaf, token.arrives))
   })
 
-  if is_suitable and @waiting.put(position(id, token), id) is none { @gauge.count(token, 1) }
+  if is_suitable and @waiting.put(position(id, token), id) is none {
+    @gauge.count(@filter, token, 1)
+  }
 }
 
 pub fn Queue.remove(edit self, id: TokenId, token: Token) {
   proved require @present.get(id) == Token { ..token, taken_by: none }
-  claim @wanted == old @wanted and identical(@present, (old @present).without(id))
+  claim @wanted() == (old self).wanted() and identical(@present, (old @present).without(id))
 
   @present = proof_only(@present.without(id))
-  if token.place == @wanted.place and @waiting.remove(position(id, token)) is not none {
-    @gauge.count(token, -1)
+  if token.place == @filter.wanted.place and @waiting.remove(position(id, token)) is not none {
+    @gauge.count(@filter, token, -1)
   }
 }
 
@@ -112,7 +110,7 @@ pub fn Queue.remove(edit self, id: TokenId, token: Token) {
 pub fn Queue.is_ready(self, time: Time) -> Bool {
   claim result == @can_load(time)
 
-  @gauge.is_ready(time)
+  @gauge.is_ready(@filter.wanted, time)
 }
 
 // Returns the first `count` tokens that match now, or all of them if there are fewer.
@@ -132,8 +130,10 @@ pub fn Queue.first(self, count: Size, now: Time) -> List<TokenId> {
   }
 
   var entries = @waiting.iter()
-  if @ages.oldest is some(oldest) { entries = entries.at_least(start_of(now - oldest)) }
-  if @ages.youngest is some(youngest) { entries = entries.less_than(start_of(now - youngest + 1)) }
+  if @filter.ages.oldest is some(oldest) { entries = entries.at_least(start_of(now - oldest)) }
+  if @filter.ages.youngest is some(youngest) {
+    entries = entries.less_than(start_of(now - youngest + 1))
+  }
 
   var ids = List<TokenId>()
   spec matches = entries.entries()
@@ -156,19 +156,11 @@ pub fn Queue.first(self, count: Size, now: Time) -> List<TokenId> {
 // Returns whether a token would match at some minute from `from` and before `until`.
 pub fn Queue.can_use(self, token: Token, from: Time, until: Time?) -> Bool {
   claim every time: Time {
-    if units.is_between(from, time, until) and token.suits(@wanted, time) { result }
+    if units.is_between(from, time, until) and token.suits(@wanted(), time) { result }
   }
 
-  start = if token.content is :batch(leaf) { @ripe_time(leaf.plucked, from) } else { from }
-  token.place == @wanted.place
-    and not (until is some(end) and end <= start)
-    and @wanted.matches(token.content, start)
-}
-
-// Returns the first minute from `now` on at which leaf is old enough.
-fn Queue.ripe_time(self, plucked: Time, now: Time) -> Time {
-  youngest = @ages.youngest else return now
-  max(now, plucked + youngest)
+  start = @filter.first_match(token, from) else return false
+  not (until is some(end) and end <= start)
 }
 
 // Whether no token but these matches from `from` and before `until`.
@@ -189,8 +181,8 @@ pub fn Queue.during(self, from: Time, until: Time?) -> List<TokenId> {
   }
 
   var entries = @waiting.iter()
-  if @ages.oldest is some(oldest) { entries = entries.at_least(start_of(from - oldest)) }
-  if @ages.youngest is some(youngest) and until is some(end) {
+  if @filter.ages.oldest is some(oldest) { entries = entries.at_least(start_of(from - oldest)) }
+  if @filter.ages.youngest is some(youngest) and until is some(end) {
     entries = entries.less_than(start_of(end - youngest))
   }
 
@@ -210,9 +202,9 @@ pub fn Queue.during(self, from: Time, until: Time?) -> List<TokenId> {
 // Returns the first `count` tokens that aren't too old now, and when each is old enough.
 pub fn Queue.ripenings(self, count: Size, now: Time) -> List<(TokenId, Time)> {
   var entries = @waiting.iter(), found = List<(TokenId, Time)>()
-  if @ages.oldest is some(oldest) { entries = entries.at_least(start_of(now - oldest)) }
+  if @filter.ages.oldest is some(oldest) { entries = entries.at_least(start_of(now - oldest)) }
   while found.size < count and entries.next() is some(entry) {
-    found.push((entry.value, @ripe_time(entry.key.plucked, now)))
+    found.push((entry.value, @filter.ages.ripe_time(entry.key.plucked, now)))
   }
 
   found
@@ -237,9 +229,9 @@ pub fn Queue.next_ripening(self, now: Time) -> Time? {
   claim @gains_nothing(now, result)
 
   change = @gauge.next_change(now)
-  youngest = @ages.youngest else return change
+  youngest = @filter.ages.youngest else return change
   var too_young = @waiting.iter().at_least(start_of(now - youngest + 1))
   next = too_young.next() else return change
-  ripe = next.key.plucked + youngest
+  ripe = @filter.ages.ripe_time(next.key.plucked, now)
   min(ripe, change else ripe)
 }

@@ -22,7 +22,7 @@ data Row { queues: List<Queue>, kinds: List<Size>, shortage: Shortage? = none }
 spec fn serves(row: Row, step: Step, present: SpecMap<TokenId, Token>) -> Bool {
   row.kinds.size == step.takes.size
     and (every at, kind in row.kinds {
-      kind < row.queues.size and row.queues[kind].wanted == step.takes[at].kind()
+      kind < row.queues.size and row.queues[kind].wanted() == step.takes[at].kind()
     })
     and (every kind, queue in row.queues {
       row.kinds.has(kind) and identical(queue.present, present)
@@ -85,7 +85,7 @@ fn Row.offer(edit self, id: TokenId, token: Token) {
   claim @kinds == old @kinds
     and @queues.size == (old @queues).size
     and every at, queue in old @queues {
-      @queues[at].wanted == queue.wanted
+      @queues[at].wanted() == queue.wanted()
         and identical(@queues[at].present, queue.present.with_entry(id, token))
     }
 
@@ -116,7 +116,7 @@ fn Row.remove(edit self, id: TokenId, token: Token) {
   claim @kinds == old @kinds
     and @queues.size == (old @queues).size
     and every at, queue in old @queues {
-      @queues[at].wanted == queue.wanted
+      @queues[at].wanted() == queue.wanted()
         and identical(@queues[at].present, queue.present.without(id))
     }
 
@@ -154,7 +154,7 @@ pub fn Queues.heads(self, step: StepId, time: Time) -> List<TokenId>? {
   var heads = List<TokenId>()
   for at, queue in queues {
     invariant heads.size == at
-    invariant every done, head in heads { @is_head(head, queues[done].wanted, time) }
+    invariant every done, head in heads { @is_head(head, queues[done].wanted(), time) }
 
     heads.push(try queue.first(1, time).first())
   }

@@ -1,5 +1,5 @@
 // Explains why each step that can't fire can't.
-import ./condition { age_range }
+import ./filter { Filter }
 import ./floor { Token, TokenId }
 import ./gauge { Gauge }
 import ./lineage { Lineage }
@@ -134,7 +134,8 @@ fn due_times(
     else panic("the takes that go without were left out")
 
   for turn, at in served.map(each => ordinary[each]) {
-    times[at] = ready_time(run.floor.tokens[promised[turn]], takes[at])
+    token = run.floor.tokens[promised[turn]]
+    times[at] = Filter.new(takes[at]).first_match(token, token.arrives) else panic("it's due")
   }
 
   times
@@ -142,33 +143,28 @@ fn due_times(
 
 // Returns the first minute at which the leaf that's there or due would make a load ready.
 fn load_ready_time(run: Run, wanted: Take) -> Time? {
-  var gauge = Gauge.new(wanted)
+  filter = Filter.new(wanted)
+  var gauge = Gauge.new()
   for token in run.floor.tokens {
-    if token.taken_by is none { gauge.count(token, 1) }
+    if token.taken_by is none { gauge.count(filter, token, 1) }
   }
 
   var time = run.now
-  while not gauge.is_ready(time) { time = try gauge.next_change(time) }
+  while not gauge.is_ready(wanted, time) { time = try gauge.next_change(time) }
   time
 }
 
 // Returns the first `count` tokens that will begin to match a take, soonest first.
 fn first_due(run: Run, wanted: Take, count: Size) -> List<TokenId> {
+  filter = Filter.new(wanted)
   var due = List<(Time, TokenId)>()
   for id: TokenId, token in run.floor.tokens {
-    if token.place != wanted.place { continue }
+    if token.taken_by is not none { continue }
 
-    time = ready_time(token, wanted)
-    if time > run.now and token.can_fill(wanted, time) { due.push((time, id)) }
+    time = filter.first_match(token, token.arrives) else continue
+    if time > run.now { due.push((time, id)) }
   }
 
   due.sort()
   due.first_items(count).map(((_, id)) => id)
-}
-
-// Returns when a token has both arrived and become old enough for a take.
-fn ready_time(token: Token, wanted: Take) -> Time {
-  age = age_range(wanted.conditions).youngest else return token.arrives
-  leaf = token.content.leaf() else panic("only a take of leaf asks about age")
-  max(token.arrives, leaf.plucked + age)
 }

@@ -7,17 +7,17 @@ spec fn Queue.lists(self, id: TokenId) -> Bool {
 
 proof fn Queue.gives_by_age(self, id: TokenId, time: Time) {
   require Int.min_value() <= time <= Int.max_value()
-  claim @can_give(id, time) == (@lists(id) and @ages.has(time - @plucked(id)))
+  claim @can_give(id, time) == (@lists(id) and @filter.ages.has(time - @plucked(id)))
 
   if @present.get(id) is some(token) {
-    prove @lists(id) == suits_but_for_age(token, @wanted)
+    prove @lists(id) == suits_but_for_age(token, @wanted())
     leaf = if token.content is :batch(own) {
       own
     } else {
       Leaf { grams: 0, grade: "", plucked: Int.max_value() }
     }
 
-    prove @ages.has(time - leaf.plucked) == every condition in @wanted.conditions {
+    prove @filter.ages.has(time - leaf.plucked) == every condition in @wanted().conditions {
       if condition is :age(_, _) { condition.is_met_by(leaf, time) }
     }
   }
@@ -26,11 +26,11 @@ proof fn Queue.gives_by_age(self, id: TokenId, time: Time) {
 proof fn Queue.range_has_the_matches(self, matches: [sorted.Entry<Position, TokenId>], now: Time) {
   require Int.min_value() <= now <= Int.max_value()
   require every entry in matches {
-    sorted.has_entry(@waiting.entries(), entry) and @ages.has(now - entry.key.plucked)
+    sorted.has_entry(@waiting.entries(), entry) and @filter.ages.has(now - entry.key.plucked)
   }
 
   require every entry in @waiting.entries() {
-    if @ages.has(now - entry.key.plucked) { sorted.has_entry(matches, entry) }
+    if @filter.ages.has(now - entry.key.plucked) { sorted.has_entry(matches, entry) }
   }
 
   claim every entry in matches {
