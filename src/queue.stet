@@ -72,9 +72,25 @@ pub fn position(id: TokenId, token: Token) -> Position {
   Position { plucked, waiting_since: token.waiting_since(), turn: u32(Int(turn)), id: u32(Int(id)) }
 }
 
-// Returns a position that's after all leaf plucked before `plucked`, and before all other leaf.
-fn start_of(plucked: Time) -> Position {
+// Returns the first position at which leaf isn't too old at `time`, if it can be too old.
+fn Queue.old_edge(self, time: Time) -> Position? {
+  plucked = time - (try @filter.ages.oldest)
   Position { plucked, waiting_since: Int.min_value(), turn: 0, id: 0 }
+}
+
+// Returns the last position at which leaf isn't too young at `time`, if it can be too young.
+fn Queue.young_edge(self, time: Time) -> Position? {
+  plucked = time - (try @filter.ages.youngest)
+  Position { plucked, waiting_since: Int.max_value(), turn: u32.max_value(), id: u32.max_value() }
+}
+
+// Returns the tokens whose age is right at some minute from `from` through `through`, or at any
+// later minute if that's none.
+fn Queue.stretch(self, from: Time, through: Time?) -> sorted.Iter<Position, TokenId> {
+  var entries = @waiting.iter()
+  if @old_edge(from) is some(edge) { entries = entries.at_least(edge) }
+  if through is some(last) and @young_edge(last) is some(edge) { entries = entries.at_most(edge) }
+  entries
 }
 
 // Adds a token that has just arrived, if it's one that this take wants at some age.
@@ -129,13 +145,7 @@ pub fn Queue.first(self, count: Size, now: Time) -> List<TokenId> {
     }
   }
 
-  var entries = @waiting.iter()
-  if @filter.ages.oldest is some(oldest) { entries = entries.at_least(start_of(now - oldest)) }
-  if @filter.ages.youngest is some(youngest) {
-    entries = entries.less_than(start_of(now - youngest + 1))
-  }
-
-  var ids = List<TokenId>()
+  var entries = @stretch(from: now, through: now), ids = List<TokenId>()
   spec matches = entries.entries()
   proof entries.is_ascending_when_valid()
   proof @range_has_the_matches(matches, now)
@@ -180,12 +190,8 @@ pub fn Queue.during(self, from: Time, until: Time?) -> List<TokenId> {
     }
   }
 
-  var entries = @waiting.iter()
-  if @filter.ages.oldest is some(oldest) { entries = entries.at_least(start_of(from - oldest)) }
-  if @filter.ages.youngest is some(youngest) and until is some(end) {
-    entries = entries.less_than(start_of(end - youngest))
-  }
-
+  last_minute = until.map(end => end - 1)
+  entries = @stretch(from, through: last_minute)
   prove every time: Time {
     every id: TokenId {
       if units.is_between(from, time, until) and @can_give(id, time) {
@@ -201,8 +207,7 @@ pub fn Queue.during(self, from: Time, until: Time?) -> List<TokenId> {
 
 // Returns the first `count` tokens that aren't too old now, and when each is old enough.
 pub fn Queue.ripenings(self, count: Size, now: Time) -> List<(TokenId, Time)> {
-  var entries = @waiting.iter(), found = List<(TokenId, Time)>()
-  if @filter.ages.oldest is some(oldest) { entries = entries.at_least(start_of(now - oldest)) }
+  var entries = @stretch(from: now, through: none), found = List<(TokenId, Time)>()
   while found.size < count and entries.next() is some(entry) {
     found.push((entry.value, @filter.ages.ripe_time(entry.key.plucked, now)))
   }
@@ -229,8 +234,8 @@ pub fn Queue.next_ripening(self, now: Time) -> Time? {
   claim @gains_nothing(now, result)
 
   change = @gauge.next_change(now)
-  youngest = @filter.ages.youngest else return change
-  var too_young = @waiting.iter().at_least(start_of(now - youngest + 1))
+  edge = @young_edge(now) else return change
+  var too_young = @waiting.iter().greater_than(edge)
   next = too_young.next() else return change
   ripe = @filter.ages.ripe_time(next.key.plucked, now)
   min(ripe, change else ripe)

@@ -41,3 +41,11 @@ test "leaf matches only while its age is in range" {
   expect queue.next_ripening(5) == 6 and queue.next_ripening(6) == 10
   expect queue.next_ripening(10) is none
 }
+
+test "a spell has its first minute but not the one that ends it" {
+  (queue, _) = queue_for("age >= 10m and age <= 20m", [("fine", 0)])
+  expect [10, 11].map(until => queue.during(0, until).size) == [0, 1]
+  expect [20, 21].map(from => queue.during(from, none).size) == [1, 0]
+  expect [9, 20, 21].map(now => queue.ripenings(9, now).map(((_, time)) => time))
+    == [[10], [20], []]
+}
