@@ -2,41 +2,41 @@
 // since a take of any leaf may use up the only batch that a later take of fine leaf can accept.
 part proofs/matching
 
-// The tokens that each take accepts, best first. Takes that ask for the same thing are of one kind,
-// and share a list, so that 200 trays aren't looked through 200 times. `kinds` has each take's
-// position in `lists`.
-pub data Candidates<T> { lists: List<List<T>>, kinds: List<Size> }
+// The tokens that each take accepts, best first. Takes that ask for the same thing are a group, and
+// share a list, so that 200 trays aren't looked through 200 times. A group is known by its position
+// in `lists`.
+pub data Candidates<T> { lists: List<List<T>>, group_of_take: List<Size> }
 
 // Makes the candidates from a list for each take.
 pub fn Candidates.new<T: Key + Copy + Owned>(by_take: [List<T>]) -> Candidates<T> {
-  (lists, kinds) = sort_into_kinds(by_take)
-  Candidates { lists, kinds }
+  (lists, group_of_take) = sort_into_groups(by_take)
+  Candidates { lists, group_of_take }
 }
 
 // Returns the different items, and each item's position among them.
-pub fn sort_into_kinds<T: Equal + Copy + Owned>(items: [T]) -> (List<T>, List<Size>) {
+pub fn sort_into_groups<T: Equal + Copy + Owned>(items: [T]) -> (List<T>, List<Size>) {
   claim result.1.size == items.size
-    and every at, kind in result.1 { kind < result.0.size and result.0[kind] == items[at] }
+    and every at, group in result.1 { group < result.0.size and result.0[group] == items[at] }
 
-  claim every kind in 0..result.0.size { result.1.has(kind) }
+  claim every group in 0..result.0.size { result.1.has(group) }
 
-  var different = List<T>(), kinds = List<Size>()
+  var different = List<T>(), group_of_item = List<Size>()
   for item in items {
-    kind = different.find(item) else different.size
-    if kind == different.size { different.push(item) }
-    kinds.push(kind)
+    group = different.find(item) else different.size
+    if group == different.size { different.push(item) }
+    group_of_item.push(group)
   }
 
-  (different, kinds)
+  (different, group_of_item)
 }
 
-pub spec fn Candidates.of_kind<T: Key + Copy + Owned>(self, kind: Int) -> [T] {
-  if @lists.get(kind) is some(options) { options } else { [] }
+pub spec fn Candidates.of_group<T: Key + Copy + Owned>(self, group: Int) -> [T] {
+  if @lists.get(group) is some(options) { options } else { [] }
 }
 
 pub spec fn Candidates.of_take<T: Key + Copy + Owned>(self, index: Int) -> [T] {
-  kind = @kinds.get(index) else return []
-  @of_kind(kind)
+  group = @group_of_take.get(index) else return []
+  @of_group(group)
 }
 
 // Whether `way` gives each of the first takes a different one of its candidates.
@@ -47,7 +47,7 @@ spec fn is_start<T: Key + Copy + Owned>(way: [T], candidates: Candidates<T>) -> 
 
 // Whether `way` gives each take a different one of its candidates.
 pub spec fn is_way<T: Key + Copy + Owned>(way: [T], candidates: Candidates<T>) -> Bool {
-  way.size == candidates.kinds.size and is_start(way, candidates)
+  way.size == candidates.group_of_take.size and is_start(way, candidates)
 }
 
 // Whether every way that begins with `chosen` uses `token`.
@@ -82,15 +82,15 @@ pub fn assign<T: Key + Copy + Owned>(candidates: Candidates<T>) -> List<T>? {
   }
 
   // Most steps lack a token outright, and this saves setting up a search for them.
-  if candidates.kinds.any(kind => candidates.lists[kind].is_empty()) { return none }
+  if candidates.group_of_take.any(group => candidates.lists[group].is_empty()) { return none }
 
   var holders = Map<T, Size>()
   if not fill(candidates, edit holders).takes.is_empty() { return none }
 
   // Every take has a token now, and each in turn trades it for its best. What one take passes over,
-  // a later one of its kind can't have either.
+  // a later one of its group can't have either.
   var chosen = List<T>(), passed: List<Size> = List.filled(candidates.lists.size, 0)
-  for index, kind in candidates.kinds {
+  for index, group in candidates.group_of_take {
     invariant chosen.size == index and is_start(chosen, candidates) and are_settled(chosen, holders)
     invariant passed.size == candidates.lists.size and every each, count in passed {
       count <= candidates.lists[each].size and every token in candidates.lists[each][..count] {
@@ -104,10 +104,10 @@ pub fn assign<T: Key + Copy + Owned>(candidates: Candidates<T>) -> List<T>? {
       }
     }
 
-    options = candidates.lists[kind][passed[kind]..]
+    options = candidates.lists[group][passed[group]..]
     at = trade_up(chosen, options, candidates, edit holders)
     chosen.push(options[at])
-    passed[kind] += at + 1
+    passed[group] += at + 1
   }
 
   chosen
@@ -148,7 +148,7 @@ fn trade_up<T: Key + Copy + Owned>(
   spec released = holders
   for at, token in options {
     invariant identical(holders, released)
-    invariant every kind in tried { is_stuck(kind, index, candidates, holders, tried) }
+    invariant every group in tried { is_stuck(group, index, candidates, holders, tried) }
 
     if holders.get(token) is some(holder)
         and not seat(holder, index, candidates, edit holders, edit tried) {
@@ -164,8 +164,8 @@ fn trade_up<T: Key + Copy + Owned>(
   panic("the take's own token is still free")
 }
 
-// The positions of the takes that go without, and the kinds that have too few tokens between them.
-pub data Unfilled { takes: List<Size> = [], kinds: Set<Size> = Set() }
+// The positions of the takes that go without, and the groups that have too few tokens between them.
+pub data Unfilled { takes: List<Size> = [], short_groups: Set<Size> = Set() }
 
 // Fills as many takes as possible, with the earlier ones served first, and returns what's left.
 pub fn unfilled<T: Key + Copy + Owned>(candidates: Candidates<T>) -> Unfilled {
@@ -178,30 +178,30 @@ fn fill<T: Key + Copy + Owned>(candidates: Candidates<T>, edit holders: Map<T, S
   claim every holder: Size { held_by(holder, holders) <= 1 }
   claim result.takes.is_empty() or every way: List<T> { not is_way(way, candidates) }
 
-  // No token comes free again, so each kind looks through its list for free ones just once.
+  // No token comes free again, so each group looks through its list for free ones just once.
   var left = Unfilled {}, passed: List<Size> = List.filled(candidates.lists.size, 0)
-  for index, kind in candidates.kinds {
+  for index, group in candidates.group_of_take {
     // Each earlier take holds one token at most, and the others hold none.
     invariant every holder: Size {
       held_by(holder, holders) <= if holder < index { 1 } else { 0 }
     }
 
     invariant if left.takes.is_empty() {
-      left.kinds.is_empty()
+      left.short_groups.is_empty()
     } else {
       every way: List<T> { not is_way(way, candidates) }
     }
 
-    options = candidates.lists[kind][passed[kind]..]
+    options = candidates.lists[group][passed[group]..]
     at = options.find_where(token => not holders.has(token)) else options.size
-    passed[kind] += at
+    passed[group] += at
     if options.get(at) is some(free) {
       holders[free] = index
       continue
     }
 
     // A search that has failed would fail again.
-    var tried = left.kinds
+    var tried = left.short_groups
     if not seat(index, 0, candidates, edit holders, edit tried) {
       prove every way: List<T> {
         if left.takes.is_empty() { not is_way(way, candidates) }
@@ -210,38 +210,38 @@ fn fill<T: Key + Copy + Owned>(candidates: Candidates<T>, edit holders: Map<T, S
       }
 
       left.takes.push(index)
-      left.kinds = tried
+      left.short_groups = tried
     }
   }
 
   left
 }
 
-// Whether a take is among the first `settled`, or of a kind that has been tried.
+// Whether a take is among the first `settled`, or in a group that has been tried.
 spec fn cannot_move<T: Key + Copy + Owned>(
   index: Int,
   settled: Int,
   candidates: Candidates<T>,
   tried: Set<Size>,
 ) -> Bool {
-  index < settled or candidates.kinds.get(index) is some(kind) and tried.has(kind)
+  index < settled or candidates.group_of_take.get(index) is some(group) and tried.has(group)
 }
 
-// Whether all of a kind's candidates are held by takes that can't move.
+// Whether all of a group's candidates are held by takes that can't move.
 spec fn is_stuck<T: Key + Copy + Owned>(
-  kind: Int,
+  group: Int,
   settled: Int,
   candidates: Candidates<T>,
   holders: Map<T, Size>,
   tried: Set<Size>,
 ) -> Bool {
-  every token in candidates.of_kind(kind) {
+  every token in candidates.of_group(group) {
     holders.get(token) is some(holder) and cannot_move(holder, settled, candidates, tried)
   }
 }
 
 // Finds a token for one take, moving other takes to their alternatives if need be, but none of the
-// first `settled`. This is the augmenting path of bipartite matching, which tries each kind once.
+// first `settled`. This is the augmenting path of bipartite matching, which tries each group once.
 fn seat<T: Key + Copy + Owned>(
   index: Size,
   settled: Size,
@@ -257,7 +257,7 @@ fn seat<T: Key + Copy + Owned>(
   }
 
   // This take keeps what it had, and so do those that can't move. A settled one gains nothing.
-  claim every kind in old tried { tried.has(kind) }
+  claim every group in old tried { tried.has(group) }
   claim every token: T {
     if (old holders).get(token) is some(holder)
         and (holder == index or cannot_move(holder, settled, candidates, old tried)) {
@@ -271,19 +271,19 @@ fn seat<T: Key + Copy + Owned>(
     }
   }
 
-  // If it fails, every kind that it has tried is stuck.
+  // If it fails, every group that it has tried is stuck.
   claim if not result {
     identical(holders, old holders)
       and cannot_move(index, settled, candidates, tried)
-      and every kind in tried {
-        (old tried).has(kind) or is_stuck(kind, settled, candidates, holders, tried)
+      and every group in tried {
+        (old tried).has(group) or is_stuck(group, settled, candidates, holders, tried)
       }
   }
 
-  kind = candidates.kinds[index]
-  if index < settled or not tried.add(kind) { return false }
+  group = candidates.group_of_take[index]
+  if index < settled or not tried.add(group) { return false }
 
-  options = candidates.lists[kind]
+  options = candidates.lists[group]
   if options.first_where(token => not holders.has(token)) is some(free) {
     holders[free] = index
     return true
@@ -291,10 +291,10 @@ fn seat<T: Key + Copy + Owned>(
 
   for at, token in options {
     invariant identical(holders, old holders)
-    invariant tried.has(kind) and every each in old tried { tried.has(each) }
+    invariant tried.has(group) and every each in old tried { tried.has(each) }
     invariant every each in options[..at] { cannot_move(holders[each], settled, candidates, tried) }
     invariant every each in tried {
-      each == kind or (old tried).has(each) or is_stuck(each, settled, candidates, holders, tried)
+      each == group or (old tried).has(each) or is_stuck(each, settled, candidates, holders, tried)
     }
 
     if seat(holders[token], settled, candidates, edit holders, edit tried) {

@@ -42,13 +42,16 @@ test "agrees with a full search, for every way that four takes can accept four t
   }
 }
 
-// Each of four kinds has its own order for some of ten sacks.
-type Kind = Int where 0 <= it <= 3
+// Each of four groups has its own order for some of ten sacks.
+type Group = Int where 0 <= it <= 3
 type Sack = Int where 0 <= it <= 9
-type Takes = List<Kind> where it.size <= 7
+type Takes = List<Group> where it.size <= 7
 
-test "agrees with a full search, for takes of a few kinds" (kinds: Takes, lists: [[Sack; 7]; 4]) {
-  by_take = kinds.map(kind => Set.of(lists[kind].map(sack => Int(sack))).keys())
+test "agrees with a full search, for takes in a few groups" (
+  group_of_take: Takes,
+  lists: [[Sack; 7]; 4],
+) {
+  by_take = group_of_take.map(group => Set.of(lists[group].map(sack => Int(sack))).keys())
   expect assigned(by_take) == first_by_search(by_take, [])
 
   // A take goes without if it can't be filled together with the earlier ones that can.

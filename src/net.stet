@@ -27,8 +27,8 @@ pub data Take {
   load: LoadLimits? = none,
 }
 
-// Returns what the take asks for. Takes of one kind differ only in their names.
-pub fn Take.kind(self) -> Take { Take { ..self, name: "" } }
+// Two takes ask for the same thing if they're equal without their names.
+pub fn Take.without_name(self) -> Take { Take { ..self, name: "" } }
 
 // Whether batches that are worth this much make the take's load ready, if it has one.
 pub spec fn Take.is_ready_with(self, worth: Int) -> Bool {

@@ -1,5 +1,5 @@
-// The waiting tokens that one kind of take could use, oldest first. With a queue for each, finding
-// a step's tokens doesn't get slower as leaf that it doesn't want piles up.
+// The waiting tokens that a take could use, oldest first. With these set apart, finding a step's
+// tokens doesn't get slower as leaf that it doesn't want piles up.
 part proofs/queue
 
 import sorted { SortedMap }

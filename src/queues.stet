@@ -1,4 +1,4 @@
-// A queue for each kind of take in each step. Together they say which tokens a step would take.
+// The queues of every step. Together they say which tokens a step would take.
 part shortage, proofs/queues
 
 import ./floor { Token, TokenId, plucked }
@@ -16,16 +16,16 @@ pub type Queues {
   claim @by_step.size == @steps.size
   claim every at, row in @by_step { @steps.get(at) is some(step) and serves(row, step, @present) }
 
-// One step's queues. Takes that ask for the same thing share one, and `kinds` says which each has.
-data Row { queues: List<Queue>, kinds: List<Size>, shortage: Shortage? = none }
+// One step's queues. Takes that ask for the same thing are a group, and share a queue.
+data Row { queues: List<Queue>, group_of_take: List<Size>, shortage: Shortage? = none }
 
 spec fn serves(row: Row, step: Step, present: SpecMap<TokenId, Token>) -> Bool {
-  row.kinds.size == step.takes.size
-    and (every at, kind in row.kinds {
-      kind < row.queues.size and row.queues[kind].wanted() == step.takes[at].kind()
+  row.group_of_take.size == step.takes.size
+    and (every at, group in row.group_of_take {
+      group < row.queues.size and row.queues[group].wanted() == step.takes[at].without_name()
     })
-    and (every kind, queue in row.queues {
-      row.kinds.has(kind) and identical(queue.present, present)
+    and (every group, queue in row.queues {
+      row.group_of_take.has(group) and identical(queue.present, present)
     })
     and row.has_true_shortage()
 }
@@ -33,11 +33,12 @@ spec fn serves(row: Row, step: Step, present: SpecMap<TokenId, Token>) -> Bool {
 fn Row.new(step: Step) -> Row {
   claim serves(result, step, SpecMap<TokenId, Token>())
 
-  (different, kinds) = matching.sort_into_kinds(step.takes.map(wanted => wanted.kind()))
-  Row { queues: different.map(wanted => Queue.new(wanted)), kinds }
+  (different, group_of_take) =
+    matching.sort_into_groups(step.takes.map(wanted => wanted.without_name()))
+  Row { queues: different.map(wanted => Queue.new(wanted)), group_of_take }
 }
 
-fn Row.queue_for(self, at: Size) -> read Queue { @queues[@kinds[at]] }
+fn Row.queue_for(self, at: Size) -> read Queue { @queues[@group_of_take[at]] }
 
 fn Row.are_loads_ready(self, time: Time) -> Bool { @queues.all(queue => queue.is_ready(time)) }
 
@@ -82,7 +83,7 @@ pub fn Queues.offer(edit self, id: TokenId, token: Token) {
 
 fn Row.offer(edit self, id: TokenId, token: Token) {
   proved require every queue in @queues { (queue.present.get(id) else token) == token }
-  claim @kinds == old @kinds
+  claim @group_of_take == old @group_of_take
     and @queues.size == (old @queues).size
     and every at, queue in old @queues {
       @queues[at].wanted() == queue.wanted()
@@ -94,7 +95,9 @@ fn Row.offer(edit self, id: TokenId, token: Token) {
   for edit queue in @queues { queue.offer(id, token) }
 
   edit shortage = @shortage else return
-  if shortage.kinds.any(kind => @queues[kind].can_use(token, shortage.from, shortage.until)) {
+  if shortage.short_groups.any(
+    group => @queues[group].can_use(token, shortage.from, shortage.until)
+  ) {
     _ = shortage.tokens.add(id)
     if shortage.tokens.size >= shortage.needed { @shortage = none }
   }
@@ -113,7 +116,7 @@ fn Row.remove(edit self, id: TokenId, token: Token) {
     queue.present.get(id) == Token { ..token, taken_by: none }
   }
 
-  claim @kinds == old @kinds
+  claim @group_of_take == old @group_of_take
     and @queues.size == (old @queues).size
     and every at, queue in old @queues {
       @queues[at].wanted() == queue.wanted()
@@ -132,11 +135,14 @@ pub fn Queues.candidates(self, step: StepId, time: Time) -> Candidates<TokenId> 
   claim @steps.get(Int(step)) is some(own) and @are_candidates(result, own, time)
 
   row = @by_step[Int(step)]
-  Candidates { lists: row.queues.map(queue => queue.first(row.kinds.size, time)), kinds: row.kinds }
+  Candidates {
+    lists: row.queues.map(queue => queue.first(row.group_of_take.size, time)),
+    group_of_take: row.group_of_take,
+  }
 }
 
-// Returns the best token for each kind of take in a step, or none if some kind has none or the step
-// is known to be short. Two kinds may have the same one.
+// Returns the best token for each group of a step's takes, or none if some group has none or the
+// step is known to be short. Two groups may have the same one.
 pub fn Queues.heads(self, step: StepId, time: Time) -> List<TokenId>? {
   claim Int(step) < @steps.size
   claim if result is some(heads) {

@@ -2,18 +2,25 @@
 // the others, or for every sack that comes while it fills.
 part of queues
 
-// The takes of these kinds need `needed` tokens between them. From `from` and before `until`, they
+// The takes of these groups need `needed` tokens between them. From `from` and before `until`, they
 // can use none but `tokens`.
-data Shortage { kinds: List<Size>, needed: Size, from: Time, until: Time?, tokens: Set<TokenId> }
+data Shortage {
+  short_groups: List<Size>,
+  needed: Size,
+  from: Time,
+  until: Time?,
+  tokens: Set<TokenId>,
+}
 
-spec fn Shortage.is_true_of(self, queues: [Queue], kinds: [Size]) -> Bool {
-  @needed == kinds.count(kind => @kinds.has(kind)) and every kind in @kinds {
-    kind < queues.size and queues[kind].gives_only(@tokens, @from, @until)
-  }
+spec fn Shortage.is_true_of(self, queues: [Queue], group_of_take: [Size]) -> Bool {
+  @needed == group_of_take.count(group => @short_groups.has(group))
+    and every group in @short_groups {
+      group < queues.size and queues[group].gives_only(@tokens, @from, @until)
+    }
 }
 
 spec fn Row.has_true_shortage(self) -> Bool {
-  if @shortage is some(shortage) { shortage.is_true_of(@queues, @kinds) } else { true }
+  if @shortage is some(shortage) { shortage.is_true_of(@queues, @group_of_take) } else { true }
 }
 
 // Returns true if the step is known to be short of tokens at `time`.
@@ -38,34 +45,34 @@ pub fn Queues.note_shortage(edit self, step: StepId, now: Time) {
   // A load's gauge already says quickly that it's short.
   if not @by_step[Int(step)].are_loads_ready(now) { return }
 
-  kinds = matching.unfilled(@candidates(step, now)).kinds.keys()
+  short_groups = matching.unfilled(@candidates(step, now)).short_groups.keys()
   edit row = @by_step[Int(step)]
-  row.shortage = row.shortage_of(kinds, now)
+  row.shortage = row.shortage_of(short_groups, now)
 }
 
-// Counts what these kinds of take can use, for as long as it stays too little for them.
-fn Row.shortage_of(self, take kinds: List<Size>, now: Time) -> Shortage {
-  claim result.is_true_of(@queues, @kinds)
+// Counts what these groups can use, for as long as it stays too little for them.
+fn Row.shortage_of(self, take short_groups: List<Size>, now: Time) -> Shortage {
+  claim result.is_true_of(@queues, @group_of_take)
 
-  needed = @kinds.count(kind => kinds.has(kind))
-  until = @time_with_enough(kinds, needed, now)
+  needed = @group_of_take.count(group => short_groups.has(group))
+  until = @time_with_enough(short_groups, needed, now)
   var tokens = Set<TokenId>()
-  for at, kind in kinds {
-    invariant every done in kinds[..at] {
+  for at, group in short_groups {
+    invariant every done in short_groups[..at] {
       done < @queues.size and @queues[done].gives_only(tokens, now, until)
     }
 
-    tokens.extend(@queues[kind].during(now, until))
+    tokens.extend(@queues[group].during(now, until))
   }
 
-  Shortage { kinds, needed, from: now, until, tokens }
+  Shortage { short_groups, needed, from: now, until, tokens }
 }
 
-// Returns when `needed` of the waiting tokens will have become old enough for one of these kinds.
-fn Row.time_with_enough(self, kinds: [Size], needed: Size, now: Time) -> Time? {
+// Returns when `needed` of the waiting tokens will have become old enough for one of these groups.
+fn Row.time_with_enough(self, short_groups: [Size], needed: Size, now: Time) -> Time? {
   var soonest = Map<TokenId, Time>()
-  for kind in kinds {
-    for (id, time) in @queues[kind].ripenings(needed, now) {
+  for group in short_groups {
+    for (id, time) in @queues[group].ripenings(needed, now) {
       soonest[id] = min(time, soonest.get(id) else time)
     }
   }

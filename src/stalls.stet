@@ -18,8 +18,8 @@ pub fn standstills(run: Run, lineage: Lineage, is_finished: Bool) -> List<Stands
   var found = List<Standstill>()
   for id: StepId, step in run.net.steps {
     var candidates = run.queues.candidates(id, run.now)
-    for at, kind in candidates.kinds {
-      if not run.queues.is_ready(id, at, run.now) { candidates.lists[kind].clear() }
+    for at, group in candidates.group_of_take {
+      if not run.queues.is_ready(id, at, run.now) { candidates.lists[group].clear() }
     }
 
     missing = matching.unfilled(candidates).takes
@@ -110,8 +110,8 @@ fn due_times(
   missing: [Size],
 ) -> Map<Size, Time> {
   var present = List<List<TokenId>>()
-  for at, kind in candidates.kinds {
-    if not missing.has(at) { present.push(candidates.lists[kind]) }
+  for at, group in candidates.group_of_take {
+    if not missing.has(at) { present.push(candidates.lists[group]) }
   }
 
   // A load has its place to itself, so it competes with no other take.

@@ -15,8 +15,8 @@ proof fn holders_differ<T: Key + Copy + Owned>(holders: Map<T, Size>) {
   }
 }
 
-// The unsettled takes of the stuck kinds accept only the tokens that they hold between them. So any
-// way that begins with `chosen` gives each of those tokens to one of them.
+// The unsettled takes of the stuck groups accept only the tokens that they hold between them. So
+// any way that begins with `chosen` gives each of those tokens to one of them.
 proof fn stuck_takes_keep_their_tokens<T: Key + Copy + Owned>(
   token: T,
   way: [T],
@@ -26,7 +26,7 @@ proof fn stuck_takes_keep_their_tokens<T: Key + Copy + Owned>(
   tried: Set<Size>,
 ) {
   require are_settled(chosen, holders), is_way(way, candidates), chosen.is_prefix_of(way)
-  require every kind in tried { is_stuck(kind, chosen.size, candidates, holders, tried) }
+  require every group in tried { is_stuck(group, chosen.size, candidates, holders, tried) }
   require holders.get(token) is some(holder)
     and holder >= chosen.size
     and cannot_move(holder, chosen.size, candidates, tried)
@@ -49,7 +49,7 @@ proof fn stuck_takes_keep_their_tokens<T: Key + Copy + Owned>(
   prove stuck.has(token)
 }
 
-// The take at `index` is of a stuck kind too, and holds nothing. That's one take more than there
+// The take at `index` is in a stuck group too, and holds nothing. That's one take more than there
 // are tokens.
 proof fn too_few_tokens<T: Key + Copy + Owned>(
   way: [T],
@@ -63,7 +63,7 @@ proof fn too_few_tokens<T: Key + Copy + Owned>(
   }
 
   require index >= 0, cannot_move(index, 0, candidates, tried)
-  require every kind in tried { is_stuck(kind, 0, candidates, holders, tried) }
+  require every group in tried { is_stuck(group, 0, candidates, holders, tried) }
   claim not is_way(way, candidates)
 
   if is_way(way, candidates) {
@@ -82,7 +82,7 @@ proof fn stuck_token_is_spoken_for<T: Key + Copy + Owned>(
   tried: Set<Size>,
 ) {
   require are_settled(chosen, holders)
-  require every kind in tried { is_stuck(kind, chosen.size, candidates, holders, tried) }
+  require every group in tried { is_stuck(group, chosen.size, candidates, holders, tried) }
   require holders.get(token) is some(holder) and cannot_move(holder, chosen.size, candidates, tried)
   claim is_spoken_for(token, chosen, candidates)
 

@@ -7,7 +7,7 @@ spec fn Queues.are_candidates(
   step: Step,
   time: Time,
 ) -> Bool {
-  candidates.kinds.size == step.takes.size and every at, wanted in step.takes {
+  candidates.group_of_take.size == step.takes.size and every at, wanted in step.takes {
     @are_first(candidates.of_take(at), step.takes.size, wanted, time)
   }
 }
@@ -90,12 +90,14 @@ proof fn Queues.shortage_leaves_no_way(self, way: [TokenId], step: Int, time: Ti
 
   row = @by_step[step]
   if row.shortage is some(shortage) and @is_way(way, @steps[step], time) {
-    short = range_list(0, way.size).filter(at => shortage.kinds.has(row.kinds[at]))
+    short = range_list(0, way.size).filter(at => shortage.short_groups.has(row.group_of_take[at]))
     prove short.size == shortage.needed
-    prove every at in short { row.queues[row.kinds[at]].can_give(way[at], time) }
+    prove every at in short { row.queues[row.group_of_take[at]].can_give(way[at], time) }
     prove every at in short { shortage.tokens.has(way[at]) } by {
-      prove shortage.kinds.has(row.kinds[at])
-      prove row.queues[row.kinds[at]].gives_only(shortage.tokens, shortage.from, shortage.until)
+      prove shortage.short_groups.has(row.group_of_take[at])
+      prove row.queues[row.group_of_take[at]].gives_only(
+        shortage.tokens, shortage.from, shortage.until,
+      )
     }
 
     prove every at in short { shortage.tokens.keys().has(way[at]) }
