@@ -9,38 +9,43 @@ import ./units { Time }
 
 // `present` has every token that has been offered and not removed.
 pub type Queues {
-  by_step: List<Row>,
+  by_step: List<StepQueues>,
   pub readonly steps: ProofOnly<List<Step>>,
   pub readonly present: ProofOnly<SpecMap<TokenId, Token>> = proof_only(SpecMap<TokenId, Token>()),
 }
   claim @by_step.size == @steps.size
-  claim every at, row in @by_step { @steps.get(at) is some(step) and serves(row, step, @present) }
+  claim every at, step_queues in @by_step {
+    @steps.get(at) is some(step) and serves(step_queues, step, @present)
+  }
 
 // One step's queues. Takes that ask for the same thing are a group, and share a queue.
-data Row { queues: List<Queue>, group_of_take: List<Size>, shortage: Shortage? = none }
+data StepQueues { by_group: List<Queue>, group_of_take: List<Size>, shortage: Shortage? = none }
 
-spec fn serves(row: Row, step: Step, present: SpecMap<TokenId, Token>) -> Bool {
-  row.group_of_take.size == step.takes.size
-    and (every at, group in row.group_of_take {
-      group < row.queues.size and row.queues[group].wanted() == step.takes[at].without_name()
+spec fn serves(step_queues: StepQueues, step: Step, present: SpecMap<TokenId, Token>) -> Bool {
+  step_queues.group_of_take.size == step.takes.size
+    and (every at, group in step_queues.group_of_take {
+      group < step_queues.by_group.size
+        and step_queues.by_group[group].wanted() == step.takes[at].without_name()
     })
-    and (every group, queue in row.queues {
-      row.group_of_take.has(group) and identical(queue.present, present)
+    and (every group, queue in step_queues.by_group {
+      step_queues.group_of_take.has(group) and identical(queue.present, present)
     })
-    and row.has_true_shortage()
+    and step_queues.has_true_shortage()
 }
 
-fn Row.new(step: Step) -> Row {
+fn StepQueues.new(step: Step) -> StepQueues {
   claim serves(result, step, SpecMap<TokenId, Token>())
 
   (different, group_of_take) =
     matching.sort_into_groups(step.takes.map(wanted => wanted.without_name()))
-  Row { queues: different.map(wanted => Queue.new(wanted)), group_of_take }
+  StepQueues { by_group: different.map(wanted => Queue.new(wanted)), group_of_take }
 }
 
-fn Row.queue_for(self, at: Size) -> read Queue { @queues[@group_of_take[at]] }
+fn StepQueues.queue_for(self, at: Size) -> read Queue { @by_group[@group_of_take[at]] }
 
-fn Row.are_loads_ready(self, time: Time) -> Bool { @queues.all(queue => queue.is_ready(time)) }
+fn StepQueues.are_loads_ready(self, time: Time) -> Bool {
+  @by_group.all(queue => queue.is_ready(time))
+}
 
 // Whether `taken` has a different token for each of the step's takes, which is present and suits
 // it, and the step's loads are ready.
@@ -70,33 +75,33 @@ pub spec fn Queues.is_still(self, time: Time) -> Bool {
 pub fn Queues.new(steps: [Step]) -> Queues {
   claim result.steps == steps and result.present.is_empty()
 
-  Queues { by_step: steps.map(step => Row.new(step)), steps: proof_only(steps) }
+  Queues { by_step: steps.map(step => StepQueues.new(step)), steps: proof_only(steps) }
 }
 
 pub fn Queues.offer(edit self, id: TokenId, token: Token) {
   proved require (@present.get(id) else token) == token
   claim @steps == old @steps and identical(@present, (old @present).with_entry(id, token))
 
-  for edit row in @by_step { row.offer(id, token) }
+  for edit step_queues in @by_step { step_queues.offer(id, token) }
   @present = proof_only(@present.with_entry(id, token))
 }
 
-fn Row.offer(edit self, id: TokenId, token: Token) {
-  proved require every queue in @queues { (queue.present.get(id) else token) == token }
+fn StepQueues.offer(edit self, id: TokenId, token: Token) {
+  proved require every queue in @by_group { (queue.present.get(id) else token) == token }
   claim @group_of_take == old @group_of_take
-    and @queues.size == (old @queues).size
-    and every at, queue in old @queues {
-      @queues[at].wanted() == queue.wanted()
-        and identical(@queues[at].present, queue.present.with_entry(id, token))
+    and @by_group.size == (old @by_group).size
+    and every at, queue in old @by_group {
+      @by_group[at].wanted() == queue.wanted()
+        and identical(@by_group[at].present, queue.present.with_entry(id, token))
     }
 
   claim if (old self).has_true_shortage() { @has_true_shortage() }
 
-  for edit queue in @queues { queue.offer(id, token) }
+  for edit queue in @by_group { queue.offer(id, token) }
 
   edit shortage = @shortage else return
   if shortage.short_groups.any(
-    group => @queues[group].can_use(token, shortage.from, shortage.until)
+    group => @by_group[group].can_use(token, shortage.from, shortage.until)
   ) {
     _ = shortage.tokens.add(id)
     if shortage.tokens.size >= shortage.needed { @shortage = none }
@@ -107,37 +112,37 @@ pub fn Queues.remove(edit self, id: TokenId, token: Token) {
   proved require @present.get(id) == Token { ..token, taken_by: none }
   claim @steps == old @steps and identical(@present, (old @present).without(id))
 
-  for edit row in @by_step { row.remove(id, token) }
+  for edit step_queues in @by_step { step_queues.remove(id, token) }
   @present = proof_only(@present.without(id))
 }
 
-fn Row.remove(edit self, id: TokenId, token: Token) {
-  proved require every queue in @queues {
+fn StepQueues.remove(edit self, id: TokenId, token: Token) {
+  proved require every queue in @by_group {
     queue.present.get(id) == Token { ..token, taken_by: none }
   }
 
   claim @group_of_take == old @group_of_take
-    and @queues.size == (old @queues).size
-    and every at, queue in old @queues {
-      @queues[at].wanted() == queue.wanted()
-        and identical(@queues[at].present, queue.present.without(id))
+    and @by_group.size == (old @by_group).size
+    and every at, queue in old @by_group {
+      @by_group[at].wanted() == queue.wanted()
+        and identical(@by_group[at].present, queue.present.without(id))
     }
 
   claim if (old self).has_true_shortage() { @has_true_shortage() }
 
-  for edit queue in @queues { queue.remove(id, token) }
+  for edit queue in @by_group { queue.remove(id, token) }
   if edit @shortage is some(shortage) { _ = shortage.tokens.swap_remove(id) }
 }
 
 // Returns the best tokens for each of a step's takes. As many as the step has takes are enough,
 // since the other takes can't use up all of those.
 pub fn Queues.candidates(self, step: StepId, time: Time) -> Candidates<TokenId> {
-  claim @steps.get(Int(step)) is some(own) and @are_candidates(result, own, time)
+  claim @steps.get(Int(step)) is some(declared) and @are_candidates(result, declared, time)
 
-  row = @by_step[Int(step)]
+  step_queues = @by_step[Int(step)]
   Candidates {
-    lists: row.queues.map(queue => queue.first(row.group_of_take.size, time)),
-    group_of_take: row.group_of_take,
+    lists: step_queues.by_group.map(queue => queue.first(step_queues.group_of_take.size, time)),
+    group_of_take: step_queues.group_of_take,
   }
 }
 
@@ -156,7 +161,7 @@ pub fn Queues.heads(self, step: StepId, time: Time) -> List<TokenId>? {
 
   if @is_short(step, time) { return none }
 
-  queues = @by_step[Int(step)].queues
+  queues = @by_step[Int(step)].by_group
   var heads = List<TokenId>()
   for at, queue in queues {
     invariant heads.size == at
@@ -183,8 +188,8 @@ pub fn Queues.is_ready(self, step: StepId, at: Size, time: Time) -> Bool {
 
 // Returns the best `count` tokens for the take at `at`, or all of them if there are fewer.
 pub fn Queues.first(self, step: StepId, at: Size, count: Size, time: Time) -> List<TokenId> {
-  claim @steps.get(Int(step)) is some(own)
-    and own.takes.get(at) is some(wanted)
+  claim @steps.get(Int(step)) is some(declared)
+    and declared.takes.get(at) is some(wanted)
     and @are_first(result, count, wanted, time)
 
   @by_step[Int(step)].queue_for(at).first(count, time)
@@ -235,13 +240,13 @@ pub fn Queues.next_ripening(self, now: Time) -> Time? {
   }
 
   var first: Time? = none
-  for at, row in @by_step {
-    for index, queue in row.queues {
+  for at, step_queues in @by_step {
+    for index, queue in step_queues.by_group {
       invariant every done in @by_step[..at] {
-        every each in done.queues { each.gains_nothing(now, first) }
+        every each in done.by_group { each.gains_nothing(now, first) }
       }
 
-      invariant every each in row.queues[..index] { each.gains_nothing(now, first) }
+      invariant every each in step_queues.by_group[..index] { each.gains_nothing(now, first) }
 
       if queue.next_ripening(now) is some(ripe) { first = min(first else ripe, ripe) }
     }

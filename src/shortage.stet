@@ -19,8 +19,8 @@ spec fn Shortage.is_true_of(self, queues: [Queue], group_of_take: [Size]) -> Boo
     }
 }
 
-spec fn Row.has_true_shortage(self) -> Bool {
-  if @shortage is some(shortage) { shortage.is_true_of(@queues, @group_of_take) } else { true }
+spec fn StepQueues.has_true_shortage(self) -> Bool {
+  if @shortage is some(shortage) { shortage.is_true_of(@by_group, @group_of_take) } else { true }
 }
 
 // Returns true if the step is known to be short of tokens at `time`.
@@ -46,33 +46,33 @@ pub fn Queues.note_shortage(edit self, step: StepId, now: Time) {
   if not @by_step[Int(step)].are_loads_ready(now) { return }
 
   short_groups = matching.unfilled(@candidates(step, now)).short_groups.keys()
-  edit row = @by_step[Int(step)]
-  row.shortage = row.shortage_of(short_groups, now)
+  edit step_queues = @by_step[Int(step)]
+  step_queues.shortage = step_queues.shortage_of(short_groups, now)
 }
 
 // Counts what these groups can use, for as long as it stays too little for them.
-fn Row.shortage_of(self, take short_groups: List<Size>, now: Time) -> Shortage {
-  claim result.is_true_of(@queues, @group_of_take)
+fn StepQueues.shortage_of(self, take short_groups: List<Size>, now: Time) -> Shortage {
+  claim result.is_true_of(@by_group, @group_of_take)
 
   needed = @group_of_take.count(group => short_groups.has(group))
   until = @time_with_enough(short_groups, needed, now)
   var tokens = Set<TokenId>()
   for at, group in short_groups {
     invariant every done in short_groups[..at] {
-      done < @queues.size and @queues[done].gives_only(tokens, now, until)
+      done < @by_group.size and @by_group[done].gives_only(tokens, now, until)
     }
 
-    tokens.extend(@queues[group].during(now, until))
+    tokens.extend(@by_group[group].during(now, until))
   }
 
   Shortage { short_groups, needed, from: now, until, tokens }
 }
 
 // Returns when `needed` of the waiting tokens will have become old enough for one of these groups.
-fn Row.time_with_enough(self, short_groups: [Size], needed: Size, now: Time) -> Time? {
+fn StepQueues.time_with_enough(self, short_groups: [Size], needed: Size, now: Time) -> Time? {
   var soonest = Map<TokenId, Time>()
   for group in short_groups {
-    for (id, time) in @queues[group].ripenings(needed, now) {
+    for (id, time) in @by_group[group].ripenings(needed, now) {
       soonest[id] = min(time, soonest.get(id) else time)
     }
   }

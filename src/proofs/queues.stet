@@ -88,14 +88,18 @@ proof fn Queues.shortage_leaves_no_way(self, way: [TokenId], step: Int, time: Ti
     and units.is_between(shortage.from, time, shortage.until)
   claim not @is_way(way, @steps[step], time)
 
-  row = @by_step[step]
-  if row.shortage is some(shortage) and @is_way(way, @steps[step], time) {
-    short = range_list(0, way.size).filter(at => shortage.short_groups.has(row.group_of_take[at]))
+  step_queues = @by_step[step]
+  if step_queues.shortage is some(shortage) and @is_way(way, @steps[step], time) {
+    short =
+      range_list(0, way.size).filter(at => shortage.short_groups.has(step_queues.group_of_take[at]))
     prove short.size == shortage.needed
-    prove every at in short { row.queues[row.group_of_take[at]].can_give(way[at], time) }
+    prove every at in short {
+      step_queues.by_group[step_queues.group_of_take[at]].can_give(way[at], time)
+    }
+
     prove every at in short { shortage.tokens.has(way[at]) } by {
-      prove shortage.short_groups.has(row.group_of_take[at])
-      prove row.queues[row.group_of_take[at]].gives_only(
+      prove shortage.short_groups.has(step_queues.group_of_take[at])
+      prove step_queues.by_group[step_queues.group_of_take[at]].gives_only(
         shortage.tokens, shortage.from, shortage.until,
       )
     }
