@@ -45,8 +45,8 @@ pub type Floor { pub readonly tokens: List<Token> = [], pub readonly firings: Li
 pub fn Floor.new() -> Floor { Floor {} }
 
 // Brings in a token from outside: a batch of the intake, or a machine at the start of the run.
-pub fn Floor.add(edit self, take content: Content, place: PlaceId, now: Time) -> TokenId {
-  @tokens.push(Token { content, place, arrives: now })
+pub fn Floor.add(edit self, take content: Content, place: PlaceId, arrives: Time) -> TokenId {
+  @tokens.push(Token { content, place, arrives })
   TokenId.at(@tokens, @tokens.size - 1)
 }
 
@@ -216,7 +216,7 @@ pub fn Floor.refusal(self, net: Net, step: StepId, picks: [Pick], now: Time) -> 
   @first_broken_total(net, step, picks, @outputs(net.steps[step], picks, net.graduation, now))
 }
 
-// Takes all of `taken` together and makes the step's tokens, or else fails with BrokenTotal.
+// Takes all of `picks` together and makes the step's tokens, or else fails with BrokenTotal.
 pub fn Floor.fire(edit self, net: Net, step_id: StepId, picks: [Pick], now: Time) {
   require @can_take(net.steps[step_id].takes, picks, now)
 

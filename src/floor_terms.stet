@@ -51,7 +51,7 @@ pub spec fn Floor.is_still(self, net: Net, time: Time) -> Bool {
 // taken them.
 pub spec fn Floor.stood_still(self, net: Net, minute: Time) -> Bool {
   any step in net.steps {
-    (every wanted in step.takes { wanted.is_ready_with(@worth_left(wanted, minute)) })
+    (every wanted in step.takes { wanted.is_load_ready_with(@worth_left(wanted, minute)) })
       and any left: List<TokenId> {
         left.size == step.takes.size
           and left.all_distinct(id => id)

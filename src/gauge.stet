@@ -49,14 +49,14 @@ fn add_between(edit timeline: Timeline, start: Time, until: Time?, amount: Int) 
 }
 
 // An ordinary take has no load to wait for, so its gauge is always ready.
-pub fn Gauge.is_ready(self, wanted: Take, time: Time) -> Bool {
-  claim result == wanted.is_ready_with(@reading(time))
+pub fn Gauge.is_load_ready(self, wanted: Take, time: Time) -> Bool {
+  claim result == wanted.is_load_ready_with(@reading(time))
 
   limits = wanted.load else return true
   @worth.at(time) >= limits.least
 }
 
-// Returns the first minute after `now` at which `is_ready` may be different.
+// Returns the first minute after `now` at which `is_load_ready` may be different.
 pub fn Gauge.next_change(self, now: Time) -> Time? {
   claim if result is some(next) { next > now }
   claim every time: Time {

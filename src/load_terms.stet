@@ -26,7 +26,7 @@ pub spec fn worth_in(tokens: [Token], wanted: Take, time: Time) -> Int {
 
 // Whether the take's load is ready, if it has one.
 pub spec fn Floor.can_load(self, wanted: Take, time: Time) -> Bool {
-  wanted.is_ready_with(worth_in(@tokens, wanted, time))
+  wanted.is_load_ready_with(worth_in(@tokens, wanted, time))
 }
 
 // A load is ready exactly when its matching batches weigh its first weight, or any has waited.

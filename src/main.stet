@@ -68,7 +68,7 @@ table Exit         | code: u8 {
 data Failure { exit: Exit, message: Text }
 
 // Reads a file and parses it. A mistake is reported with the file's name and the line.
-fn load<T: Owned>(file: cli.File, parse: fn(Str) -> T fails InputError) -> T {
+fn parse_file<T: Owned>(file: cli.File, parse: fn(Str) -> T fails InputError) -> T {
   text = io.read_text(file.path()) catch e {
     fail Failure { exit: :bad_input, message: "{e.unquoted()}" }
   }
@@ -85,7 +85,7 @@ fn print(text: Str) {
 }
 
 fn check(net_file: cli.File) {
-  net = load(net_file, parser.parse)
+  net = parse_file(net_file, parser.parse)
   places = net.places.size.with_noun("place")
   print("The net is well formed, with {places} and {net.steps.size.with_noun("step")}.\n")
 }
@@ -100,21 +100,21 @@ fn conclude(report: Report, ending: Ending) {
   }
 }
 
-fn load_day(net_file: cli.File, intake_file: cli.File) -> (Net, List<Delivery>) {
-  net = load(net_file, parser.parse)
-  deliveries = load(intake_file, text => intake.parse(text, net))
+fn read_net_and_intake(net_file: cli.File, intake_file: cli.File) -> (Net, List<Delivery>) {
+  net = parse_file(net_file, parser.parse)
+  deliveries = parse_file(intake_file, text => intake.parse(text, net))
   (net, deliveries)
 }
 
 fn run_intake(net_file: cli.File, intake_file: cli.File, options: RunOptions) {
-  (net, deliveries) = load_day(net_file, intake_file)
+  (net, deliveries) = read_net_and_intake(net_file, intake_file)
   var run = Run.new(net, deliveries)
   ending = run.proceed(options.until?.time, options.max_firings)
   conclude(report.of_run(run, deliveries, ending), ending)
 }
 
 fn list_ready_steps(net_file: cli.File, intake_file: cli.File, options: ReadyOptions) {
-  (net, deliveries) = load_day(net_file, intake_file)
+  (net, deliveries) = read_net_and_intake(net_file, intake_file)
   first_delivery = deliveries.map(delivery => delivery.arrives).min()
   var run = Run.new(net, deliveries)
   ending = run.pause_at(options.at?.time else first_delivery else 0, options.max_firings)

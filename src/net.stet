@@ -31,7 +31,7 @@ pub data Take {
 pub fn Take.without_name(self) -> Take { Take { ..self, name: "" } }
 
 // Whether batches that are worth this much make the take's load ready, if it has one.
-pub spec fn Take.is_ready_with(self, worth: Int) -> Bool {
+pub spec fn Take.is_load_ready_with(self, worth: Int) -> Bool {
   if @load is some(limits) { worth >= limits.least } else { true }
 }
 

@@ -45,7 +45,7 @@ pub spec fn worth_of(tokens: SpecMap<TokenId, Token>, wanted: Take, time: Time) 
 }
 
 pub spec fn Queue.can_load(self, time: Time) -> Bool {
-  @wanted().is_ready_with(worth_of(@present, @wanted(), time))
+  @wanted().is_load_ready_with(worth_of(@present, @wanted(), time))
 }
 
 spec fn suits_but_for_age(token: Token, wanted: Take) -> Bool {
@@ -123,10 +123,10 @@ pub fn Queue.remove(edit self, id: TokenId, token: Token) {
 }
 
 // Returns false if this take is of a load, and the tokens wouldn't make it ready at `time`.
-pub fn Queue.is_ready(self, time: Time) -> Bool {
+pub fn Queue.is_load_ready(self, time: Time) -> Bool {
   claim result == @can_load(time)
 
-  @gauge.is_ready(@filter.wanted, time)
+  @gauge.is_load_ready(@filter.wanted, time)
 }
 
 // Returns the first `count` tokens that match now, or all of them if there are fewer.

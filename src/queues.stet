@@ -44,7 +44,7 @@ fn StepQueues.new(step: Step) -> StepQueues {
 fn StepQueues.queue_for(self, at: Size) -> read Queue { @by_group[@group_of_take[at]] }
 
 fn StepQueues.are_loads_ready(self, time: Time) -> Bool {
-  @by_group.all(queue => queue.is_ready(time))
+  @by_group.all(queue => queue.is_load_ready(time))
 }
 
 // Whether `taken` has a different token for each of the step's takes, which is present and suits
@@ -59,7 +59,7 @@ pub spec fn Queues.is_way(self, taken: [TokenId], step: Step, time: Time) -> Boo
 }
 
 spec fn Queues.can_load(self, step: Step, time: Time) -> Bool {
-  every wanted in step.takes { wanted.is_ready_with(worth_of(@present, wanted, time)) }
+  every wanted in step.takes { wanted.is_load_ready_with(worth_of(@present, wanted, time)) }
 }
 
 pub spec fn Queues.is_wanted(self, id: TokenId, step: Step, time: Time) -> Bool {
@@ -182,8 +182,8 @@ spec fn Queues.is_head(self, head: TokenId, wanted: net.Take, time: Time) -> Boo
 }
 
 // Returns false if the take at `at` is of a load that isn't ready.
-pub fn Queues.is_ready(self, step: StepId, at: Size, time: Time) -> Bool {
-  @by_step[Int(step)].queue_for(at).is_ready(time)
+pub fn Queues.is_load_ready(self, step: StepId, at: Size, time: Time) -> Bool {
+  @by_step[Int(step)].queue_for(at).is_load_ready(time)
 }
 
 // Returns the best `count` tokens for the take at `at`, or all of them if there are fewer.

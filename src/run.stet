@@ -150,7 +150,7 @@ fn Run.advance_to(edit self, time: Time) {
 // Returns none if the step lacks a token outright, or is known to be short.
 fn Run.rank_of(self, step: StepId) -> Rank? {
   claim if result is some(rank) { rank.step == step and rank.is_honest(@floor, @net, @now) }
-  claim if result is none { not @is_ready(Int(step)) }
+  claim if result is none { not @step_can_fire(Int(step)) }
 
   proof @queues_see_the_floor(@now)
   heads = try @queues.heads(step, @now)
@@ -163,7 +163,7 @@ fn Run.ranks(self) -> List<Rank> {
   claim every rank in result { rank.is_honest(@floor, @net, @now) }
   claim contest.are_in_order(result)
   claim every at in 0..@net.steps.size {
-    if @is_ready(at) {
+    if @step_can_fire(at) {
       any rank in result { Int(rank.step) == at }
     }
   }
@@ -182,7 +182,7 @@ fn Run.ranks(self) -> List<Rank> {
 fn Run.bid_of(self, rank: Rank) -> Bid? {
   proved require rank.is_honest(@floor, @net, @now)
   claim if result is some(bid) { bid.rank == rank and bid.is_honest(@floor, @net, @now) }
-  claim (result is not none) == @is_ready(Int(rank.step))
+  claim (result is not none) == @step_can_fire(Int(rank.step))
 
   proof @queues_see_the_floor(@now)
   chosen = try @queues.choose(rank.step, @now)
@@ -228,7 +228,7 @@ pub fn Run.bids(self) -> List<Bid> {
   // A step is listed exactly when there's some way for it to fire.
   claim every bid in result { bid.is_honest(@floor, @net, @now) }
   claim every at in 0..@net.steps.size {
-    if @is_ready(at) {
+    if @step_can_fire(at) {
       any bid in result { Int(bid.rank.step) == at }
     }
   }
@@ -242,7 +242,7 @@ pub fn Run.bids(self) -> List<Bid> {
   var bids = List<Bid>()
   for at, rank in ranks {
     invariant every done in ranks[..at] {
-      if @is_ready(Int(done.step)) {
+      if @step_can_fire(Int(done.step)) {
         any bid in bids { bid.rank == done }
       }
     }
@@ -281,7 +281,7 @@ fn Run.winner(edit self) -> Bid? {
 }
 
 // Whether the step at this position could fire now.
-spec fn Run.is_ready(self, at: Int) -> Bool {
+spec fn Run.step_can_fire(self, at: Int) -> Bool {
   @net.steps.get(at) is some(step) and any taken: List<TokenId> { @floor.is_way(taken, step, @now) }
 }
 
@@ -349,7 +349,7 @@ fn Run.next_event(self) -> Time? {
     }
 
     if due is some(sooner) and sooner <= ripe { break }
-    if @can_fire_at(ripe) { return ripe }
+    if @any_step_can_fire_at(ripe) { return ripe }
     time = ripe
   }
 
@@ -369,7 +369,7 @@ fn Run.next_due(self) -> Time? {
 }
 
 // Returns whether the tokens that are waiting now would let some step fire at `time`.
-fn Run.can_fire_at(self, time: Time) -> Bool {
+fn Run.any_step_can_fire_at(self, time: Time) -> Bool {
   claim result == not @queues.is_still(time)
 
   for step: StepId, _ in @net.steps {

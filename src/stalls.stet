@@ -19,7 +19,7 @@ pub fn standstills(run: Run, lineage: Lineage, is_finished: Bool) -> List<Stands
   for id: StepId, step in run.net.steps {
     var candidates = run.queues.candidates(id, run.now)
     for at, group in candidates.group_of_take {
-      if not run.queues.is_ready(id, at, run.now) { candidates.lists[group].clear() }
+      if not run.queues.is_load_ready(id, at, run.now) { candidates.lists[group].clear() }
     }
 
     missing = matching.unfilled(candidates).takes
@@ -58,7 +58,7 @@ fn lack_text(run: Run, lineage: Lineage, wanted: Take) -> Text {
     text += " where {wanted.conditions.map(condition => condition.text()).join(" and ")}"
   }
 
-  "{text}: {shortage_text(run, lineage, wanted)}"
+  "{text}: {reason_text(run, lineage, wanted)}"
 }
 
 fn due_text(due: Time?, is_finished: Bool) -> Text {
@@ -67,7 +67,7 @@ fn due_text(due: Time?, is_finished: Bool) -> Text {
   "; one is due at {units.time_text(time)}{warning}"
 }
 
-fn shortage_text(run: Run, lineage: Lineage, wanted: Take) -> Text {
+fn reason_text(run: Run, lineage: Lineage, wanted: Take) -> Text {
   present = run.waiting_in(wanted.place)
   oldest = present.first() else return "none is there"
   suitable = present.filter(id => run.floor.tokens[id].can_fill(wanted, run.now))
@@ -150,7 +150,7 @@ fn load_ready_time(run: Run, wanted: Take) -> Time? {
   }
 
   var time = run.now
-  while not gauge.is_ready(wanted, time) { time = try gauge.next_change(time) }
+  while not gauge.is_load_ready(wanted, time) { time = try gauge.next_change(time) }
   time
 }
 

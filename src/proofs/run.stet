@@ -134,12 +134,12 @@ proof fn Run.worth_left_is_kept(self, later: Floor, wanted: Take, minute: Time) 
 proof fn Run.first_ready_is_best(self, ranks: [Rank], at: Int, bid: Bid) {
   require contest.are_in_order(ranks), every rank in ranks { rank.is_honest(@floor, @net, @now) }
   require every step in 0..@net.steps.size {
-    if @is_ready(step) {
+    if @step_can_fire(step) {
       any rank in ranks { Int(rank.step) == step }
     }
   }
 
   require ranks.get(at) == bid.rank, bid.is_honest(@floor, @net, @now)
-  require every earlier in ranks[..at] { not @is_ready(Int(earlier.step)) }
+  require every earlier in ranks[..at] { not @step_can_fire(Int(earlier.step)) }
   claim contest.is_best(@floor, @net, bid.rank.step, bid.picks, @now)
 }
