@@ -8,7 +8,7 @@ import ./lineage { Lineage }
 import ./net { Kind, PlaceId, Total }
 import ./pick { Pick, ids_of }
 import ./run { Ending, Run }
-import ./stalls { Standstill }
+import ./stalls
 import ./units { duration_text, time_text, weight_text }
 
 pub data Report { text: Text, verdict: Text }
@@ -16,12 +16,13 @@ pub data Report { text: Text, verdict: Text }
 pub fn of_run(run: Run, deliveries: [Delivery], ending: Ending) -> Report {
   lineage = Lineage.new(run.floor, deliveries)
   verdict = verdict_on(run, lineage, ending)
+  caveat = if ending is :finished { ", but the step can't fire then" } else { "" }
   sections = [
     section("Batch histories", history.histories(run, lineage)),
     section("Places", places_table(run)),
     section("Totals", totals_table(run)),
     bids_section(run, lineage, run.bids()),
-    standstill_sections(run, lineage, is_finished: ending is :finished),
+    standstill_sections(run, lineage, caveat),
     "{verdict}\n",
   ]
   Report { text: sections.join(""), verdict }
@@ -36,11 +37,7 @@ pub fn of_pause(run: Run, deliveries: [Delivery], ending: Ending) -> Report {
     :too_many_firings | :broken(_) => verdict_on(run, lineage, ending)
   }
 
-  sections = [
-    bids_section(run, lineage, bids),
-    standstill_sections(run, lineage, is_finished: false),
-    "{verdict}\n",
-  ]
+  sections = [bids_section(run, lineage, bids), standstill_sections(run, lineage), "{verdict}\n"]
   Report { text: sections.join(""), verdict }
 }
 
@@ -125,22 +122,20 @@ fn names_text(run: Run, lineage: Lineage, picks: [Pick]) -> Text {
   names.join(", ")
 }
 
-fn standstill_sections(run: Run, lineage: Lineage, is_finished: Bool) -> Text {
-  standstills = stalls.standstills(run, lineage, is_finished)
-  section("Stalled steps", lacks_table(run, standstills.filter(each => each.is_stalled)))
-    + section("Idle steps", lacks_table(run, standstills.filter(each => not each.is_stalled)))
-}
-
-fn lacks_table(run: Run, standstills: [Standstill]) -> Text {
-  var rows = List<List<Text>>()
-  for standstill in standstills {
+// `caveat` follows each time at which something is due.
+fn standstill_sections(run: Run, lineage: Lineage, caveat: Str = "") -> Text {
+  var stalled = List<List<Text>>(), idle = List<List<Text>>()
+  for standstill in stalls.standstills(run, lineage) {
+    edit rows = if standstill.is_stalled { stalled } else { idle }
     name = run.net.steps[standstill.step].name
     for at, lack in standstill.lacks {
-      rows.push([if at == 0 { name } else { "" }, "lacks {lack}"])
+      due = lack.due.map(time => "; one is due at {time_text(time)}{caveat}") else ""
+      rows.push([if at == 0 { name } else { "" }, "lacks {lack.text}{due}"])
     }
   }
 
-  unicode.format_table(rows, [])
+  section("Stalled steps", unicode.format_table(stalled, []))
+    + section("Idle steps", unicode.format_table(idle, []))
 }
 
 // Says in one line why the run ended.

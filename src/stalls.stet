@@ -9,12 +9,14 @@ import ./run { Run }
 import ./token { Leaf }
 import ./units { Time, weight_text }
 
-// A stalled step is holding up leaf, and an idle one isn't. `lacks` has a sentence for each take
-// that can't be filled.
-pub data Standstill { step: StepId, is_stalled: Bool, lacks: List<Text> }
+// A take that can't be filled. `text` says what it asks for and why it can't have that, and `due`
+// is when a token or a load is expected for it.
+pub data Lack { text: Text, due: Time? }
 
-// `is_finished` says that the report ends with "Finished", and so that no step will fire again.
-pub fn standstills(run: Run, lineage: Lineage, is_finished: Bool) -> List<Standstill> {
+// A stalled step is holding up leaf, and an idle one isn't.
+pub data Standstill { step: StepId, is_stalled: Bool, lacks: List<Lack> }
+
+pub fn standstills(run: Run, lineage: Lineage) -> List<Standstill> {
   var found = List<Standstill>()
   for id: StepId, step in run.net.steps {
     var candidates = run.queues.candidates(id, run.now)
@@ -29,9 +31,10 @@ pub fn standstills(run: Run, lineage: Lineage, is_finished: Bool) -> List<Stands
     found.push(Standstill {
       step: id,
       is_stalled: step.takes.any(wanted => holds_up_leaf(run, wanted)),
-      lacks: missing.map(
-        at => lack_text(run, lineage, step.takes[at]) + due_text(due.get(at), is_finished)
-      ),
+      lacks: missing.map(at => Lack {
+        text: lack_text(run, lineage, step.takes[at]),
+        due: due.get(at),
+      }),
     })
   }
 
@@ -59,12 +62,6 @@ fn lack_text(run: Run, lineage: Lineage, wanted: Take) -> Text {
   }
 
   "{text}: {reason_text(run, lineage, wanted)}"
-}
-
-fn due_text(due: Time?, is_finished: Bool) -> Text {
-  time = due else return ""
-  warning = if is_finished { ", but the step can't fire then" } else { "" }
-  "; one is due at {units.time_text(time)}{warning}"
 }
 
 fn reason_text(run: Run, lineage: Lineage, wanted: Take) -> Text {

@@ -3,10 +3,14 @@ import ./helpers { loading, rolling, start }
 fn explained(until: Time?, steps: Str, rows: [Str]) -> List<Text> {
   (fresh, deliveries) = start(steps, rows)
   var run = copy fresh
-  ending = run.proceed(until, 100)
-  standstills(run, Lineage.new(run.floor, deliveries), ending is :finished).map(each => {
+  _ = run.proceed(until, 100)
+  standstills(run, Lineage.new(run.floor, deliveries)).map(each => {
     state = if each.is_stalled { "stalled" } else { "idle" }
-    "{run.net.steps[each.step].name} {state}: {each.lacks.join(" | ")}"
+    lacks = each.lacks.map(lack => {
+      lack.text + (lack.due.map(time => "; one is due at {units.time_text(time)}") else "")
+    })
+
+    "{run.net.steps[each.step].name} {state}: {lacks.join(" | ")}"
   })
 }
 
