@@ -7,10 +7,11 @@ part proofs/matching
 // in `lists`.
 pub data Candidates<T> { lists: List<List<T>>, group_of_take: List<Size> }
 
-// Makes the candidates from a list for each take.
-pub fn Candidates.new<T: Key + Copy + Owned>(by_take: [List<T>]) -> Candidates<T> {
-  (lists, group_of_take) = sort_into_groups(by_take)
-  Candidates { lists, group_of_take }
+// Returns the candidates of just the takes at these positions, in that order. Groups that happen to
+// have the same list become one, since the search is much quicker with a few large groups.
+pub fn Candidates.only<T: Key + Copy + Owned>(self, order: [Size]) -> Candidates<T> {
+  (lists, merged_group) = sort_into_groups(@lists)
+  Candidates { lists, group_of_take: order.map(at => merged_group[@group_of_take[at]]) }
 }
 
 // Returns the different items, and each item's position among them.
@@ -162,6 +163,20 @@ fn trade_up<T: Key + Copy + Owned>(
   }
 
   panic("the take's own token is still free")
+}
+
+// The positions of the takes that get a token, and of those that don't.
+pub data Served { filled: List<Size> = [], missing: List<Size> = [] }
+
+// Serves the takes at these positions in that order, and fills as many as possible.
+pub fn serve<T: Key + Copy + Owned>(candidates: Candidates<T>, order: [Size]) -> Served {
+  unfilled_turns = Set.of(unfilled(candidates.only(order)).takes)
+  var served = Served {}
+  for turn, at in order {
+    if unfilled_turns.has(turn) { served.missing.push(at) } else { served.filled.push(at) }
+  }
+
+  served
 }
 
 // The positions of the takes that go without, and the groups that have too few tokens between them.

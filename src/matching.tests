@@ -1,6 +1,12 @@
-fn assigned(by_take: [List<Int>]) -> List<Int>? { assign(Candidates.new(by_take)) }
+// Takes that have the same list are a group.
+fn grouped(by_take: [List<Int>]) -> Candidates<Int> {
+  (lists, group_of_take) = sort_into_groups(by_take)
+  Candidates { lists, group_of_take }
+}
 
-fn missing(by_take: [List<Int>]) -> List<Size> { unfilled(Candidates.new(by_take)).takes }
+fn assigned(by_take: [List<Int>]) -> List<Int>? { assign(grouped(by_take)) }
+
+fn missing(by_take: [List<Int>]) -> List<Size> { unfilled(grouped(by_take)).takes }
 
 test "an earlier take leaves the token that a later one can't do without" {
   expect assigned([[1, 2], [1]]) == [2, 1]
@@ -12,6 +18,17 @@ test "when there aren't enough, it's the later takes that go without" {
   expect assigned([[1], [1], [2]]) is none
   expect missing([[1], [1], [2], []]) == [1, 3]
   expect missing([[1, 2], [1]]).is_empty()
+}
+
+test "takes can be served in another order, or left out, and keep their positions" {
+  candidates = grouped([[1], [1], [1, 2], [2]])
+  expect serve(candidates, [3, 2, 1, 0]) == Served { filled: [3, 2], missing: [1, 0] }
+  expect serve(candidates, [2, 1]) == Served { filled: [2, 1] }
+}
+
+test "chosen takes whose lists are the same share a group" {
+  apart = Candidates<Int> { lists: [[1, 2], [3], [1, 2]], group_of_take: [0, 1, 2] }
+  expect apart.only([2, 0, 1]) == Candidates<Int> { lists: [[1, 2], [3]], group_of_take: [0, 0, 1] }
 }
 
 test "forty takes that are one token short are refused without trying every order" {

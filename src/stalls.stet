@@ -1,9 +1,7 @@
 // Explains why each step that can't fire can't.
-import ./filter { Filter }
-import ./floor { Token, TokenId }
-import ./gauge { Gauge }
+import ./due
 import ./lineage { Lineage }
-import ./matching { Candidates }
+import ./matching
 import ./net { StepId, Take }
 import ./run { Run }
 import ./token { Leaf }
@@ -19,26 +17,37 @@ pub data Standstill { step: StepId, is_stalled: Bool, lacks: List<Lack> }
 pub fn standstills(run: Run, lineage: Lineage) -> List<Standstill> {
   var found = List<Standstill>()
   for id: StepId, step in run.net.steps {
-    var candidates = run.queues.candidates(id, run.now)
-    for at, group in candidates.group_of_take {
-      if not run.queues.is_load_ready(id, at, run.now) { candidates.lists[group].clear() }
-    }
+    lacks = lacks_of(run, lineage, id)
+    if lacks.is_empty() { continue }
 
-    missing = matching.unfilled(candidates).takes
-    if missing.is_empty() { continue }
-
-    due = due_times(run, step.takes, candidates, missing)
-    found.push(Standstill {
-      step: id,
-      is_stalled: step.takes.any(wanted => holds_up_leaf(run, wanted)),
-      lacks: missing.map(at => Lack {
-        text: lack_text(run, lineage, step.takes[at]),
-        due: due.get(at),
-      }),
-    })
+    is_stalled = step.takes.any(wanted => holds_up_leaf(run, wanted))
+    found.push(Standstill { step: id, is_stalled, lacks })
   }
 
   found
+}
+
+// Returns what a step lacks, in the order of its takes.
+fn lacks_of(run: Run, lineage: Lineage, step: StepId) -> List<Lack> {
+  takes = run.net.steps[step].takes
+
+  // Only the ordinary takes compete for tokens. A load has its place to itself, and is lacked until
+  // it's ready, however many batches match.
+  ordinary = List.filled_by(takes.size, at => Size(at)).filter(at => takes[at].load is none)
+  candidates = run.queues.candidates(step, run.now)
+  served = matching.serve(candidates, ordinary)
+  token_times = due.token_times(run, takes, candidates, served)
+
+  var lacks = List<Lack>()
+  for at, wanted in takes {
+    if served.missing.has(at) {
+      lacks.push(Lack { text: lack_text(run, lineage, wanted), due: token_times.get(at) })
+    } else if not run.queues.is_load_ready(step, at, run.now) {
+      lacks.push(Lack { text: lack_text(run, lineage, wanted), due: due.load_time(run, wanted) })
+    }
+  }
+
+  lacks
 }
 
 // A take holds up a batch in its place if it wants that batch, or if no step does. Leaf that's only
@@ -96,72 +105,4 @@ fn misfit_text(leaf: Leaf, wanted: Take, now: Time) -> Text {
   }
 
   facts.join(" and ")
-}
-
-// Returns when a token or a load is due, for as many of the missing takes as can have one. Each is
-// promised a different token, and never one that the step's other takes can't do without.
-fn due_times(
-  run: Run,
-  takes: [Take],
-  candidates: Candidates<TokenId>,
-  missing: [Size],
-) -> Map<Size, Time> {
-  var present = List<List<TokenId>>()
-  for at, group in candidates.group_of_take {
-    if not missing.has(at) { present.push(candidates.lists[group]) }
-  }
-
-  // A load has its place to itself, so it competes with no other take.
-  var times = Map<Size, Time>(), ordinary = List<Size>()
-  for at in missing {
-    if takes[at].load is none {
-      ordinary.push(at)
-    } else if load_ready_time(run, takes[at]) is some(time) {
-      times[at] = time
-    }
-  }
-
-  coming = ordinary.map(at => first_due(run, takes[at], takes.size))
-  unserved = matching.unfilled(Candidates(present + coming)).takes.map(at => at - present.size)
-  served = List.filled_by(ordinary.size, at => at).filter(at => not unserved.has(at))
-  if served.is_empty() { return times }
-
-  // The missing takes choose first, so that they get the soonest tokens.
-  promised = matching.assign(Candidates(served.map(at => copy coming[at]) + present))
-    else panic("the takes that go without were left out")
-
-  for turn, at in served.map(each => ordinary[each]) {
-    token = run.floor.tokens[promised[turn]]
-    times[at] = Filter.new(takes[at]).first_match(token, token.arrives) else panic("it's due")
-  }
-
-  times
-}
-
-// Returns the first minute at which the leaf that's there or due would make a load ready.
-fn load_ready_time(run: Run, wanted: Take) -> Time? {
-  filter = Filter.new(wanted)
-  var gauge = Gauge.new()
-  for token in run.floor.tokens {
-    if token.taken_by is none { gauge.count(filter, token, 1) }
-  }
-
-  var time = run.now
-  while not gauge.is_load_ready(wanted, time) { time = try gauge.next_change(time) }
-  time
-}
-
-// Returns the first `count` tokens that will begin to match a take, soonest first.
-fn first_due(run: Run, wanted: Take, count: Size) -> List<TokenId> {
-  filter = Filter.new(wanted)
-  var due = List<(Time, TokenId)>()
-  for id: TokenId, token in run.floor.tokens {
-    if token.taken_by is not none { continue }
-
-    time = filter.first_match(token, token.arrives) else continue
-    if time > run.now { due.push((time, id)) }
-  }
-
-  due.sort()
-  due.first_items(count).map(((_, id)) => id)
 }
