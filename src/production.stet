@@ -45,6 +45,7 @@ type Pile {
 }
   claim @whole - @left == given(@whole, @shares, @rounding)
     and @percent_given == percent_in(@shares)
+  // Nothing is left after the rest, or after 100% if there's no rest to come.
   claim if @shares.has(:rest) { @left == 0 }
   claim if @percent_given == hundred_percent and not expects_rest(@rounding) { @left == 0 }
 
@@ -52,15 +53,10 @@ type Pile {
 fn Pile.cut(edit self, share: Share) -> Grams {
   claim @whole == old @whole and @rounding == old @rounding and @shares == old @shares + [share]
   claim result + @left == old @left
-  claim if share is :rest { @left == 0 }
   claim if share is :up_to(limit) { result == min(limit, old @left) }
   claim if share is :percent(percent) {
     @percent_given == old @percent_given + percent
       and if @rounding is none { @whole - @left == @whole * @percent_given / hundred_percent }
-  }
-
-  claim if share is :percent(_) and @percent_given == hundred_percent {
-    @left == 0 or expects_rest(@rounding)
   }
 
   grams: Grams = match share {
@@ -136,7 +132,7 @@ pub fn produce(puts: [Put], inputs: [Content], graduation: Graduation?) -> List<
     result.sum(product => product.content.grams()) == inputs.sum(input => input.grams())
   }
 
-  // Where a step puts only part of a batch, the products weigh just what its shares come to.
+  // The products weigh just what the step's shares come to.
   claim result.sum(product => product.content.grams())
     == weight_put(puts.size, puts, inputs, graduation)
 
@@ -147,6 +143,7 @@ pub fn produce(puts: [Put], inputs: [Content], graduation: Graduation?) -> List<
   }
 
   // Each token records just the batches that went into it, and gets its age and grade from them.
+  // So stale leaf never comes out fresh.
   claim every i, at in fruitful_puts(puts, inputs, graduation) {
     are_true_sources(result[i].sources, at, puts, inputs, graduation)
       and takes_after_its_sources(result[i].content, result[i].sources, at, puts, inputs)
@@ -157,15 +154,6 @@ pub fn produce(puts: [Put], inputs: [Content], graduation: Graduation?) -> List<
     every name: Text {
       result.count(product => product.content.is_machine(name))
         <= inputs.count(input => input.is_machine(name))
-    }
-  }
-
-  // Stale leaf never comes out fresh: no batch is younger than any leaf that went into it.
-  claim every product in result {
-    every source in product.sources {
-      if product.content is :batch(made) {
-        inputs.get(source.position) is some(:batch(leaf)) and made.plucked <= leaf.plucked
-      }
     }
   }
 
