@@ -1,7 +1,9 @@
 import ./intake { Delivery }
+import ./lineage { Lineage }
 import ./parser
-import ./run { Run }
+import ./run { Ending, Run }
 import ./sample { Sample }
+import ./units { Time }
 
 const declarations = """
   grades green, coarse, fine
@@ -23,6 +25,26 @@ pub fn start_sample(sample: Sample) -> (Run, List<Delivery>) {
   net = parser.parse(sample.net_text())
   deliveries = intake.parse(sample.intake_text(), net)
   (Run.new(net, deliveries), deliveries)
+}
+
+// A run that has stopped, with all that a report on it needs.
+pub data Played { run: Run, deliveries: List<Delivery>, ending: Ending }
+
+pub fn Played.lineage(self) -> Lineage { Lineage.new(@run.floor, @deliveries) }
+
+fn play_on(take started: (Run, List<Delivery>), until: Time?, max_firings: Int) -> Played {
+  var (run, deliveries) = started
+  ending = run.proceed(until, max_firings)
+  Played { run, deliveries, ending }
+}
+
+// Runs the factory that `start` makes through the minute `until`, or else to its end.
+pub fn play(steps: Str, rows: [Str], until: Time? = none) -> Played {
+  play_on(start(steps, rows), until, max_firings: 100)
+}
+
+pub fn play_sample(sample: Sample, until: Time, max_firings: Int) -> Played {
+  play_on(start_sample(sample), until, max_firings)
 }
 
 // Returns a step that holds the roller for an hour, and moves one batch from the shed to done.

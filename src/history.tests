@@ -1,11 +1,9 @@
-import ./helpers { start }
+import ./helpers { play, play_sample }
 import ./sample { Sample }
 
 fn history_until(until: Time?, steps: Str, rows: [Str]) -> Text {
-  (fresh, deliveries) = start(steps, rows)
-  var run = copy fresh
-  _ = run.proceed(until, 100)
-  histories(run, Lineage.new(run.floor, deliveries))
+  played = play(steps, rows, until)
+  histories(played.run, played.lineage())
 }
 
 const roll = """
@@ -98,12 +96,10 @@ test "each step in a batch's history accounts for just that batch's weight" (dra
   sample = each(drawn.without_loads(), drawn)
 
   // A conserved total stops most runs before they blend anything.
-  (fresh, deliveries) = helpers.start_sample(each(sample, Sample { ..sample, conserved: [] }))
-  var run = copy fresh
-  _ = run.proceed(25, 20)
+  played = play_sample(each(sample, Sample { ..sample, conserved: [] }), until: 25, max_firings: 20)
 
   var batch_grams = 0
-  for row in histories(run, Lineage.new(run.floor, deliveries)).lines()[1..] {
+  for row in histories(played.run, played.lineage()).lines()[1..] {
     if not row.starts_with(" ") {
       batch_grams = grams_in(row)
       continue

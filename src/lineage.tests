@@ -1,13 +1,12 @@
-import ./helpers { loading, start }
+import ./helpers { loading, play, play_sample }
 import ./model
 import ./sample { Sample }
 
 // Lists each batch's name, its parents, and how many tokens it has been.
 fn batches_after(steps: Str, rows: [Str]) -> List<Text> {
-  (fresh, deliveries) = start(steps, rows)
-  var run = copy fresh
-  expect run.proceed(none, 100) == :finished
-  Lineage.new(run.floor, deliveries).batches.map(batch => {
+  played = play(steps, rows)
+  expect played.ending == :finished
+  played.lineage().batches.map(batch => {
     "{batch.name}({batch.parents.join(" ")}) {batch.tokens.size}"
   })
 }
@@ -54,13 +53,11 @@ test "loads share their numbers with the parts of a batch that's called load" {
 
 test "parts, blends and machines have the names that the model gives them" (drawn: Sample) {
   sample = drawn.without_loads()  // Loads' names are compared as they're printed, in main.tests.
-  (fresh, deliveries) = helpers.start_sample(sample)
-  var run = copy fresh
-  _ = run.proceed(25, 20)
+  played = play_sample(sample, until: 25, max_firings: 20)
 
-  lineage = Lineage.new(run.floor, deliveries)
+  lineage = played.lineage()
   labels = model.labels(model.play(sample, 25, 20).items)
-  for id: TokenId, _ in run.floor.tokens {
-    expect lineage.name_of(run.floor, id) == labels[Int(id)].name
+  for id: TokenId, _ in played.run.floor.tokens {
+    expect lineage.name_of(played.run.floor, id) == labels[Int(id)].name
   }
 }

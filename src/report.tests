@@ -1,5 +1,4 @@
-import ./helpers { start }
-import ./parser
+import ./helpers { Played, play, play_sample, start_sample }
 import ./sample { Sample, Small }
 import ./units { Time }
 
@@ -16,9 +15,7 @@ const drying = """
   """
 
 fn run_until(until: Time?) -> Run {
-  var run = start(drying, ["A,06:00,10,green,0m", "B,06:00,2,green,0m", "C,06:00,1,green,0m"]).0
-  _ = run.proceed(until, 100)
-  run
+  play(drying, ["A,06:00,10,green,0m", "B,06:00,2,green,0m", "C,06:00,1,green,0m"], until).run
 }
 
 test "places and totals at the end of a run" {
@@ -57,13 +54,11 @@ test "at any minute, each step either can fire or is told what it lacks" (
   sample: Sample,
   minute: Small,
 ) {
-  net = parser.parse(sample.net_text())
-  deliveries = intake.parse(sample.intake_text(), net)
-  var run = Run.new(net, deliveries)
+  var (run, deliveries) = start_sample(sample)
   ending = run.pause_at(minute, 20)
 
   for report in [of_pause(run, deliveries, ending), of_run(run, deliveries, ending)] {
-    for step in net.steps {
+    for step in run.net.steps {
       expect report.text.lines().count(line => line.starts_with("  {step.name} ")) == 1
     }
   }
@@ -72,9 +67,8 @@ test "at any minute, each step either can fire or is told what it lacks" (
 test "only a finished report says that waiting is in vain, and it does of all that's due" (
   sample: Sample,
 ) {
-  (fresh, deliveries) = helpers.start_sample(Sample { ..sample, conserved: [] })
-  var run = copy fresh
-  ending = run.proceed(each(3, 40), 20)
+  Played { run, deliveries, ending } =
+    play_sample(Sample { ..sample, conserved: [] }, until: each(3, 40), max_firings: 20)
 
   for report in [of_pause(run, deliveries, ending), of_run(run, deliveries, ending)] {
     for line in report.text.lines().filter(line => line.contains("due")) {

@@ -1,16 +1,14 @@
-import ./helpers { loading, rolling, start }
+import ./helpers { loading, play, rolling }
 
 fn explained(until: Time?, steps: Str, rows: [Str]) -> List<Text> {
-  (fresh, deliveries) = start(steps, rows)
-  var run = copy fresh
-  _ = run.proceed(until, 100)
-  standstills(run, Lineage.new(run.floor, deliveries)).map(each => {
+  played = play(steps, rows, until)
+  standstills(played.run, played.lineage()).map(each => {
     state = if each.is_stalled { "stalled" } else { "idle" }
     lacks = each.lacks.map(lack => {
       lack.text + (lack.due.map(time => "; one is due at {units.time_text(time)}") else "")
     })
 
-    "{run.net.steps[each.step].name} {state}: {lacks.join(" | ")}"
+    "{played.run.net.steps[each.step].name} {state}: {lacks.join(" | ")}"
   })
 }
 
