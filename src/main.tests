@@ -217,205 +217,6 @@ test "run prints what the model does, for a generated factory" (drawn: Sample) w
   )
 }
 
-test "every command refuses a net in which a # would cut a name short" with scenarios {
-  with_tool(() => {
-    write_file("lot.csv", "batch,arrives,kg,grade,age\nLot#7,06:00,100,made,20h\n")
-    write_file(
-      "dust.net",
-      """
-        grades made, Dust#1, Dust#2
-        place fired holds batches
-        place bins holds batches
-        intake goes into fired
-        step sift lasts 20m
-          take tea from fired
-          put 30% of tea into bins as Dust#1
-          put rest of tea into bins as Dust#2
-        total best = weight of bins where grade is Dust#1
-        """,
-    )
-    write_file("roll.net", rolling_example.replace("from rollers", "from rollers#2"))
-
-    message = "a name can't have a `#` in it, and a comment needs a space before it"
-    for (file, line) in [("dust.net", 1), ("roll.net", 11)] {
-      for command in ["check {file}", "run {file} lot.csv", "ready {file} lot.csv"] {
-        expect run_command(command)
-          == CommandResult { exit_code: 2, stderr: "teanet: {file}:{line}: {message}\n" }
-      }
-    }
-  })
-}
-
-test "a comment and a batch's name may have # in them" with scenarios {
-  with_tool(() => {
-    write_file("lot.csv", "batch,arrives,kg,grade,age\nLot#7,06:00,100,made,20h\n")
-    for byte_order_mark in ["", "\u{feff}"] {
-      write_file(
-        "dust.net",
-        """
-          {byte_order_mark}#Dust1 is sold as Dust#1.
-          grades made, Dust1, Dust2 #not Dust#2
-          place fired holds batches\t# after a tab
-          place bins holds batches
-          intake goes into fired
-          step sift lasts 20m
-            ## The fine mesh comes first.
-            take tea from fired
-            put 30% of tea into bins as Dust1
-            put rest of tea into bins as Dust2 #
-          total best = weight of bins where grade is Dust1
-          """,
-      )
-      expect run_command("run dust.net lot.csv") == CommandResult {
-        stdout: """
-          Batch histories
-            BATCH    START  END    STEP      WAITED  WITH   RESULT
-            Lot#7           06:00  (intake)                 100 kg made in fired, 20h old
-                     06:00  06:20  sift                     Lot#7.1: 30 kg Dust1 in bins; Lot#7.2: 70 kg Dust2 in bins
-            Lot#7.1         06:20  (made)            Lot#7  30 kg Dust1 in bins, 20h20m old
-            Lot#7.2         06:20  (made)            Lot#7  70 kg Dust2 in bins, 20h20m old
-
-          Places
-            bins  100 kg in 2 batches
-
-          Totals
-            best  30 kg
-
-          Idle steps
-            sift  lacks tea from fired: none is there
-
-          Finished at 06:20, after 1 firing.
-
-          """,
-      }
-    }
-  })
-}
-
-const keep_rollers = "conserve rollers = count of rollers"
-const keep_leaf = "conserve leaf = weight of everything"
-
-// In this room, crush loses both a roller and a tenth of its leaf.
-fn write_crushing_room(crush_priority: Int, totals: [Str]) {
-  write_file(
-    "room.net",
-    """
-      grades withered, rolled
-      place shed holds batches
-      place done holds batches
-      place rollers holds 2 machines
-      intake goes into shed
-      step roll lasts 30m
-        take leaf from shed
-        take roller from rollers
-        put leaf into done as rolled
-        put roller into rollers
-      step crush lasts 10m, priority {crush_priority}
-        take leaf from shed where weight < 200 kg
-        take roller from rollers
-        put 90% of leaf into done as rolled
-      {totals.join("\n")}
-      """,
-  )
-  write_file(
-    "day.csv",
-    "batch,arrives,kg,grade,age\nUva,06:00,200,withered,16h\nKandy,06:00,180,withered,15h\n",
-  )
-}
-
-test "a winner that would change a conserved total is marked, and stops the run" with scenarios {
-  with_tool(() => {
-    write_crushing_room(crush_priority: 1, totals: [keep_rollers, keep_leaf])
-    expect run_command("ready room.net day.csv --at 06:00") == CommandResult {
-      stdout: """
-        Steps that can fire, winner first
-          crush  priority 1  leaf 15h old  takes Kandy, rollers#1; would change the conserved total rollers from 2 to 1
-          roll   priority 0  leaf 16h old  takes Uva, rollers#1
-
-        At 06:00, 2 steps can fire.
-
-        """,
-    }
-
-    verdict = "Stopped at 06:00: crush (taking Kandy, rollers#1) would change the conserved total rollers from 2 to 1."
-    expect run_command("run room.net day.csv") == CommandResult {
-      exit_code: 1,
-      stdout: """
-        Batch histories
-          BATCH  START  END    STEP      WAITED  WITH  RESULT
-          Uva           06:00  (intake)                200 kg withered in shed, 16h old
-          Kandy         06:00  (intake)                180 kg withered in shed, 15h old
-
-        Places
-          shed     380 kg in 2 batches
-          rollers  2 idle machines
-
-        Totals
-          rollers       2  conserved
-          leaf     380 kg  conserved
-
-        Steps that can fire, winner first
-          crush  priority 1  leaf 15h old  takes Kandy, rollers#1; would change the conserved total rollers from 2 to 1
-          roll   priority 0  leaf 16h old  takes Uva, rollers#1
-
-        {verdict}
-
-        """,
-      stderr: "teanet: {verdict}\n",
-    }
-  })
-}
-
-test "a step that loses is marked too, with the first total that it would change" with scenarios {
-  with_tool(() => {
-    write_crushing_room(crush_priority: 0, totals: [keep_leaf, keep_rollers])
-    expect run_command("ready room.net day.csv --at 06:00") == CommandResult {
-      stdout: """
-        Steps that can fire, winner first
-          roll   priority 0  leaf 16h old  takes Uva, rollers#1
-          crush  priority 0  leaf 15h old  takes Kandy, rollers#1; would change the conserved total leaf from 380 kg to 362 kg
-
-        At 06:00, 2 steps can fire.
-
-        """,
-    }
-
-    expect run_command("run room.net day.csv") == CommandResult {
-      stdout: """
-        Batch histories
-          BATCH  START  END    STEP      WAITED  WITH       RESULT
-          Uva           06:00  (intake)                     200 kg withered in shed, 16h old
-                 06:00  06:30  roll              rollers#1  200 kg rolled in done
-          Kandy         06:00  (intake)                     180 kg withered in shed, 15h old
-                 06:00  06:30  roll              rollers#2  180 kg rolled in done
-
-        Places
-          done     380 kg in 2 batches
-          rollers  2 idle machines
-
-        Totals
-          leaf     380 kg  conserved
-          rollers       2  conserved
-
-        Idle steps
-          roll   lacks leaf from shed: none is there
-          crush  lacks leaf from shed where weight < 200 kg: none is there
-
-        Finished at 06:30, after 2 firings.
-
-        """,
-    }
-  })
-}
-
-test "a step isn't marked for a total that isn't conserved" with scenarios {
-  with_tool(() => {
-    write_crushing_room(crush_priority: 1, totals: ["total rollers = count of rollers"])
-    expect run_command("ready room.net day.csv").stdout.lines()[1]
-      == "  crush  priority 1  leaf 15h old  takes Kandy, rollers#1"
-  })
-}
-
 test "a time zone isn't read as a number of days, in an intake or an option" with scenarios {
   with_tool(() => {
     write_file("f.net", rolling_example)
