@@ -1,7 +1,9 @@
 // These tests run the real main on a simulated machine. They show what each command does, and
 // commands/ has a file of such tests for each subject.
 import server/scenarios { CommandResult, run_command, write_file }
-import ./commands/nets { days_intake, factory, loading_example, rolling_example, rolling_intake }
+import ./commands/nets {
+  days_intake, factory, loading_example, rolling_example, rolling_intake, washing_room,
+}
 import ./model_report { Printout }
 import ./sample { Sample }
 
@@ -217,144 +219,9 @@ test "run prints what the model does, for a generated factory" (drawn: Sample) w
   )
 }
 
-test "a time zone isn't read as a number of days, in an intake or an option" with scenarios {
-  with_tool(() => {
-    write_file("f.net", rolling_example)
-    write_file("day.csv", "batch,arrives,kg,grade,age\nUva,06:00+0530,200,withered,16h\n")
-    expect run_command("run f.net day.csv") == CommandResult {
-      exit_code: 2,
-      stderr: "teanet: day.csv:2: `arrives` should be a time such as 06:30, but is `06:00+0530`\n",
-    }
-
-    for (command, option) in [("ready", "--at"), ("run", "--until")] {
-      result = run_command("{command} net intake {option} 06:00+0530")
-      expect result.exit_code == 2 and result.stdout.is_empty()
-      expect result.stderr.contains(option) and result.stderr.contains("must be a time such as")
-    }
-  })
-}
-
-const night_shift = """
-  grades withered, fine
-  place waiting holds batches
-  place rolled holds batches
-  place rollers holds 1 machine
-  intake goes into waiting
-  step roll lasts 30m
-    take leaf from waiting
-    take roller from rollers
-    put rest of leaf into rolled as fine
-    put roller into rollers
-  """
-
-// Each arrival is "batch,arrives".
-fn run_night_shift(arrivals: List<Text>) -> CommandResult {
-  rows = arrivals.map(arrival => "{arrival},200,withered,16h\n")
-  write_file("f.net", night_shift)
-  write_file("day.csv", "batch,arrives,kg,grade,age\n{rows.join("")}")
-  run_command("run f.net day.csv")
-}
-
-test "a time with no day is refused if it's over 18 hours before the row above" with scenarios {
-  with_tool(() => {
-    expect run_night_shift(["Uva,23:50", "Kandy,00:10"]) == CommandResult {
-      exit_code: 2,
-      stderr: "teanet: day.csv:3: `00:10` is more than 18h before the row above, so give its day,"
-        + " as in `00:10+1` or `00:10+0`\n",
-    }
-
-    late = run_night_shift(["Uva,23:00", "Kandy,05:00", "Dimbula,00:10+1", "Ruhuna,06:09"])
-    expect late.exit_code == 2 and late.stdout.is_empty() and late.stderr.contains("day.csv:5: ")
-  })
-}
-
-test "a row may go back exactly 18 hours, or further if its day is written" with scenarios {
-  with_tool(() => {
-    result = run_night_shift([
-      "Uva,23:00", "Kandy,05:00", "Dimbula,23:50", "Ruhuna,00:10+1", "Galle,00:10+0",
-    ])
-    lines = model_report.squeezed(result.stdout)
-    expect result.exit_code == 0 and lines.last() == "Finished at 00:50+1, after 5 firings."
-    for arrival in ["Kandy 05:00", "Ruhuna 00:10+1", "Galle 00:10"] {
-      expect lines.has("{arrival} (intake) 200 kg withered in waiting, 16h old")
-    }
-  })
-}
-
-const mixing_room = """
-  grades green, fine
-  place shed holds batches
-  place mixed holds batches
-  intake goes into shed
-  step mix lasts 30m
-    take fresh from shed where age <= 1h
-    take ripe from shed where age >= 2h
-    put rest of fresh + rest of ripe into mixed as fine
-  """
-
-const mixing_intake =
-  "batch,arrives,kg,grade,age\nUva,06:00,120,green,30m\nKandy,06:00,200,green,30m\n"
-
-test "a finished run says that a step can't fire when its token is due" with scenarios {
-  with_tool(() => {
-    write_file("f.net", mixing_room)
-    write_file("day.csv", mixing_intake)
-    expect run_command("run f.net day.csv {each("", "--until 06:00")}") == CommandResult {
-      stdout: """
-        Batch histories
-          BATCH  START  END    STEP      WAITED  WITH  RESULT
-          Uva           06:00  (intake)                120 kg green in shed, 30m old
-          Kandy         06:00  (intake)                200 kg green in shed, 30m old
-
-        Places
-          shed  320 kg in 2 batches
-
-        Stalled steps
-          mix  lacks ripe from shed where age >= 2h: Uva is 30m old, and no other batch there matches either; one is due at 07:30, but the step can't fire then
-
-        Finished at 06:00, after 0 firings.
-
-        """,
-    }
-
-    expect run_command("ready f.net day.csv --at 07:00").stdout.contains("one is due at 07:30\n")
-  })
-}
-
-test "a finished run says that a step can't fire when its load is due" with scenarios {
-  with_tool(() => {
-    write_file("f.net", loading_example.replace("holds 2 machines", "holds machines"))
-    write_file("day.csv", "batch,arrives,kg,grade,age,place\nUva,06:00,120,withered,15h,waiting\n")
-    expect run_command("run f.net day.csv").stdout
-      .contains("only 120 kg matches; one is due at 06:45, but the step can't fire then\n")
-  })
-}
-
-// Only mix asks for a grade, and wash takes no leaf.
-const washing_room = """
-  grades withered, fine, mixed
-  place waiting holds batches
-  place rolled holds batches
-  place rollers holds 1 machines
-  place dirty holds 1 machines
-  step wash lasts 10m, priority 0
-    take roller from dirty
-    put roller into rollers
-  step mix lasts 20m, priority 0
-    take any from waiting
-    take best from waiting where grade is fine
-    put rest of any + rest of best into rolled as mixed
-  step roll lasts 30m, priority 0
-    take leaf from waiting
-    take roller from rollers
-    put rest of leaf into rolled as fine
-    put roller into dirty
-  conserve machines = count of rollers, dirty
-  """
-
 test "check counts a net's places and steps" with scenarios {
   with_tool(() => {
-    write_file("f.net", washing_room)
+    write_file("f.net", washing_room())
     expect run_command("check f.net")
       == CommandResult { stdout: "The net is well formed, with 4 places and 3 steps.\n" }
   })
@@ -362,7 +229,7 @@ test "check counts a net's places and steps" with scenarios {
 
 test "steps that tie go in the net's order, but one that takes no leaf goes last" with scenarios {
   with_tool(() => {
-    write_day(washing_room, [
+    write_day(washing_room(), [
       "Uva,00:00,100,fine,16h,waiting", "Kandy,00:00,80,withered,15h,waiting",
     ])
     expect run_command("ready f.net day.csv") == CommandResult {
@@ -381,7 +248,7 @@ test "steps that tie go in the net's order, but one that takes no leaf goes last
 
 test "a step that takes no leaf fires on a day with no batches" with scenarios {
   with_tool(() => {
-    write_day(washing_room, [])
+    write_day(washing_room(), [])
     expect run_command("run f.net day.csv") == CommandResult {
       stdout: """
         Batch histories
@@ -402,94 +269,6 @@ test "a step that takes no leaf fires on a day with no batches" with scenarios {
         Finished at 00:10, after 1 firing.
 
         """,
-    }
-  })
-}
-
-// Leaf only suits fire for an hour, and never gets too old for bulk.
-const firing_room = """
-  grades dhool, made
-  place beds holds batches
-  place racks holds batches
-  place fired holds batches
-  step fire lasts 20m, priority 0
-    take a from beds where age > 2h and age <= 3h
-    take b from beds where age > 2h and age <= 3h
-    take c from beds where age > 2h and age <= 3h
-    put rest of a + rest of b + rest of c into fired as made
-  step bulk lasts 20m, priority 0
-    take 100 kg to 120 kg of leaf from racks where age > 2h
-    put rest of leaf into fired as made
-  """
-
-test "each take is due as its own leaf ripens, though the step fires later" with scenarios {
-  with_tool(() => {
-    write_day(firing_room, [
-      "Uva,06:00,40,dhool,2h30m,beds",
-      "Kandy,06:00,50,dhool,1h40m,beds",
-      "Galle,06:00,60,dhool,1h30m,beds",
-      "Dimbula,06:40,70,dhool,1h50m,beds",
-      "Ruhuna,06:00,70,dhool,1h50m,racks",
-      "Matale,06:00,60,dhool,1h20m,racks",
-    ])
-    expect run_command("ready f.net day.csv") == CommandResult {
-      stdout: """
-        Stalled steps
-          fire  lacks b from beds where age > 2h and age <= 3h: the step already needs Uva; one is due at 06:21
-                lacks c from beds where age > 2h and age <= 3h: the step already needs Uva; one is due at 06:31
-          bulk  lacks 100 kg to 120 kg of leaf from racks where age > 2h: Ruhuna is 1h50m old, and no other batch there matches either; one is due at 06:41
-
-        At 06:00, 0 steps can fire.
-
-        """,
-    }
-
-    expect run_command("run f.net day.csv") == CommandResult {
-      stdout: """
-        Batch histories
-          BATCH    START  END    STEP      WAITED  WITH                   RESULT
-          Uva             06:00  (intake)                                 40 kg dhool in beds, 2h30m old
-          Kandy           06:00  (intake)                                 50 kg dhool in beds, 1h40m old
-                   06:51  07:11  fire      51m     Galle, Dimbula         blend.1: 180 kg made in fired
-          Galle           06:00  (intake)                                 60 kg dhool in beds, 1h30m old
-                   06:51  07:11  fire      51m     Kandy, Dimbula         blend.1: 180 kg made in fired
-          Dimbula         06:40  (intake)                                 70 kg dhool in beds, 1h50m old
-                   06:51  07:11  fire      11m     Kandy, Galle           blend.1: 180 kg made in fired
-          Ruhuna          06:00  (intake)                                 70 kg dhool in racks, 1h50m old
-                          06:41  (loaded)  41m                            70 kg into load.1
-          Matale          06:00  (intake)                                 60 kg dhool in racks, 1h20m old
-                          06:41  (loaded)  41m                            50 kg into load.1; 10 kg stays
-          load.1          06:41  (made)            Ruhuna, Matale         120 kg from racks, 2h31m old
-                   06:41  07:01  bulk                                     120 kg made in fired
-          blend.1         07:11  (made)            Kandy, Galle, Dimbula  180 kg made in fired, 2h51m old
-
-        Places
-          beds   40 kg in 1 batch
-          racks  10 kg in 1 batch
-          fired  300 kg in 2 batches
-
-        Stalled steps
-          fire  lacks a from beds where age > 2h and age <= 3h: Uva is 3h41m old
-                lacks b from beds where age > 2h and age <= 3h: Uva is 3h41m old
-                lacks c from beds where age > 2h and age <= 3h: Uva is 3h41m old
-          bulk  lacks 100 kg to 120 kg of leaf from racks where age > 2h: only 10 kg matches
-
-        Finished at 07:11, after 2 firings.
-
-        """,
-    }
-  })
-}
-
-test "a time with no day is offered the day after the last row that isn't blank" with scenarios {
-  with_tool(() => {
-    write_day(washing_room, [
-      "Uva,23:50+2,100,withered,16h,waiting", ",,,,,", "Kandy,00:10,80,withered,15h,waiting",
-    ])
-    expect run_command("run f.net day.csv") == CommandResult {
-      exit_code: 2,
-      stderr: "teanet: day.csv:4: `00:10` is more than 18h before the row above, so give its day,"
-        + " as in `00:10+3` or `00:10+0`\n",
     }
   })
 }

@@ -32,6 +32,22 @@ pub fn roll(leaf: Str = "leaf", share: Str = "rest", roller_into: Str = "rollers
     """
 }
 
+// Returns a rolling room whose rollers are washed after use, by a step that takes no leaf.
+pub fn washing_room() -> Text {
+  wash_and_mix = """
+    place dirty holds 1 machines
+    step wash lasts 10m
+      take roller from dirty
+      put roller into rollers
+    step mix lasts 20m
+      take any from waiting
+      take best from waiting where grade is fine
+      put rest of any + rest of best into rolled as mixed
+    """
+  keep_machines = "conserve machines = count of rollers, dirty"
+  rolling_room(rollers: 1, lines: [wash_and_mix, roll(roller_into: "dirty"), keep_machines])
+}
+
 // Returns a net with two troughs, which take `leaf` and lose 45% of it as water, and then `lines`.
 pub fn withering_room(leaf: Str, lines: List<Text>) -> Text {
   """
