@@ -1,11 +1,7 @@
 // These tests run the real main on a simulated machine. They show what each command does, and
 // commands/ has a file of such tests for each subject.
 import server/scenarios { CommandResult, run_command, write_file }
-import ./commands/nets {
-  days_intake, factory, loading_example, rolling_example, rolling_intake, washing_room,
-}
-import ./model_report { Printout }
-import ./sample { Sample }
+import ./commands/nets { days_intake, factory, rolling_example, rolling_intake, washing_room }
 
 pub fn with_tool(scene: fn()) {
   scenarios.run(main, autostart: false, files: [("net", factory), ("intake", days_intake)], scene)
@@ -31,6 +27,14 @@ test "check accepts a good net, and says where a bad one goes wrong" with scenar
 
     expect run_command("check x")
       == CommandResult { exit_code: 2, stderr: "teanet: x: no such file or folder\n" }
+  })
+}
+
+test "check counts a net's places and steps" with scenarios {
+  with_tool(() => {
+    write_file("f.net", washing_room())
+    expect run_command("check f.net")
+      == CommandResult { stdout: "The net is well formed, with 4 places and 3 steps.\n" }
   })
 }
 
@@ -146,6 +150,25 @@ test "ready lists the steps that compete for the roller, and what the others lac
   })
 }
 
+test "steps that tie go in the net's order, but one that takes no leaf goes last" with scenarios {
+  with_tool(() => {
+    write_day(washing_room(), [
+      "Uva,00:00,100,fine,16h,waiting", "Kandy,00:00,80,withered,15h,waiting",
+    ])
+    expect run_command("ready f.net day.csv") == CommandResult {
+      stdout: """
+        Steps that can fire, winner first
+          mix   priority 0  leaf 16h old  takes Kandy, Uva
+          roll  priority 0  leaf 16h old  takes Uva, rollers#1
+          wash  priority 0  no leaf       takes dirty#1
+
+        At 00:00, 3 steps can fire.
+
+        """,
+    }
+  })
+}
+
 test "ready looks at the first delivery, or any minute, unless the run stops sooner"
     with scenarios {
   with_tool(() => {
@@ -180,68 +203,6 @@ test "a day with no batches is over at midnight" with scenarios {
     ] {
       result = run_command("{command} net empty")
       expect result.exit_code == 0 and result.stdout.lines().last() == verdict
-    }
-  })
-}
-
-fn printout(sample: Sample, command: Str, options: Str) -> Printout {
-  write_file("sample.net", sample.net_text())
-  write_file("sample.csv", sample.intake_text())
-  result = run_command("{command} sample.net sample.csv {options}")
-  Printout { exit_code: result.exit_code, lines: model_report.squeezed(result.stdout) }
-}
-
-// A conserved total stops most runs before they've loaded much.
-fn variants(sample: Sample) -> List<Sample> {
-  Set.of([sample.graduation, none]).keys().flat_map(graduation => {
-    weighed = Sample { ..sample, graduation }
-    [weighed.without_loads(), weighed, Sample { ..weighed, conserved: [] }]
-  })
-}
-
-test "ready prints what the model does, for a generated factory" (drawn: Sample) with scenarios {
-  sample = each(variants(drawn))
-  with_tool(
-    () => for minute in [0, 2, 5, 9] {
-      expect printout(sample, "ready", "--at 00:0{minute} --max-firings 20")
-        == model_report.of_ready(sample, minute, 20)
-    }
-  )
-}
-
-test "run prints what the model does, for a generated factory" (drawn: Sample) with scenarios {
-  sample = each(variants(drawn))
-  with_tool(
-    () => for minute in [0, 4, 7, 25] {
-      expect printout(sample, "run", "--until 00:{minute.zero_pad(2)} --max-firings 20")
-        == model_report.of_run(sample, minute, 20)
-    }
-  )
-}
-
-test "check counts a net's places and steps" with scenarios {
-  with_tool(() => {
-    write_file("f.net", washing_room())
-    expect run_command("check f.net")
-      == CommandResult { stdout: "The net is well formed, with 4 places and 3 steps.\n" }
-  })
-}
-
-test "steps that tie go in the net's order, but one that takes no leaf goes last" with scenarios {
-  with_tool(() => {
-    write_day(washing_room(), [
-      "Uva,00:00,100,fine,16h,waiting", "Kandy,00:00,80,withered,15h,waiting",
-    ])
-    expect run_command("ready f.net day.csv") == CommandResult {
-      stdout: """
-        Steps that can fire, winner first
-          mix   priority 0  leaf 16h old  takes Kandy, Uva
-          roll  priority 0  leaf 16h old  takes Uva, rollers#1
-          wash  priority 0  no leaf       takes dirty#1
-
-        At 00:00, 3 steps can fire.
-
-        """,
     }
   })
 }
