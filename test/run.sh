@@ -1,84 +1,33 @@
 #!/bin/sh
-# Tests the output and exit codes of the built program, $PROGRAM. It runs in an empty folder.
-set -eu
+# Tests the output and exit codes of the built program, on small inputs.
+. "$(dirname "$0")/helpers.sh"
 
-# Runs a command, saves what it prints in the files out and err, and checks its exit code.
-expect_exit() {
-  expected_code=$1
-  shift
-  code=0
-  "$@" > out 2> err || code=$?
-  if [ "$code" != "$expected_code" ]; then
-    echo "$*: expected exit code $expected_code, but got $code: $(cat err)"
-    exit 1
-  fi
+well_formed_net() {
+  echo 'place shed holds batches' > factory.net
+  expect_exit 0 "$PROGRAM" check factory.net
+  expect_text out 'well formed'
 }
+run_case well_formed_net
 
-expect_text() {
-  grep -qF -- "$2" "$1" || { echo "expected '$2' in $1, but got: $(cat "$1")"; exit 1; }
+missing_net() {
+  expect_exit 2 "$PROGRAM" check missing
+  expect_text err 'no such file or folder'
 }
+run_case missing_net
 
-echo 'place shed holds batches' > factory.net
-expect_exit 0 "$PROGRAM" check factory.net
-expect_text out 'well formed'
-
-expect_exit 2 "$PROGRAM" check missing
-expect_text err 'no such file or folder'
-
-if [ -w /dev/full ]; then
+full_disk() {
+  [ -w /dev/full ] || return 0
+  echo 'place shed holds batches' > factory.net
   expect_exit 3 sh -c '"$PROGRAM" check factory.net > /dev/full'
   expect_text err 'the output is incomplete'
-fi
+}
+run_case full_disk
 
-expect_exit 0 "$PROGRAM" --help
-expect_text out usage
-
-# Each batch is rolled five times, at 320, 160, 80, 40 and 20 kg.
-cat > factory.net <<'NET'
-grades coarse, fine
-place waiting holds batches
-place rolled holds batches
-place rollers holds 4 machines
-intake goes into waiting
-
-step roll lasts 30m
-  take leaf from waiting where weight >= 20 kg
-  take roller from rollers
-  put 50% of leaf into rolled as fine
-  put rest of leaf into waiting
-  put roller into rollers
-
-conserve rollers = count of rollers
-conserve leaf = weight of everything
-NET
-
-echo batch,arrives,kg,grade,age > intake.csv
-seq 20000 | sed 's/.*/B&,06:00,320,coarse,0m/' >> intake.csv
-
-# This run is as long as the default limit allows.
-expect_exit 0 "$PROGRAM" run factory.net intake.csv
-expect_text out '6200000 kg in 100,000 batches'
-expect_text out '200000 kg in 20,000 batches'
-expect_text out 'Finished at 02:00+521, after 100,000 firings.'
-
-expect_exit 0 "$PROGRAM" ready factory.net intake.csv --at 01:30+521
-expect_text out 'At 01:30+521, 1 step can fire.'
-
-echo last,06:00,20,coarse,0m >> intake.csv
-expect_exit 4 "$PROGRAM" run factory.net intake.csv
-expect_text err 'at the limit of 100,000 firings'
-expect_exit 0 "$PROGRAM" run factory.net intake.csv --max-firings 100001
-
-grep -v 'put roller' factory.net > leaky.net
-expect_exit 1 "$PROGRAM" run leaky.net intake.csv
-expect_text err 'would change the conserved total rollers from 4 to 3'
-
-# Each batch becomes old enough at a different minute, for a step that has no roller.
-sed -e 's/holds 4 machines/holds machines/' -e 's/weight >= 20 kg/age >= 20d/' factory.net > idle.net
-echo batch,arrives,kg,grade,age > intake.csv
-seq 20000 | sed 's/.*/B&,06:00,320,coarse,&m/' >> intake.csv
-expect_exit 0 "$PROGRAM" run idle.net intake.csv --until 12:00
-expect_text out 'Finished at 06:00, after 0 firings.'
+usage() {
+  expect_exit 0 "$PROGRAM" --help
+  expect_text out usage
+}
+run_case usage
 
 # A large step mustn't slow the others while it waits. This lot of 200 sacks is outranked by
 # priority, or by older leaf, or else is short of sacks. Its last take may need one of the oldest.
@@ -114,63 +63,6 @@ NET
     expect_text out "Finished at 07:00, after $firings firings."
   done
 done
-
-# The heaviest batch there can be is cut as often as the default limit allows.
-cat > loads.net <<'NET'
-grades coarse, fine
-place waiting holds batches
-place rolled holds batches
-place rollers holds 4 machines
-intake goes into waiting
-
-step roll lasts 30m
-  take 10000 kg to 10000 kg of leaf from waiting
-  take roller from rollers
-  put leaf into rolled as fine
-  put roller into rollers
-
-conserve leaf = weight of everything
-NET
-
-printf 'batch,arrives,kg,grade,age\nUva,06:00,1000000000,coarse,0m\n' > intake.csv
-expect_exit 0 timeout 20 "$PROGRAM" run loads.net intake.csv
-expect_text out '10000 kg into load.99999; 10000 kg stays'
-expect_text out 'Finished at 02:00+521, after 100,000 firings.'
-
-# A load mustn't slow the other steps while 100,000 batches pile up for it. It's short of a machine,
-# or of leaf that's old enough, or of leaf that's young enough.
-for takes in \
-  '1 kg to 1000000000 kg of tea from rolled\n  take a, b, c, d, e from rollers' \
-  '1000000000 kg to 1000000000 kg of tea from rolled where age > 100d, or less after 900d' \
-  '900000000 kg to 900000000 kg of tea from rolled where age < 300d, or less after 300d'
-do
-  { cat loads.net; printf 'step ship lasts 1h, priority 1\n  take %b\n' "$takes"; } > ship.net
-  expect_exit 0 timeout 20 "$PROGRAM" ready ship.net intake.csv --at 01:59+521
-  expect_text out 'ship  lacks'
-  expect_text out 'At 01:59+521, 0 steps can fire.'
-done
-
-# One load takes all of those batches, but for a gram.
-{ cat loads.net; echo 'step ship lasts 1h'; } > ship.net
-echo '  take 999999999 kg to 999999999.999 kg of tea from rolled' >> ship.net
-expect_exit 1 timeout 20 "$PROGRAM" run ship.net intake.csv --max-firings 100001
-expect_text err 'load.99999, 9999.999 kg of load.100000) would change'
-expect_text err 'from 1000000000 kg to 0.001 kg'
-
-# Once that load is put somewhere, its history counts most of its batches, and stays narrow.
-echo '  put tea into waiting as fine' >> ship.net
-sed 's/of leaf from waiting/& where grade is coarse/' ship.net > shipped.net
-expect_exit 0 timeout 20 "$PROGRAM" run shipped.net intake.csv --max-firings 100001
-expect_text out 'load.1, load.2, load.3, load.4, load.5 and 99,995 more  999999999.999 kg from rolled'
-expect_text out '9999.999 kg into load.100001; 0.001 kg stays'
-
-# The heaviest batch there can be is cut into as many loads again, and their shares are rounded.
-sed 's/put leaf into .*/put 33.33% of leaf into rolled as fine\n  put 66.67% of leaf into rolled as coarse/' \
-  loads.net > weighed.net
-echo 'weigh to the nearest 7 kg' >> weighed.net
-expect_exit 0 timeout 20 "$PROGRAM" run weighed.net intake.csv
-expect_text out 'load.100000.1: 3332 kg fine in rolled; load.100000.2: 6668 kg coarse in rolled'
-expect_text out '1000000000 kg in 200,000 batches'
 
 # A dryer takes all 200 of its trays from one place, for each of 5,000 batches.
 cat > trays.net <<NET
