@@ -1,5 +1,6 @@
 # What the scripts share. They run the built program, $PROGRAM, and a case belongs in:
-# - large_steps.sh if one of its steps has hundreds of takes,
+# - large_steps.sh if it times the firing of a step with hundreds of takes,
+# - waiting_steps.sh if it times other steps while such a step waits,
 # - large_runs.sh if it's large in any other way,
 # - run.sh if it's small.
 set -eu
