@@ -1,28 +1,12 @@
 # teanet
 
-A Petri net language for a tea factory. You describe places, which hold batches of leaf or idle machines, and steps, which take matching tokens and put new ones back after a delay. `teanet` runs a day's intake through them, and prints each batch's history, your totals, and what each stalled step lacks.
+`teanet` shows the manager of a tea factory what will happen to a day's leaf. You describe the factory in a small file called a *net*, and list the day's deliveries in an *intake*. The program runs the intake through the net, and prints each batch's history, the totals that you asked for, and what each stalled step lacks.
 
-## Running it
+A net is a Petri net. It has *places*, which hold *tokens*, and a token is a batch of leaf or an idle machine. It also has *steps*. When all the tokens that a step needs are there together, the step *fires*: it takes them, and puts new ones into places after a delay. If steps compete, the one with the highest priority goes first, and then the one with the leaf that was plucked first.
 
-    stet build -o tmp/teanet
-    tmp/teanet check examples/factory.net
-    tmp/teanet run examples/factory.net examples/intake.csv
-    tmp/teanet run examples/factory.net examples/intake.csv --until 23:59
-    tmp/teanet ready examples/factory.net examples/intake.csv --at 00:10+1
+## Running a day's intake
 
-`check` reports a net's first mistake. `run` goes on until nothing more can happen, or through the minute `--until`. `ready` lists the steps that can fire at a minute, winner first. `00:10+1` is ten past midnight on the next day.
-
-Times have no zone, in an intake or in an option. What follows `+` is always a number of days, even in `+1000`. A day that begins with 0, other than `+0` itself, is refused, so `06:00+0530` is a mistake.
-
-A listed step is marked if firing it next would stop the run, whether or not it's the winner. Its row then ends like `takes Kandy, rollers#1; would change the conserved total rollers from 2 to 1`. The report of a stopped run has the same list. The mark is only a warning, and changes no exit code.
-
-A step that can't fire has a row for each take that it lacks, which may end like `one is due at 07:30`. That speaks of that take alone, and doesn't promise that the step will fire: it may lack something else by then. In a report that ends with "Finished" no step will ever fire again, so there it reads `one is due at 07:30, but the step can't fire then`.
-
-The exit code is 1 if the run stopped because a conserved total would break, 2 for a mistake in the input, 3 if the output was lost, and 4 if the run needs more than `--max-firings`, which is 100,000 unless you set it.
-
-## An example
-
-examples/factory.net goes from withering to drying. This is the smaller examples/rolling.net:
+This net is examples/rolling.net. It has one roller, and one step that uses it.
 
     # A rolling room. Coarse leaf goes round again until there's too little for a roller.
     grades withered, coarse, fine
@@ -42,14 +26,17 @@ examples/factory.net goes from withering to drying. This is the smaller examples
     conserve rollers = count of rollers
     total fine_leaf = weight of rolled
 
-An intake is a CSV file, such as examples/rolling.csv. `age` is the time since plucking when the batch arrives. An optional `place` column starts a batch somewhere other than the intake's place.
+An intake is a CSV file with a row for each batch. This one is examples/rolling.csv, in which 200 kg of leaf arrives at 06:00, 16 hours after it was plucked.
 
     batch,arrives,kg,grade,age
     Uva,06:00,200,withered,16h
 
-Rows may come in any order, and a time with no `+` day is on the first day. But such a time is refused if it's more than 18 hours before the arrival on the row just above. So after `23:50`, write `00:10+1` for that night, or `00:10+0` for the night before. A jump back of 18 hours or less is read as written, with no warning: `05:00` below `23:00` is the morning of the same day. A time with its day written may go back any distance.
+From the project's folder, build the program and run the intake through the net:
 
-`tmp/teanet run examples/rolling.net examples/rolling.csv` prints:
+    stet build -o tmp/teanet
+    tmp/teanet run examples/rolling.net examples/rolling.csv
+
+It prints this report:
 
     Batch histories
       BATCH  START  END    STEP      WAITED  WITH       RESULT
@@ -75,7 +62,24 @@ Rows may come in any order, and a time with no `+` day is on the first day. But 
 
     Finished at 07:00, after 2 firings.
 
-## The language
+The leaf was rolled twice, and each roll split it into two numbered parts. The last 18 kg is too light for the roller, so the step is stalled.
+
+## The commands
+
+These use examples/factory.net, a larger factory that goes from withering to drying.
+
+    tmp/teanet check examples/factory.net
+    tmp/teanet run examples/factory.net examples/intake.csv
+    tmp/teanet run examples/factory.net examples/intake.csv --until 23:59
+    tmp/teanet ready examples/factory.net examples/intake.csv --at 00:10+1
+
+- `check` reads a net and reports its first mistake.
+- `run` goes on, past midnight if need be, until nothing more can happen. With `--until`, it stops after that minute.
+- `ready` lists the steps that can fire at a minute, with the winner first. It looks after that minute's arrivals and before its firings. `00:10+1` is ten past midnight on the next day.
+
+The exit code is 1 if the run stopped because a conserved total would break, 2 for a mistake in the input, 3 if the output was lost, and 4 if the run needs more firings than `--max-firings`, which is 100,000 unless you set it.
+
+## Writing a net
 
 Each line is one statement. A `#` begins a comment at the start of a line, or after a space or a tab. Outside a comment any other `#` is a mistake, as in `Dust#1` or `30m# slow`. Declare a name before you use it. Names may be in Sinhala or Tamil.
 
@@ -99,9 +103,11 @@ Each line is one statement. A `#` begins a comment at the start of a line, or af
 
 A step can't ask for one machine by name, though the report calls it `rollers#2`. Such a machine needs a place of its own, as in `place big_roller holds 1 machine`.
 
-## Loading by weight
+Whatever a step takes and doesn't put anywhere is gone. The history shows such leaf as "put nowhere". But a machine that's neither put back nor counted in a conserved total is lost without a word.
 
-This is the step in examples/loading.net:
+### Loading by weight
+
+A step can take a weight of leaf, which is called a *load*, in place of one whole batch. This is the step in examples/loading.net:
 
     step roll lasts 30m
       take 200 kg to 250 kg of leaf from waiting, or less after 45m
@@ -134,7 +140,7 @@ The `(made)` row of a load of more than five batches names the first five and co
 
 A listed step names all of a load's batches, as in `takes Kandy, 50 kg of Uva, rollers#1`. A step that lacks a load says so like `only 70 kg matches; one is due at 06:45`.
 
-## Rounding to the scales
+### Rounding to the scales
 
     weigh to the nearest 0.5 kg
 
@@ -144,13 +150,33 @@ Conditions, totals and the marks on listed steps go by the rounded weights. Deli
 
 Rounding never makes leaf, and loses none of a batch whose shares include its rest or come to 100%. So two kinds of share may be a weight that the scales can't read. These examples are to the nearest 1 kg:
 - No share gets more than the earlier ones have left. Two halves of 101 kg are 51 kg and 50 kg, and 60% of 0.9 kg is 0.9 kg.
-- If a batch's percentages come to 100% and no `put` has its rest, the share that reaches 100% gets all that's left. Two halves of 100.8 kg are 50 kg and 50.8 kg. Add a `put rest of` to get 50 kg, 50 kg and 0.8 kg.
+- If a batch's percentages come to 100% and no `put` has its rest, the share that reaches 100% gets all that's left, even if it would have rounded to nothing. Two halves of 100.8 kg are 50 kg and 50.8 kg. Add a `put rest of` to get 50 kg, 50 kg and 0.8 kg.
 
 If a batch's percentages come to less than 100% and no `put` has its rest, what the rounded shares leave is "put nowhere". Three shares of 33.33% of 100 kg are 33 kg each, and 1 kg is gone.
 
-## What's proved, and what isn't
+A `weigh` line can make a loop endless, because the share that leaves the loop may round to nothing while the rest goes round again. Such a run stops at `--max-firings`.
 
-These rules are proved for every net and intake. The proofs begin once the files and options have been read, and stop before the report is written. They don't show that the program is quick, or that it can't crash.
+## Writing an intake
+
+An intake has the columns `batch`, `arrives`, `kg`, `grade` and `age`, where `age` is the time since plucking when the batch arrives. An optional `place` column starts a batch somewhere other than the intake's place.
+
+Rows may come in any order, and a time with no `+` day is on the first day. But such a time is refused if it's more than 18 hours before the arrival on the row just above. So after `23:50`, write `00:10+1` for that night, or `00:10+0` for the night before. A jump back of 18 hours or less is read as written, with no warning: `05:00` below `23:00` is the morning of the same day. A time with its day written may go back any distance.
+
+Times have no zone, in an intake or in an option. What follows `+` is always a number of days, even in `+1000`. A day that begins with 0, other than `+0` itself, is refused, so `06:00+0530` is a mistake.
+
+## Reading a report
+
+Each row of a batch's history names everything else that the step took. So a step that takes hundreds of batches widens the whole history, which a load of as many doesn't.
+
+Totals include what's still due, which is the deliveries that haven't come and whatever a running step will put. So a busy roller still counts. The report says how much of a total is still due.
+
+A firing that would change a conserved total stops the run before it takes anything, so the report shows the totals still whole. Where `ready` or a stopped run lists the steps that can fire, each one is marked if firing it next would stop the run, whether or not it's the winner. Its row then ends like `takes Kandy, rollers#1; would change the conserved total rollers from 2 to 1`. The mark is only a warning, so the step keeps its place in the list, and the exit code is the same.
+
+A step that can't fire is *stalled* if one of its places holds leaf that it wants, or that no step wants. Otherwise it's *idle*. Either way, it has a row for each take that it lacks, which may end like `one is due at 07:30`. That speaks of that take alone, and doesn't promise that the step will fire: it may lack something else by then. In a report that ends with "Finished" no step will ever fire again, so there it reads `one is due at 07:30, but the step can't fire then`.
+
+## What's proved
+
+These rules are proved for every net and intake. Apart from the last two, the proofs begin once the files and options have been read, and stop before the report is written. They don't show that the program is quick, or that it can't crash.
 
 **Taking**
 - A step takes all its tokens together and no others, or else changes nothing. No token is taken twice, though the part of a batch that a load leaves behind can be taken later.
@@ -158,15 +184,15 @@ These rules are proved for every net and intake. The proofs begin once the files
 
 **Loading**
 - A load is ready exactly when its matching batches together reach its lower weight, or one of them has waited for the `or less after` time.
-- A load has at least one batch, is never over its upper weight, and is only under its lower weight if one of its batches has waited that long. That it weighs at least a gram is checked on every firing.
-- Batches go in oldest first. A load leaves no matching leaf behind while it has room, and none that's older than leaf it took. The order among equally old batches is only tested.
-- Each gram of a loaded batch is either in the load or stays. Only the last batch of a full load is cut. What stays is in its place at once, with its grade, age and wait. That it keeps its name and its turn is only tested.
+- A load has at least one batch, is never over its upper weight, and is only under its lower weight if one of its batches has waited that long.
+- Batches go in oldest first. A load leaves no matching leaf behind while it has room, and none that's older than leaf it took.
+- Each gram of a loaded batch is either in the load or stays. Only the last batch of a full load is cut. What stays is in its place at once, with its grade, age and wait.
 - To `put`, a load is one batch, as old as its oldest leaf. The rules below count it as one.
 
 **Which step fires**
-- The step that fires has the highest priority of all that could. No step of that priority could have fired with older leaf, whichever tokens it chose. How ties are broken, and which of several matching tokens each `take` gets, are only tested.
+- The step that fires has the highest priority of all that could. No step of that priority could have fired with older leaf, whichever tokens it chose.
 - No minute of a run passes with a step standing still while its loads are ready and its other leaf and machines are there.
-- `ready` finds exactly the steps whose loads are ready and whose tokens are there, even those that a conserved total would then refuse. It looks before anything fires in that minute, and puts the winner first. The order of the others is only tested.
+- `ready` finds exactly the steps whose loads are ready and whose tokens are there, even those that a conserved total would then refuse. It looks before anything fires in that minute, and puts the winner first.
 
 **Putting**
 - Each `put` makes one token, unless its shares come to nothing. A step makes no others, apart from what stays of a cut batch.
@@ -182,8 +208,7 @@ These rules are proved for every net and intake. The proofs begin once the files
 
 **Conserved totals**
 - No firing changes a conserved total, and a firing is only refused if it would. So a run ends with the conserved totals that it began with. Nothing fires after a refusal.
-- A listed step earns its mark exactly when firing it with those tokens would be refused. The mark and the refusal both name the first total in the net that would change. Printing the mark on the right row, with the right figures, is only tested.
-- Which tokens a total counts, and what each adds to it, are only tested. Totals include what's still due, such as a busy roller or a delivery that hasn't come.
+- A listed step earns its mark exactly when firing it with those tokens would be refused. The mark and the refusal both name the first total in the net that would change.
 
 **How a run starts and ends**
 - A run starts with the intake's batches, as many idle machines as each place declares, and nothing else.
@@ -191,8 +216,24 @@ These rules are proved for every net and intake. The proofs begin once the files
 - A run is only cut off at `--until`, when nothing more can fire in that minute and something is still to come.
 - A run never fires more often than `--max-firings`, and only stops there if another step can fire.
 
-Two things are also proved about reading a net:
+**Reading a net**
 - No step that's accepted takes anything else from a load's place.
-- A comment begins at the first `#` that starts the line or follows a space, so it never cuts a word short. Refusing any other `#` is only tested.
+- A comment begins at the first `#` that starts the line or follows a space, so it never cuts a word short.
 
-Only tested: the rest of reading nets, intakes and options, including the day that a time is on, the names of parts and machines, what a stalled step is said to lack, the exit code, and all that's printed. For small generated factories, with and without loads and rounding, the exit code and every word of the reports of `run` and `ready` are compared with a slow, plain model that tries every choice at every minute. A script gives the built program these large cases, one at a time: 20,000 batches, a step that takes 200 trays 5,000 times, a blend of 1,000 sacks, a load of 100,000 batches, and a batch that fills 100,000 loads, with and without rounding. Another times lots of 400 sacks, with six mixes of conditions. It compares taking them from one place and from 400, and a run beside a lot that's short or filling with one whose store is empty.
+## What's only tested
+
+None of these is proved:
+- Reading nets, intakes and options, apart from the two rules above. That includes refusing a misplaced `#`, and the day that a time is on.
+- How ties between steps are broken, and the order in which `ready` lists the steps after the winner.
+- Which of several matching tokens each `take` gets, and the order in which equally old batches go into a load.
+- That what stays of a cut batch keeps its name and its turn.
+- That a load weighs at least a gram, though the program checks this on every firing.
+- Which tokens a total counts, and what each adds to it.
+- The names of parts and machines, and what a stalled step is said to lack.
+- The exit code and all that's printed, including that a mark is on the right row with the right figures.
+
+The tests generate small factories, with and without loads and rounding. For each, they compare the exit code and every word of the reports of `run` and `ready` with a slow, plain model that tries every choice at every minute.
+
+Scripts give the built program these large cases, one at a time: 20,000 batches, a step that takes 200 trays 5,000 times, a blend of 1,000 sacks, a load of 100,000 batches, and a batch that fills 100,000 loads, with and without rounding. They also time lots of 400 sacks, with six mixes of conditions. Taking those from one place is compared with taking them from 400, and a run beside a lot that's short or filling is compared with one whose store is empty.
+
+To check all of this yourself, run `stet prove --thorough` and then `stet test --thorough --scripts`.
