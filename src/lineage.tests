@@ -52,7 +52,8 @@ test "loads share their numbers with the parts of a batch that's called load" {
 }
 
 test "parts, blends and machines have the names that the model gives them" (drawn: Sample) {
-  sample = drawn.without_loads()  // Loads' names are compared as they're printed, in main.tests.
+  // Loads' names are compared as they're printed, in commands/generated.tests.
+  sample = drawn.without_loads()
   played = play_sample(sample, until: 25, max_firings: 20)
 
   lineage = played.lineage()

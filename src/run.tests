@@ -206,7 +206,7 @@ fn Run.outcome(self, ending: Ending) -> Outcome {
 }
 
 // The model cuts a batch in place and has no token for what stays, so runs with loads are compared
-// by what they print, in main.tests.
+// by what they print, in commands/generated.tests.
 test "a generated factory runs just as it does in the plain model" (drawn: Sample) {
   sample = drawn.without_loads()
   last_minute = each(3, 6, 9, 25)
