@@ -14,6 +14,7 @@
 11. A run is only called finished when nothing more can happen, and only cut off when something will.
 12. A finished report never says that something is due without saying that the step can't fire then.
 13. An accepted time is on the day that's written, or on the first day if none is. No day is guessed.
+14. No word of a net is cut short by a comment. It's read whole, or the net is refused.
 
 ## Other rules
 
